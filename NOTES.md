@@ -1,0 +1,15 @@
+# Notes
+
+## Open questions about the spec
+- **What should a missing tap cost?** The ride is taken to use every zone, so that its fare is valid wherever the rider went. There's no penalty on top, and a pass for all zones still caps the day. An exit with no entry is treated the same way.
+- **What is an upgrade?** Here it's an add-on that a ticket or a pass offers, which stretches it to more zones, to the peak or to both, for one ride. A ride takes one at most. Trading a ticket up by paying the difference needs no rule, since the search can buy the wider ticket from the start.
+- **Which zones does a ride use?** Those from its entry's zone to its exit's. Taps don't show the route, so a ride from zone 3 across the center to zone 3 pays for zone 3 alone.
+- **Should a transfer window run on into the next service day?** It doesn't, since each day is priced by itself. A rider who changes trains just after the day turns over buys a new ticket.
+
+## Rules that must always hold
+1. Tapping never costs me more than any choice of tickets, passes and upgrades that covers my day's rides.
+2. Each of my rides is covered by a fare that's valid for its zones and its time.
+3. The charges for my rides add up exactly to my day's total, and I pay for each fare once.
+4. My day never costs more than a pass that covers all of its rides.
+5. My bill is the same in whatever order my taps are uploaded, and however many times.
+6. I'm charged only for rides that I tapped for, and for each on one day only.
