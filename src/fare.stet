@@ -1,0 +1,59 @@
+// What a rider can buy, and when it's valid.
+
+// The limit keeps a day's sums far inside an Int.
+pub const max_price = 100_000_000_000
+
+// All money is counted in cents.
+pub type Price = Int where 0 <= it <= max_price
+
+// A run of neighboring zones, with both ends included.
+pub data Zones { low: Int, high: Int } where low <= high
+
+Zones is Shown {
+  fn text(self) -> Text {
+    if @low == @high { "zone {@low}" } else { "zones {@low}-{@high}" }
+  }
+}
+
+pub fn Zones.includes(self, other: Zones) -> Bool { @low <= other.low and other.high <= @high }
+
+// The facts about a ride that decide which fares are valid for it.
+pub data Travel { start: Moment, zones: Zones, is_peak: Bool }
+
+// Where, and at what times of day, a fare or an upgrade lets its holder ride.
+pub data Scope { zones: Zones, allows_peak: Bool }
+
+pub fn Scope.allows(self, travel: Travel) -> Bool {
+  claim result
+    == (@zones.low <= travel.zones.low
+      and travel.zones.high <= @zones.high
+      and not (travel.is_peak and not @allows_peak))
+
+  @zones.includes(travel.zones) and (@allows_peak or not travel.is_peak)
+}
+
+// An add-on that gives a fare a wider scope for one ride.
+pub data Upgrade { name: Text, price: Price, scope: Scope }
+
+// A ticket holds its transfer window.
+pub type Kind = ticket(Duration) | day_pass
+
+// A ticket with a peak surcharge is two Fares: one for off-peak rides, and one for any time.
+pub data Fare {
+  name: Text,
+  kind: Kind,
+  scope: Scope,
+  base_price: Price,
+  peak_surcharge: Price = 0,
+  upgrades: List<Upgrade> = [],
+}
+
+pub fn Fare.price(self) -> Int { @base_price + @peak_surcharge }
+
+// Whether a ride may still start at `start`, on the same service day as the fare's first use.
+pub fn Fare.lasts(self, first_used: Moment, start: Moment) -> Bool {
+  match @kind {
+    :ticket(window) => start - first_used <= window
+    :day_pass => true
+  }
+}

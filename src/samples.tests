@@ -1,0 +1,24 @@
+// Short ways for tests to write fares and rides.
+import ./fare { Fare, Price, Scope, Travel, Upgrade, Zones }
+
+pub fn minute(count: Int) -> Moment { Moment.epoch() + 1m * count }
+
+pub fn travel(start: Int, low: Int, high: Int, is_peak: Bool = false) -> Travel {
+  Travel { start: minute(start), zones: Zones { low, high }, is_peak }
+}
+
+pub fn scope(low: Int, high: Int, allows_peak: Bool = true) -> Scope {
+  Scope { zones: Zones { low, high }, allows_peak }
+}
+
+pub fn ticket(price: Price, valid_in: Scope, window: Duration = 60m) -> Fare {
+  Fare { name: "ticket", kind: :ticket(window), scope: valid_in, base_price: price }
+}
+
+pub fn day_pass(price: Price, valid_in: Scope) -> Fare {
+  Fare { name: "pass", kind: :day_pass, scope: valid_in, base_price: price }
+}
+
+pub fn with_upgrade(base: Fare, price: Price, valid_in: Scope) -> Fare {
+  Fare { ..base, upgrades: base.upgrades + [Upgrade { name: "upgrade", price, scope: valid_in }] }
+}
