@@ -53,7 +53,7 @@ pub fn Fare.price(self) -> Int { @base_price + @peak_surcharge }
 // Whether a ride may still start at `start`, on the same service day as the fare's first use.
 pub fn Fare.lasts(self, first_used: Moment, start: Moment) -> Bool {
   match @kind {
-    :ticket(window) => start - first_used <= window
+    :ticket(window) => first_used <= start and start - first_used <= window
     :day_pass => true
   }
 }

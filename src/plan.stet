@@ -1,5 +1,60 @@
-// A plan is one way to pay for a day: a list with a Cover for each ride.
+// A plan is one way to pay for a day: a list with a Cover for each ride. This module says
+// which plans are valid, in its own words, so that the claims don't share a slip with the code.
+import ./fare { Fare, Scope, Travel }
 
 // How one ride is paid for. `fare`, `bought_on` and `upgrade` are positions in the tariff's fares,
 // the day's rides and that fare's upgrades. A fare is bought on the first ride that uses it.
 pub data Cover { fare: Size, bought_on: Size, upgrade: Size?, amount: Int }
+
+pub spec fn is_in_scope(scope: Scope, ride: Travel) -> Bool {
+  scope.zones.low <= ride.zones.low
+    and ride.zones.high <= scope.zones.high
+    and (if ride.is_peak { scope.allows_peak })
+}
+
+// The fare, with this upgrade of its own if there is one, is valid for the ride's zones and for the
+// peak.
+pub spec fn fits(fare: Fare, upgrade: Size?, ride: Travel) -> Bool {
+  index = upgrade else return is_in_scope(fare.scope, ride)
+  index < fare.upgrades.size and is_in_scope(fare.upgrades[index].scope, ride)
+}
+
+// The ride starts within the transfer window that the ride `first` opened, if the fare has one.
+pub spec fn is_in_time(fare: Fare, first: Travel, ride: Travel) -> Bool {
+  if fare.kind is :ticket(window) {
+    first.start <= ride.start and ride.start - first.start <= window
+  }
+}
+
+pub spec fn upgrade_price(fare: Fare, upgrade: Size?) -> Int {
+  if upgrade is some(index) and index < fare.upgrades.size { fare.upgrades[index].price } else { 0 }
+}
+
+// The cover is valid for the ride at `at`, which pays for its upgrade, and for the fare if it's the
+// first to use it.
+pub spec fn is_valid_cover(fares: [Fare], rides: [Travel], cover: Cover, at: Int) -> Bool {
+  if not (cover.fare < fares.size and cover.bought_on <= at < rides.size) { return false }
+  fare = fares[cover.fare]
+  extra = upgrade_price(fare, cover.upgrade)
+  fits(fare, cover.upgrade, rides[at])
+    and if cover.bought_on == at {
+      cover.amount == fare.base_price + fare.peak_surcharge + extra
+    } else {
+      is_in_time(fare, rides[cover.bought_on], rides[at]) and cover.amount == extra
+    }
+}
+
+// The ride that this cover names did buy its fare.
+pub spec fn is_paid_for(plan: [Cover], cover: Cover) -> Bool {
+  cover.bought_on < plan.size
+    and plan[cover.bought_on].bought_on == cover.bought_on
+    and plan[cover.bought_on].fare == cover.fare
+}
+
+pub spec fn is_valid_plan(fares: [Fare], rides: [Travel], plan: [Cover]) -> Bool {
+  plan.size == rides.size and every at, cover in plan {
+    is_valid_cover(fares, rides, cover, at) and is_paid_for(plan, cover)
+  }
+}
+
+pub spec fn cost_of(plan: [Cover]) -> Int { plan.sum(cover => cover.amount) }

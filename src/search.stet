@@ -5,7 +5,9 @@
 // and keeps every draft that could still turn out cheapest. At each ride, a draft either uses a
 // fare that it holds or buys one more.
 import ./fare { Fare, Travel }
-import ./plan { Cover }
+import ./plan { Cover, cost_of, fits, is_valid_cover, is_valid_plan, upgrade_price }
+
+part proofs/search
 
 // A plan whose covers are final for the rides that the search has passed, and cost `spent` for
 // those. Each later ride has the cheapest cover known so far: a fare that's already held, or one
@@ -17,10 +19,14 @@ type Fit { upgrade: Size?, price: Int }
 
 // The rides have to be in order of time, and some fare has to be valid for each.
 pub fn cheapest_plan(fares: [Fare], rides: [Travel]) -> List<Cover> {
+  claim is_valid_plan(fares, rides, result)
+
   separate = separate_fares(fares, rides)
   var drafts: List<Draft> = [Draft { covers: separate, spent: 0 }]
   for at in 0..rides.size {
-    drafts = advance(drafts, purchases(fares, rides, separate, at), at)
+    invariant every draft in drafts { is_draft(fares, rides, draft, at) }
+
+    drafts = advance(fares, rides, separate, drafts, at)
   }
 
   best = drafts.min_by(draft => draft.spent) else panic("a draft is only dropped for a better one")
@@ -29,10 +35,18 @@ pub fn cheapest_plan(fares: [Fare], rides: [Travel]) -> List<Cover> {
 
 // Returns none if the fare isn't valid for the ride, even with an upgrade.
 fn cheapest_fit(fare: Fare, ride: Travel) -> Fit? {
+  claim if result is some(fit) {
+    fits(fare, fit.upgrade, ride) and fit.price == upgrade_price(fare, fit.upgrade)
+  }
+
   if fare.scope.allows(ride) { return Fit { upgrade: none, price: 0 } }
 
   var best: Fit? = none
   for index, upgrade in fare.upgrades {
+    invariant if best is some(fit) {
+      fits(fare, fit.upgrade, ride) and fit.price == upgrade_price(fare, fit.upgrade)
+    }
+
     if best is some(fit) and fit.price <= upgrade.price { continue }
     if upgrade.scope.allows(ride) { best = Fit { upgrade: index, price: upgrade.price } }
   }
@@ -42,6 +56,11 @@ fn cheapest_fit(fare: Fare, ride: Travel) -> Fit? {
 
 // Covers the ride at `at` by buying the fare at `index`, if that's valid for it.
 fn buy(fares: [Fare], rides: [Travel], index: Size, at: Size) -> Cover? {
+  require index < fares.size, at < rides.size
+  claim if result is some(cover) {
+    is_valid_cover(fares, rides, cover, at) and cover.fare == index and cover.bought_on == at
+  }
+
   fit = try cheapest_fit(fares[index], rides[at])
   Cover {
     fare: index,
@@ -53,6 +72,11 @@ fn buy(fares: [Fare], rides: [Travel], index: Size, at: Size) -> Cover? {
 
 // Covers the ride at `at` with the fare that an earlier ride bought, if that's still valid.
 fn reuse(fares: [Fare], rides: [Travel], bought: Cover, at: Size) -> Cover? {
+  require bought.fare < fares.size, bought.bought_on < at < rides.size
+  claim if result is some(cover) {
+    is_valid_cover(fares, rides, cover, at) and is_same_purchase(cover, bought)
+  }
+
   held = fares[bought.fare]
   if not held.lasts(rides[bought.bought_on].start, rides[at].start) { return none }
   fit = try cheapest_fit(held, rides[at])
@@ -60,8 +84,14 @@ fn reuse(fares: [Fare], rides: [Travel], bought: Cover, at: Size) -> Cover? {
 }
 
 fn cheapest_alone(fares: [Fare], rides: [Travel], at: Size) -> Cover {
+  claim is_valid_cover(fares, rides, result, at) and result.bought_on == at
+
   var best: Cover? = none
   for index in 0..fares.size {
+    invariant if best is some(cover) {
+      is_valid_cover(fares, rides, cover, at) and cover.bought_on == at
+    }
+
     cover = buy(fares, rides, index, at) else continue
     if best is some(known) and known.amount <= cover.amount { continue }
     best = cover
@@ -72,14 +102,25 @@ fn cheapest_alone(fares: [Fare], rides: [Travel], at: Size) -> Cover {
 
 // The plan in which every ride buys a fare of its own.
 fn separate_fares(fares: [Fare], rides: [Travel]) -> List<Cover> {
+  claim is_separate(fares, rides, result)
+
   List.filled_by(rides.size, at => cheapest_alone(fares, rides, at))
 }
 
 // A draft for each fare that's worth buying on the ride at `at`, as if the day began there.
 fn purchases(fares: [Fare], rides: [Travel], separate: [Cover], at: Size) -> List<Draft> {
+  proved require at < rides.size, is_separate(fares, rides, separate)
+  claim every offer in result {
+    is_offer(fares, rides, separate, offer.covers, at) and is_tallied(offer, at + 1)
+  }
+
   var drafts = List<Draft>()
   spent = separate[..at].sum(cover => cover.amount)
   for index in 0..fares.size {
+    invariant every offer in drafts {
+      is_offer(fares, rides, separate, offer.covers, at) and is_tallied(offer, at + 1)
+    }
+
     bought = buy(fares, rides, index, at) else continue
     covers = with_purchase(fares, rides, separate, bought)
     keep(edit drafts, Draft { covers, spent: spent + bought.amount }, at + 1)
@@ -90,9 +131,17 @@ fn purchases(fares: [Fare], rides: [Travel], separate: [Cover], at: Size) -> Lis
 
 // Changes `separate` so that one ride buys another fare, which later rides use unless it's dearer.
 fn with_purchase(fares: [Fare], rides: [Travel], separate: [Cover], bought: Cover) -> List<Cover> {
+  proved require is_separate(fares, rides, separate),
+    is_valid_cover(fares, rides, bought, bought.bought_on)
+  claim is_offer(fares, rides, separate, result, bought.bought_on)
+  claim result[bought.bought_on] == bought
+
   var covers = copy separate
   covers[bought.bought_on] = bought
   for later in bought.bought_on + 1..rides.size {
+    invariant is_offer(fares, rides, separate, covers, bought.bought_on)
+    invariant covers[bought.bought_on] == bought
+
     cover = reuse(fares, rides, bought, later) else continue
     if cover.amount <= separate[later].amount { covers[later] = cover }
   }
@@ -101,16 +150,35 @@ fn with_purchase(fares: [Fare], rides: [Travel], separate: [Cover], bought: Cove
 }
 
 // Settles the ride at `at` in every way that's worth keeping.
-fn advance(drafts: [Draft], offers: [Draft], at: Size) -> List<Draft> {
+fn advance(
+  fares: [Fare],
+  rides: [Travel],
+  separate: [Cover],
+  drafts: [Draft],
+  at: Size,
+) -> List<Draft> {
+  proved require at < rides.size, is_separate(fares, rides, separate)
+  proved require every draft in drafts { is_draft(fares, rides, draft, at) }
+  claim every draft in result { is_draft(fares, rides, draft, at + 1) }
+
+  offers = purchases(fares, rides, separate, at)
   var next = List<Draft>()
   for draft in drafts {
+    invariant every kept in next { is_draft(fares, rides, kept, at + 1) }
+
     // This comes first, so that a fare that's already held wins a tie with a new one.
     cover = draft.covers[at]
     if cover.bought_on < at {
       keep(edit next, Draft { ..draft, spent: draft.spent + cover.amount }, at + 1)
     }
 
-    for offer in offers { keep(edit next, draft.merged(offer, at), at + 1) }
+    for offer in offers {
+      invariant every kept in next { is_draft(fares, rides, kept, at + 1) }
+
+      merged = draft.merged(offer, at)
+      proof merge_is_draft(fares, rides, separate, draft, offer.covers, merged, at)
+      keep(edit next, merged, at + 1)
+    }
   }
 
   next
@@ -118,6 +186,10 @@ fn advance(drafts: [Draft], offers: [Draft], at: Size) -> List<Draft> {
 
 // This draft, if it also buys what `offer` buys on the ride at `at`.
 fn Draft.merged(self, offer: Draft, at: Size) -> Draft {
+  proved require at < @covers.size, offer.covers.size == @covers.size
+  claim is_merge(@covers, offer.covers, result.covers, at)
+  claim result.spent == @spent + offer.covers[at].amount
+
   covers = List.filled_by(@covers.size, ride => {
     offered = offer.covers[ride]
     is_taken = offered.bought_on == at and (ride == at or offered.amount <= @covers[ride].amount)
@@ -129,6 +201,8 @@ fn Draft.merged(self, offer: Draft, at: Size) -> Draft {
 
 // Adds a draft unless another is as good, and drops those that it makes needless.
 fn keep(edit drafts: List<Draft>, take draft: Draft, settled: Size) {
+  claim every kept in drafts { kept == draft or (old drafts).has(kept) }
+
   if drafts.any(other => other.is_as_good_as(draft, settled)) { return }
   drafts.retain(other => not draft.is_as_good_as(other, settled))
   drafts.push(draft)
