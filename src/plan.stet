@@ -58,3 +58,10 @@ pub spec fn is_valid_plan(fares: [Fare], rides: [Travel], plan: [Cover]) -> Bool
 }
 
 pub spec fn cost_of(plan: [Cover]) -> Int { plan.sum(cover => cover.amount) }
+
+// No valid plan costs less than `total`.
+pub spec fn is_cheapest(fares: [Fare], rides: [Travel], total: Int) -> Bool {
+  every rival: List<Cover> {
+    if is_valid_plan(fares, rides, rival) { total <= cost_of(rival) }
+  }
+}

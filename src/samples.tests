@@ -1,5 +1,10 @@
-// Short ways for tests to write fares and rides.
+// Short ways for tests to write times, fares and rides.
+import time
 import ./fare { Fare, Price, Scope, Travel, Upgrade, Zones }
+
+pub fn date(text: Str) -> time.Date { time.Date.parse(text) else panic("that's a date") }
+
+pub fn moment(text: Str) -> Moment { time.parse(text) else panic("that's a timestamp") }
 
 pub fn minute(count: Int) -> Moment { Moment.epoch() + 1m * count }
 

@@ -5,9 +5,11 @@
 // and keeps every draft that could still turn out cheapest. At each ride, a draft either uses a
 // fare that it holds or buys one more.
 import ./fare { Fare, Travel }
-import ./plan { Cover, cost_of, fits, is_valid_cover, is_valid_plan, upgrade_price }
+import ./plan {
+  Cover, cost_of, fits, is_cheapest, is_in_scope, is_valid_cover, is_valid_plan, upgrade_price,
+}
 
-part proofs/search
+part proofs/valid, proofs/cheapest
 
 // A plan whose covers are final for the rides that the search has passed, and cost `spent` for
 // those. Each later ride has the cheapest cover known so far: a fare that's already held, or one
@@ -20,16 +22,20 @@ type Fit { upgrade: Size?, price: Int }
 // The rides have to be in order of time, and some fare has to be valid for each.
 pub fn cheapest_plan(fares: [Fare], rides: [Travel]) -> List<Cover> {
   claim is_valid_plan(fares, rides, result)
+  claim is_cheapest(fares, rides, cost_of(result))
 
   separate = separate_fares(fares, rides)
   var drafts: List<Draft> = [Draft { covers: separate, spent: 0 }]
+  proof start_matches(fares, rides, separate, drafts)
   for at in 0..rides.size {
-    invariant every draft in drafts { is_draft(fares, rides, draft, at) }
+    invariant every draft in drafts { is_draft(fares, rides, separate, draft, at) }
+    invariant rivals_are_matched(fares, rides, separate, drafts, at)
 
     drafts = advance(fares, rides, separate, drafts, at)
   }
 
   best = drafts.min_by(draft => draft.spent) else panic("a draft is only dropped for a better one")
+  proof least_is_cheapest(fares, rides, separate, drafts, best.spent)
   best.covers
 }
 
@@ -39,12 +45,24 @@ fn cheapest_fit(fare: Fare, ride: Travel) -> Fit? {
     fits(fare, fit.upgrade, ride) and fit.price == upgrade_price(fare, fit.upgrade)
   }
 
+  claim every other: Size? {
+    if fits(fare, other, ride) {
+      result is some(fit) and fit.price <= upgrade_price(fare, other)
+    }
+  }
+
   if fare.scope.allows(ride) { return Fit { upgrade: none, price: 0 } }
 
   var best: Fit? = none
   for index, upgrade in fare.upgrades {
     invariant if best is some(fit) {
       fits(fare, fit.upgrade, ride) and fit.price == upgrade_price(fare, fit.upgrade)
+    }
+
+    invariant every tried in 0..index {
+      if is_in_scope(fare.upgrades[tried].scope, ride) {
+        best is some(fit) and fit.price <= fare.upgrades[tried].price
+      }
     }
 
     if best is some(fit) and fit.price <= upgrade.price { continue }
@@ -61,6 +79,12 @@ fn buy(fares: [Fare], rides: [Travel], index: Size, at: Size) -> Cover? {
     is_valid_cover(fares, rides, cover, at) and cover.fare == index and cover.bought_on == at
   }
 
+  claim every other: Cover {
+    if is_valid_cover(fares, rides, other, at) and other.fare == index and other.bought_on == at {
+      result is some(cover) and cover.amount <= other.amount
+    }
+  }
+
   fit = try cheapest_fit(fares[index], rides[at])
   Cover {
     fare: index,
@@ -75,6 +99,12 @@ fn reuse(fares: [Fare], rides: [Travel], bought: Cover, at: Size) -> Cover? {
   require bought.fare < fares.size, bought.bought_on < at < rides.size
   claim if result is some(cover) {
     is_valid_cover(fares, rides, cover, at) and is_same_purchase(cover, bought)
+  }
+
+  claim every other: Cover {
+    if is_valid_cover(fares, rides, other, at) and is_same_purchase(other, bought) {
+      result is some(cover) and cover.amount <= other.amount
+    }
   }
 
   held = fares[bought.fare]
@@ -114,6 +144,8 @@ fn purchases(fares: [Fare], rides: [Travel], separate: [Cover], at: Size) -> Lis
     is_offer(fares, rides, separate, offer.covers, at) and is_tallied(offer, at + 1)
   }
 
+  claim purchases_are_matched(fares, rides, separate, result, at, fares.size)
+
   var drafts = List<Draft>()
   spent = separate[..at].sum(cover => cover.amount)
   for index in 0..fares.size {
@@ -121,9 +153,13 @@ fn purchases(fares: [Fare], rides: [Travel], separate: [Cover], at: Size) -> Lis
       is_offer(fares, rides, separate, offer.covers, at) and is_tallied(offer, at + 1)
     }
 
+    invariant purchases_are_matched(fares, rides, separate, drafts, at, index)
+
     bought = buy(fares, rides, index, at) else continue
     covers = with_purchase(fares, rides, separate, bought)
+    spec offered = covers
     keep(edit drafts, Draft { covers, spent: spent + bought.amount }, at + 1)
+    proof purchase_is_matched(fares, rides, separate, drafts, offered, at)
   }
 
   drafts
@@ -135,12 +171,15 @@ fn with_purchase(fares: [Fare], rides: [Travel], separate: [Cover], bought: Cove
     is_valid_cover(fares, rides, bought, bought.bought_on)
   claim is_offer(fares, rides, separate, result, bought.bought_on)
   claim result[bought.bought_on] == bought
+  claim is_best_use(fares, rides, result, bought, rides.size)
 
   var covers = copy separate
   covers[bought.bought_on] = bought
   for later in bought.bought_on + 1..rides.size {
     invariant is_offer(fares, rides, separate, covers, bought.bought_on)
     invariant covers[bought.bought_on] == bought
+    invariant is_best_use(fares, rides, covers, bought, later)
+    invariant every ride in later..rides.size { covers[ride] == separate[ride] }
 
     cover = reuse(fares, rides, bought, later) else continue
     if cover.amount <= separate[later].amount { covers[later] = cover }
@@ -158,13 +197,18 @@ fn advance(
   at: Size,
 ) -> List<Draft> {
   proved require at < rides.size, is_separate(fares, rides, separate)
-  proved require every draft in drafts { is_draft(fares, rides, draft, at) }
-  claim every draft in result { is_draft(fares, rides, draft, at + 1) }
+  proved require every draft in drafts { is_draft(fares, rides, separate, draft, at) }
+  proved require rivals_are_matched(fares, rides, separate, drafts, at)
+  claim every draft in result { is_draft(fares, rides, separate, draft, at + 1) }
+  claim rivals_are_matched(fares, rides, separate, result, at + 1)
 
   offers = purchases(fares, rides, separate, at)
   var next = List<Draft>()
-  for draft in drafts {
-    invariant every kept in next { is_draft(fares, rides, kept, at + 1) }
+  for index, draft in drafts {
+    invariant every kept in next { is_draft(fares, rides, separate, kept, at + 1) }
+    invariant every done in 0..index {
+      is_continued(next, drafts[done].covers, offers, offers.size, at)
+    }
 
     // This comes first, so that a fare that's already held wins a tie with a new one.
     cover = draft.covers[at]
@@ -172,8 +216,13 @@ fn advance(
       keep(edit next, Draft { ..draft, spent: draft.spent + cover.amount }, at + 1)
     }
 
-    for offer in offers {
-      invariant every kept in next { is_draft(fares, rides, kept, at + 1) }
+    for tried, offer in offers {
+      invariant every kept in next { is_draft(fares, rides, separate, kept, at + 1) }
+      invariant every done in 0..index {
+        is_continued(next, drafts[done].covers, offers, offers.size, at)
+      }
+
+      invariant is_continued(next, draft.covers, offers, tried, at)
 
       merged = draft.merged(offer, at)
       proof merge_is_draft(fares, rides, separate, draft, offer.covers, merged, at)
@@ -181,13 +230,14 @@ fn advance(
     }
   }
 
+  proof rivals_stay_matched(fares, rides, separate, drafts, offers, next, at)
   next
 }
 
 // This draft, if it also buys what `offer` buys on the ride at `at`.
 fn Draft.merged(self, offer: Draft, at: Size) -> Draft {
   proved require at < @covers.size, offer.covers.size == @covers.size
-  claim is_merge(@covers, offer.covers, result.covers, at)
+  claim result.covers == merge(@covers, offer.covers, at)
   claim result.spent == @spent + offer.covers[at].amount
 
   covers = List.filled_by(@covers.size, ride => {
@@ -201,18 +251,41 @@ fn Draft.merged(self, offer: Draft, at: Size) -> Draft {
 
 // Adds a draft unless another is as good, and drops those that it makes needless.
 fn keep(edit drafts: List<Draft>, take draft: Draft, settled: Size) {
+  proved require is_tallied(draft, settled)
+  proved require every other in drafts {
+    is_tallied(other, settled) and other.covers.size == draft.covers.size
+  }
+
   claim every kept in drafts { kept == draft or (old drafts).has(kept) }
+  claim has_match(drafts, draft.covers, settled)
+  claim every rival: List<Cover> {
+    if has_match(old drafts, rival, settled) { has_match(drafts, rival, settled) }
+  }
 
   if drafts.any(other => other.is_as_good_as(draft, settled)) { return }
   drafts.retain(other => not draft.is_as_good_as(other, settled))
+  spec added = draft.covers
+  prove drafts == (old drafts).filter(other => not matches(added, other.covers, settled))
   drafts.push(draft)
+
+  proof matches_itself(added, settled)
+  prove drafts[drafts.size - 1].covers == added
 }
 
 // Whether this draft has saved enough on the first `settled` rides to make up for every later ride
 // that `other` covers for less.
 fn Draft.is_as_good_as(self, other: Draft, settled: Size) -> Bool {
+  proved require is_tallied(self, settled),
+    is_tallied(other, settled),
+    other.covers.size == @covers.size
+  claim result == matches(@covers, other.covers, settled)
+
   var saved = other.spent - @spent
+  proof excess_when_settled(@covers, other.covers, settled, settled)
   for ride in settled..@covers.size {
+    invariant saved == -excess(@covers, other.covers, settled, ride)
+
+    proof excess_grows(@covers, other.covers, settled, ride, @covers.size)
     if saved < 0 { return false }
     saved -= max(@covers[ride].amount - other.covers[ride].amount, 0)
   }

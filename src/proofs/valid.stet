@@ -11,6 +11,12 @@ spec fn is_separate(fares: [Fare], rides: [Travel], covers: [Cover]) -> Bool {
   }
 }
 
+spec fn is_no_dearer(covers: [Cover], separate: [Cover], from: Int) -> Bool {
+  covers.size == separate.size and every ride, cover in covers {
+    if ride >= from { cover.amount <= separate[ride].amount }
+  }
+}
+
 // The covers differ from `separate` only by using the fare that the ride at `at` buys.
 spec fn is_offer(
   fares: [Fare],
@@ -23,6 +29,7 @@ spec fn is_offer(
     and covers.size == rides.size
     and separate.size == rides.size
     and covers[at].bought_on == at
+    and is_no_dearer(covers, separate, at + 1)
     and every ride, cover in covers {
       is_valid_cover(fares, rides, cover, ride)
         and (cover == separate[ride] or is_same_purchase(cover, covers[at]))
@@ -34,22 +41,26 @@ spec fn is_tallied(draft: Draft, settled: Int) -> Bool {
 }
 
 // The draft is a valid plan, and no ride depends on a purchase that may yet be replaced.
-spec fn is_draft(fares: [Fare], rides: [Travel], draft: Draft, settled: Int) -> Bool {
+spec fn is_draft(
+  fares: [Fare],
+  rides: [Travel],
+  separate: [Cover],
+  draft: Draft,
+  settled: Int,
+) -> Bool {
   is_valid_plan(fares, rides, draft.covers)
     and is_tallied(draft, settled)
     and every ride, cover in draft.covers { cover.bought_on < settled or cover.bought_on == ride }
+    and is_no_dearer(draft.covers, separate, settled)
 }
 
-spec fn is_merge(covers: [Cover], offer: [Cover], merged: [Cover], at: Int) -> Bool {
-  merged.size == covers.size and offer.size == covers.size and every ride, cover in merged {
-    cover
-      == if offer[ride].bought_on == at
-          and (ride == at or offer[ride].amount <= covers[ride].amount) {
-            offer[ride]
-          } else {
-            covers[ride]
-          }
-  }
+spec fn merge(covers: [Cover], offer: [Cover], at: Int) -> [Cover] {
+  range_list(0, covers.size).map(ride => {
+    is_taken = ride < offer.size
+      and offer[ride].bought_on == at
+      and (ride == at or offer[ride].amount <= covers[ride].amount)
+    if is_taken { offer[ride] } else { covers[ride] }
+  })
 }
 
 proof fn merge_is_draft(
@@ -62,9 +73,10 @@ proof fn merge_is_draft(
   at: Int,
 ) {
   require is_separate(fares, rides, separate), is_offer(fares, rides, separate, offer, at)
-  require is_draft(fares, rides, draft, at), is_merge(draft.covers, offer, merged.covers, at)
+  require is_draft(fares, rides, separate, draft, at),
+    merged.covers == merge(draft.covers, offer, at)
   require merged.spent == draft.spent + offer[at].amount
-  claim is_draft(fares, rides, merged, at + 1)
+  claim is_draft(fares, rides, separate, merged, at + 1)
 
   prove merged.covers[..at] == draft.covers[..at]
   prove is_tallied(merged, at + 1)

@@ -1,0 +1,45 @@
+// Service days and peak hours, which go by the local clock.
+import json { Json }
+import time { Date, TimeOfDay }
+import zone
+
+pub type Weekday = mon | tue | wed | thu | fri | sat | sun
+
+// Peak hours, from `from` to just before `until`. If `until` is the earlier time, they run past
+// midnight, and `days` are the days on which they begin.
+pub data Peak { days: List<Weekday>, from: TimeOfDay, until: TimeOfDay }
+  where from != until, "must not end at the time that it begins"
+
+pub Peak is Json
+
+// The time from `from` to just before `until`.
+pub data Period { from: Moment, until: Moment }
+
+pub fn Period.has(self, at: Moment) -> Bool { @from <= at < @until }
+
+pub data Calendar { time_zone: zone.Zone, day_starts: TimeOfDay, peaks: List<Peak> }
+
+// Returns none for the last date that there is, whose service day has no end.
+pub fn Calendar.service_day(self, date: Date) -> Period? {
+  Period { from: @start_of(date), until: @start_of(try date.plus_days(1)) }
+}
+
+fn Calendar.start_of(self, date: Date) -> Moment {
+  match @time_zone.to_moment(zone.LocalTime { date, time: @day_starts }) {
+    :unique(start) | :ambiguous(start, _) | :skipped(_, start) => start
+  }
+}
+
+pub fn Calendar.is_peak(self, at: Moment) -> Bool {
+  local = @time_zone.to_local(at)
+  @peaks.any(peak => peak.has(local))
+}
+
+fn Peak.has(self, local: zone.LocalTime) -> Bool {
+  today = local.date.weekday() - 1
+  began_today = @days.has(Weekday.all[today]) and @from <= local.time
+  if @from < @until { return began_today and local.time < @until }
+
+  yesterday = (today + 6) % 7
+  began_today or (@days.has(Weekday.all[yesterday]) and local.time < @until)
+}
