@@ -2,6 +2,8 @@
 import time
 import ./fare { Fare, Price, Scope, Travel, Upgrade, Zones }
 
+pub const sample_json: Str = embed "../examples/tariff.json"
+
 pub fn date(text: Str) -> time.Date { time.Date.parse(text) else panic("that's a date") }
 
 pub fn moment(text: Str) -> Moment { time.parse(text) else panic("that's a timestamp") }

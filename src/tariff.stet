@@ -1,0 +1,147 @@
+// Compiles an operator's tariff, which is written in JSON, into the fares that a rider can buy.
+import json { Json }
+import time { TimeOfDay }
+import tzdata
+import ./calendar { Calendar, Peak }
+import ./fare { Fare, Scope, Travel, Upgrade, Zones, max_price }
+
+// A tariff that has been checked, and can price any ride between its stops.
+pub type Tariff {
+  pub readonly calendar: Calendar,
+  pub readonly stops: Map<Text, Int>,
+  pub readonly all_zones: Zones,
+  pub readonly fares: List<Fare>,
+  pub readonly longest_ride: Duration,
+  pub readonly repeat_window: Duration,
+}
+
+pub data InvalidTariff { reason: Text }
+
+InvalidTariff is Shown {
+  fn text(self) -> Text { @reason }
+}
+
+type Amount = Decimal(2) where 0 <= it.units <= max_price, "must be from 0 to 1000000000"
+type ZonePair = [Int; 2] where it[0] <= it[1], "must give the lower zone first"
+type Name = Text where not it.is_blank(), "can't be blank"
+type RideMinutes = u16 where it > 0
+
+data Source is Json {
+  time_zone: Text,
+  day_starts: TimeOfDay,
+  longest_ride_minutes: RideMinutes,
+  repeat_tap_seconds: u16,
+  stops: Map<Text, Int>,
+  peaks: List<Peak> = [],
+  tickets: List<TicketSource> = [],
+  passes: List<PassSource> = [],
+}
+
+data TicketSource {
+  name: Name,
+  zones: ZonePair,
+  price: Amount,
+  peak_surcharge: Amount = 0,
+  transfer_minutes: u16,
+  upgrades: List<UpgradeSource> = [],
+}
+
+data PassSource {
+  name: Name,
+  zones: ZonePair,
+  price: Amount,
+  off_peak_only: Bool = false,
+  upgrades: List<UpgradeSource> = [],
+}
+
+data UpgradeSource { name: Name, price: Amount, zones: ZonePair? = none, adds_peak: Bool = false }
+
+// Reads and checks a tariff. README.md describes the JSON.
+export fn Tariff.compile(text: [u8]) -> Tariff fails InvalidTariff {
+  source = json.decode_strict<Source>(text) catch problem {
+    fail InvalidTariff { reason: "{problem}" }
+  }
+
+  time_zone = tzdata.load(source.time_zone)
+    else fail InvalidTariff { reason: "there's no time zone named {source.time_zone}" }
+  all_zones = span_of(source.stops.values())
+    else fail InvalidTariff { reason: "there are no stops" }
+  check_names(source)
+
+  fares = source.tickets.flat_map(ticket => ticket.fares()) + source.passes.map(pass => pass.fare())
+
+  // A ride with a missing tap asks the most of a fare, so one that's valid for it will do for any.
+  hardest = Travel { start: Moment.epoch(), zones: all_zones, is_peak: not source.peaks.is_empty() }
+  if not fares.any(each => can_cover(each, hardest)) {
+    fail InvalidTariff { reason: "no fare covers {all_zones} at all hours" }
+  }
+
+  Tariff {
+    calendar: Calendar { time_zone, day_starts: source.day_starts, peaks: source.peaks },
+    stops: source.stops,
+    all_zones,
+    fares,
+    longest_ride: 1m * source.longest_ride_minutes,
+    repeat_window: 1s * source.repeat_tap_seconds,
+  }
+}
+
+fn span_of(zones: [Int]) -> Zones? { Zones { low: try zones.min(), high: try zones.max() } }
+
+fn zones_of(pair: ZonePair) -> Zones { Zones { low: pair[0], high: pair[1] } }
+
+fn can_cover(held: Fare, ride: Travel) -> Bool {
+  held.scope.allows(ride) or held.upgrades.any(upgrade => upgrade.scope.allows(ride))
+}
+
+// A bill tells fares apart by their names.
+fn check_names(source: Source) {
+  var seen = Set<Text>()
+  for name in source.tickets.map(ticket => ticket.name) + source.passes.map(pass => pass.name) {
+    if seen.has(name) { fail InvalidTariff { reason: "two fares are named {name}" } }
+    seen.add(name)
+  }
+}
+
+fn TicketSource.fares(self) -> List<Fare> {
+  any_time = @fare(allows_peak: true)
+  if @peak_surcharge == 0 { [any_time] } else { [@fare(allows_peak: false), any_time] }
+}
+
+fn TicketSource.fare(self, allows_peak: Bool) -> Fare {
+  scope = Scope { zones: zones_of(@zones), allows_peak }
+  Fare {
+    name: @name,
+    kind: :ticket(1m * @transfer_minutes),
+    scope,
+    base_price: @price.units,
+    peak_surcharge: if allows_peak { @peak_surcharge.units } else { 0 },
+    upgrades: @upgrades.map(upgrade => upgrade.on_top_of(scope)),
+  }
+}
+
+fn PassSource.fare(self) -> Fare {
+  scope = Scope { zones: zones_of(@zones), allows_peak: not @off_peak_only }
+  Fare {
+    name: @name,
+    kind: :day_pass,
+    scope,
+    base_price: @price.units,
+    upgrades: @upgrades.map(upgrade => upgrade.on_top_of(scope)),
+  }
+}
+
+fn UpgradeSource.on_top_of(self, base: Scope) -> Upgrade {
+  zones = @zones.map(zones_of) else base.zones
+
+  // An author who lists just the added zones would get an upgrade that no ride out to them can use.
+  if not zones.includes(base.zones) {
+    fail InvalidTariff { reason: "the upgrade {@name} has to include its fare's {base.zones}" }
+  }
+
+  Upgrade {
+    name: @name,
+    price: @price.units,
+    scope: Scope { zones, allows_peak: base.allows_peak or @adds_peak },
+  }
+}
