@@ -1,5 +1,6 @@
 // Short ways for tests to write times, fares and rides.
 import time
+import ./taps { Tap }
 import ./fare { Fare, Price, Scope, Travel, Upgrade, Zones }
 
 pub const sample_json: Str = embed "../examples/tariff.json"
@@ -29,3 +30,11 @@ pub fn day_pass(price: Price, valid_in: Scope) -> Fare {
 pub fn with_upgrade(base: Fare, price: Price, valid_in: Scope) -> Fare {
   Fare { ..base, upgrades: base.upgrades + [Upgrade { name: "upgrade", price, scope: valid_in }] }
 }
+
+// A local time on Monday 4 January 2027, in the sample tariff's time zone.
+pub fn monday(clock: Str) -> Moment {
+  date("2027-01-04").at(time.TimeOfDay.parse(clock) else panic("that's a time")) - 1h
+}
+
+pub fn tap_in(clock: Str, stop: Str) -> Tap { Tap { at: monday(clock), kind: :entry, stop } }
+pub fn tap_out(clock: Str, stop: Str) -> Tap { Tap { at: monday(clock), kind: :exit, stop } }

@@ -1,0 +1,96 @@
+// Turns a card's taps into rides.
+import ./fare { Travel, Zones }
+import ./tariff { Tariff }
+
+pub type TapKind = entry | exit
+pub data Tap { at: Moment, kind: TapKind, stop: Text }
+
+// A ride has at least one of its two taps.
+pub data Ride { entry: Tap?, exit: Tap?, travel: Travel }
+
+// At the same instant an exit comes before an entry, as it does when a rider changes trains.
+fn Tap.is_before(self, other: Tap) -> Bool {
+  (@at, @kind is :entry, @stop[..]) < (other.at, other.kind is :entry, other.stop[..])
+}
+
+// The taps in order of time, with each one once.
+pub fn in_order(taps: [Tap]) -> List<Tap> {
+  var ordered = copy taps
+  ordered.sort_with((a, b) => a.is_before(b))
+  ordered.dedup()
+  ordered
+}
+
+// The taps have to be in order, and at the tariff's stops.
+pub fn rides_of(tariff: Tariff, ordered: [Tap]) -> List<Ride> {
+  taps = without_repeats(ordered, tariff.repeat_window)
+  var rides = List<Ride>(), at: Size = 0
+  while at < taps.size {
+    if is_pair(taps, at, tariff.longest_ride) {
+      rides.push(whole_ride(tariff, taps[at], taps[at + 1]))
+      at += 2
+    } else if is_instant_pair(taps, at) and not is_pair(taps, at + 1, tariff.longest_ride) {
+      rides.push(whole_ride(tariff, taps[at + 1], taps[at]))
+      at += 2
+    } else {
+      rides.push(partial_ride(tariff, taps[at]))
+      at += 1
+    }
+  }
+
+  rides
+}
+
+// A rider who taps twice at one gate would otherwise pay for a second ride, with a missing tap.
+fn without_repeats(ordered: [Tap], window: Duration) -> List<Tap> {
+  var kept = List<Tap>()
+  for at, tap in ordered {
+    if at == 0 or not tap.repeats(ordered[at - 1], window) { kept.push(tap) }
+  }
+
+  kept
+}
+
+fn Tap.repeats(self, previous: Tap, window: Duration) -> Bool {
+  @kind == previous.kind and @stop == previous.stop and @at - previous.at <= window
+}
+
+// Whether the tap at `at` is an entry, and the next is its exit.
+fn is_pair(taps: [Tap], at: Size, longest_ride: Duration) -> Bool {
+  taps[at..] is [first, second, ..]
+    and first.kind is :entry
+    and second.kind is :exit
+    and second.at - first.at <= longest_ride
+}
+
+// A ride that ends within one tick of the readers' clock has its exit sorted before its entry.
+fn is_instant_pair(taps: [Tap], at: Size) -> Bool {
+  taps[at..] is [first, second, ..]
+    and first.kind is :exit
+    and second.kind is :entry
+    and second.at == first.at
+}
+
+fn whole_ride(tariff: Tariff, entry: Tap, exit: Tap) -> Ride {
+  from = zone_of(tariff, entry)
+  to = zone_of(tariff, exit)
+  zones = Zones { low: min(from, to), high: max(from, to) }
+  Ride { entry, exit, travel: travel_at(tariff, entry.at, zones) }
+}
+
+// The other end of the ride could be anywhere, so its fare has to be valid everywhere.
+fn partial_ride(tariff: Tariff, tap: Tap) -> Ride {
+  travel = travel_at(tariff, tap.at, tariff.all_zones)
+  match tap.kind {
+    :entry => Ride { entry: tap, exit: none, travel }
+    :exit => Ride { entry: none, exit: tap, travel }
+  }
+}
+
+fn travel_at(tariff: Tariff, start: Moment, zones: Zones) -> Travel {
+  Travel { start, zones, is_peak: tariff.calendar.is_peak(start) }
+}
+
+fn zone_of(tariff: Tariff, tap: Tap) -> Int {
+  tariff.stops.get(tap.stop) else panic("a tap at an unknown stop is refused before this")
+}
