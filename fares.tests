@@ -82,3 +82,37 @@ test "a repeated entry just inside the window doesn't hide an exit from both day
   taps = [tap_in("01:29", "Central"), tap_in("01:30", "Central"), tap_out("04:00", "Harbor")]
   expect amounts(taps) == [450]
 }
+
+fn explanations(taps: [Tap]) -> Text {
+  bill_for(taps).charges.map(charge => charge.explanation).join("\n")
+}
+
+test "a ticket, its surcharge and a transfer are explained" {
+  taps = ride("06:10", "Central", "Museum")
+    + ride("06:50", "Museum", "Harbor")
+    + ride("17:00", "Museum", "Central")
+  expect explanations(taps) == """
+    06:10 Central to Museum (zone 1, off-peak): bought the City ticket for 3.00 plus a peak surcharge of 0.60 for a later ride, to cover 2 rides.
+    06:50 Museum to Harbor (zones 1-2, peak): transfer on the City ticket from 06:10.
+    17:00 Museum to Central (zone 1, peak): bought the Center ticket for 2.00 plus a peak surcharge of 0.50.
+    """
+}
+
+test "a pass and its upgrade are explained" {
+  taps = ride("10:00", "Harbor", "Central")
+    + ride("13:00", "Central", "University")
+    + ride("17:00", "University", "Museum")
+  expect amounts(taps) == [600, 0, 150]
+  expect explanations(taps) == """
+    10:00 Harbor to Central (zones 1-2, off-peak): bought the Off-peak pass for 6.00, to cover 3 rides.
+    13:00 Central to University (zones 1-2, off-peak): covered by the Off-peak pass from 10:00.
+    17:00 University to Museum (zones 1-2, peak): covered by the Off-peak pass from 10:00. Added the Peak step-up for 1.50.
+    """
+}
+
+test "missing taps are explained" {
+  expect explanations([tap_in("10:00", "Central"), tap_out("20:00", "Harbor")]) == """
+    10:00 from Central with no exit tap (counted as zones 1-3, off-peak): bought the Region ticket for 4.50.
+    20:00 to Harbor with no entry tap (counted as zones 1-3, off-peak): bought the Region ticket for 4.50.
+    """
+}

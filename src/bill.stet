@@ -1,4 +1,5 @@
 // Sets a plan out as the fares that were bought, and a charge for each ride.
+import ./explain
 import ./fare { Fare, Upgrade }
 import ./plan { Cover }
 import ./taps { Ride }
@@ -13,7 +14,7 @@ pub data Purchase { fare: Fare, first_used: Moment, rides: List<Size> }
 
 // A ride pays for its upgrade, and for its fare if it's the first to use that. `purchase` is a
 // position in the bill's purchases.
-pub data Charge { ride: Ride, purchase: Size, upgrade: Upgrade?, amount: Int }
+pub data Charge { ride: Ride, purchase: Size, upgrade: Upgrade?, amount: Int, explanation: Text }
 
 pub fn itemize(tariff: Tariff, rides: [Ride], covers: [Cover]) -> Bill {
   var purchases = List<Purchase>(), charges = List<Charge>()
@@ -31,7 +32,8 @@ pub fn itemize(tariff: Tariff, rides: [Ride], covers: [Cover]) -> Bill {
     }
 
     upgrade: Upgrade? = cover.upgrade.map(index => held.upgrades[index])
-    charges.push(Charge { ride, purchase, upgrade, amount: cover.amount })
+    explanation = explain.explanation(tariff.calendar, ride, purchases[purchase], is_first, upgrade)
+    charges.push(Charge { ride, purchase, upgrade, amount: cover.amount, explanation })
   }
 
   Bill { total: covers.sum(cover => cover.amount), purchases, charges }

@@ -30,6 +30,8 @@ fn Calendar.start_of(self, date: Date) -> Moment {
   }
 }
 
+pub fn Calendar.clock_time(self, at: Moment) -> Text { @time_zone.format("%H:%M", at) }
+
 pub fn Calendar.is_peak(self, at: Moment) -> Bool {
   local = @time_zone.to_local(at)
   @peaks.any(peak => peak.has(local))
