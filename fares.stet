@@ -1,9 +1,10 @@
 // Finds the cheapest valid way to charge a day of a rider's taps, and explains each charge.
 import time { Date }
-import ./src/bill { Bill, itemize }
+import ./src/bill { Bill, is_covered, itemize, list_price }
+import ./src/plan { is_cheapest, is_in_scope, pass_is_a_rival }
 import ./src/calendar { Period }
 import ./src/search { cheapest_plan }
-import ./src/taps { Tap, in_order, rides_of }
+import ./src/taps { Ride, Tap, in_order, rides_of }
 import ./src/tariff { Tariff }
 
 // Why a day's taps can't be priced.
@@ -34,10 +35,54 @@ export fn tap_window(tariff: Tariff, date: Date) -> Period fails Refusal {
 // Prices the rides that start on one service day. Pass all of one card's taps in `tap_window`, in
 // any order.
 export fn price_day(tariff: Tariff, date: Date, taps: [Tap]) -> Bill fails Refusal {
-  price_in_order(tariff, date, in_order(taps))
+  // Every ride is covered by one of the tariff's fares, which is valid for its zones and time.
+  claim if succeeds {
+    every charge in result.charges { is_covered(result.purchases, charge) }
+  }
+
+  claim if succeeds {
+    every bought in result.purchases { tariff.fares.has(bought.fare) }
+  }
+
+  // The charges add up to the total, which pays for each fare and upgrade once.
+  claim if succeeds { result.total == result.charges.sum(charge => charge.amount) }
+  claim if succeeds { result.total == list_price(result.purchases, result.charges) }
+  claim if succeeds {
+    every charge in result.charges { charge.amount >= 0 }
+  }
+
+  // No choice of fares costs less, and so no pass that covers all the rides does.
+  claim if succeeds {
+    is_cheapest(tariff.fares, result.charges.map(charge => charge.ride.travel), result.total)
+  }
+
+  claim if succeeds {
+    every pass in tariff.fares {
+      if pass.kind is :day_pass
+          and every charge in result.charges { is_in_scope(pass.scope, charge.ride.travel) } {
+        result.total <= pass.base_price + pass.peak_surcharge
+      }
+    }
+  }
+
+  rides = rides_on(tariff, date, in_order(taps))
+  travels = rides.map(ride => ride.travel)
+  owed = itemize(tariff, rides, cheapest_plan(tariff.fares, travels))
+
+  prove owed.charges.map(charge => charge.ride.travel) == travels
+  prove every index, pass in tariff.fares {
+    if pass.kind is :day_pass and every travel in travels { is_in_scope(pass.scope, travel) } {
+      owed.total <= pass.base_price + pass.peak_surcharge
+    }
+  } by {
+    pass_is_a_rival(tariff.fares, travels, owed.total, index)
+  }
+
+  owed
 }
 
-fn price_in_order(tariff: Tariff, date: Date, taps: [Tap]) -> Bill fails Refusal {
+// The rides that start on this service day. The taps have to be in order.
+fn rides_on(tariff: Tariff, date: Date, taps: [Tap]) -> List<Ride> fails Refusal {
   window = tap_window(tariff, date)
   for tap in taps {
     if not tariff.stops.has(tap.stop) { fail :unknown_stop(tap.stop) }
@@ -47,8 +92,7 @@ fn price_in_order(tariff: Tariff, date: Date, taps: [Tap]) -> Bill fails Refusal
   }
 
   day = service_day(tariff, date)
-  rides = rides_of(tariff, taps).filter(ride => day.has(ride.travel.start))
-  itemize(tariff, rides, cheapest_plan(tariff.fares, rides.map(ride => ride.travel)))
+  rides_of(tariff, taps).filter(ride => day.has(ride.travel.start))
 }
 
 fn service_day(tariff: Tariff, date: Date) -> Period fails Refusal {

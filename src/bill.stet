@@ -1,7 +1,7 @@
 // Sets a plan out as the fares that were bought, and a charge for each ride.
 import ./explain
 import ./fare { Fare, Upgrade }
-import ./plan { Cover }
+import ./plan { Cover, cost_of, is_in_scope, is_valid_plan }
 import ./taps { Ride }
 import ./tariff { Tariff }
 
@@ -16,9 +16,54 @@ pub data Purchase { fare: Fare, first_used: Moment, rides: List<Size> }
 // position in the bill's purchases.
 pub data Charge { ride: Ride, purchase: Size, upgrade: Upgrade?, amount: Int, explanation: Text }
 
+// The charge names one of the purchases, which is valid for its ride's zones and time, perhaps with
+// an upgrade that its fare offers.
+pub spec fn is_covered(purchases: [Purchase], charge: Charge) -> Bool {
+  bought = purchases.get(charge.purchase) else return false
+  travel = charge.ride.travel
+  is_in_time = if bought.fare.kind is :ticket(window) {
+    bought.first_used <= travel.start and travel.start - bought.first_used <= window
+  }
+
+  is_in_time and match charge.upgrade {
+    some(upgrade) => bought.fare.upgrades.has(upgrade) and is_in_scope(upgrade.scope, travel)
+    none => is_in_scope(bought.fare.scope, travel)
+  }
+}
+
+// What all the fares and upgrades cost, counting each once.
+pub spec fn list_price(purchases: [Purchase], charges: [Charge]) -> Int {
+  purchases.sum(bought => bought.fare.base_price + bought.fare.peak_surcharge)
+    + charges.sum(charge => charge.upgrade?.price else 0)
+}
+
 pub fn itemize(tariff: Tariff, rides: [Ride], covers: [Cover]) -> Bill {
+  proved require is_valid_plan(tariff.fares, rides.map(ride => ride.travel), covers)
+  claim result.charges.map(charge => charge.ride) == rides
+  claim every charge in result.charges {
+    is_covered(result.purchases, charge) and charge.amount >= 0
+  }
+
+  claim every bought in result.purchases { tariff.fares.has(bought.fare) }
+  claim result.total == cost_of(covers)
+  claim result.total == result.charges.sum(charge => charge.amount)
+  claim result.total == list_price(result.purchases, result.charges)
+
   var purchases = List<Purchase>(), charges = List<Charge>()
   for at, cover in covers {
+    invariant charges.size == at
+    invariant every done, charge in charges {
+      charge.ride == rides[done]
+        and charge.amount >= 0
+        and is_covered(purchases, charge)
+        and purchases[charge.purchase].fare == tariff.fares[covers[done].fare]
+        and purchases[charge.purchase].first_used == rides[covers[done].bought_on].travel.start
+    }
+
+    invariant every bought in purchases { tariff.fares.has(bought.fare) }
+    invariant charges.sum(charge => charge.amount) == cost_of(covers[..at])
+    invariant list_price(purchases, charges) == cost_of(covers[..at])
+
     ride = rides[at]
     held = tariff.fares[cover.fare]
     is_first = cover.bought_on == at

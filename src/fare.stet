@@ -35,8 +35,10 @@ pub fn Scope.allows(self, travel: Travel) -> Bool {
 // An add-on that gives a fare a wider scope for one ride.
 pub data Upgrade { name: Text, price: Price, scope: Scope }
 
-// A ticket holds its transfer window.
-pub type Kind = ticket(Duration) | day_pass
+// How long after a ticket's first entry another ride may start on it.
+pub type TransferWindow = Duration where it >= 0s
+
+pub type Kind = ticket(TransferWindow) | day_pass
 
 // A ticket with a peak surcharge is two Fares: one for off-peak rides, and one for any time.
 pub data Fare {

@@ -65,3 +65,23 @@ pub spec fn is_cheapest(fares: [Fare], rides: [Travel], total: Int) -> Bool {
     if is_valid_plan(fares, rides, rival) { total <= cost_of(rival) }
   }
 }
+
+// Buying one pass on the first ride is among the plans that the cheapest has to beat.
+pub proof fn pass_is_a_rival(fares: [Fare], rides: [Travel], total: Int, index: Size) {
+  require is_cheapest(fares, rides, total), index < fares.size, rides.size <= 1 << 48
+  require fares[index].kind is :day_pass,
+    every ride in rides { is_in_scope(fares[index].scope, ride) }
+  claim total <= fares[index].base_price + fares[index].peak_surcharge
+
+  spec price = fares[index].base_price + fares[index].peak_surcharge
+  spec rival = range_list(0, rides.size).map(at => Cover {
+    fare: index,
+    bought_on: 0,
+    upgrade: none,
+    amount: if at == 0 { price } else { 0 },
+  })
+
+  prove is_valid_plan(fares, rides, rival)
+  prove every count in 1..rides.size + 1 { cost_of(rival[..count]) == price }
+  prove cost_of(rival) <= price
+}
