@@ -4,7 +4,9 @@ import ./src/bill { Bill, is_covered, itemize, list_price }
 import ./src/plan { is_cheapest, is_in_scope, pass_is_a_rival }
 import ./src/calendar { Period }
 import ./src/search { cheapest_plan }
-import ./src/taps { Ride, Tap, in_order, rides_of }
+import ./src/taps {
+  Ride, Tap, in_order, is_in_time_order, is_tapped, only_one_order, rides_of, start_in_order,
+}
 import ./src/tariff { Tariff }
 
 // Why a day's taps can't be priced.
@@ -35,6 +37,15 @@ export fn tap_window(tariff: Tariff, date: Date) -> Period fails Refusal {
 // Prices the rides that start on one service day. Pass all of one card's taps in `tap_window`, in
 // any order.
 export fn price_day(tariff: Tariff, date: Date, taps: [Tap]) -> Bill fails Refusal {
+  claim succeeds == is_acceptable(tariff, date, taps)
+
+  // Only rides that were tapped for are charged, in order of time.
+  claim if succeeds {
+    every charge in result.charges { is_tapped(tariff, taps, charge.ride) }
+  }
+
+  claim if succeeds { start_in_order(result.charges.map(charge => charge.ride)) }
+
   // Every ride is covered by one of the tariff's fares, which is valid for its zones and time.
   claim if succeeds {
     every charge in result.charges { is_covered(result.purchases, charge) }
@@ -81,8 +92,28 @@ export fn price_day(tariff: Tariff, date: Date, taps: [Tap]) -> Bill fails Refus
   owed
 }
 
-// The rides that start on this service day. The taps have to be in order.
+// Two uploads with the same taps, in any order and any number of times, get the same bill.
+pub proof fn upload_order_is_ignored(tariff: Tariff, date: Date, a: [Tap], b: [Tap]) {
+  require every tap in a { b.has(tap) }, every tap in b { a.has(tap) }
+  claim if price_day(tariff, date, a) returns owed { price_day(tariff, date, b) == owed }
+
+  only_one_order(a, b)
+}
+
+spec fn is_acceptable(tariff: Tariff, date: Date, taps: [Tap]) -> Bool {
+  tap_window(tariff, date) returns window and every tap in taps {
+    tariff.stops.has(tap.stop) and window.from <= tap.at < window.until
+  }
+}
+
+// The rides that start on this service day.
 fn rides_on(tariff: Tariff, date: Date, taps: [Tap]) -> List<Ride> fails Refusal {
+  proved require is_in_time_order(taps)
+  claim succeeds == is_acceptable(tariff, date, taps)
+  claim if succeeds {
+    start_in_order(result) and every ride in result { is_tapped(tariff, taps, ride) }
+  }
+
   window = tap_window(tariff, date)
   for tap in taps {
     if not tariff.stops.has(tap.stop) { fail :unknown_stop(tap.stop) }

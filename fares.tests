@@ -116,3 +116,11 @@ test "missing taps are explained" {
     20:00 to Harbor with no entry tap (counted as zones 1-3, off-peak): bought the Region ticket for 4.50.
     """
 }
+
+test "taps that arrive backwards, or twice, give the same bill" {
+  taps = ride("08:00", "Central", "Harbor")
+    + ride("08:10", "Harbor", "Airport")
+    + [tap_in("17:00", "Airport"), tap_in("17:00", "Harbor")]
+  expect bill_for(taps.reversed()) == bill_for(taps)
+  expect bill_for(taps.reversed() + taps) == bill_for(taps)
+}

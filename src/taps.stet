@@ -13,19 +13,67 @@ fn Tap.is_before(self, other: Tap) -> Bool {
   (@at, @kind is :entry, @stop[..]) < (other.at, other.kind is :entry, other.stop[..])
 }
 
+pub spec fn is_in_time_order(taps: [Tap]) -> Bool {
+  every later, tap in taps {
+    every earlier in 0..later { taps[earlier].at <= tap.at }
+  }
+}
+
+pub spec fn start_in_order(rides: [Ride]) -> Bool {
+  every later, ride in rides {
+    every earlier in 0..later { rides[earlier].travel.start <= ride.travel.start }
+  }
+}
+
 // The taps in order of time, with each one once.
 pub fn in_order(taps: [Tap]) -> List<Tap> {
+  claim result.strictly_sorted((a, b) => a.is_before(b)), is_in_time_order(result)
+  claim every tap in taps { result.has(tap) }
+  claim every tap in result { taps.has(tap) }
+
   var ordered = copy taps
   ordered.sort_with((a, b) => a.is_before(b))
   ordered.dedup()
   ordered
 }
 
+pub proof fn only_one_order(a: [Tap], b: [Tap]) {
+  require every tap in a { b.has(tap) }, every tap in b { a.has(tap) }
+  claim in_order(a) == in_order(b)
+
+  same_members_sorted(in_order(a), in_order(b), (x, y) => x.is_before(y))
+}
+
+// The ride is made of some of these taps. It starts at its first one, and has the zones between its
+// stops, or all zones if a tap is missing.
+pub spec fn is_tapped(tariff: Tariff, taps: [Tap], ride: Ride) -> Bool {
+  first = (ride.entry else ride.exit) else return false
+  if ride.entry is some(tap) and not (tap.kind is :entry and taps.has(tap)) { return false }
+  if ride.exit is some(tap) and not (tap.kind is :exit and taps.has(tap)) { return false }
+  if ride.travel.start != first.at { return false }
+
+  zones = ride.travel.zones
+  (some(entry), some(exit)) = (ride.entry, ride.exit) else return zones == tariff.all_zones
+  from = tariff.stops.get(entry.stop) else return false
+  to = tariff.stops.get(exit.stop) else return false
+  (zones.low == from and zones.high == to) or (zones.low == to and zones.high == from)
+}
+
 // The taps have to be in order, and at the tariff's stops.
 pub fn rides_of(tariff: Tariff, ordered: [Tap]) -> List<Ride> {
+  proved require is_in_time_order(ordered)
+  claim every ride in result { is_tapped(tariff, ordered, ride) }
+  claim start_in_order(result)
+
   taps = without_repeats(ordered, tariff.repeat_window)
   var rides = List<Ride>(), at: Size = 0
   while at < taps.size {
+    invariant every ride in rides { is_tapped(tariff, ordered, ride) }
+    invariant start_in_order(rides)
+    invariant if at < taps.size {
+      every ride in rides { ride.travel.start <= taps[at].at }
+    }
+
     if is_pair(taps, at, tariff.longest_ride) {
       rides.push(whole_ride(tariff, taps[at], taps[at + 1]))
       at += 2
@@ -43,6 +91,10 @@ pub fn rides_of(tariff: Tariff, ordered: [Tap]) -> List<Ride> {
 
 // A rider who taps twice at one gate would otherwise pay for a second ride, with a missing tap.
 fn without_repeats(ordered: [Tap], window: Duration) -> List<Tap> {
+  proved require is_in_time_order(ordered)
+  claim is_in_time_order(result)
+  claim every tap in result { ordered.has(tap) }
+
   var kept = List<Tap>()
   for at, tap in ordered {
     if at == 0 or not tap.repeats(ordered[at - 1], window) { kept.push(tap) }
