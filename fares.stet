@@ -12,18 +12,6 @@ import ./src/tariff { Tariff }
 // Why a day's taps can't be priced.
 pub type Refusal = unknown_stop(Text) | tap_outside_day(Moment) | date_out_of_range
 
-Refusal is Shown {
-  fn text(self) -> Text { refusal_message(self) }
-}
-
-export fn refusal_message(refusal: Refusal) -> Text {
-  match refusal {
-    :unknown_stop(stop) => "the tariff has no stop named {stop}"
-    :tap_outside_day(at) => "the tap at {at} is too far from the service day"
-    :date_out_of_range => "the date is out of range"
-  }
-}
-
 // The times of the taps that `price_day` accepts. They reach past both ends of the service day, so
 // that a ride which crosses one isn't mistaken for a ride with a missing tap.
 export fn tap_window(tariff: Tariff, date: Date) -> Period fails Refusal {

@@ -1,0 +1,275 @@
+// Package fares finds the cheapest valid way to charge a day of a rider's taps.
+//
+// All of the pricing is done by the Stet library in lib/. This package only converts values.
+package fares
+
+// Keep every use of C in this file. cgo reports inconsistent definitions for the header's types if
+// two files name them.
+
+// #cgo LDFLAGS: ${SRCDIR}/lib/libfares.a
+// #include <stdlib.h>
+// #include "lib/fares.h"
+import "C"
+
+import (
+	_ "embed"
+	"fmt"
+	"runtime"
+	"time"
+	"unicode/utf8"
+	"unsafe"
+)
+
+// Embedding the archive makes Go's build cache notice when it changes.
+//
+//go:embed lib/libfares.a
+var _ string
+
+// Tariff is a compiled tariff. Any number of goroutines may use one at once, and the garbage
+// collector frees it.
+type Tariff struct{ owner *tariffOwner }
+
+// tariffOwner is separate from Tariff so that a copy of a Tariff keeps the handle alive too.
+type tariffOwner struct{ handle *C.fares_Tariff }
+
+// Compile reads and checks a tariff's JSON.
+func Compile(source []byte) (*Tariff, error) {
+	text := C.fares_Bytes{data: (*C.uint8_t)(unsafe.SliceData(source)), size: C.size_t(len(source))}
+	done, err := call(func(heap *C.fares_Heap, result *C.fares_TariffOrInvalidTariff) C.fares_TryStatus {
+		return C.fares_try_Tariff_compile(heap, text, result)
+	})
+	if err != nil {
+		return nil, err
+	}
+	value := unsafe.Pointer(&done.result.anon0)
+	if done.result.kind != C.fares_TariffOrInvalidTariff_ok {
+		defer done.free()
+		return nil, fmt.Errorf("%w: %s", ErrInvalidTariff, goText(&(*C.fares_InvalidTariff)(value).reason))
+	}
+
+	owner := &tariffOwner{handle: (*C.fares_Tariff)(value)}
+	runtime.AddCleanup(owner, outcome[C.fares_TariffOrInvalidTariff].free, done)
+	return &Tariff{owner}, nil
+}
+
+// TapWindow returns the times of the taps to pass to PriceDay, from `from` to just before `until`.
+// They reach past both ends of the service day, so that a ride which crosses one keeps both taps.
+func (t *Tariff) TapWindow(date Date) (from, until time.Time, err error) {
+	defer runtime.KeepAlive(t.owner)
+	day, err := cDate(date)
+	if err != nil {
+		return from, until, err
+	}
+	done, err := call(func(heap *C.fares_Heap, result *C.fares_PeriodOrRefusal) C.fares_TryStatus {
+		return C.fares_try_tap_window(heap, t.owner.handle, &day, result)
+	})
+	if err != nil {
+		return from, until, err
+	}
+	defer done.free()
+
+	value := unsafe.Pointer(&done.result.anon0)
+	if done.result.kind != C.fares_PeriodOrRefusal_ok {
+		return from, until, goRefusal((*C.fares_Refusal)(value))
+	}
+	window := (*C.fares_Period)(value)
+	return goTime(window.from), goTime(window.until), nil
+}
+
+// PriceDay prices the rides that start on one service day. Pass all of one card's taps in
+// TapWindow, in any order.
+func (t *Tariff) PriceDay(date Date, taps []Tap) (Bill, error) {
+	defer runtime.KeepAlive(t.owner)
+	day, err := cDate(date)
+	if err != nil {
+		return Bill{}, err
+	}
+	var pinner runtime.Pinner
+	defer pinner.Unpin()
+	given, err := cTaps(taps, &pinner)
+	if err != nil {
+		return Bill{}, err
+	}
+	done, err := call(func(heap *C.fares_Heap, result *C.fares_BillOrRefusal) C.fares_TryStatus {
+		return C.fares_try_price_day(heap, t.owner.handle, &day, given, result)
+	})
+	if err != nil {
+		return Bill{}, err
+	}
+	defer done.free()
+
+	value := unsafe.Pointer(&done.result.anon0)
+	if done.result.kind != C.fares_BillOrRefusal_ok {
+		return Bill{}, goRefusal((*C.fares_Refusal)(value))
+	}
+	return goBill((*C.fares_Bill)(value)), nil
+}
+
+// outcome is a call's result, with the heap that holds all that it points to. Both are in C's
+// memory, where they don't move.
+type outcome[R any] struct {
+	heap   *C.fares_Heap
+	result *R
+}
+
+func (o outcome[R]) free() {
+	C.fares_free_heap(o.heap)
+	C.free(unsafe.Pointer(o.heap))
+	C.free(unsafe.Pointer(o.result))
+}
+
+// call gives each call a heap of its own, so that one which panics can't take the tariff with it.
+func call[R any](export func(*C.fares_Heap, *R) C.fares_TryStatus) (outcome[R], error) {
+	// The reason that a call stopped is kept for its thread.
+	runtime.LockOSThread()
+	defer runtime.UnlockOSThread()
+
+	done := outcome[R]{cNew[C.fares_Heap](), cNew[R]()}
+	if export(done.heap, done.result) != C.fares_RETURNED {
+		defer done.free()
+		return outcome[R]{}, fmt.Errorf("the fares library stopped: %s", C.GoString(C.fares_stopped()))
+	}
+	return done, nil
+}
+
+// cNew uses cgo's malloc because, unlike calloc, that never returns nil.
+func cNew[T any]() *T {
+	var zero T
+	block := C.malloc(C.size_t(unsafe.Sizeof(zero)))
+	clear(unsafe.Slice((*byte)(block), unsafe.Sizeof(zero)))
+	return (*T)(block)
+}
+
+func cDate(date Date) (C.fares_Date, error) {
+	normalized := DateOf(time.Date(date.Year, date.Month, date.Day, 0, 0, 0, 0, time.UTC))
+	if date != normalized || date.Year < 0 || date.Year > 9999 {
+		return C.fares_Date{}, fmt.Errorf("%w: %d-%02d-%02d", ErrInvalidDate, date.Year, date.Month, date.Day)
+	}
+	return C.fares_Date{year: C.int64_t(date.Year), month: C.int64_t(date.Month), day: C.int64_t(date.Day)}, nil
+}
+
+var cTapKinds = map[TapKind]C.fares_TapKind{Entry: C.fares_TapKind_entry, Exit: C.fares_TapKind_exit}
+
+// cTaps lends the stops' names to the library until the pinner is unpinned.
+func cTaps(taps []Tap, pinner *runtime.Pinner) (C.fares_TapSlice, error) {
+	converted := make([]C.fares_Tap, len(taps))
+	for i, tap := range taps {
+		kind, ok := cTapKinds[tap.Kind]
+		if !ok {
+			return C.fares_TapSlice{}, fmt.Errorf("%w: %q", ErrInvalidTap, tap.Kind)
+		}
+		if !utf8.ValidString(tap.Stop) {
+			return C.fares_TapSlice{}, unknownStop(tap.Stop)
+		}
+		// No service day is near such a time, and its microseconds could wrap around into one.
+		if year := tap.At.UTC().Year(); year < -1 || year > 10000 {
+			return C.fares_TapSlice{}, tapOutsideDay(tap.At)
+		}
+
+		converted[i] = C.fares_Tap{at: C.fares_Moment(tap.At.UnixMicro()), kind: kind}
+		if tap.Stop != "" {
+			name := unsafe.StringData(tap.Stop)
+			pinner.Pin(name)
+			converted[i].stop = C.fares_Text{data: (*C.char)(unsafe.Pointer(name)), size: C.size_t(len(tap.Stop))}
+		}
+	}
+	return C.fares_TapSlice{data: unsafe.SliceData(converted), size: C.size_t(len(converted))}, nil
+}
+
+func unknownStop(stop string) error {
+	return fmt.Errorf("%w: %q", ErrUnknownStop, stop)
+}
+
+func tapOutsideDay(at time.Time) error {
+	return fmt.Errorf("%w: %s", ErrTapOutsideDay, at.Format(time.RFC3339Nano))
+}
+
+func goRefusal(refusal *C.fares_Refusal) error {
+	value := unsafe.Pointer(&refusal.anon0)
+	switch refusal.kind {
+	case C.fares_Refusal_unknown_stop:
+		return unknownStop(goText((*C.fares_Text)(value)))
+	case C.fares_Refusal_tap_outside_day:
+		return tapOutsideDay(goTime(*(*C.fares_Moment)(value)))
+	case C.fares_Refusal_date_out_of_range:
+		return fmt.Errorf("%w: it's out of range", ErrInvalidDate)
+	}
+	panic("fares: the library has a refusal that this package doesn't know")
+}
+
+func goBill(bill *C.fares_Bill) Bill {
+	return Bill{
+		Total:     Cents(bill.total),
+		Purchases: goList(&bill.purchases.data, bill.purchases.size, goPurchase),
+		Charges:   goList(&bill.charges.data, bill.charges.size, goCharge),
+	}
+}
+
+func goPurchase(purchase *C.fares_Purchase) Purchase {
+	fare := &purchase.fare
+	return Purchase{
+		Name:          goText(&fare.name),
+		IsPass:        fare.kind.kind == C.fares_Kind_day_pass,
+		Zones:         goZones(fare.scope.zones),
+		BasePrice:     Cents(fare.base_price),
+		PeakSurcharge: Cents(fare.peak_surcharge),
+		FirstUsed:     goTime(purchase.first_used),
+		Rides:         goList(&purchase.rides.data, purchase.rides.size, func(at *C.int64_t) int { return int(*at) }),
+	}
+}
+
+func goCharge(charge *C.fares_Charge) Charge {
+	ride := &charge.ride
+	converted := Charge{
+		Ride: Ride{
+			Entry:  goTap(&ride.entry),
+			Exit:   goTap(&ride.exit),
+			Start:  goTime(ride.travel.start),
+			Zones:  goZones(ride.travel.zones),
+			IsPeak: bool(ride.travel.is_peak),
+		},
+		Purchase:    int(charge.purchase),
+		Amount:      Cents(charge.amount),
+		Explanation: goText(&charge.explanation),
+	}
+	if upgrade := &charge.upgrade; upgrade.is_some {
+		converted.Upgrade = &Upgrade{Name: goText(&upgrade.value.name), Price: Cents(upgrade.value.price)}
+	}
+	return converted
+}
+
+func goTap(tap *C.fares_TapOrNone) *Tap {
+	if !tap.is_some {
+		return nil
+	}
+	kind := Entry
+	if tap.value.kind == C.fares_TapKind_exit {
+		kind = Exit
+	}
+	return &Tap{At: goTime(tap.value.at), Kind: kind, Stop: goText(&tap.value.stop)}
+}
+
+func goZones(zones C.fares_Zones) Zones {
+	return Zones{int64(zones.low), int64(zones.high)}
+}
+
+func goTime(at C.fares_Moment) time.Time {
+	return time.UnixMicro(int64(at)).UTC()
+}
+
+// An empty text or list needn't have a valid pointer, so these two never load one into Go.
+
+func goText(text *C.fares_Text) string {
+	if text.size == 0 {
+		return ""
+	}
+	return string(unsafe.Slice((*byte)(unsafe.Pointer(text.data)), text.size))
+}
+
+func goList[From, To any](data **From, size C.size_t, convert func(*From) To) []To {
+	converted := make([]To, size)
+	for i := range converted {
+		converted[i] = convert(&unsafe.Slice(*data, size)[i])
+	}
+	return converted
+}

@@ -1,0 +1,2 @@
+#include "lib/fares_rt.c"
+#include "lib/fares_try.c"

@@ -1,0 +1,94 @@
+package fares
+
+import (
+	"errors"
+	"fmt"
+	"time"
+)
+
+// Test for these with errors.Is.
+var (
+	ErrInvalidTariff = errors.New("invalid tariff")
+	ErrInvalidDate   = errors.New("invalid date")
+	ErrInvalidTap    = errors.New("tap is neither an entry nor an exit")
+	ErrUnknownStop   = errors.New("unknown stop")
+	ErrTapOutsideDay = errors.New("tap is too far from the service day")
+)
+
+// Cents is an amount of money, in hundredths of the tariff's currency.
+type Cents int64
+
+func (c Cents) String() string {
+	if c < 0 {
+		return fmt.Sprintf("-%d.%02d", -(c / 100), -(c % 100))
+	}
+	return fmt.Sprintf("%d.%02d", c/100, c%100)
+}
+
+// Date names a service day by the local date on which it starts.
+type Date struct {
+	Year  int
+	Month time.Month
+	Day   int
+}
+
+// DateOf returns t's date in t's own location.
+func DateOf(t time.Time) Date {
+	return Date{t.Year(), t.Month(), t.Day()}
+}
+
+type TapKind string
+
+const (
+	Entry TapKind = "entry"
+	Exit  TapKind = "exit"
+)
+
+// Tap is one touch of a card on a reader. Its time is kept to the microsecond.
+type Tap struct {
+	At   time.Time
+	Kind TapKind
+	Stop string
+}
+
+// Zones is a run of neighboring zones, with both ends included.
+type Zones struct{ Low, High int64 }
+
+// Bill is what a card owes for one service day. Its times are in UTC.
+type Bill struct {
+	Total     Cents
+	Purchases []Purchase
+	Charges   []Charge // One for each ride, in order of time.
+}
+
+// Purchase is a ticket or a day pass. The rides on one ticket are a journey.
+type Purchase struct {
+	Name          string
+	IsPass        bool
+	Zones         Zones
+	BasePrice     Cents
+	PeakSurcharge Cents
+	FirstUsed     time.Time
+	Rides         []int // Positions in the bill's Charges.
+}
+
+// Charge is what one ride pays: its upgrade, and its fare if it's the first to use that.
+type Charge struct {
+	Ride        Ride
+	Purchase    int      // A position in the bill's Purchases.
+	Upgrade     *Upgrade // Nil if the ride needs none.
+	Amount      Cents
+	Explanation string
+}
+
+type Ride struct {
+	Entry, Exit *Tap // Nil if that tap is missing.
+	Start       time.Time
+	Zones       Zones
+	IsPeak      bool
+}
+
+type Upgrade struct {
+	Name  string
+	Price Cents
+}

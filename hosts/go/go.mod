@@ -1,0 +1,3 @@
+module backoffice
+
+go 1.24
