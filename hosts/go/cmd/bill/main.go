@@ -1,0 +1,99 @@
+// Bill prints each card's bill for one service day, from a log of taps.
+//
+//	bill TARIFF.json YYYY-MM-DD < TAPS.csv
+//
+// Each line of the log has a card, an RFC 3339 time, "entry" or "exit", and a stop. The log may be
+// in any order, and may cover other days too.
+package main
+
+import (
+	"bufio"
+	"encoding/csv"
+	"errors"
+	"fmt"
+	"io"
+	"maps"
+	"os"
+	"slices"
+	"time"
+
+	"backoffice/fares"
+)
+
+func main() {
+	if err := run(os.Args[1:], os.Stdin, os.Stdout); err != nil {
+		fmt.Fprintln(os.Stderr, err)
+		os.Exit(1)
+	}
+}
+
+func run(args []string, log io.Reader, output io.Writer) error {
+	if len(args) != 2 {
+		return errors.New("usage: bill TARIFF.json YYYY-MM-DD < TAPS.csv")
+	}
+	source, err := os.ReadFile(args[0])
+	if err != nil {
+		return err
+	}
+	tariff, err := fares.Compile(source)
+	if err != nil {
+		return err
+	}
+	midnight, err := time.Parse(time.DateOnly, args[1])
+	if err != nil {
+		return err
+	}
+	date := fares.DateOf(midnight)
+	from, until, err := tariff.TapWindow(date)
+	if err != nil {
+		return err
+	}
+	cards, err := readTaps(log, from, until)
+	if err != nil {
+		return err
+	}
+	return printBills(output, tariff, date, cards)
+}
+
+// readTaps returns each card's taps from `from` to just before `until`.
+func readTaps(log io.Reader, from, until time.Time) (map[string][]fares.Tap, error) {
+	reader := csv.NewReader(log)
+	reader.FieldsPerRecord = 4
+	cards := map[string][]fares.Tap{}
+	for {
+		row, err := reader.Read()
+		if err == io.EOF {
+			return cards, nil
+		}
+		if err != nil {
+			return nil, err
+		}
+		card, timestamp, kind, stop := row[0], row[1], row[2], row[3]
+		at, err := time.Parse(time.RFC3339, timestamp)
+		if err != nil {
+			line, _ := reader.FieldPos(1)
+			return nil, fmt.Errorf("line %d: %w", line, err)
+		}
+		if !at.Before(from) && at.Before(until) {
+			cards[card] = append(cards[card], fares.Tap{At: at, Kind: fares.TapKind(kind), Stop: stop})
+		}
+	}
+}
+
+// printBills goes on past a card that can't be priced, and reports all such cards at the end.
+func printBills(output io.Writer, tariff *fares.Tariff, date fares.Date, cards map[string][]fares.Tap) error {
+	buffered := bufio.NewWriter(output)
+	var problems []error
+	for _, card := range slices.Sorted(maps.Keys(cards)) {
+		bill, err := tariff.PriceDay(date, cards[card])
+		if err != nil {
+			problems = append(problems, fmt.Errorf("card %s: %w", card, err))
+			continue
+		}
+		fmt.Fprintf(buffered, "%s owes %v\n", card, bill.Total)
+		for _, charge := range bill.Charges {
+			fmt.Fprintf(buffered, "%6v  %s\n", charge.Amount, charge.Explanation)
+		}
+	}
+	return errors.Join(append(problems, buffered.Flush())...)
+}
