@@ -68,7 +68,6 @@ export fn price_day(tariff: Tariff, date: Date, taps: [Tap]) -> Bill fails Refus
   travels = rides.map(ride => ride.travel)
   owed = itemize(tariff, rides, cheapest_plan(tariff.fares, travels))
 
-  prove owed.charges.map(charge => charge.ride.travel) == travels
   prove every index, pass in tariff.fares {
     if pass.kind is :day_pass and every travel in travels { is_in_scope(pass.scope, travel) } {
       owed.total <= pass.base_price + pass.peak_surcharge

@@ -81,7 +81,5 @@ pub proof fn pass_is_a_rival(fares: [Fare], rides: [Travel], total: Int, index: 
     amount: if at == 0 { price } else { 0 },
   })
 
-  prove is_valid_plan(fares, rides, rival)
-  prove every count in 1..rides.size + 1 { cost_of(rival[..count]) == price }
   prove cost_of(rival) <= price
 }

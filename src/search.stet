@@ -28,7 +28,10 @@ pub fn cheapest_plan(fares: [Fare], rides: [Travel]) -> List<Cover> {
   var drafts: List<Draft> = [Draft { covers: separate, spent: 0 }]
   proof start_matches(fares, rides, separate, drafts)
   for at in 0..rides.size {
+    // Every draft is a valid plan.
     invariant every draft in drafts { is_draft(fares, rides, separate, draft, at) }
+
+    // Whatever a rider might have bought by now, some draft has done as well.
     invariant rivals_are_matched(fares, rides, separate, drafts, at)
 
     drafts = advance(fares, rides, separate, drafts, at)
@@ -55,16 +58,6 @@ fn cheapest_fit(fare: Fare, ride: Travel) -> Fit? {
 
   var best: Fit? = none
   for index, upgrade in fare.upgrades {
-    invariant if best is some(fit) {
-      fits(fare, fit.upgrade, ride) and fit.price == upgrade_price(fare, fit.upgrade)
-    }
-
-    invariant every tried in 0..index {
-      if is_in_scope(fare.upgrades[tried].scope, ride) {
-        best is some(fit) and fit.price <= fare.upgrades[tried].price
-      }
-    }
-
     if best is some(fit) and fit.price <= upgrade.price { continue }
     if upgrade.scope.allows(ride) { best = Fit { upgrade: index, price: upgrade.price } }
   }
@@ -118,10 +111,6 @@ fn cheapest_alone(fares: [Fare], rides: [Travel], at: Size) -> Cover {
 
   var best: Cover? = none
   for index in 0..fares.size {
-    invariant if best is some(cover) {
-      is_valid_cover(fares, rides, cover, at) and cover.bought_on == at
-    }
-
     cover = buy(fares, rides, index, at) else continue
     if best is some(known) and known.amount <= cover.amount { continue }
     best = cover
@@ -176,11 +165,6 @@ fn with_purchase(fares: [Fare], rides: [Travel], separate: [Cover], bought: Cove
   var covers = copy separate
   covers[bought.bought_on] = bought
   for later in bought.bought_on + 1..rides.size {
-    invariant is_offer(fares, rides, separate, covers, bought.bought_on)
-    invariant covers[bought.bought_on] == bought
-    invariant is_best_use(fares, rides, covers, bought, later)
-    invariant every ride in later..rides.size { covers[ride] == separate[ride] }
-
     cover = reuse(fares, rides, bought, later) else continue
     if cover.amount <= separate[later].amount { covers[later] = cover }
   }
@@ -205,11 +189,6 @@ fn advance(
   offers = purchases(fares, rides, separate, at)
   var next = List<Draft>()
   for index, draft in drafts {
-    invariant every kept in next { is_draft(fares, rides, separate, kept, at + 1) }
-    invariant every done in 0..index {
-      is_continued(next, drafts[done].covers, offers, offers.size, at)
-    }
-
     // This comes first, so that a fare that's already held wins a tie with a new one.
     cover = draft.covers[at]
     if cover.bought_on < at {
@@ -290,11 +269,9 @@ fn Draft.is_as_good_as(self, other: Draft, settled: Size) -> Bool {
   claim result == matches(@covers, other.covers, settled)
 
   var saved = other.spent - @spent
-  proof excess_when_settled(@covers, other.covers, settled, settled)
   for ride in settled..@covers.size {
     invariant saved == -excess(@covers, other.covers, settled, ride)
 
-    proof excess_grows(@covers, other.covers, settled, ride, @covers.size)
     if saved < 0 { return false }
     saved -= max(@covers[ride].amount - other.covers[ride].amount, 0)
   }

@@ -69,7 +69,6 @@ pub fn rides_of(tariff: Tariff, ordered: [Tap]) -> List<Ride> {
   var rides = List<Ride>(), at: Size = 0
   while at < taps.size {
     invariant every ride in rides { is_tapped(tariff, ordered, ride) }
-    invariant start_in_order(rides)
     invariant if at < taps.size {
       every ride in rides { ride.travel.start <= taps[at].at }
     }

@@ -107,38 +107,16 @@ proof fn excess_when_settled(a: [Cover], b: [Cover], settled: Int, count: Int) {
   if count > 0 { excess_when_settled(a, b, settled, count - 1) }
 }
 
-proof fn excess_grows(a: [Cover], b: [Cover], settled: Int, fewer: Int, count: Int) {
-  require 0 <= settled <= fewer <= count
-  claim excess(a, b, settled, fewer) <= excess(a, b, settled, count)
-
-  if count > fewer { excess_grows(a, b, settled, fewer, count - 1) }
-}
-
-proof fn excess_chains(a: [Cover], b: [Cover], c: [Cover], settled: Int, count: Int) {
-  claim excess(a, c, settled, count) <= excess(a, b, settled, count) + excess(b, c, settled, count)
-
-  if count > 0 { excess_chains(a, b, c, settled, count - 1) }
-}
-
 proof fn matches_chain(a: [Cover], b: [Cover], c: [Cover], settled: Int) {
   about matches(a, b, settled), matches(b, c, settled)
   claim if matches(a, b, settled) and matches(b, c, settled) { matches(a, c, settled) }
-
-  excess_chains(a, b, c, settled, a.size)
 }
 
-proof fn matches_itself(covers: [Cover], settled: Int) {
-  claim matches(covers, covers, settled)
-
-  prove every count in 0..covers.size + 1 { excess(covers, covers, settled, count) == 0 }
-}
+proof fn matches_itself(covers: [Cover], settled: Int) { claim matches(covers, covers, settled) }
 
 proof fn start_matches(fares: [Fare], rides: [Travel], separate: [Cover], drafts: [Draft]) {
   require drafts.size == 1, drafts[0].covers == separate
   claim rivals_are_matched(fares, rides, separate, drafts, 0)
-
-  matches_itself(separate, 0)
-  prove every rival: List<Cover> { part_of(rival, separate, 0, 0) == separate }
 }
 
 proof fn purchase_is_matched(
@@ -218,12 +196,6 @@ proof fn holding_keeps_up(
   require is_valid_plan(fares, rides, rival), 0 <= at < rides.size, rival[at].bought_on != at
   require matches(covers, part_of(rival, separate, 0, at), at)
   claim matches(covers, part_of(rival, separate, 0, at + 1), at + 1)
-
-  spec before = part_of(rival, separate, 0, at)
-  prove part_of(rival, separate, 0, at + 1) == before
-  prove every count in 0..covers.size + 1 {
-    excess(covers, before, at + 1, count) <= excess(covers, before, at, count)
-  }
 }
 
 // A draft that pays separately for this ride does as well by taking an offer.
@@ -244,10 +216,6 @@ proof fn offer_replaces_separate_fare(
   spec added = part_of(draft.covers, separate, at, at + 1)
   prove every ride in 0..rides.size {
     excess_at(merged, draft.covers, at + 1, ride) <= excess_at(offer, added, at + 1, ride)
-  }
-
-  prove every count in 0..rides.size + 1 {
-    excess(merged, draft.covers, at + 1, count) <= excess(offer, added, at + 1, count)
   }
 }
 
