@@ -13,3 +13,15 @@
 4. My day never costs more than a pass that covers all of its rides.
 5. My bill is the same in whatever order my taps are uploaded, and however many times.
 6. I'm charged only for rides that I tapped for, and for each on one day only.
+
+## Other rules
+- A fare's whole price is charged to the first ride that uses it, even a peak surcharge that only a later ride needs.
+- A transfer window runs from entry to entry, and includes its last instant. A ride may end after it.
+- Peak hours include their start and not their end. They may run past midnight, and their `days` are those on which they begin. There are no holidays.
+- A ride with no entry tap is timed by its exit.
+- Tapping in and then out at one stop is a ride in that stop's zone.
+- An exit and an entry at the same instant are a change of trains, or one ride if neither has another tap to pair with.
+- Each repeated tap is timed from the one before it, so a long run of them counts once.
+- If the clocks skip the time at which a day starts, it starts that much later. If they repeat it, the first counts.
+- One tap at an unknown stop, or outside the tap window, refuses that card's whole day.
+- A tariff is refused if it has an unknown field, two fares with one name, an upgrade that leaves out some of its fare's zones, a price over 1,000,000,000, or a count of minutes or seconds over 65,535.
