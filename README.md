@@ -72,7 +72,7 @@ These hold for any compiled tariff, date and taps, whenever the library's `price
 - A day is refused only for an unknown stop, a tap outside the window, or a date that has no window.
 
 ## What's only tested
-- Compiling the JSON into fares.
+- Compiling the JSON into fares, and working out a date's tap window.
 - Which taps pair up into rides, which day a ride belongs to, whether it's at peak, and that no ride is left off or billed twice.
 - The explanations, and each purchase's list of rides.
 - The Go package and the command.
