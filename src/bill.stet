@@ -1,7 +1,7 @@
 // Sets a plan out as the fares that were bought, and a charge for each ride.
 import ./explain
 import ./fare { Fare, Upgrade }
-import ./plan { Cover, cost_of, is_in_scope, is_valid_plan }
+import ./plan { Cover, cost_of, is_in_scope, is_valid_plan, upgrade_price }
 import ./taps { Ride }
 import ./tariff { Tariff }
 
@@ -37,6 +37,35 @@ pub spec fn list_price(purchases: [Purchase], charges: [Charge]) -> Int {
     + charges.sum(charge => charge.upgrade?.price else 0)
 }
 
+// No charge before the one at `at` names its purchase.
+pub spec fn is_first_use(charges: [Charge], at: Int) -> Bool {
+  0 <= at < charges.size
+    and every earlier in 0..at { charges[earlier].purchase != charges[at].purchase }
+}
+
+// Each ride pays for its own upgrade, and for the whole of its fare if it's the first to use that.
+pub spec fn is_shared_out(purchases: [Purchase], charges: [Charge]) -> Bool {
+  every at, charge in charges {
+    purchases.get(charge.purchase) is some(bought)
+      and charge.amount - (charge.upgrade?.price else 0)
+        == if is_first_use(charges, at) {
+          bought.fare.base_price + bought.fare.peak_surcharge
+        } else {
+          0
+        }
+  }
+}
+
+// The purchase at `index` lists just the charges that name it, in order. There's at least one, and
+// the purchase dates from the first.
+pub spec fn lists_its_rides(bought: Purchase, index: Int, charges: [Charge]) -> Bool {
+  first = bought.rides.first() else return false
+  bought.rides.strictly_sorted((a, b) => a < b)
+    and every at in bought.rides { at < charges.size }
+    and every at, charge in charges { bought.rides.has(at) == (charge.purchase == index) }
+    and bought.first_used == charges[first].ride.travel.start
+}
+
 pub fn itemize(tariff: Tariff, rides: [Ride], covers: [Cover]) -> Bill {
   proved require is_valid_plan(tariff.fares, rides.map(ride => ride.travel), covers)
   claim result.charges.map(charge => charge.ride) == rides
@@ -48,8 +77,11 @@ pub fn itemize(tariff: Tariff, rides: [Ride], covers: [Cover]) -> Bill {
   claim result.total == cost_of(covers)
   claim result.total == result.charges.sum(charge => charge.amount)
   claim result.total == list_price(result.purchases, result.charges)
+  claim is_shared_out(result.purchases, result.charges)
+  claim every index, bought in result.purchases { lists_its_rides(bought, index, result.charges) }
 
   var purchases = List<Purchase>(), charges = List<Charge>()
+  spec var buyers: [Int] = []  // The ride that bought each purchase.
   for at, cover in covers {
     invariant charges.size == at
     invariant every done, charge in charges {
@@ -58,6 +90,21 @@ pub fn itemize(tariff: Tariff, rides: [Ride], covers: [Cover]) -> Bill {
         and is_covered(purchases, charge)
         and purchases[charge.purchase].fare == tariff.fares[covers[done].fare]
         and purchases[charge.purchase].first_used == rides[covers[done].bought_on].travel.start
+    }
+
+    invariant buyers.size == purchases.size
+    invariant every index, buyer in buyers {
+      0 <= buyer < at
+        and covers[buyer].bought_on == buyer
+        and charges[buyer].purchase == index
+        and are_users(purchases[index].rides, covers, buyer)
+    }
+
+    invariant every done, charge in charges { buyers[charge.purchase] == covers[done].bought_on }
+    invariant every done, charge in charges {
+      charge.amount == covers[done].amount
+        and (charge.upgrade?.price else 0)
+          == upgrade_price(tariff.fares[covers[done].fare], covers[done].upgrade)
     }
 
     invariant every bought in purchases { tariff.fares.has(bought.fare) }
@@ -69,6 +116,7 @@ pub fn itemize(tariff: Tariff, rides: [Ride], covers: [Cover]) -> Bill {
     is_first = cover.bought_on == at
     purchase = if is_first { purchases.size } else { charges[cover.bought_on].purchase }
     if is_first {
+      spec buyers = buyers + [at]
       purchases.push(Purchase {
         fare: held,
         first_used: ride.travel.start,
@@ -81,15 +129,26 @@ pub fn itemize(tariff: Tariff, rides: [Ride], covers: [Cover]) -> Bill {
     charges.push(Charge { ride, purchase, upgrade, amount: cover.amount, explanation })
   }
 
+  prove every at, cover in covers { is_first_use(charges, at) == (cover.bought_on == at) }
   Bill { total: covers.sum(cover => cover.amount), purchases, charges }
 }
 
 // The rides that use the fare which one ride bought.
 fn users_of(covers: [Cover], buyer: Size) -> List<Size> {
+  claim are_users(result, covers, buyer)
+
   var rides = List<Size>()
   for at, cover in covers {
+    invariant are_users(rides, covers[..at], buyer)
+
     if cover.bought_on == buyer { rides.push(at) }
   }
 
   rides
+}
+
+spec fn are_users(rides: [Size], covers: [Cover], buyer: Int) -> Bool {
+  rides.strictly_sorted((a, b) => a < b)
+    and every at in rides { at < covers.size }
+    and every at, cover in covers { rides.has(at) == (cover.bought_on == buyer) }
 }
