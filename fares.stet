@@ -1,6 +1,8 @@
 // Finds the cheapest valid way to charge a day of a rider's taps, and explains each charge.
 import time { Date }
-import ./src/bill { Bill, is_covered, is_shared_out, itemize, list_price, lists_its_rides }
+import ./src/bill {
+  Bill, is_covered, is_explained, is_shared_out, itemize, list_price, lists_its_rides,
+}
 import ./src/plan { is_cheapest, is_in_scope, pass_is_a_rival }
 import ./src/calendar { Period }
 import ./src/search { cheapest_plan }
@@ -54,6 +56,11 @@ export fn price_day(tariff: Tariff, date: Date, taps: [Tap]) -> Bill fails Refus
   claim if succeeds { is_shared_out(result.purchases, result.charges) }
   claim if succeeds {
     every index, bought in result.purchases { lists_its_rides(bought, index, result.charges) }
+  }
+
+  // An explanation quotes the prices that its ride pays.
+  claim if succeeds {
+    is_explained(tariff.calendar, result.purchases, result.charges)
   }
 
   // No choice of fares costs less, and so no pass that covers all the rides does.

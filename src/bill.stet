@@ -1,4 +1,5 @@
 // Sets a plan out as the fares that were bought, and a charge for each ride.
+import ./calendar { Calendar }
 import ./explain
 import ./fare { Fare, Upgrade }
 import ./plan { Cover, cost_of, is_in_scope, is_valid_plan, upgrade_price }
@@ -66,6 +67,21 @@ pub spec fn lists_its_rides(bought: Purchase, index: Int, charges: [Charge]) -> 
     and bought.first_used == charges[first].ride.travel.start
 }
 
+// Each explanation is worded from its own charge, and from the purchase that the charge names.
+pub spec fn is_explained(local: Calendar, purchases: [Purchase], charges: [Charge]) -> Bool {
+  every at, charge in charges {
+    purchases.get(charge.purchase) is some(bought)
+      and explain.explains(
+        charge.explanation,
+        local,
+        charge.ride,
+        bought,
+        is_first_use(charges, at),
+        charge.upgrade,
+      )
+  }
+}
+
 pub fn itemize(tariff: Tariff, rides: [Ride], covers: [Cover]) -> Bill {
   proved require is_valid_plan(tariff.fares, rides.map(ride => ride.travel), covers)
   claim result.charges.map(charge => charge.ride) == rides
@@ -79,6 +95,7 @@ pub fn itemize(tariff: Tariff, rides: [Ride], covers: [Cover]) -> Bill {
   claim result.total == list_price(result.purchases, result.charges)
   claim is_shared_out(result.purchases, result.charges)
   claim every index, bought in result.purchases { lists_its_rides(bought, index, result.charges) }
+  claim is_explained(tariff.calendar, result.purchases, result.charges)
 
   var purchases = List<Purchase>(), charges = List<Charge>()
   spec var buyers: [Int] = []  // The ride that bought each purchase.
@@ -90,6 +107,17 @@ pub fn itemize(tariff: Tariff, rides: [Ride], covers: [Cover]) -> Bill {
         and is_covered(purchases, charge)
         and purchases[charge.purchase].fare == tariff.fares[covers[done].fare]
         and purchases[charge.purchase].first_used == rides[covers[done].bought_on].travel.start
+    }
+
+    invariant every done, charge in charges {
+      explain.explains(
+        charge.explanation,
+        tariff.calendar,
+        charge.ride,
+        purchases[charge.purchase],
+        covers[done].bought_on == done,
+        charge.upgrade,
+      )
     }
 
     invariant buyers.size == purchases.size

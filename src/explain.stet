@@ -6,6 +6,49 @@ import ./taps { Ride }
 
 type Money = Decimal(2)
 
+// The text gives the ride's time, its stops, its zones and whether it's at peak. Then it names the
+// fare, and quotes each price that the ride pays and no other.
+pub spec fn explains(
+  text: [u8],
+  local: Calendar,
+  ride: Ride,
+  purchase: Purchase,
+  is_first: Bool,
+  upgrade: Upgrade?,
+) -> Bool {
+  opaque
+
+  heading = "{local.clock_time(ride.travel.start)} " + ride_words(ride) + ": "
+  reason = if is_first { bought_words(purchase, ride) } else { held_words(local, purchase) }
+  added = upgrade else return text == heading + reason + "."
+  text == heading + reason + ". Added the {added.name} for {Money.units(added.price)}."
+}
+
+spec fn ride_words(ride: Ride) -> [u8] {
+  zones = ride.travel.zones
+  hours = if ride.travel.is_peak { "peak" } else { "off-peak" }
+  match (ride.entry, ride.exit) {
+    (some(entry), some(exit)) => "{entry.stop} to {exit.stop} ({zones}, {hours})"
+    (some(entry), none) => "from {entry.stop} with no exit tap (counted as {zones}, {hours})"
+    (none, some(exit)) => "to {exit.stop} with no entry tap (counted as {zones}, {hours})"
+    (none, none) => ""
+  }
+}
+
+spec fn bought_words(purchase: Purchase, ride: Ride) -> [u8] {
+  fare = purchase.fare
+  why = if ride.travel.is_peak { "" } else { " for a later ride" }
+  surcharge = " plus a peak surcharge of {Money.units(fare.peak_surcharge)}{why}"
+  "bought the {fare.name} for {Money.units(fare.base_price)}"
+    + (if fare.peak_surcharge > 0 { surcharge } else { "" })
+    + (if purchase.rides.size > 1 { ", to cover {purchase.rides.size} rides" } else { "" })
+}
+
+spec fn held_words(local: Calendar, purchase: Purchase) -> [u8] {
+  (if purchase.fare.kind is :day_pass { "covered by" } else { "transfer on" })
+    + " the {purchase.fare.name} from {local.clock_time(purchase.first_used)}"
+}
+
 // `is_first` says that this ride pays for the purchase.
 pub fn explanation(
   local: Calendar,
@@ -14,6 +57,8 @@ pub fn explanation(
   is_first: Bool,
   upgrade: Upgrade?,
 ) -> Text {
+  claim explains(result, local, ride, purchase, is_first, upgrade)
+
   reason = if is_first { buying(purchase, ride) } else { reusing(local, purchase) }
   var text = "{local.clock_time(ride.travel.start)} {route(ride)}: {reason}."
   if upgrade is some(added) {
