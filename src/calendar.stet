@@ -32,12 +32,36 @@ fn Calendar.start_of(self, date: Date) -> Moment {
 
 pub fn Calendar.clock_time(self, at: Moment) -> Text { @time_zone.format("%H:%M", at) }
 
+const day_ms = 24 * 60 * 60 * 1000
+
+// On one of its days the peak began, and less than its length has passed since. This counts around
+// the week, so that midnight is no special case.
+spec fn is_during(peak: Peak, local: zone.LocalTime) -> Bool {
+  now = (local.date.weekday() - 1) * day_ms + local.time.ms_since_midnight()
+  length = (peak.until.ms_since_midnight() - peak.from.ms_since_midnight()).floor_mod(day_ms)
+  any day in peak.days {
+    began = Int(day) * day_ms + peak.from.ms_since_midnight()
+    (now - began).floor_mod(7 * day_ms) < length
+  }
+}
+
+// The local clock shows a time within one of the calendar's peaks.
+pub spec fn is_in_peak_hours(calendar: Calendar, at: Moment) -> Bool {
+  opaque
+
+  any peak in calendar.peaks { is_during(peak, calendar.time_zone.to_local(at)) }
+}
+
 pub fn Calendar.is_peak(self, at: Moment) -> Bool {
+  claim result == is_in_peak_hours(self, at)
+
   local = @time_zone.to_local(at)
   @peaks.any(peak => peak.has(local))
 }
 
 fn Peak.has(self, local: zone.LocalTime) -> Bool {
+  claim result == is_during(self, local)
+
   today = local.date.weekday() - 1
   began_today = @days.has(Weekday.all[today]) and @from <= local.time
   if @from < @until { return began_today and local.time < @until }

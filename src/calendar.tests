@@ -53,3 +53,18 @@ test "Sunday's late peak runs into Monday" {
   expect not berlin().is_peak(moment("2027-01-04T01:00:00+01:00"))
   expect not berlin().is_peak(moment("2027-01-04T23:30:00+01:00"))
 }
+
+// The claims and the code both go by the order of Weekday's cases, so only this checks that.
+test "each weekday's name means that day" {
+  named = each(0..7)
+  day = Weekday.from_name(["mon", "tue", "wed", "thu", "fri", "sat", "sun"][named])
+    else panic("that's a weekday")
+  calendar = Calendar {
+    ..berlin(),
+    peaks: [Peak { days: [day], from: clock("07:00"), until: clock("09:00") }],
+  }
+
+  for later in 0..7 {
+    expect calendar.is_peak(moment("2027-01-04T08:00:00+01:00") + 24h * later) == (later == named)
+  }
+}

@@ -1,4 +1,5 @@
 // Turns a card's taps into rides.
+import ./calendar { is_in_peak_hours }
 import ./fare { Travel, Zones }
 import ./tariff { Tariff }
 
@@ -44,13 +45,14 @@ pub proof fn only_one_order(a: [Tap], b: [Tap]) {
   same_members_sorted(in_order(a), in_order(b), (x, y) => x.is_before(y))
 }
 
-// The ride is made of some of these taps. It starts at its first one, and has the zones between its
-// stops, or all zones if a tap is missing.
+// The ride is made of some of these taps. It starts at its first one, and is at peak if that is. It
+// has the zones between its stops, or all zones if a tap is missing.
 pub spec fn is_tapped(tariff: Tariff, taps: [Tap], ride: Ride) -> Bool {
   first = (ride.entry else ride.exit) else return false
   if ride.entry is some(tap) and not (tap.kind is :entry and taps.has(tap)) { return false }
   if ride.exit is some(tap) and not (tap.kind is :exit and taps.has(tap)) { return false }
   if ride.travel.start != first.at { return false }
+  if ride.travel.is_peak != is_in_peak_hours(tariff.calendar, first.at) { return false }
 
   zones = ride.travel.zones
   (some(entry), some(exit)) = (ride.entry, ride.exit) else return zones == tariff.all_zones
