@@ -4,6 +4,7 @@ import time { TimeOfDay }
 import tzdata
 import ./calendar { Calendar, Peak }
 import ./fare { Fare, Scope, Travel, Upgrade, Zones, max_price }
+import ./written { are_written_fares, is_as_written, is_pass, is_ticket, offers_ticket }
 
 // A tariff that has been checked, and can price any ride between its stops.
 pub type Tariff {
@@ -21,12 +22,12 @@ InvalidTariff is Shown {
   fn text(self) -> Text { @reason }
 }
 
-type Amount = Decimal(2) where 0 <= it.units <= max_price, "must be from 0 to 1000000000"
-type ZonePair = [Int; 2] where it[0] <= it[1], "must give the lower zone first"
-type Name = Text where not it.is_blank(), "can't be blank"
-type RideMinutes = u16 where it > 0
+pub type Amount = Decimal(2) where 0 <= it.units <= max_price, "must be from 0 to 1000000000"
+pub type ZonePair = [Int; 2] where it[0] <= it[1], "must give the lower zone first"
+pub type Name = Text where not it.is_blank(), "can't be blank"
+pub type RideMinutes = u16 where it > 0
 
-data Source is Json {
+pub data Source is Json {
   time_zone: Text,
   day_starts: TimeOfDay,
   longest_ride_minutes: RideMinutes,
@@ -37,7 +38,7 @@ data Source is Json {
   passes: List<PassSource> = [],
 }
 
-data TicketSource {
+pub data TicketSource {
   name: Name,
   zones: ZonePair,
   price: Amount,
@@ -46,7 +47,7 @@ data TicketSource {
   upgrades: List<UpgradeSource> = [],
 }
 
-data PassSource {
+pub data PassSource {
   name: Name,
   zones: ZonePair,
   price: Amount,
@@ -54,13 +55,28 @@ data PassSource {
   upgrades: List<UpgradeSource> = [],
 }
 
-data UpgradeSource { name: Name, price: Amount, zones: ZonePair? = none, adds_peak: Bool = false }
+pub data UpgradeSource {
+  name: Name,
+  price: Amount,
+  zones: ZonePair? = none,
+  adds_peak: Bool = false,
+}
 
 // Reads and checks a tariff. README.md describes the JSON.
 export fn Tariff.compile(text: [u8]) -> Tariff fails InvalidTariff {
+  claim if succeeds {
+    json.decode_strict<Source>(text) returns source and is_as_written(result, source)
+  }
+
   source = json.decode_strict<Source>(text) catch problem {
     fail InvalidTariff { reason: "{problem}" }
   }
+
+  Tariff.of(source)
+}
+
+fn Tariff.of(take source: Source) -> Tariff fails InvalidTariff {
+  claim if succeeds { is_as_written(result, old source) }
 
   time_zone = tzdata.load(source.time_zone)
     else fail InvalidTariff { reason: "there's no time zone named {source.time_zone}" }
@@ -68,7 +84,7 @@ export fn Tariff.compile(text: [u8]) -> Tariff fails InvalidTariff {
     else fail InvalidTariff { reason: "there are no stops" }
   check_names(source)
 
-  fares = source.tickets.flat_map(ticket => ticket.fares()) + source.passes.map(pass => pass.fare())
+  fares = source.fares()
 
   // A ride with a missing tap asks the most of a fare, so one that's valid for it will do for any.
   hardest = Travel { start: Moment.epoch(), zones: all_zones, is_peak: not source.peaks.is_empty() }
@@ -103,12 +119,34 @@ fn check_names(source: Source) {
   }
 }
 
+fn Source.fares(self) -> List<Fare> {
+  claim if succeeds { are_written_fares(result, self) }
+
+  tickets = @tickets.flat_map(ticket => ticket.fares())
+  passes = @passes.map(pass => pass.fare())
+  prove every fare in tickets {
+    any ticket in @tickets { is_ticket(fare, ticket) }
+  }
+
+  prove every ticket in @tickets { offers_ticket(tickets, ticket) }
+  prove every at, pass in @passes { is_pass((tickets + passes)[tickets.size + at], pass) }
+  tickets + passes
+}
+
 fn TicketSource.fares(self) -> List<Fare> {
+  claim if succeeds {
+    offers_ticket(result, self) and every fare in result { is_ticket(fare, self) }
+  }
+
   any_time = @fare(allows_peak: true)
   if @peak_surcharge == 0 { [any_time] } else { [@fare(allows_peak: false), any_time] }
 }
 
 fn TicketSource.fare(self, allows_peak: Bool) -> Fare {
+  claim if succeeds {
+    is_ticket(result, self) and result.scope.allows_peak == allows_peak
+  }
+
   scope = Scope { zones: zones_of(@zones), allows_peak }
   Fare {
     name: @name,
@@ -121,6 +159,8 @@ fn TicketSource.fare(self, allows_peak: Bool) -> Fare {
 }
 
 fn PassSource.fare(self) -> Fare {
+  claim if succeeds { is_pass(result, self) }
+
   scope = Scope { zones: zones_of(@zones), allows_peak: not @off_peak_only }
   Fare {
     name: @name,

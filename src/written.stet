@@ -1,0 +1,78 @@
+// Says when a compiled tariff is the one that its operator wrote, and which ones are accepted. It
+// calls none of the code that compiles one, so that the claims don't share a slip with that.
+import tzdata
+import ./fare { Fare, Upgrade, Zones }
+import ./tariff { PassSource, Source, Tariff, TicketSource, UpgradeSource, ZonePair }
+
+pub spec fn is_as_written(tariff: Tariff, source: Source) -> Bool {
+  tzdata.load(source.time_zone) is some(time_zone)
+    and identical(tariff.calendar.time_zone, time_zone)
+    and tariff.calendar.day_starts == source.day_starts
+    and tariff.calendar.peaks == source.peaks
+    and tariff.stops == source.stops
+    and tariff.longest_ride.micros() == source.longest_ride_minutes * 60_000_000
+    and tariff.repeat_window.micros() == source.repeat_tap_seconds * 1_000_000
+    and are_written_fares(tariff.fares, source)
+}
+
+// No fare is made up, and none is left out.
+pub spec fn are_written_fares(fares: [Fare], source: Source) -> Bool {
+  every fare in fares {
+    any ticket in source.tickets { is_ticket(fare, ticket) }
+      or any pass in source.passes { is_pass(fare, pass) }
+  }
+    and every ticket in source.tickets { offers_ticket(fares, ticket) }
+    and every pass in source.passes {
+      any fare in fares { is_pass(fare, pass) }
+    }
+}
+
+// The ticket can be had for any time, and for off-peak rides without its surcharge if it has one.
+pub spec fn offers_ticket(fares: [Fare], ticket: TicketSource) -> Bool {
+  any fare in fares { is_ticket(fare, ticket) and fare.scope.allows_peak }
+    and any fare in fares { is_ticket(fare, ticket) and fare.peak_surcharge == 0 }
+}
+
+// The fare is this ticket. It has the surcharge if it's valid at peak, and only then.
+pub spec fn is_ticket(fare: Fare, ticket: TicketSource) -> Bool {
+  opaque
+
+  fare.name == ticket.name
+    and fare.kind is :ticket(window)
+    and window.micros() == ticket.transfer_minutes * 60_000_000
+    and is_span(fare.scope.zones, ticket.zones)
+    and fare.base_price == ticket.price.units
+    and fare.peak_surcharge
+      == (if fare.scope.allows_peak { ticket.peak_surcharge.units } else { 0 })
+    and has_upgrades(fare, ticket.upgrades)
+}
+
+pub spec fn is_pass(fare: Fare, pass: PassSource) -> Bool {
+  opaque
+
+  fare.name == pass.name
+    and fare.kind is :day_pass
+    and is_span(fare.scope.zones, pass.zones)
+    and fare.scope.allows_peak != pass.off_peak_only
+    and fare.base_price == pass.price.units
+    and fare.peak_surcharge == 0
+    and has_upgrades(fare, pass.upgrades)
+}
+
+spec fn has_upgrades(fare: Fare, written: [UpgradeSource]) -> Bool {
+  fare.upgrades.size == written.size
+    and every at, upgrade in fare.upgrades { is_upgrade(upgrade, written[at], fare) }
+}
+
+// An upgrade keeps its fare's zones and hours, unless it says otherwise.
+spec fn is_upgrade(upgrade: Upgrade, written: UpgradeSource, fare: Fare) -> Bool {
+  zones = upgrade.scope.zones
+  upgrade.name == written.name
+    and upgrade.price == written.price.units
+    and (if written.zones is some(pair) { is_span(zones, pair) } else { zones == fare.scope.zones })
+    and upgrade.scope.allows_peak == (written.adds_peak or fare.scope.allows_peak)
+}
+
+spec fn is_span(zones: Zones, pair: ZonePair) -> Bool {
+  zones.low == pair[0] and zones.high == pair[1]
+}
