@@ -29,6 +29,10 @@ export fn tap_window(tariff: Tariff, date: Date) -> Period fails Refusal {
 export fn price_day(tariff: Tariff, date: Date, taps: [Tap]) -> Bill fails Refusal {
   claim succeeds == is_acceptable(tariff, date, taps)
 
+  // There's always a bill or a refusal, unless the day's sums overflow.
+  claim terminates
+  claim never panics except [search.plus, prelude.Slice.sum]
+
   // Only rides that were tapped for are charged, in order of time.
   claim if succeeds {
     every charge in result.charges { is_tapped(tariff, taps, charge.ride) }

@@ -57,6 +57,7 @@ pub fn explanation(
   is_first: Bool,
   upgrade: Upgrade?,
 ) -> Text {
+  proved require ride.entry is not none or ride.exit is not none
   claim explains(result, local, ride, purchase, is_first, upgrade)
 
   reason = if is_first { buying(purchase, ride) } else { reusing(local, purchase) }
@@ -69,6 +70,8 @@ pub fn explanation(
 }
 
 fn route(ride: Ride) -> Text {
+  proved require ride.entry is not none or ride.exit is not none
+
   facts = "{ride.travel.zones}, {if ride.travel.is_peak { "peak" } else { "off-peak" }}"
   match (ride.entry, ride.exit) {
     (some(entry), some(exit)) => "{entry.stop} to {exit.stop} ({facts})"

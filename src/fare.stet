@@ -6,6 +6,9 @@ pub const max_price = 100_000_000_000
 // All money is counted in cents.
 pub type Price = Int where 0 <= it <= max_price
 
+// A sum of prices.
+pub type Cents = Int where it >= 0
+
 // A run of neighboring zones, with both ends included.
 pub data Zones { low: Int, high: Int } where low <= high
 

@@ -1,10 +1,10 @@
 // A plan is one way to pay for a day: a list with a Cover for each ride. This module says
 // which plans are valid, in its own words, so that the claims don't share a slip with the code.
-import ./fare { Fare, Scope, Travel }
+import ./fare { Cents, Fare, Scope, Travel }
 
 // How one ride is paid for. `fare`, `bought_on` and `upgrade` are positions in the tariff's fares,
 // the day's rides and that fare's upgrades. A fare is bought on the first ride that uses it.
-pub data Cover { fare: Size, bought_on: Size, upgrade: Size?, amount: Int }
+pub data Cover { fare: Size, bought_on: Size, upgrade: Size?, amount: Cents }
 
 pub spec fn is_in_scope(scope: Scope, ride: Travel) -> Bool {
   scope.zones.low <= ride.zones.low
@@ -17,6 +17,15 @@ pub spec fn is_in_scope(scope: Scope, ride: Travel) -> Bool {
 pub spec fn fits(fare: Fare, upgrade: Size?, ride: Travel) -> Bool {
   index = upgrade else return is_in_scope(fare.scope, ride)
   index < fare.upgrades.size and is_in_scope(fare.upgrades[index].scope, ride)
+}
+
+// The fare is valid for the ride's zones and for the peak, by itself or with one of its upgrades.
+pub spec fn can_be_used(fare: Fare, ride: Travel) -> Bool {
+  is_in_scope(fare.scope, ride) or any upgrade in fare.upgrades { is_in_scope(upgrade.scope, ride) }
+}
+
+pub spec fn has_fare_for(fares: [Fare], ride: Travel) -> Bool {
+  any fare in fares { can_be_used(fare, ride) }
 }
 
 // The ride starts within the transfer window that the ride `first` opened, if the fare has one.

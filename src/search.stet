@@ -4,9 +4,10 @@
 // isn't enough to split the day into runs of rides. The search goes through the rides in order,
 // and keeps every draft that could still turn out cheapest. At each ride, a draft either uses a
 // fare that it holds or buys one more.
-import ./fare { Fare, Travel }
+import ./fare { Cents, Fare, Travel }
 import ./plan {
-  Cover, cost_of, fits, is_cheapest, is_in_scope, is_valid_cover, is_valid_plan, upgrade_price,
+  Cover, cost_of, can_be_used, fits, has_fare_for, is_cheapest, is_in_scope, is_valid_cover,
+  is_valid_plan, upgrade_price,
 }
 
 part proofs/valid, proofs/cheapest
@@ -14,13 +15,14 @@ part proofs/valid, proofs/cheapest
 // A plan whose covers are final for the rides that the search has passed, and cost `spent` for
 // those. Each later ride has the cheapest cover known so far: a fare that's already held, or one
 // bought for it alone.
-type Draft { covers: List<Cover>, spent: Int }
+type Draft { covers: List<Cover>, spent: Cents }
 
 // What it takes for a fare that's held to cover a ride.
 type Fit { upgrade: Size?, price: Int }
 
-// The rides have to be in order of time, and some fare has to be valid for each.
+// The rides have to be in order of time.
 pub fn cheapest_plan(fares: [Fare], rides: [Travel]) -> List<Cover> {
+  proved require every ride in rides { has_fare_for(fares, ride) }
   claim is_valid_plan(fares, rides, result)
   claim is_cheapest(fares, rides, cost_of(result))
 
@@ -48,6 +50,7 @@ fn cheapest_fit(fare: Fare, ride: Travel) -> Fit? {
     fits(fare, fit.upgrade, ride) and fit.price == upgrade_price(fare, fit.upgrade)
   }
 
+  claim (result is not none) == can_be_used(fare, ride)
   claim every other: Size? {
     if fits(fare, other, ride) {
       result is some(fit) and fit.price <= upgrade_price(fare, other)
@@ -68,6 +71,7 @@ fn cheapest_fit(fare: Fare, ride: Travel) -> Fit? {
 // Covers the ride at `at` by buying the fare at `index`, if that's valid for it.
 fn buy(fares: [Fare], rides: [Travel], index: Size, at: Size) -> Cover? {
   require index < fares.size, at < rides.size
+  claim (result is not none) == can_be_used(fares[index], rides[at])
   claim if result is some(cover) {
     is_valid_cover(fares, rides, cover, at) and cover.fare == index and cover.bought_on == at
   }
@@ -107,10 +111,17 @@ fn reuse(fares: [Fare], rides: [Travel], bought: Cover, at: Size) -> Cover? {
 }
 
 fn cheapest_alone(fares: [Fare], rides: [Travel], at: Size) -> Cover {
+  proved require at < rides.size, has_fare_for(fares, rides[at])
   claim is_valid_cover(fares, rides, result, at) and result.bought_on == at
 
   var best: Cover? = none
   for index in 0..fares.size {
+    invariant best is not none
+      or every tried in 0..index { not can_be_used(fares[tried], rides[at]) }
+    invariant if best is some(known) {
+      is_valid_cover(fares, rides, known, at) and known.bought_on == at
+    }
+
     cover = buy(fares, rides, index, at) else continue
     if best is some(known) and known.amount <= cover.amount { continue }
     best = cover
@@ -121,6 +132,7 @@ fn cheapest_alone(fares: [Fare], rides: [Travel], at: Size) -> Cover {
 
 // The plan in which every ride buys a fare of its own.
 fn separate_fares(fares: [Fare], rides: [Travel]) -> List<Cover> {
+  proved require every ride in rides { has_fare_for(fares, ride) }
   claim is_separate(fares, rides, result)
 
   List.filled_by(rides.size, at => cheapest_alone(fares, rides, at))
@@ -147,7 +159,7 @@ fn purchases(fares: [Fare], rides: [Travel], separate: [Cover], at: Size) -> Lis
     bought = buy(fares, rides, index, at) else continue
     covers = with_purchase(fares, rides, separate, bought)
     spec offered = covers
-    keep(edit drafts, Draft { covers, spent: spent + bought.amount }, at + 1)
+    keep(edit drafts, Draft { covers, spent: plus(spent, bought.amount) }, at + 1)
     proof purchase_is_matched(fares, rides, separate, drafts, offered, at)
   }
 
@@ -192,7 +204,7 @@ fn advance(
     // This comes first, so that a fare that's already held wins a tie with a new one.
     cover = draft.covers[at]
     if cover.bought_on < at {
-      keep(edit next, Draft { ..draft, spent: draft.spent + cover.amount }, at + 1)
+      keep(edit next, Draft { ..draft, spent: plus(draft.spent, cover.amount) }, at + 1)
     }
 
     for tried, offer in offers {
@@ -225,7 +237,7 @@ fn Draft.merged(self, offer: Draft, at: Size) -> Draft {
     if is_taken { offered } else { @covers[ride] }
   })
 
-  Draft { covers, spent: @spent + offer.covers[at].amount }
+  Draft { covers, spent: plus(@spent, offer.covers[at].amount) }
 }
 
 // Adds a draft unless another is as good, and drops those that it makes needless.
@@ -278,3 +290,7 @@ fn Draft.is_as_good_as(self, other: Draft, settled: Size) -> Bool {
 
   saved >= 0
 }
+
+// This has a name so that `price_day` can claim that only a sum may panic. It would take 30 million
+// rides at the highest prices to overflow.
+fn plus(spent: Cents, amount: Cents) -> Cents { spent + amount }

@@ -61,8 +61,8 @@ pub spec fn is_tapped(tariff: Tariff, taps: [Tap], ride: Ride) -> Bool {
   (zones.low == from and zones.high == to) or (zones.low == to and zones.high == from)
 }
 
-// The taps have to be in order, and at the tariff's stops.
 pub fn rides_of(tariff: Tariff, ordered: [Tap]) -> List<Ride> {
+  proved require every tap in ordered { tariff.stops.has(tap.stop) }
   proved require is_in_time_order(ordered)
   claim every ride in result { is_tapped(tariff, ordered, ride) }
   claim start_in_order(result)
@@ -110,6 +110,8 @@ fn Tap.repeats(self, previous: Tap, window: Duration) -> Bool {
 
 // Whether the tap at `at` is an entry, and the next is its exit.
 fn is_pair(taps: [Tap], at: Size, longest_ride: Duration) -> Bool {
+  require at <= taps.size
+
   taps[at..] is [first, second, ..]
     and first.kind is :entry
     and second.kind is :exit
@@ -118,6 +120,8 @@ fn is_pair(taps: [Tap], at: Size, longest_ride: Duration) -> Bool {
 
 // A ride that ends within one tick of the readers' clock has its exit sorted before its entry.
 fn is_instant_pair(taps: [Tap], at: Size) -> Bool {
+  require at <= taps.size
+
   taps[at..] is [first, second, ..]
     and first.kind is :exit
     and second.kind is :entry
@@ -125,6 +129,8 @@ fn is_instant_pair(taps: [Tap], at: Size) -> Bool {
 }
 
 fn whole_ride(tariff: Tariff, entry: Tap, exit: Tap) -> Ride {
+  proved require tariff.stops.has(entry.stop), tariff.stops.has(exit.stop)
+
   from = zone_of(tariff, entry)
   to = zone_of(tariff, exit)
   zones = Zones { low: min(from, to), high: max(from, to) }
@@ -145,5 +151,7 @@ fn travel_at(tariff: Tariff, start: Moment, zones: Zones) -> Travel {
 }
 
 fn zone_of(tariff: Tariff, tap: Tap) -> Int {
+  proved require tariff.stops.has(tap.stop)
+
   tariff.stops.get(tap.stop) else panic("a tap at an unknown stop is refused before this")
 }

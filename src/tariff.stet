@@ -4,6 +4,7 @@ import time { TimeOfDay }
 import tzdata
 import ./calendar { Calendar, Peak }
 import ./fare { Fare, Scope, Travel, Upgrade, Zones, max_price }
+import ./plan { can_be_used, has_fare_for }
 import ./written { are_written_fares, is_as_written, is_pass, is_ticket, offers_ticket }
 
 // A tariff that has been checked, and can price any ride between its stops.
@@ -15,6 +16,16 @@ pub type Tariff {
   pub readonly longest_ride: Duration,
   pub readonly repeat_window: Duration,
 }
+  // `all_zones` runs from the lowest of the stops' zones to the highest.
+  claim every _, zone in @stops { @all_zones.low <= zone <= @all_zones.high }
+  claim @stops.values().has(@all_zones.low) and @stops.values().has(@all_zones.high)
+
+  // There's a fare for any ride in those zones, and for the peak if there is one.
+  claim has_fare_for(@fares, Travel {
+    start: Moment.epoch(),
+    zones: @all_zones,
+    is_peak: @calendar.peaks.size > 0,
+  })
 
 pub data InvalidTariff { reason: Text }
 
@@ -107,6 +118,8 @@ fn span_of(zones: [Int]) -> Zones? { Zones { low: try zones.min(), high: try zon
 fn zones_of(pair: ZonePair) -> Zones { Zones { low: pair[0], high: pair[1] } }
 
 fn can_cover(held: Fare, ride: Travel) -> Bool {
+  claim result == can_be_used(held, ride)
+
   held.scope.allows(ride) or held.upgrades.any(upgrade => upgrade.scope.allows(ride))
 }
 
