@@ -5,7 +5,13 @@ import tzdata
 import ./calendar { Calendar, Peak }
 import ./fare { Fare, Scope, Travel, Upgrade, Zones, max_price }
 import ./plan { can_be_used, has_fare_for }
-import ./written { are_written_fares, is_as_written, is_pass, is_ticket, offers_ticket }
+import ./written {
+  are_written_fares, is_as_written, is_pass, is_ticket, offers_ticket, all_include,
+  covers_every_ride, has_distinct_names, has_every_stop, is_sound, pass_goes_anywhere,
+  ticket_goes_anywhere, upgrades_only_widen,
+}
+
+part proofs/coverage
 
 // A tariff that has been checked, and can price any ride between its stops.
 pub type Tariff {
@@ -75,6 +81,9 @@ pub data UpgradeSource {
 
 // Reads and checks a tariff. README.md describes the JSON.
 export fn Tariff.compile(text: [u8]) -> Tariff fails InvalidTariff {
+  claim never panics
+  claim terminates
+  claim succeeds == (json.decode_strict<Source>(text) returns source and is_sound(source))
   claim if succeeds {
     json.decode_strict<Source>(text) returns source and is_as_written(result, source)
   }
@@ -87,6 +96,7 @@ export fn Tariff.compile(text: [u8]) -> Tariff fails InvalidTariff {
 }
 
 fn Tariff.of(take source: Source) -> Tariff fails InvalidTariff {
+  claim succeeds == is_sound(old source)
   claim if succeeds { is_as_written(result, old source) }
 
   time_zone = tzdata.load(source.time_zone)
@@ -99,6 +109,7 @@ fn Tariff.of(take source: Source) -> Tariff fails InvalidTariff {
 
   // A ride with a missing tap asks the most of a fare, so one that's valid for it will do for any.
   hardest = Travel { start: Moment.epoch(), zones: all_zones, is_peak: not source.peaks.is_empty() }
+  proof hardest_ride_decides(source, fares, hardest)
   if not fares.any(each => can_cover(each, hardest)) {
     fail InvalidTariff { reason: "no fare covers {all_zones} at all hours" }
   }
@@ -125,14 +136,27 @@ fn can_cover(held: Fare, ride: Travel) -> Bool {
 
 // A bill tells fares apart by their names.
 fn check_names(source: Source) {
+  claim succeeds == has_distinct_names(source)
+
   var seen = Set<Text>()
-  for name in source.tickets.map(ticket => ticket.name) + source.passes.map(pass => pass.name) {
+  names = source.tickets.map(ticket => ticket.name) + source.passes.map(pass => pass.name)
+  for at, name in names {
+    invariant every known in seen {
+      any earlier in 0..at { names[earlier] == known }
+    }
+
+    invariant every earlier in 0..at { seen.has(names[earlier]) }
+    invariant every later in 0..at {
+      every earlier in 0..later { names[earlier] != names[later] }
+    }
+
     if seen.has(name) { fail InvalidTariff { reason: "two fares are named {name}" } }
     seen.add(name)
   }
 }
 
 fn Source.fares(self) -> List<Fare> {
+  claim succeeds == upgrades_only_widen(self)
   claim if succeeds { are_written_fares(result, self) }
 
   tickets = @tickets.flat_map(ticket => ticket.fares())
@@ -147,6 +171,7 @@ fn Source.fares(self) -> List<Fare> {
 }
 
 fn TicketSource.fares(self) -> List<Fare> {
+  claim succeeds == all_include(@upgrades, @zones)
   claim if succeeds {
     offers_ticket(result, self) and every fare in result { is_ticket(fare, self) }
   }
@@ -156,6 +181,7 @@ fn TicketSource.fares(self) -> List<Fare> {
 }
 
 fn TicketSource.fare(self, allows_peak: Bool) -> Fare {
+  claim succeeds == all_include(@upgrades, @zones)
   claim if succeeds {
     is_ticket(result, self) and result.scope.allows_peak == allows_peak
   }
@@ -172,6 +198,7 @@ fn TicketSource.fare(self, allows_peak: Bool) -> Fare {
 }
 
 fn PassSource.fare(self) -> Fare {
+  claim succeeds == all_include(@upgrades, @zones)
   claim if succeeds { is_pass(result, self) }
 
   scope = Scope { zones: zones_of(@zones), allows_peak: not @off_peak_only }

@@ -76,3 +76,52 @@ spec fn is_upgrade(upgrade: Upgrade, written: UpgradeSource, fare: Fare) -> Bool
 spec fn is_span(zones: Zones, pair: ZonePair) -> Bool {
   zones.low == pair[0] and zones.high == pair[1]
 }
+
+// The tariffs that have to be accepted, of those whose JSON can be read. No others are.
+pub spec fn is_sound(source: Source) -> Bool {
+  tzdata.load(source.time_zone) is not none
+    and source.stops.size > 0
+    and has_distinct_names(source)
+    and upgrades_only_widen(source)
+    and covers_every_ride(source)
+}
+
+pub spec fn has_distinct_names(source: Source) -> Bool {
+  names = source.tickets.map(ticket => ticket.name) + source.passes.map(pass => pass.name)
+  every later, name in names {
+    every earlier in 0..later { names[earlier] != name }
+  }
+}
+
+pub spec fn upgrades_only_widen(source: Source) -> Bool {
+  every ticket in source.tickets { all_include(ticket.upgrades, ticket.zones) }
+    and every pass in source.passes { all_include(pass.upgrades, pass.zones) }
+}
+
+pub spec fn all_include(upgrades: [UpgradeSource], zones: ZonePair) -> Bool {
+  every upgrade in upgrades {
+    if upgrade.zones is some(wider) { wider[0] <= zones[0] and zones[1] <= wider[1] }
+  }
+}
+
+// One ticket or pass, perhaps with an upgrade, is valid at every stop and at all hours.
+pub spec fn covers_every_ride(source: Source) -> Bool {
+  any ticket in source.tickets { ticket_goes_anywhere(ticket, source) }
+    or any pass in source.passes { pass_goes_anywhere(pass, source) }
+}
+
+pub spec fn ticket_goes_anywhere(ticket: TicketSource, source: Source) -> Bool {
+  has_every_stop(ticket.zones, source)
+    or any upgrade in ticket.upgrades { has_every_stop(upgrade.zones else ticket.zones, source) }
+}
+
+pub spec fn pass_goes_anywhere(pass: PassSource, source: Source) -> Bool {
+  has_all_hours = source.peaks.size == 0 or not pass.off_peak_only
+  (has_all_hours and has_every_stop(pass.zones, source)) or any upgrade in pass.upgrades {
+    (has_all_hours or upgrade.adds_peak) and has_every_stop(upgrade.zones else pass.zones, source)
+  }
+}
+
+pub spec fn has_every_stop(zones: ZonePair, source: Source) -> Bool {
+  every _, zone in source.stops { zones[0] <= zone <= zones[1] }
+}
