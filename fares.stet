@@ -5,6 +5,7 @@ import ./src/bill {
 }
 import ./src/plan { is_cheapest, is_in_scope, pass_is_a_rival }
 import ./src/calendar { Period }
+import ./src/pairing { is_sorted_set }
 import ./src/search { cheapest_plan }
 import ./src/taps {
   Ride, Tap, in_order, is_in_time_order, is_tapped, only_one_order, rides_of, start_in_order,
@@ -112,7 +113,7 @@ spec fn is_acceptable(tariff: Tariff, date: Date, taps: [Tap]) -> Bool {
 
 // The rides that start on this service day.
 fn rides_on(tariff: Tariff, date: Date, taps: [Tap]) -> List<Ride> fails Refusal {
-  proved require is_in_time_order(taps)
+  proved require is_in_time_order(taps), is_sorted_set(taps)
   claim succeeds == is_acceptable(tariff, date, taps)
   claim if succeeds {
     start_in_order(result) and every ride in result { is_tapped(tariff, taps, ride) }

@@ -1,7 +1,13 @@
 // Turns a card's taps into rides.
 import ./calendar { is_in_peak_hours }
 import ./fare { Travel, Zones }
+import ./pairing {
+  counted, has_tap, is_just_before, is_paired_right, is_repeat, is_ride, is_sorted_set, is_taken,
+  precedes, share_no_tap,
+}
 import ./tariff { Tariff }
+
+part proofs/paired
 
 pub type TapKind = entry | exit
 pub data Tap { at: Moment, kind: TapKind, stop: Text }
@@ -29,6 +35,7 @@ pub spec fn start_in_order(rides: [Ride]) -> Bool {
 // The taps in order of time, with each one once.
 pub fn in_order(taps: [Tap]) -> List<Tap> {
   claim result.strictly_sorted((a, b) => a.is_before(b)), is_in_time_order(result)
+  claim is_sorted_set(result)
   claim every tap in taps { result.has(tap) }
   claim every tap in result { taps.has(tap) }
 
@@ -63,8 +70,13 @@ pub spec fn is_tapped(tariff: Tariff, taps: [Tap], ride: Ride) -> Bool {
 
 pub fn rides_of(tariff: Tariff, ordered: [Tap]) -> List<Ride> {
   proved require every tap in ordered { tariff.stops.has(tap.stop) }
-  proved require is_in_time_order(ordered)
-  claim every ride in result { is_tapped(tariff, ordered, ride) }
+  proved require is_in_time_order(ordered), is_sorted_set(ordered)
+  claim every ride in result { is_ride(tariff, ordered, ride) }
+  claim every tap in counted(ordered, tariff.repeat_window) {
+    any ride in result { has_tap(ride, tap) }
+  }
+
+  claim share_no_tap(result)
   claim start_in_order(result)
 
   taps = without_repeats(ordered, tariff.repeat_window)
@@ -75,6 +87,22 @@ pub fn rides_of(tariff: Tariff, ordered: [Tap]) -> List<Ride> {
       every ride in rides { ride.travel.start <= taps[at].at }
     }
 
+    invariant at <= taps.size and is_boundary(taps, tariff.longest_ride, at)
+    invariant every ride in rides {
+      is_paired_right(taps, tariff.longest_ride, ride.entry, ride.exit)
+    }
+
+    invariant every done in 0..at {
+      any ride in rides { has_tap(ride, taps[done]) }
+    }
+
+    invariant every ride in rides {
+      every later in at..taps.size { not has_tap(ride, taps[later]) }
+    }
+
+    invariant share_no_tap(rides)
+
+    proof ride_at(taps, tariff.longest_ride, at)
     if is_pair(taps, at, tariff.longest_ride) {
       rides.push(whole_ride(tariff, taps[at], taps[at + 1]))
       at += 2
@@ -92,12 +120,16 @@ pub fn rides_of(tariff: Tariff, ordered: [Tap]) -> List<Ride> {
 
 // A rider who taps twice at one gate would otherwise pay for a second ride, with a missing tap.
 fn without_repeats(ordered: [Tap], window: Duration) -> List<Tap> {
-  proved require is_in_time_order(ordered)
-  claim is_in_time_order(result)
+  proved require is_in_time_order(ordered), is_sorted_set(ordered)
+  claim is_in_time_order(result), is_sorted_set(result)
+  claim result == counted(ordered, window)
   claim every tap in result { ordered.has(tap) }
 
   var kept = List<Tap>()
   for at, tap in ordered {
+    invariant kept == ordered[..at].filter(each => not is_repeat(ordered, window, each))
+
+    proof repeat_at(ordered, window, at)
     if at == 0 or not tap.repeats(ordered[at - 1], window) { kept.push(tap) }
   }
 
