@@ -5,7 +5,7 @@ import ./src/bill {
 }
 import ./src/plan { is_cheapest, is_in_scope, pass_is_a_rival }
 import ./src/calendar { Period }
-import ./src/pairing { is_sorted_set }
+import ./src/pairing { agree, are_rides_in, is_ride, is_sorted_set, no_ride_is_missing, same_ride }
 import ./src/search { cheapest_plan }
 import ./src/taps {
   Ride, Tap, in_order, is_in_time_order, is_tapped, only_one_order, rides_of, start_in_order,
@@ -37,6 +37,12 @@ export fn price_day(tariff: Tariff, date: Date, taps: [Tap]) -> Bill fails Refus
   // Only rides that were tapped for are charged, in order of time.
   claim if succeeds {
     every charge in result.charges { is_tapped(tariff, taps, charge.ride) }
+  }
+
+  // The bill has each ride that starts on this service day, once, and no other.
+  claim if succeeds {
+    tariff.calendar.service_day(date) is some(day)
+      and are_rides_in(day, tariff, taps, result.charges.map(charge => charge.ride))
   }
 
   claim if succeeds { start_in_order(result.charges.map(charge => charge.ride)) }
@@ -82,7 +88,14 @@ export fn price_day(tariff: Tariff, date: Date, taps: [Tap]) -> Bill fails Refus
     }
   }
 
-  rides = rides_on(tariff, date, in_order(taps))
+  ordered = in_order(taps)
+  rides = rides_on(tariff, date, ordered)
+  prove every ride: Ride {
+    is_ride(tariff, ordered, ride) == is_ride(tariff, taps, ride)
+  } by {
+    same_ride(tariff, ordered, taps, ride)
+  }
+
   travels = rides.map(ride => ride.travel)
   owed = itemize(tariff, rides, cheapest_plan(tariff.fares, travels))
 
@@ -119,6 +132,10 @@ fn rides_on(tariff: Tariff, date: Date, taps: [Tap]) -> List<Ride> fails Refusal
     start_in_order(result) and every ride in result { is_tapped(tariff, taps, ride) }
   }
 
+  claim if succeeds {
+    tariff.calendar.service_day(date) is some(day) and are_rides_in(day, tariff, taps, result)
+  }
+
   window = tap_window(tariff, date)
   for tap in taps {
     if not tariff.stops.has(tap.stop) { fail :unknown_stop(tap.stop) }
@@ -128,7 +145,9 @@ fn rides_on(tariff: Tariff, date: Date, taps: [Tap]) -> List<Ride> fails Refusal
   }
 
   day = service_day(tariff, date)
-  rides_of(tariff, taps).filter(ride => day.has(ride.travel.start))
+  rides = rides_of(tariff, taps)
+  proof no_ride_is_missing(tariff, taps, rides)
+  rides.filter(ride => day.has(ride.travel.start))
 }
 
 fn service_day(tariff: Tariff, date: Date) -> Period fails Refusal {

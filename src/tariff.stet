@@ -26,6 +26,8 @@ pub type Tariff {
   claim every _, zone in @stops { @all_zones.low <= zone <= @all_zones.high }
   claim @stops.values().has(@all_zones.low) and @stops.values().has(@all_zones.high)
 
+  claim 0s <= @longest_ride <= 1m * 65_535 and 0s <= @repeat_window <= 1s * 65_535
+
   // There's a fare for any ride in those zones, and for the peak if there is one.
   claim has_fare_for(@fares, Travel {
     start: Moment.epoch(),
