@@ -19,8 +19,23 @@ pub fn Period.has(self, at: Moment) -> Bool { @from <= at < @until }
 
 pub data Calendar { time_zone: zone.Zone, day_starts: TimeOfDay, peaks: List<Peak> }
 
+// At this moment the local clock shows `day_starts` on this date.
+spec fn shows_start(calendar: Calendar, date: Date, at: Moment) -> Bool {
+  at.micros() + calendar.time_zone.offset_at(at).seconds * 1_000_000
+    == date.at(calendar.day_starts).micros()
+}
+
 // Returns none for the last date that there is, whose service day has no end.
 pub fn Calendar.service_day(self, date: Date) -> Period? {
+  claim (result is none) == (date.plus_days(1) is none)
+
+  // A day starts the first time that the clock shows its start, unless the clock skips that.
+  claim if result is some(day) and 0 < date.year < 9999 {
+    every at: Moment {
+      if shows_start(self, date, at) { shows_start(self, date, day.from) and day.from <= at }
+    }
+  }
+
   Period { from: @start_of(date), until: @start_of(try date.plus_days(1)) }
 }
 

@@ -68,3 +68,37 @@ test "each weekday's name means that day" {
     expect calendar.is_peak(moment("2027-01-04T08:00:00+01:00") + 24h * later) == (later == named)
   }
 }
+
+// Each day is proved to end where the next begins, so only one that ran backwards could make two
+// overlap. Samoa and others have skipped a whole date, which leaves an empty day.
+test "no service day ends before it begins, in any time zone" {
+  var changes = 0
+  end = moment("2040-01-01T00:00:00Z")
+  for name in tzdata.names() {
+    time_zone = tzdata.load(name) else panic("that's a time zone")
+    var after = moment("1800-01-01T00:00:00Z")
+    while time_zone.next_change(after) is some(change) and change < end {
+      // A day's length depends on which side of the change its start is, so try both edges.
+      for local in [change - 1ms, change].map(at => time_zone.to_local(at)) {
+        for shift in [0ms, 1ms] {
+          calendar = Calendar { time_zone, day_starts: local.time.plus(shift), peaks: [] }
+          for days in -1..=1 {
+            day = local.date.plus_days(days) else panic("that's a date")
+            expect calendar.service_day(day) is some(period) and period.from <= period.until
+          }
+        }
+      }
+
+      after = change
+      changes += 1
+    }
+  }
+
+  expect changes > 30_000
+}
+
+test "a date that the clocks skip has an empty service day" {
+  apia = Calendar { ..berlin(), time_zone: tzdata.load("Pacific/Apia") else panic("that's a zone") }
+  turn = moment("2011-12-31T04:00:00+14:00")
+  expect apia.service_day(date("2011-12-30")) == Period { from: turn, until: turn }
+}
