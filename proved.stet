@@ -1,14 +1,16 @@
 // What riders are promised across calls, in terms of a card's whole history of taps and the tariff
 // that the operator wrote. Nothing calls these laws, and `stet prove` proves them.
+import json
 import time { Date }
 import ./fares { price_day, tap_window }
 import ./src/bill { Bill }
+import ./src/fare { Travel }
 import ./src/pairing {
-  are_rides_in, counted, has_tap, is_ride, one_ride_for_a_tap, same_ride, is_alone, are_partners,
-  is_paired_right, is_repeat, ends_in, is_just_before,
+  are_rides_in, counted, counted_tap_has_a_ride, has_tap, is_just_before, is_repeat, is_ride,
+  one_ride_for_a_tap, ride_with, same_ride,
 }
 import ./src/taps { Ride, Tap }
-import ./src/tariff { Tariff }
+import ./src/tariff { PassSource, Source, Tariff }
 
 // The taps are those that the README asks for: all of the card's in the date's tap window.
 pub spec fn is_upload(tariff: Tariff, date: Date, history: [Tap], taps: [Tap]) -> Bool {
@@ -88,4 +90,75 @@ pub proof fn no_tap_is_billed_twice(
   } by {
     one_ride_for_a_tap(tariff, history, tap, a, b)
   }
+}
+
+// The card made no tap of this kind at this stop just before.
+pub spec fn is_fresh(tariff: Tariff, history: [Tap], tap: Tap) -> Bool {
+  history.has(tap) and every other in history {
+    other.kind != tap.kind
+      or other.stop != tap.stop
+      or other.at >= tap.at
+      or tap.at - other.at > tariff.repeat_window
+  }
+}
+
+// Nobody rides free. A fresh tap is in a ride, which is on the bill of the day that it starts.
+pub proof fn no_tap_is_left_off(tariff: Tariff, history: [Tap], tap: Tap) {
+  require is_fresh(tariff, history, tap), every each in history { tariff.stops.has(each.stop) }
+  claim any ride: Ride { is_ride(tariff, history, ride) and has_tap(ride, tap) }
+
+  prove not is_repeat(history, tariff.repeat_window, tap)
+
+  counted_tap_has_a_ride(tariff, history, tap)
+}
+
+// A rider who taps in, and next taps out in time, is billed for one ride between those stops.
+pub proof fn whole_ride_is_not_split(
+  tariff: Tariff,
+  date: Date,
+  history: [Tap],
+  taps: [Tap],
+  entry: Tap,
+  exit: Tap,
+) {
+  require is_upload(tariff, date, history, taps),
+    is_fresh(tariff, history, entry),
+    history.has(exit)
+  require entry.kind is :entry, exit.kind is :exit, 0s < exit.at - entry.at <= tariff.longest_ride
+  require every other in history {
+    other == entry or other == exit or other.at < entry.at or exit.at < other.at
+  }
+
+  require tariff.calendar.service_day(date) is some(day) and day.from <= entry.at < day.until
+  claim if price_day(tariff, date, taps) returns bill {
+    any charge in bill.charges { charge.ride.entry == entry and charge.ride.exit == exit }
+  }
+
+  rides_are_billed_on_their_day(tariff, date, history, taps)
+  spec kept = counted(history, tariff.repeat_window)
+  prove not is_repeat(history, tariff.repeat_window, entry)
+  prove is_just_before(history, entry, exit)
+  prove not is_repeat(history, tariff.repeat_window, exit)
+  prove is_just_before(kept, entry, exit)
+  prove taps.has(entry) and taps.has(exit)
+  if tariff.stops.has(entry.stop) and tariff.stops.has(exit.stop) {
+    prove is_ride(tariff, history, ride_with(tariff, entry, exit))
+  }
+}
+
+// A day never costs more than the price that the operator wrote for a pass that covers its rides.
+pub proof fn written_pass_caps_the_day(text: [u8], date: Date, taps: [Tap], pass: PassSource) {
+  claim if json.decode_strict<Source>(text) returns source
+      and source.passes.has(pass)
+      and Tariff.compile(text) returns tariff
+      and price_day(tariff, date, taps) returns bill
+      and every charge in bill.charges { is_on_pass(pass, charge.ride.travel) } {
+    bill.total <= pass.price.units
+  }
+}
+
+spec fn is_on_pass(pass: PassSource, ride: Travel) -> Bool {
+  pass.zones[0] <= ride.zones.low
+    and ride.zones.high <= pass.zones[1]
+    and not (ride.is_peak and pass.off_peak_only)
 }

@@ -1,10 +1,11 @@
 // Says which rides a card's taps stand for. It treats the taps as a set, with no sorting and no
 // positions, so that the claims don't share a slip with the code in taps.stet.
-import ./calendar { Period }
+import ./calendar { Period, is_in_peak_hours }
+import ./fare { Travel, Zones }
 import ./taps { Ride, Tap, is_tapped }
 import ./tariff { Tariff }
 
-part proofs/nearby
+part proofs/nearby, proofs/one_ride
 
 // Taps go in order of time. At one instant, exits come first, and then the stops' names decide.
 pub spec fn precedes(a: Tap, b: Tap) -> Bool {
@@ -119,49 +120,10 @@ pub spec fn agree(a: [Tap], b: [Tap], from: Int, until: Int) -> Bool {
   }
 }
 
-proof fn one_partner(taps: [Tap], longest: Duration, entry: Tap, exit: Tap, other: Tap) {
-  require are_partners(taps, longest, entry, exit)
-  claim if are_partners(taps, longest, entry, other) { other == exit }
-  claim if are_partners(taps, longest, other, exit) { other == entry }
-}
-
-// Whatever the taps, the rules never put one of them in two rides.
-pub proof fn one_ride_for_a_tap(tariff: Tariff, taps: [Tap], tap: Tap, a: Ride, b: Ride) {
-  require is_ride(tariff, taps, a), is_ride(tariff, taps, b), has_tap(a, tap), has_tap(b, tap)
-  claim a == b
-
-  spec kept = counted(taps, tariff.repeat_window)
-  if a.entry is some(entry) and a.exit is some(exit) {
-    if b.entry is some(other) { one_partner(kept, tariff.longest_ride, entry, exit, other) }
-    if b.exit is some(other) { one_partner(kept, tariff.longest_ride, entry, exit, other) }
-  }
-
-  prove a.entry == b.entry and a.exit == b.exit
-}
-
 // The rides that the taps stand for and that start within the period, each of them once.
 pub spec fn are_rides_in(period: Period, tariff: Tariff, taps: [Tap], rides: [Ride]) -> Bool {
   share_no_tap(rides) and every ride: Ride {
     rides.has(ride)
       == (is_ride(tariff, taps, ride) and period.from <= ride.travel.start < period.until)
-  }
-}
-
-// A list of rides that has every counted tap has every ride.
-pub proof fn no_ride_is_missing(tariff: Tariff, taps: [Tap], rides: [Ride]) {
-  require every ride in rides { is_ride(tariff, taps, ride) }
-  require every tap in counted(taps, tariff.repeat_window) {
-    any ride in rides { has_tap(ride, tap) }
-  }
-
-  claim every ride: Ride {
-    if is_ride(tariff, taps, ride) { rides.has(ride) }
-  } by {
-    if (ride.entry else ride.exit) is some(tap) {
-      prove counted(taps, tariff.repeat_window).has(tap)
-      if rides.first_where(each => has_tap(each, tap)) is some(found) {
-        one_ride_for_a_tap(tariff, taps, tap, ride, found)
-      }
-    }
   }
 }
