@@ -1,4 +1,5 @@
-import ./src/samples { date, monday, sample_json, tap_in, tap_out }
+import random
+import ./src/samples { date, moment, monday, sample_json, tap_in, tap_out }
 import ./src/taps { TapKind }
 
 fn bill_on(day: Str, taps: [Tap]) -> Bill {
@@ -76,6 +77,75 @@ test "two days' bills have each ride once" (drawn: [(HalfHours, HalfMinutes, Tap
   })
 
   expect billed == rides_of(sample, in_order(taps))
+}
+
+// Dates on which the clocks skip or repeat an hour, half an hour, midnight or the whole day.
+const clock_changes: List<(Text, Text)> = [
+  ("Europe/Berlin", "2027-03-28"),
+  ("Europe/Berlin", "2027-10-31"),
+  ("Australia/Lord_Howe", "2027-04-04"),
+  ("America/Havana", "2027-03-14"),
+  ("America/Havana", "2027-11-07"),
+  ("Pacific/Apia", "2011-12-30"),
+]
+
+fn pick<T: Copy>(edit rng: random.Rng, choices: [T]) -> T { choices[rng.below(choices.size)] }
+
+test "a week's bills have each ride once, on any tariff and across a change of the clocks" (
+  seed: u64,
+) {
+  var rng = random.new(seed)
+  (time_zone, changed_on) = pick(edit rng, clock_changes)
+  varied = Tariff.compile(
+    sample_json
+      .replace("Europe/Berlin", time_zone)
+      .replace("04:00", pick(edit rng, ["00:00", "01:45", "02:30", "04:00"]))
+      .replace(`_minutes": 150`, `_minutes": ` + pick(edit rng, ["1", "150", "1500"]))
+      .replace(`_seconds": 60`, `_seconds": ` + pick(edit rng, ["0", "60", "4000"]))
+  )
+
+  days = [-3, -2, -1, 0, 1, 2, 3].filter_map(count => date(changed_on).plus_days(count))
+
+  // Each tap is at the turn of a day, or right at one of the tariff's limits from there.
+  taps = List.filled_by(rng.below(16), _ => Tap {
+    at: service_day(varied, days[3 + rng.below(2)]).from
+      + varied.longest_ride * (rng.below(3) - 1)
+      + varied.repeat_window * (rng.below(3) - 1)
+      + 1us * (rng.below(3) - 1),
+    kind: pick(edit rng, TapKind.all),
+    stop: pick(edit rng, ["Central", "Airport"]),
+  })
+
+  billed = days.flat_map(day => {
+    window = tap_window(varied, day)
+    price_day(varied, day, taps.filter(tap => window.has(tap.at))).charges
+      .map(charge => charge.ride)
+  })
+
+  expect billed == rides_of(varied, in_order(taps))
+}
+
+fn ride_at(timestamp: Str) -> List<Tap> {
+  start = moment(timestamp)
+  [
+    Tap { at: start, kind: :entry, stop: "Central" },
+    Tap { at: start + 10m, kind: :exit, stop: "Museum" },
+  ]
+}
+
+test "a transfer window goes by the time that has passed, whatever the clocks do" {
+  spring = ride_at("2027-03-28T01:30:00+01:00") + ride_at("2027-03-28T03:30:00+02:00")
+  autumn = ride_at("2027-10-31T02:15:00+02:00") + ride_at("2027-10-31T02:50:00+01:00")
+  expect bill_on("2027-03-27", spring).total == 200
+  expect bill_on("2027-10-30", autumn).total == 400
+}
+
+test "the day turns over by the new time on the night that the clocks change" {
+  (eve, day, offset) =
+    each(("2027-03-27", "2027-03-28", "+02:00"), ("2027-10-30", "2027-10-31", "+01:00"))
+  (clock, totals) = each(("03:59:59", (200, 0)), ("04:00:00", (0, 200)))
+  taps = ride_at("{day}T{clock}{offset}")
+  expect (bill_on(eve, taps).total, bill_on(day, taps).total) == totals
 }
 
 test "a repeated entry just inside the window doesn't hide an exit from both days" {
