@@ -1,0 +1,169 @@
+// Prices days on generated tariffs, from their JSON to the words on the bill, and compares each
+// with a model that follows README.md and has no compiled fares.
+import random
+import ../fares { price_day }
+import ./bill { Bill }
+import ./samples { date, moment }
+import ./taps { Tap }
+
+// A ticket if it has `minutes`, and otherwise a pass. Prices are in cents.
+data Product {
+  low: Int,
+  high: Int,
+  price: Int,
+  minutes: Int?,
+  surcharge: Int,
+  off_peak_only: Bool,
+  extras: List<Extra>,
+}
+
+data Extra { zones: (Int, Int)?, adds_peak: Bool, price: Int }
+
+// A ride that starts some minutes after 07:00. The peak is from 07:30 to 08:00.
+data Trip { minute: Int, from: Int, to: Int }
+
+fn Trip.is_peak(self) -> Bool { 30 <= @minute < 60 }
+fn Trip.is_within(self, low: Int, high: Int) -> Bool { low <= @from <= high and low <= @to <= high }
+
+fn written_price(cents: Int) -> Text { "{cents / 100}.{(cents % 100).zero_pad(2)}" }
+
+fn Extra.json(self) -> Text {
+  var text = `{"name": "extra", "price": ` + written_price(@price)
+  if @zones is some((low, high)) { text.add(`, "zones": ` + "[{low}, {high}]") }
+  if @adds_peak { text.add(`, "adds_peak": true`) }
+  text + "}"
+}
+
+fn Product.json(self, name: Str) -> Text {
+  var text = `{"name": "` + name + `", "zones": ` + "[{@low}, {@high}]"
+  text.add(`, "price": ` + written_price(@price))
+  if @minutes is some(minutes) { text.add(`, "transfer_minutes": ` + "{minutes}") }
+  if @surcharge > 0 { text.add(`, "peak_surcharge": ` + written_price(@surcharge)) }
+  if @off_peak_only { text.add(`, "off_peak_only": true`) }
+  text + `, "upgrades": [` + @extras.map(extra => extra.json()).join(", ") + "]}"
+}
+
+fn tariff_json(products: [Product]) -> Text {
+  var tickets = List<Text>(), passes = List<Text>()
+  for at, product in products {
+    edit group = if product.minutes is none { passes } else { tickets }
+    group.push(product.json("fare {at}"))
+  }
+
+  `{"time_zone": "UTC", "day_starts": "04:00", "longest_ride_minutes": 5, "repeat_tap_seconds": 0,`
+    + `"stops": {"1": 1, "2": 2, "3": 3},`
+    + `"peaks": [{"days": ["mon"], "from": "07:30", "until": "08:00"}],`
+    + `"tickets": [`
+    + tickets.join(", ")
+    + `], "passes": [`
+    + passes.join(", ")
+    + "]}"
+}
+
+// What one of these costs for all of the trips, with the upgrades that they need.
+fn Product.cost(self, trips: [Trip], pays_surcharge: Bool) -> Int? {
+  if @minutes is some(limit) and trips.any(trip => trip.minute - trips[0].minute > limit) {
+    return none
+  }
+
+  has_peak = not @off_peak_only and (pays_surcharge or @surcharge == 0)
+  var cost = @price + if pays_surcharge { @surcharge } else { 0 }
+  for trip in trips {
+    has_hours = has_peak or not trip.is_peak()
+    if has_hours and trip.is_within(@low, @high) { continue }
+    usable = @extras.filter(extra => {
+      (low, high) = extra.zones else (@low, @high)
+      (has_hours or extra.adds_peak) and trip.is_within(low, high)
+    })
+
+    cost += try usable.map(extra => extra.price).min()
+  }
+
+  cost
+}
+
+// Tries each group of trips that could share a fare with the first, and does the same for the rest.
+fn least_cost(products: [Product], trips: [Trip]) -> Int? {
+  if trips.is_empty() { return 0 }
+
+  var costs = List<Int>()
+  for chosen in 1..1 << trips.size by 2 {
+    var together = List<Trip>(), others = List<Trip>()
+    for at, trip in trips {
+      if (chosen >> at) % 2 == 1 { together.push(trip) } else { others.push(trip) }
+    }
+
+    rest = least_cost(products, others) else continue
+    for product in products {
+      for pays_surcharge in [false, true] {
+        if product.cost(together, pays_surcharge) is some(cost) { costs.push(cost + rest) }
+      }
+    }
+  }
+
+  costs.min()
+}
+
+fn any_product(edit rng: random.Rng) -> Product {
+  low = 1 + rng.below(3) / 2
+  high = low + rng.below(4 - low)
+  is_ticket = rng.below(3) > 0
+  Product {
+    low,
+    high,
+    price: rng.below(if is_ticket { 400 } else { 900 }),
+    minutes: if is_ticket { 10 * rng.below(7) } else { none },
+    surcharge: if is_ticket { rng.below(3) * 45 } else { 0 },
+    off_peak_only: not is_ticket and rng.below(2) == 0,
+    extras: List.filled_by(rng.below(3), _ => Extra {
+      zones: if rng.below(3) > 0 { (1 + rng.below(low), 3 - rng.below(4 - high)) } else { none },
+      adds_peak: rng.below(2) == 0,
+      price: rng.below(150),
+    }),
+  }
+}
+
+fn bill_for(tariff: Tariff, trips: [Trip]) -> Bill {
+  taps = trips.flat_map(trip => {
+    start = moment("2027-01-04T07:00:00Z") + 1m * trip.minute
+    [
+      Tap { at: start, kind: :entry, stop: "{trip.from}" },
+      Tap { at: start + 5m, kind: :exit, stop: "{trip.to}" },
+    ]
+  })
+
+  price_day(tariff, date("2027-01-04"), taps)
+}
+
+// Adds up the sums of money that a rider would read in the text.
+fn quoted_cents(text: Str) -> Int {
+  text.words()
+    .filter_map(word => {
+      (whole, fraction) = word.trim_chars(ascii_set(".,")).cut('.')
+      (try whole.to_int()) * 100 + (try (try fraction).to_int())
+    })
+    .sum()
+}
+
+test "a day costs the least that the written tariff allows, and its words add up" (seed: u64) {
+  var rng = random.new(seed), minute = 0
+  products = List.filled_by(1 + rng.below(5), _ => any_product(edit rng))
+  trips = List.filled_by(1 + rng.below(5), _ => {
+    minute += 10 + 10 * rng.below(3)
+    Trip { minute, from: 1 + rng.below(3), to: 1 + rng.below(3) }
+  })
+
+  if least_cost(products, [Trip { minute: 30, from: 1, to: 3 }]) is none {
+    expect Tariff.compile(tariff_json(products)) fails _
+    return
+  }
+
+  bill = bill_for(Tariff.compile(tariff_json(products)), trips)
+  expect bill.total == least_cost(products, trips)
+  for charge in bill.charges { expect quoted_cents(charge.explanation) == charge.amount }
+
+  // An explanation puts a surcharge down to its own ride or a later one, so one has to be at peak.
+  for bought in bill.purchases {
+    if bought.fare.peak_surcharge > 0 { expect bought.rides.any(at => trips[at].is_peak()) }
+  }
+}
