@@ -18,6 +18,16 @@ pub type Refusal = unknown_stop(Text) | tap_outside_day(Moment) | date_out_of_ra
 // The times of the taps that `price_day` accepts. They reach past both ends of the service day, so
 // that a ride which crosses one isn't mistaken for a ride with a missing tap.
 export fn tap_window(tariff: Tariff, date: Date) -> Period fails Refusal {
+  claim never panics
+  claim succeeds == (date.plus_days(1) is not none)
+
+  // proved.stet shows that this is wide enough.
+  claim if succeeds {
+    tariff.calendar.service_day(date) is some(day)
+      and day.from - result.from == tariff.longest_ride + tariff.repeat_window
+      and result.until - day.until == tariff.longest_ride
+  }
+
   day = service_day(tariff, date)
   Period {
     from: day.from - tariff.longest_ride - tariff.repeat_window,
@@ -29,6 +39,9 @@ export fn tap_window(tariff: Tariff, date: Date) -> Period fails Refusal {
 // any order.
 export fn price_day(tariff: Tariff, date: Date, taps: [Tap]) -> Bill fails Refusal {
   claim succeeds == is_acceptable(tariff, date, taps)
+
+  // A refusal names a real fault.
+  claim if fails Refusal(refusal) { is_fault(tariff, date, taps, refusal) }
 
   // There's always a bill or a refusal, unless the day's sums overflow.
   claim terminates
@@ -124,10 +137,21 @@ spec fn is_acceptable(tariff: Tariff, date: Date, taps: [Tap]) -> Bool {
   }
 }
 
+spec fn is_fault(tariff: Tariff, date: Date, taps: [Tap], refusal: Refusal) -> Bool {
+  match refusal {
+    :unknown_stop(stop) => not tariff.stops.has(stop) and any tap in taps { tap.stop == stop }
+    :tap_outside_day(at) => tap_window(tariff, date) returns window
+      and not (window.from <= at < window.until)
+      and any tap in taps { tap.at == at }
+    :date_out_of_range => date.plus_days(1) is none
+  }
+}
+
 // The rides that start on this service day.
 fn rides_on(tariff: Tariff, date: Date, taps: [Tap]) -> List<Ride> fails Refusal {
   proved require is_in_time_order(taps), is_sorted_set(taps)
   claim succeeds == is_acceptable(tariff, date, taps)
+  claim if fails Refusal(refusal) { is_fault(tariff, date, taps, refusal) }
   claim if succeeds {
     start_in_order(result) and every ride in result { is_tapped(tariff, taps, ride) }
   }
