@@ -44,3 +44,37 @@ func TestADamagedLogBillsNobody(t *testing.T) {
 		}
 	}
 }
+
+func TestOneLogBillsEachRideOnOneDayWhenTheClocksChange(t *testing.T) {
+	// Saturday's service day has 23 hours. Ann's rides are at the very edges of Sunday's tap window.
+	log := `ann,2027-03-28T00:29:00+01:00,entry,Central
+ann,2027-03-28T00:30:00+01:00,entry,Central
+ann,2027-03-28T04:00:00+02:00,exit,Museum
+ann,2027-03-29T03:59:59+02:00,entry,Central
+ann,2027-03-29T06:29:59+02:00,exit,Museum
+ann,2027-03-29T06:30:00+02:00,entry,Museum
+bob,2027-03-28T01:55:00+01:00,entry,Central
+bob,2027-03-28T04:05:00+02:00,exit,Museum
+`
+	for date, want := range map[string]string{
+		"2027-03-27": `ann owes 4.50
+  4.50  00:29 from Central with no exit tap (counted as zones 1-3, off-peak): bought the Region ticket for 4.50.
+bob owes 2.00
+  2.00  01:55 Central to Museum (zone 1, off-peak): bought the Center ticket for 2.00.
+`,
+		"2027-03-28": `ann owes 6.50
+  4.50  04:00 to Museum with no entry tap (counted as zones 1-3, off-peak): bought the Region ticket for 4.50.
+  2.00  03:59 Central to Museum (zone 1, off-peak): bought the Center ticket for 2.00.
+bob owes 0.00
+`,
+		"2027-03-29": `ann owes 5.50
+  5.50  06:30 from Museum with no exit tap (counted as zones 1-3, peak): bought the Region ticket for 4.50 plus a peak surcharge of 1.00.
+`,
+	} {
+		var printed strings.Builder
+		err := run([]string{"../../../../examples/tariff.json", date}, strings.NewReader(log), &printed)
+		if err != nil || printed.String() != want {
+			t.Errorf("%s: got %v and\n%s", date, err, printed.String())
+		}
+	}
+}
