@@ -137,10 +137,8 @@ pub proof fn whole_ride_is_not_split(
   rides_are_billed_on_their_day(tariff, date, history, taps)
   spec kept = counted(history, tariff.repeat_window)
   prove not is_repeat(history, tariff.repeat_window, entry)
-  prove is_just_before(history, entry, exit)
   prove not is_repeat(history, tariff.repeat_window, exit)
   prove is_just_before(kept, entry, exit)
-  prove taps.has(entry) and taps.has(exit)
   if tariff.stops.has(entry.stop) and tariff.stops.has(exit.stop) {
     prove is_ride(tariff, history, ride_with(tariff, entry, exit))
   }

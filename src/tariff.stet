@@ -167,8 +167,6 @@ fn Source.fares(self) -> List<Fare> {
     any ticket in @tickets { is_ticket(fare, ticket) }
   }
 
-  prove every ticket in @tickets { offers_ticket(tickets, ticket) }
-  prove every at, pass in @passes { is_pass((tickets + passes)[tickets.size + at], pass) }
   tickets + passes
 }
 
