@@ -13,6 +13,9 @@
 4. My day never costs more than a pass that covers all of its rides.
 5. My bill is the same in whatever order my taps are uploaded, and however many times.
 6. I'm charged only for rides that I tapped for, and for each on one day only.
+7. Every ride that I tapped for is billed, on the day that it starts, and my entry and its exit are one ride.
+8. The fares, prices and peak hours that I'm charged by are the ones that the operator wrote, and they can price any ride.
+9. The explanation of a charge quotes just what that ride pays.
 
 ## Other rules
 - A fare's whole price is charged to the first ride that uses it, even a peak surcharge that only a later ride needs.
@@ -21,7 +24,7 @@
 - A ride with no entry tap is timed by its exit.
 - Tapping in and then out at one stop is a ride in that stop's zone.
 - An exit and an entry at the same instant are a change of trains, or one ride if neither has another tap to pair with.
-- Each repeated tap is timed from the one before it, so a long run of them counts once.
+- Each repeated tap is timed from the one before it, so a long run of them counts once. The first is the one that counts, for the peak and for the longest ride.
 - If the clocks skip the time at which a day starts, it starts that much later. If they repeat it, the first counts.
 - One tap at an unknown stop, or outside the tap window, refuses that card's whole day.
 - A tariff is refused if it has an unknown field, two fares with one name, an upgrade that leaves out some of its fare's zones, a price over 1,000,000,000, or a count of minutes or seconds over 65,535.

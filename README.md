@@ -62,22 +62,37 @@ examples/tariff.json is a whole one. Prices have up to two decimal places, and `
 An upgrade has `name`, `price`, `zones?` and `adds_peak?`. It makes its fare valid in those wider zones, or at peak, for one ride. Some fare has to cover every zone at all hours, since a ride with a missing tap counts as using every zone. NOTES.md has the finer rules.
 
 ## What's proved
-These hold for any compiled tariff, date and taps, whenever the library's `price_day` returns.
-- No choice of the tariff's tickets, passes and upgrades covers the bill's rides for less, even one that holds several fares at once. A ride takes one upgrade at most.
-- So the total is never more than a pass that covers all of those rides.
-- Each ride on the bill has one of the tariff's fares, which is valid for its zones, for the peak if it's at peak, and within its transfer window.
-- The charges add up to the total, which is also the price of the listed fares and upgrades. No charge is negative.
+**The tariff,** for any text that `compile` is given (src/written.stet):
+- The compiled fares are the tickets and passes that were written, with their names, zones, prices, surcharges, transfer windows and upgrades. None is added or left out. The stops, peak hours, time zone, start of the day and limits on taps are as written too.
+- A tariff whose JSON can be read is refused only for an unknown time zone, no stops, two fares with one name, an upgrade that leaves out some of its fare's zones, or no fare for all zones and hours. It's always refused for those.
+- Compiling always ends, and never panics.
+
+**A day's bill,** for any compiled tariff, date and taps (fares.stet):
+- `price_day` always ends, and there's a fare for every ride. It can panic only if a sum of money overflows, which is checked at run time, and would end that one call with an error. That would take some 30 million rides in a day, at the highest prices allowed.
+- A day is refused only for an unknown stop, a tap outside the window, or the last date that there is. The refusal names a real fault.
+- The bill has each ride that starts on the service day, once, and no other. Taps are paired into rides by the rules in src/pairing.stet, and no tap is in two rides.
+- A ride has the zones between its stops, or all zones if a tap is missing. It's at peak just when its start, by the local clock, is in the tariff's peak hours.
+- Each ride has one of the tariff's fares, which is valid for its zones, for the peak if it's at peak, and within its transfer window.
+- No choice of the tariff's tickets, passes and upgrades covers the rides for less, even one that holds several fares at once. A ride takes one upgrade at most.
+- The charges add up to the total, which is also the price of the listed fares and upgrades. A fare is charged whole to its first ride, and an upgrade to the ride that takes it. Each purchase lists just the rides that use it, and has at least one.
+- Each explanation gives its own ride's time, stops, zones and fare, and quotes the prices that the ride pays and no others.
 - The same taps give the same bill, in any order and however often each is sent.
-- Each ride on the bill is made of taps that were given. It has the zones between its stops, or all zones if a tap is missing.
-- A day is refused only for an unknown stop, a tap outside the window, or a date that has no window.
+
+**Across calls** (proved.stet). All but the first need each day to be given all of the card's taps in its window:
+- A day never costs more than the written price of a pass that covers all of its rides.
+- A day's bill has just those rides in the card's whole history that start on that day, so the window never cuts a ride in two.
+- Each service day ends where the next begins. If one day is over when another starts, no tap is on both bills.
+- If all of a card's taps are at known stops, each is in a ride, unless the card made the same kind of tap at that stop within `repeat_tap_seconds` before.
+- An entry that isn't such a repeat, and a later exit within the longest ride, are billed as one ride if the card has no other tap from the one's time to the other's.
+
+The proofs start from what Stet's libraries give them: the values read from the JSON, and each time zone's offsets. They stop at the library's three calls, and don't limit time or memory.
 
 ## What's only tested
-- Compiling the JSON into fares, and working out a date's tap window.
-- Which taps pair up into rides, which day a ride belongs to, whether it's at peak, and that no ride is left off or billed twice.
-- The explanations, and each purchase's list of rides.
-- The Go package and the command.
-
-Overflow and indexes are checked at run time. A failed check would end that one call with an error.
+- That the JSON's fields are named and limited as above, and that each weekday's name means that day. Generated tariffs are priced from their JSON, and compared with a model that tries every way of grouping the rides.
+- When a service day starts if the clocks skip that time, or in the years 0 and 9999. Otherwise it's proved to be the first time that the clock shows `day_starts`.
+- That no service day ends before it begins, which could make two days overlap. That's tried around every change of the clocks from 1800 to 2039, in every time zone.
+- How an explanation spells a time, a run of zones and a sum of money, and that a surcharge "for a later ride" has such a ride.
+- The Go package and the command, including the command's choice of the taps in a window.
 
 ## Speed
 On the sample tariff, one core prices a million cards of up to six rides in 6 s, and a card with a ride every minute in 60 ms. The search is exact and has no time limit, and its worst case grows exponentially with the number of fares. With 12 zones and 156 fares that all have upgrades, 20 scattered rides took 3 ms, 40 took 40 ms, and 100 took 1.5 s. On so large a tariff, set aside a card with hundreds of rides for review.

@@ -5,7 +5,7 @@ import ./src/bill {
 }
 import ./src/plan { is_cheapest, is_in_scope, pass_is_a_rival }
 import ./src/calendar { Period }
-import ./src/pairing { agree, are_rides_in, is_ride, is_sorted_set, no_ride_is_missing, same_ride }
+import ./src/pairing { are_rides_in, is_ride, is_sorted_set, no_ride_is_missing, same_ride }
 import ./src/search { cheapest_plan }
 import ./src/taps {
   Ride, Tap, in_order, is_in_time_order, is_tapped, only_one_order, rides_of, start_in_order,
