@@ -194,3 +194,16 @@ test "taps that arrive backwards, or twice, give the same bill" {
   expect bill_for(taps.reversed()) == bill_for(taps)
   expect bill_for(taps.reversed() + taps) == bill_for(taps)
 }
+
+test "two rides that each end within one tick of the readers' clock are billed as they were taken" {
+  taps = [
+    tap_in("10:00", "Central"),
+    tap_out("10:00", "Museum"),
+    tap_in("12:20", "Museum"),
+    tap_out("12:20", "Central"),
+  ]
+  expect explanations(taps) == """
+    10:00 Central to Museum (zone 1, off-peak): bought the Center ticket for 2.00.
+    12:20 Museum to Central (zone 1, off-peak): bought the Center ticket for 2.00.
+    """
+}
