@@ -207,3 +207,24 @@ test "two rides that each end within one tick of the readers' clock are billed a
     12:20 Museum to Central (zone 1, off-peak): bought the Center ticket for 2.00.
     """
 }
+
+// This starts from what the rider did, and knows nothing of how taps are paired. A ride may take no
+// time, and so may a change of trains. No three taps tie, since their order couldn't be told.
+test "a rider who misses no tap is billed for just the rides that they took" (seed: u64) {
+  var rng = random.new(seed), now = monday("04:00"), can_tie = true
+  var taps = List<Tap>()
+  for at in 0..2 * rng.below(6) {
+    taps.push(Tap {
+      at: now,
+      kind: if at % 2 == 0 { :entry } else { :exit },
+      stop: pick(edit rng, ["Central", "Harbor", "Airport"]),
+    })
+
+    gap = if can_tie and rng.below(3) > 0 { 0s } else { pick(edit rng, [1us, 60s, 61s, 150m]) }
+    now += gap
+    can_tie = gap > 0s
+  }
+
+  expect bill_for(taps).charges.map(charge => (charge.ride.entry, charge.ride.exit))
+    == taps.chunks(2).map(pair => (some(pair[0]), some(pair[1])))
+}
