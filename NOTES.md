@@ -23,7 +23,8 @@
 - Peak hours include their start and not their end. They may run past midnight, and their `days` are those on which they begin. There are no holidays.
 - A ride with no entry tap is timed by its exit.
 - Tapping in and then out at one stop is a ride in that stop's zone.
-- An exit and an entry at the same instant are a change of trains, or one ride if neither has another tap to pair with.
+- An exit and an entry at the same instant are a change of trains, or one ride if neither has another tap to pair with. Several such ties in a row, on one service day, are a ride each if the first exit and the last entry have no other tap to pair with.
+- Such a ride's exit doesn't repeat the exit before it. Nor does the next entry repeat its entry, if that one's own exit comes next, on the same day.
 - Each repeated tap is timed from the one before it, so a long run of them counts once. The first is the one that counts, for the peak and for the longest ride.
 - If the clocks skip the time at which a day starts, it starts that much later. If they repeat it, the first counts.
 - One tap at an unknown stop, or outside the tap window, refuses that card's whole day.

@@ -103,10 +103,13 @@ export fn price_day(tariff: Tariff, date: Date, taps: [Tap]) -> Bill fails Refus
 
   ordered = in_order(taps)
   rides = rides_on(tariff, date, ordered)
+  spec day = service_day(tariff, date)
   prove every ride: Ride {
-    is_ride(tariff, ordered, ride) == is_ride(tariff, taps, ride)
+    if day.has(ride.travel.start) {
+      is_ride(tariff, day, ordered, ride) == is_ride(tariff, day, taps, ride)
+    }
   } by {
-    same_ride(tariff, ordered, taps, ride)
+    same_ride(tariff, day, ordered, taps, ride)
   }
 
   travels = rides.map(ride => ride.travel)
@@ -169,8 +172,8 @@ fn rides_on(tariff: Tariff, date: Date, taps: [Tap]) -> List<Ride> fails Refusal
   }
 
   day = service_day(tariff, date)
-  rides = rides_of(tariff, taps)
-  proof no_ride_is_missing(tariff, taps, rides)
+  rides = rides_of(tariff, day, taps)
+  proof no_ride_is_missing(tariff, day, taps, rides)
   rides.filter(ride => day.has(ride.travel.start))
 }
 

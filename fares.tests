@@ -58,6 +58,32 @@ test "taps that can't be priced are refused" {
   expect bill_on(each("0000-01-01", "9999-12-30"), []).total == 0
 }
 
+// Prices each day from the taps in its window, and compares the bills with the whole history.
+fn expect_each_ride_once(rules: Tariff, days: [Date], taps: [Tap]) {
+  history = in_order(taps)
+  billed = days.flat_map(day => {
+    window = tap_window(rules, day)
+    price_day(rules, day, taps.filter(tap => window.has(tap.at))).charges.map(charge => charge.ride)
+  })
+
+  periods = days.map(day => service_day(rules, day))
+  expect billed == periods.flat_map(day => {
+    rides_of(rules, day, history).filter(each => day.has(each.travel.start))
+  })
+
+  for at, tap in history {
+    times = billed.count(each => each.entry == tap or each.exit == tap)
+    may_be_repeat = history.get(at - 1) is some(last)
+      and (last.kind, last.stop) == (tap.kind, tap.stop)
+      and tap.at - last.at <= rules.repeat_window
+    expect times == 1 or (times == 0 and may_be_repeat)
+  }
+
+  // Only a ride that takes no time can be read differently because a day turns over.
+  unbroken = rides_of(rules, Period { ..periods[0], until: periods[days.size - 1].until }, history)
+  if unbroken.all(each => each.entry?.at != each.exit?.at) { expect billed == unbroken }
+}
+
 // Times within three hours of 04:00, with many that tie or are right at one of the tariff's limits.
 type HalfHours = Int where -6 <= it <= 6
 type HalfMinutes = Int where -3 <= it <= 3
@@ -70,13 +96,7 @@ test "two days' bills have each ride once" (drawn: [(HalfHours, HalfMinutes, Tap
     stop: if is_central { "Central" } else { "Airport" },
   })
 
-  billed = [date("2027-01-03"), date("2027-01-04")].flat_map(day => {
-    window = tap_window(sample, day)
-    price_day(sample, day, taps.filter(tap => window.has(tap.at))).charges
-      .map(charge => charge.ride)
-  })
-
-  expect billed == rides_of(sample, in_order(taps))
+  expect_each_ride_once(sample, [date("2027-01-03"), date("2027-01-04")], taps)
 }
 
 // Dates on which the clocks skip or repeat an hour, half an hour, midnight or the whole day.
@@ -116,13 +136,7 @@ test "a week's bills have each ride once, on any tariff and across a change of t
     stop: pick(edit rng, ["Central", "Airport"]),
   })
 
-  billed = days.flat_map(day => {
-    window = tap_window(varied, day)
-    price_day(varied, day, taps.filter(tap => window.has(tap.at))).charges
-      .map(charge => charge.ride)
-  })
-
-  expect billed == rides_of(varied, in_order(taps))
+  expect_each_ride_once(varied, days, taps)
 }
 
 fn ride_at(timestamp: Str) -> List<Tap> {

@@ -4,10 +4,11 @@ import json
 import time { Date }
 import ./fares { price_day, tap_window }
 import ./src/bill { Bill }
+import ./src/calendar { Period }
 import ./src/fare { Travel }
 import ./src/pairing {
-  are_rides_in, counted, counted_tap_has_a_ride, has_tap, is_just_before, is_repeat, is_ride,
-  one_ride_for_a_tap, ride_with, same_ride,
+  are_rides_in, counted, tap_has_a_ride, has_tap, is_just_before, is_repeat, is_ride,
+  one_ride_for_a_tap, ride_with, run_ends_at, same_overnight_ride, same_ride, is_tied,
 }
 import ./src/taps { Ride, Tap }
 import ./src/tariff { PassSource, Source, Tariff }
@@ -39,10 +40,10 @@ pub proof fn rides_are_billed_on_their_day(
   if tariff.calendar.service_day(date) is some(day) {
     prove every ride: Ride {
       if day.has(ride.travel.start) {
-        is_ride(tariff, history, ride) == is_ride(tariff, taps, ride)
+        is_ride(tariff, day, history, ride) == is_ride(tariff, day, taps, ride)
       }
     } by {
-      same_ride(tariff, history, taps, ride)
+      same_ride(tariff, day, history, taps, ride)
     }
   }
 }
@@ -78,17 +79,22 @@ pub proof fn no_tap_is_billed_twice(
 
   rides_are_billed_on_their_day(tariff, first, history, first_taps)
   rides_are_billed_on_their_day(tariff, second, history, second_taps)
-  prove every a: Ride {
-    every b: Ride {
-      if is_ride(tariff, history, a)
-          and is_ride(tariff, history, b)
-          and has_tap(a, tap)
-          and has_tap(b, tap) {
-        a == b
+  if tariff.calendar.service_day(first) is some(earlier)
+      and tariff.calendar.service_day(second) is some(later) {
+    prove every a: Ride {
+      every b: Ride {
+        if is_ride(tariff, earlier, history, a)
+            and is_ride(tariff, later, history, b)
+            and has_tap(a, tap)
+            and has_tap(b, tap)
+            and a.travel.start < later.from <= b.travel.start {
+          a == b
+        }
       }
+    } by {
+      same_overnight_ride(tariff, earlier, later, history, later.from, a, tap)
+      one_ride_for_a_tap(tariff, later, history, tap, a, b)
     }
-  } by {
-    one_ride_for_a_tap(tariff, history, tap, a, b)
   }
 }
 
@@ -103,13 +109,26 @@ pub spec fn is_fresh(tariff: Tariff, history: [Tap], tap: Tap) -> Bool {
 }
 
 // Nobody rides free. A fresh tap is in a ride, which is on the bill of the day that it starts.
-pub proof fn no_tap_is_left_off(tariff: Tariff, history: [Tap], tap: Tap) {
+// That's the tap's own day or an earlier one.
+pub proof fn no_tap_is_left_off(tariff: Tariff, day: Period, history: [Tap], tap: Tap) {
   require is_fresh(tariff, history, tap), every each in history { tariff.stops.has(each.stop) }
-  claim any ride: Ride { is_ride(tariff, history, ride) and has_tap(ride, tap) }
+  require day.from <= tap.at < day.until
+  claim any ride: Ride { is_ride(tariff, day, history, ride) and has_tap(ride, tap) }
+  claim every ride: Ride {
+    every earlier: Period {
+      if is_ride(tariff, day, history, ride)
+          and has_tap(ride, tap)
+          and ride.travel.start < earlier.until <= day.from {
+        is_ride(tariff, earlier, history, ride)
+      }
+    }
+  } by {
+    same_overnight_ride(tariff, day, earlier, history, day.from, ride, tap)
+  }
 
   prove not is_repeat(history, tariff.repeat_window, tap)
 
-  counted_tap_has_a_ride(tariff, history, tap)
+  tap_has_a_ride(tariff, day, history, tap)
 }
 
 // A rider who taps in, and next taps out in time, is billed for one ride between those stops.
@@ -135,12 +154,16 @@ pub proof fn whole_ride_is_not_split(
   }
 
   rides_are_billed_on_their_day(tariff, date, history, taps)
-  spec kept = counted(history, tariff.repeat_window)
-  prove not is_repeat(history, tariff.repeat_window, entry)
-  prove not is_repeat(history, tariff.repeat_window, exit)
-  prove is_just_before(kept, entry, exit)
-  if tariff.stops.has(entry.stop) and tariff.stops.has(exit.stop) {
-    prove is_ride(tariff, history, ride_with(tariff, entry, exit))
+  if tariff.calendar.service_day(date) is some(day) {
+    spec kept = counted(tariff, day, history)
+    prove not is_repeat(history, tariff.repeat_window, entry)
+    prove not is_repeat(history, tariff.repeat_window, exit)
+    prove is_just_before(kept, entry, exit)
+    prove not is_tied(kept, entry)
+    run_ends_at(kept, tariff.longest_ride, day, entry)
+    if tariff.stops.has(entry.stop) and tariff.stops.has(exit.stop) {
+      prove is_ride(tariff, day, history, ride_with(tariff, entry, exit))
+    }
   }
 }
 

@@ -1,9 +1,11 @@
 // Turns a card's taps into rides.
-import ./calendar { is_in_peak_hours }
+import ./calendar { Period, is_in_peak_hours }
 import ./fare { Travel, Zones }
 import ./pairing {
-  counted, has_tap, is_just_before, is_paired_right, is_repeat, is_ride, is_sorted_set, is_taken,
-  precedes, share_no_tap,
+  across_pair, is_accounted_for, same_repeated_exit, across_tie, run_ends_at, counted,
+  follows_instant, has_loose_end, has_loose_start, is_counted, is_instant, is_tied, has_tap,
+  is_just_before, is_paired_right, is_repeat, is_ride, is_sorted_set, is_taken, precedes,
+  share_no_tap,
 }
 import ./tariff { Tariff }
 
@@ -68,18 +70,19 @@ pub spec fn is_tapped(tariff: Tariff, taps: [Tap], ride: Ride) -> Bool {
   (zones.low == from and zones.high == to) or (zones.low == to and zones.high == from)
 }
 
-pub fn rides_of(tariff: Tariff, ordered: [Tap]) -> List<Ride> {
+// Only the rides that start within `day` can be relied on.
+pub fn rides_of(tariff: Tariff, day: Period, ordered: [Tap]) -> List<Ride> {
   proved require every tap in ordered { tariff.stops.has(tap.stop) }
   proved require is_in_time_order(ordered), is_sorted_set(ordered)
-  claim every ride in result { is_ride(tariff, ordered, ride) }
-  claim every tap in counted(ordered, tariff.repeat_window) {
-    any ride in result { has_tap(ride, tap) }
+  claim every ride in result { is_ride(tariff, day, ordered, ride) }
+  claim every tap in counted(tariff, day, ordered) {
+    is_accounted_for(tariff, ordered, result, tap)
   }
 
   claim share_no_tap(result)
   claim start_in_order(result)
 
-  taps = without_repeats(ordered, tariff.repeat_window)
+  taps = without_repeated_entries(tariff, day, ordered)
   var rides = List<Ride>(), at: Size = 0
   while at < taps.size {
     invariant every ride in rides { is_tapped(tariff, ordered, ride) }
@@ -87,30 +90,29 @@ pub fn rides_of(tariff: Tariff, ordered: [Tap]) -> List<Ride> {
       every ride in rides { ride.travel.start <= taps[at].at }
     }
 
-    invariant at <= taps.size and is_boundary(taps, tariff.longest_ride, at)
+    invariant at <= taps.size and is_boundary(taps, tariff.longest_ride, day, at)
     invariant every ride in rides {
-      is_paired_right(taps, tariff.longest_ride, ride.entry, ride.exit)
+      is_paired_right(taps, tariff.longest_ride, day, ride.entry, ride.exit)
     }
 
-    invariant every done in 0..at {
-      any ride in rides { has_tap(ride, taps[done]) }
-    }
-
+    invariant every done in 0..at { is_accounted_for(tariff, ordered, rides, taps[done]) }
     invariant every ride in rides {
       every later in at..taps.size { not has_tap(ride, taps[later]) }
     }
 
     invariant share_no_tap(rides)
 
-    proof ride_at(taps, tariff.longest_ride, at)
+    proof ride_at(taps, tariff.longest_ride, day, at)
     if is_pair(taps, at, tariff.longest_ride) {
       rides.push(whole_ride(tariff, taps[at], taps[at + 1]))
       at += 2
-    } else if is_instant_pair(taps, at) and not is_pair(taps, at + 1, tariff.longest_ride) {
+    } else if is_instant_ride(taps, at, tariff.longest_ride, day) {
       rides.push(whole_ride(tariff, taps[at + 1], taps[at]))
       at += 2
     } else {
-      rides.push(partial_ride(tariff, taps[at]))
+      proof same_repeated_exit(tariff, day, ordered, taps[at])
+      is_repeated_exit = taps[at].kind is :exit and looks_repeated(taps, at, tariff.repeat_window)
+      if not is_repeated_exit { rides.push(partial_ride(tariff, taps[at])) }
       at += 1
     }
   }
@@ -118,22 +120,34 @@ pub fn rides_of(tariff: Tariff, ordered: [Tap]) -> List<Ride> {
   rides
 }
 
-// A rider who taps twice at one gate would otherwise pay for a second ride, with a missing tap.
-fn without_repeats(ordered: [Tap], window: Duration) -> List<Tap> {
+// A rider who taps in twice at one gate would otherwise pay for a second ride, with a missing tap.
+fn without_repeated_entries(tariff: Tariff, day: Period, ordered: [Tap]) -> List<Tap> {
   proved require is_in_time_order(ordered), is_sorted_set(ordered)
   claim is_in_time_order(result), is_sorted_set(result)
-  claim result == counted(ordered, window)
+  claim result == counted(tariff, day, ordered)
   claim every tap in result { ordered.has(tap) }
 
   var kept = List<Tap>()
   for at, tap in ordered {
-    invariant kept == ordered[..at].filter(each => not is_repeat(ordered, window, each))
+    invariant kept == ordered[..at].filter(each => is_counted(tariff, day, ordered, each))
 
-    proof repeat_at(ordered, window, at)
-    if at == 0 or not tap.repeats(ordered[at - 1], window) { kept.push(tap) }
+    proof neighbors(ordered, at)
+    if tap.kind is :exit
+        or not looks_repeated(ordered, at, tariff.repeat_window)
+        or follows_instant_ride(ordered, at, tariff.longest_ride, day) {
+      kept.push(tap)
+    }
   }
 
   kept
+}
+
+fn looks_repeated(taps: [Tap], at: Size, window: Duration) -> Bool {
+  proved require is_sorted_set(taps), at < taps.size
+  claim result == is_repeat(taps, window, taps[at])
+
+  proof neighbors(taps, at)
+  at > 0 and taps[at].repeats(taps[at - 1], window)
 }
 
 fn Tap.repeats(self, previous: Tap, window: Duration) -> Bool {
@@ -150,14 +164,66 @@ fn is_pair(taps: [Tap], at: Size, longest_ride: Duration) -> Bool {
     and second.at - first.at <= longest_ride
 }
 
-// A ride that ends within one tick of the readers' clock has its exit sorted before its entry.
-fn is_instant_pair(taps: [Tap], at: Size) -> Bool {
+// Whether the tap at `at` is an exit, and the next is an entry at the same instant.
+fn is_tie(taps: [Tap], at: Size) -> Bool {
   require at <= taps.size
 
   taps[at..] is [first, second, ..]
     and first.kind is :exit
     and second.kind is :entry
     and second.at == first.at
+}
+
+// A ride that ends within one tick of the readers' clock has its exit sorted before its entry. It's
+// told from a change of trains by the ends of its run of ties, which have no taps to pair with.
+fn is_instant_ride(taps: [Tap], at: Size, longest_ride: Duration, day: Period) -> Bool {
+  proved require is_sorted_set(taps), at < taps.size
+  claim result == starts_instant_ride(taps, longest_ride, day, at)
+
+  if not is_tie(taps, at) { return false }
+
+  var first = at, last = at
+  while first > 0 and is_pair(taps, first - 1, longest_ride) {
+    invariant starts_tie(taps, first) and first <= at
+    invariant has_loose_start(taps, longest_ride, day, taps[first])
+      == has_loose_start(taps, longest_ride, day, taps[at])
+
+    proof step_back(taps, longest_ride, day, first)
+    if first == 1 or not is_tie(taps, first - 2) { return false }
+    first -= 2
+  }
+
+  while is_pair(taps, last + 1, longest_ride) {
+    invariant starts_tie(taps, last) and at <= last
+    invariant has_loose_end(taps, longest_ride, day, taps[last])
+      == has_loose_end(taps, longest_ride, day, taps[at])
+    decreases taps.size - last
+
+    proof step_forward(taps, longest_ride, day, last)
+    if not is_tie(taps, last + 2) { return false }
+    last += 2
+  }
+
+  proof step_back(taps, longest_ride, day, first)
+  proof step_forward(taps, longest_ride, day, last)
+  day.has(taps[first].at) and day.has(taps[last].at)
+}
+
+// Whether the tap at `at` comes just after an instant ride, and starts a whole ride. That has to
+// end on the same day, since the next day's bill may not see that the ride before was an instant
+// one.
+fn follows_instant_ride(taps: [Tap], at: Size, longest_ride: Duration, day: Period) -> Bool {
+  proved require is_sorted_set(taps), at < taps.size
+  claim if at > 0 and taps[at - 1].kind is :entry {
+    result == follows_instant(taps, longest_ride, day, taps[at])
+  }
+
+  proof neighbors(taps, at)
+  proof instant_at(taps, longest_ride, day, at - 1)
+  at >= 2
+    and is_instant_ride(taps, at - 2, longest_ride, day)
+    and is_pair(taps, at, longest_ride)
+    and taps[at + 1].at < day.until
 }
 
 fn whole_ride(tariff: Tariff, entry: Tap, exit: Tap) -> Ride {

@@ -1,6 +1,9 @@
 import ./samples { monday, sample_json, tap_in, tap_out }
 
-fn rides(taps: [Tap]) -> List<Ride> { rides_of(Tariff.compile(sample_json), in_order(taps)) }
+fn rides(taps: [Tap]) -> List<Ride> {
+  day = Period { from: monday("04:00"), until: monday("04:00") + 24h }
+  rides_of(Tariff.compile(sample_json), day, in_order(taps))
+}
 
 fn routes(taps: [Tap]) -> Text {
   rides(taps).map(ride => (ride.entry?.stop else "?") + ">" + (ride.exit?.stop else "?")).join(" ")
@@ -62,4 +65,27 @@ test "an exit and an entry at the same instant are one ride if neither has anoth
   expect routes(both) == "Harbor>Harbor"
   expect routes(both + [tap_in("08:00", "Central")]) == "Central>Harbor Harbor>?"
   expect routes(both + [tap_out("08:50", "Airport")]) == "?>Harbor Harbor>Airport"
+}
+
+fn tie(clock: Str, stop: Str) -> List<Tap> { [tap_in(clock, stop), tap_out(clock, stop)] }
+
+test "a run of ties is a ride each if neither of its ends has another partner" {
+  run = tie("08:20", "Harbor") + tie("08:30", "Museum")
+  expect routes(run) == "Harbor>Harbor Museum>Museum"
+  expect routes(run + [tap_in("08:00", "Central")]) == "Central>Harbor Harbor>Museum Museum>?"
+  expect routes(run + [tap_out("08:50", "Airport")]) == "?>Harbor Harbor>Museum Museum>Airport"
+}
+
+test "a tap isn't a repeat if the rider went in and straight out between the two" {
+  arrival: List<Tap> = [tap_in("08:00", "Central"), tap_out("08:19", "Harbor")]
+  departure: List<Tap> = [tap_in("08:21", "Harbor"), tap_out("08:50", "Airport")]
+  both = tie("08:20", "Harbor")
+  expect routes(arrival + both) == "Central>Harbor Harbor>Harbor"
+  expect routes(both + departure) == "Harbor>Harbor Harbor>Airport"
+
+  // Beside a change of trains, it is one.
+  expect routes(arrival + both + departure[1..]) == "Central>Harbor Harbor>Airport"
+  expect routes(arrival[..1] + both + departure) == "Central>Harbor Harbor>Airport"
+  expect routes(arrival + both + departure + [tap_in("08:22", "Harbor")])
+    == "Central>Harbor Harbor>Airport"
 }

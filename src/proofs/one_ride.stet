@@ -1,40 +1,68 @@
-// Why the rules put each counted tap in exactly one ride.
+// Why the rules put no tap in two rides, and leave out only repeats.
 part of pairing
 
-proof fn one_partner(taps: [Tap], longest: Duration, entry: Tap, exit: Tap, other: Tap) {
-  require are_partners(taps, longest, entry, exit)
-  claim if are_partners(taps, longest, entry, other) { other == exit }
-  claim if are_partners(taps, longest, other, exit) { other == entry }
+proof fn one_partner(
+  taps: [Tap],
+  longest: Duration,
+  day: Period,
+  entry: Tap,
+  exit: Tap,
+  other: Tap,
+) {
+  require are_partners(taps, longest, day, entry, exit)
+  claim if are_partners(taps, longest, day, entry, other) { other == exit }
+  claim if are_partners(taps, longest, day, other, exit) { other == entry }
+
+  partners_agree(taps, longest, day, entry, exit)
+  partners_agree(taps, longest, day, other, exit)
 }
 
 // Whatever the taps, the rules never put one of them in two rides.
-pub proof fn one_ride_for_a_tap(tariff: Tariff, taps: [Tap], tap: Tap, a: Ride, b: Ride) {
-  require is_ride(tariff, taps, a), is_ride(tariff, taps, b), has_tap(a, tap), has_tap(b, tap)
+pub proof fn one_ride_for_a_tap(
+  tariff: Tariff,
+  day: Period,
+  taps: [Tap],
+  tap: Tap,
+  a: Ride,
+  b: Ride,
+) {
+  require is_ride(tariff, day, taps, a),
+    is_ride(tariff, day, taps, b),
+    has_tap(a, tap),
+    has_tap(b, tap)
   claim a == b
 
-  spec kept = counted(taps, tariff.repeat_window)
+  spec kept = counted(tariff, day, taps)
   if a.entry is some(entry) and a.exit is some(exit) {
-    if b.entry is some(other) { one_partner(kept, tariff.longest_ride, entry, exit, other) }
-    if b.exit is some(other) { one_partner(kept, tariff.longest_ride, entry, exit, other) }
+    if b.entry is some(other) {
+      one_partner(kept, tariff.longest_ride, day, entry, exit, other)
+    }
+
+    if b.exit is some(other) {
+      one_partner(kept, tariff.longest_ride, day, entry, exit, other)
+    }
   }
 
   prove a.entry == b.entry and a.exit == b.exit
 }
 
-// A list of rides that has every counted tap has every ride.
-pub proof fn no_ride_is_missing(tariff: Tariff, taps: [Tap], rides: [Ride]) {
-  require every ride in rides { is_ride(tariff, taps, ride) }
-  require every tap in counted(taps, tariff.repeat_window) {
-    any ride in rides { has_tap(ride, tap) }
-  }
+pub spec fn is_accounted_for(tariff: Tariff, taps: [Tap], rides: [Ride], tap: Tap) -> Bool {
+  (tap.kind is :exit and is_repeat(taps, tariff.repeat_window, tap))
+    or any ride in rides { has_tap(ride, tap) }
+}
+
+// A list of rides that accounts for every counted tap has every ride.
+pub proof fn no_ride_is_missing(tariff: Tariff, day: Period, taps: [Tap], rides: [Ride]) {
+  require every ride in rides { is_ride(tariff, day, taps, ride) }
+  require every tap in counted(tariff, day, taps) { is_accounted_for(tariff, taps, rides, tap) }
 
   claim every ride: Ride {
-    if is_ride(tariff, taps, ride) { rides.has(ride) }
+    if is_ride(tariff, day, taps, ride) { rides.has(ride) }
   } by {
     if (ride.entry else ride.exit) is some(tap) {
-      prove counted(taps, tariff.repeat_window).has(tap)
+      prove counted(tariff, day, taps).has(tap)
       if rides.first_where(each => has_tap(each, tap)) is some(found) {
-        one_ride_for_a_tap(tariff, taps, tap, ride, found)
+        one_ride_for_a_tap(tariff, day, taps, tap, ride, found)
       }
     }
   }
@@ -57,20 +85,22 @@ pub spec fn ride_with(tariff: Tariff, entry: Tap?, exit: Tap?) -> Ride {
   }
 }
 
-pub proof fn counted_tap_has_a_ride(tariff: Tariff, taps: [Tap], tap: Tap) {
-  require counted(taps, tariff.repeat_window).has(tap),
+pub proof fn tap_has_a_ride(tariff: Tariff, day: Period, taps: [Tap], tap: Tap) {
+  require taps.has(tap),
+    not is_repeat(taps, tariff.repeat_window, tap),
     every each in taps { tariff.stops.has(each.stop) }
-  claim any ride: Ride { is_ride(tariff, taps, ride) and has_tap(ride, tap) }
+  claim any ride: Ride { is_ride(tariff, day, taps, ride) and has_tap(ride, tap) }
 
-  spec kept = counted(taps, tariff.repeat_window)
-  if kept.first_where(other => are_partners(kept, tariff.longest_ride, tap, other)) is some(exit) {
-    prove is_ride(tariff, taps, ride_with(tariff, tap, exit))
-  } else if kept.first_where(other => are_partners(kept, tariff.longest_ride, other, tap))
+  spec kept = counted(tariff, day, taps)
+  if kept.first_where(other => are_partners(kept, tariff.longest_ride, day, tap, other))
+      is some(exit) {
+    prove is_ride(tariff, day, taps, ride_with(tariff, tap, exit))
+  } else if kept.first_where(other => are_partners(kept, tariff.longest_ride, day, other, tap))
       is some(entry) {
-    prove is_ride(tariff, taps, ride_with(tariff, entry, tap))
+    prove is_ride(tariff, day, taps, ride_with(tariff, entry, tap))
   } else if tap.kind is :entry {
-    prove is_ride(tariff, taps, ride_with(tariff, tap, none))
+    prove is_ride(tariff, day, taps, ride_with(tariff, tap, none))
   } else {
-    prove is_ride(tariff, taps, ride_with(tariff, none, tap))
+    prove is_ride(tariff, day, taps, ride_with(tariff, none, tap))
   }
 }
