@@ -78,3 +78,10 @@ bob owes 0.00
 		}
 	}
 }
+
+func TestALogMayStartWithAByteOrderMark(t *testing.T) {
+	output, problem := bill("\uFEFF" + bobsRide)
+	if output != bobsBill || problem != "" {
+		t.Errorf("got %q and %q", output, problem)
+	}
+}
