@@ -3,6 +3,7 @@ package main
 import (
 	"strings"
 	"testing"
+	"unicode"
 )
 
 func bill(log string) (output, problem string) {
@@ -83,5 +84,28 @@ func TestALogMayStartWithAByteOrderMark(t *testing.T) {
 	output, problem := bill("\uFEFF" + bobsRide)
 	if output != bobsBill || problem != "" {
 		t.Errorf("got %q and %q", output, problem)
+	}
+}
+
+func TestNoUnseenCharacterMakesANewCard(t *testing.T) {
+	for unseen := range unicode.MaxRune {
+		if !unicode.In(unseen, unicode.White_Space, unicode.Cc, unicode.Cf) {
+			continue
+		}
+		for _, card := range []string{string(unseen) + "bob", "bob" + string(unseen)} {
+			output, problem := bill(strings.Replace(bobsRide, "bob", `"`+card+`"`, 1))
+			if output != bobsBill || problem != "" {
+				t.Fatalf("%q: got %q and %q", card, output, problem)
+			}
+		}
+	}
+}
+
+func TestATapWithNoCardBillsNobody(t *testing.T) {
+	for _, card := range []string{"", " ", "\uFEFF"} {
+		output, problem := bill(strings.Replace(bobsRide, "\nbob", "\n"+card, 1))
+		if output != "" || problem != "line 2: the card is blank" {
+			t.Errorf("%q: got %q and %q", card, output, problem)
+		}
 	}
 }
