@@ -29,3 +29,4 @@
 - If the clocks skip the time at which a day starts, it starts that much later. If they repeat it, the first counts.
 - One tap at an unknown stop, or outside the tap window, refuses that card's whole day.
 - A tariff is refused if it has an unknown field, two fares with one name, an upgrade that leaves out some of its fare's zones, a price over 1,000,000,000, or a count of minutes or seconds over 65,535.
+- The command ignores spaces and unseen characters around a card's name. A line with a blank card, a bad time or the wrong number of fields bills nobody.

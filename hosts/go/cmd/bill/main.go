@@ -15,7 +15,9 @@ import (
 	"maps"
 	"os"
 	"slices"
+	"strings"
 	"time"
+	"unicode"
 
 	"backoffice/fares"
 )
@@ -68,7 +70,11 @@ func readTaps(log io.Reader, from, until time.Time) (map[string][]fares.Tap, err
 		if err != nil {
 			return nil, err
 		}
-		card, timestamp, kind, stop := row[0], row[1], row[2], row[3]
+		card, timestamp, kind, stop := strings.TrimFunc(row[0], isUnseen), row[1], row[2], row[3]
+		if card == "" {
+			line, _ := reader.FieldPos(0)
+			return nil, fmt.Errorf("line %d: the card is blank", line)
+		}
 		at, err := time.Parse(time.RFC3339, timestamp)
 		if err != nil {
 			line, _ := reader.FieldPos(1)
@@ -78,6 +84,12 @@ func readTaps(log io.Reader, from, until time.Time) (map[string][]fares.Tap, err
 			cards[card] = append(cards[card], fares.Tap{At: at, Kind: fares.TapKind(kind), Stop: stop})
 		}
 	}
+}
+
+// isUnseen matches spaces, byte-order marks and the like. One beside a card's name would split its
+// taps between two bills, each with a missing tap.
+func isUnseen(char rune) bool {
+	return char == ' ' || !unicode.IsPrint(char)
 }
 
 // printBills goes on past a card that can't be priced, and reports all such cards at the end.
