@@ -126,8 +126,6 @@ pub proof fn no_tap_is_left_off(tariff: Tariff, day: Period, history: [Tap], tap
     same_overnight_ride(tariff, day, earlier, history, day.from, ride, tap)
   }
 
-  prove not is_repeat(history, tariff.repeat_window, tap)
-
   tap_has_a_ride(tariff, day, history, tap)
 }
 
@@ -157,10 +155,8 @@ pub proof fn whole_ride_is_not_split(
   if tariff.calendar.service_day(date) is some(day) {
     spec kept = counted(tariff, day, history)
     prove not is_repeat(history, tariff.repeat_window, entry)
-    prove not is_repeat(history, tariff.repeat_window, exit)
     prove is_just_before(kept, entry, exit)
     prove not is_tied(kept, entry)
-    run_ends_at(kept, tariff.longest_ride, day, entry)
     if tariff.stops.has(entry.stop) and tariff.stops.has(exit.stop) {
       prove is_ride(tariff, day, history, ride_with(tariff, entry, exit))
     }
