@@ -23,7 +23,7 @@ It prints:
 To ship the library, build it with `release` in place of `build`.
 
 ## Call it from Go
-Import `backoffice/fares`, which is in hosts/go/fares. Compile a tariff once, and share it among goroutines.
+Import `backoffice/fares`, which is in hosts/go/fares. Compile a tariff once, and share it among goroutines. Go's collector doesn't see its size, so compiling one for each card can take a gigabyte.
 
 ```go
 tariff, err := fares.Compile(tariffJSON)
@@ -44,6 +44,10 @@ fmt.Println(bill.Total) // 3.00
 A bill has a charge for each ride, and the tickets and passes that were bought. The rides on one ticket are a journey.
 
 **Pass all of the card's taps in `tariff.TapWindow(date)`.** That reaches a little past both ends of the service day, so that a ride which crosses one isn't mistaken for a ride with a missing tap. Only the rides that start within the day are charged. If a tap arrives late, price the day again and replace its bill, whose total may go up or down.
+
+**Give a card's taps different times if you know their order.** Times are kept to the microsecond, so add one for each earlier tap in the same tick of the readers' clock, the same way on every upload. The order of taps that tie has to be guessed, and a wrong guess charges for a missing tap.
+
+**Price neighboring days with the same `time_zone`, `day_starts`, `longest_ride_minutes` and `repeat_tap_seconds`.** If one changes overnight, a ride near the turn of the day can be on both bills, or on neither. Add a new stop a day before it opens, and keep a closed one for a day, since the window takes in those days' taps.
 
 ## The tariff
 examples/tariff.json is a whole one. Prices have up to two decimal places, and `zones` is a lowest and a highest zone, such as `[1, 3]`. Fields marked `?` can be left out.
@@ -73,12 +77,12 @@ An upgrade has `name`, `price`, `zones?` and `adds_peak?`. It makes its fare val
 - The bill has each ride that starts on the service day, once, and no other. Taps are paired into rides by the rules in src/pairing.stet, and no tap is in two rides.
 - A ride has the zones between its stops, or all zones if a tap is missing. It's at peak just when its start, by the local clock, is in the tariff's peak hours.
 - Each ride has one of the tariff's fares, which is valid for its zones, for the peak if it's at peak, and within its transfer window.
-- No choice of the tariff's tickets, passes and upgrades covers the rides for less, even one that holds several fares at once. A ride takes one upgrade at most.
+- No choice of the tariff's tickets, passes and upgrades covers the rides for less, even one that holds several fares at once. That counts the choices in which each ride is on one fare, with one upgrade at most, and no ticket is left from the day before.
 - The charges add up to the total, which is also the price of the listed fares and upgrades. A fare is charged whole to its first ride, and an upgrade to the ride that takes it. Each purchase lists just the rides that use it, and has at least one.
 - Each explanation gives its own ride's time, stops, zones and fare, and quotes the prices that the ride pays and no others.
 - The same taps give the same bill, in any order and however often each is sent.
 
-**Across calls** (proved.stet). All but the first need each day to be given all of the card's taps in its window:
+**Across calls** (proved.stet). All but the first need each day to be priced on the same tariff, and given all of the card's taps in its window:
 - A day never costs more than the written price of a pass that covers all of its rides.
 - A day's bill has just those rides in the card's whole history that start on that day, so the window never cuts a ride in two.
 - Each service day ends where the next begins. If one day is over when another starts, no tap is on both bills.
@@ -89,10 +93,13 @@ The proofs start from what Stet's libraries give them: the values read from the 
 
 ## What's only tested
 - That the JSON's fields are named and limited as above, and that each weekday's name means that day. Generated tariffs are priced from their JSON, and compared with a model that tries every way of grouping the rides.
+- That the pairing rules find the rides that were really taken, when a ride or a change of trains takes no time. That's tried on generated days with no missing or repeated taps, and no three that tie. NOTES.md has cases in which they don't.
 - When a service day starts if the clocks skip that time, or in the years 0 and 9999. Otherwise it's proved to be the first time that the clock shows `day_starts`.
 - That no service day ends before it begins, which could make two days overlap. That's tried around every change of the clocks from 1800 to 2039, in every time zone.
 - How an explanation spells a time, a run of zones and a sum of money, and that a surcharge "for a later ride" has such a ride.
 - The Go package and the command, including the command's choice of the taps in a window.
 
 ## Speed
-On the sample tariff, one core prices a million cards of up to six rides in 6 s, and a card with a ride every minute in 60 ms. The search is exact and has no time limit, and its worst case grows exponentially with the number of fares. With 12 zones and 156 fares that all have upgrades, 20 scattered rides took 3 ms, 40 took 40 ms, and 100 took 1.5 s. On so large a tariff, set aside a card with hundreds of rides for review.
+On the sample tariff, one core prices a million cards of up to six rides in 6 s, and a card with a ride every minute in 60 ms. The search is exact and has no time limit, and its worst case grows exponentially with the number of fares. With 12 zones and 156 fares that all have upgrades, 20 scattered rides took 3 ms, 40 took 40 ms, and 100 took 1.5 s.
+
+Far fewer can be slow if many passes are each just worth buying. With one ticket and a pass for each zone, a rider who goes through all the zones twice takes 0.1 s for 12 zones, 2.4 s for 14, and over a minute for 16, which is only 32 rides. A call can't be canceled, so try such a day on any tariff with many zones. Time also grows with the square of the rides, and 16,000 on one card take 13 s on the sample tariff.
