@@ -242,3 +242,20 @@ test "a rider who misses no tap is billed for just the rides that they took" (se
   expect bill_for(taps).charges.map(charge => (charge.ride.entry, charge.ride.exit))
     == taps.chunks(2).map(pair => (some(pair[0]), some(pair[1])))
 }
+
+fn days_later(count: Int, taps: [Tap]) -> List<Tap> {
+  taps.map(tap => Tap { ..tap, at: tap.at + 24h * count })
+}
+
+test "a ride from a stop that opens on Tuesday doesn't refuse Monday" {
+  tuesdays = days_later(1, ride("06:00", "Stadium", "Central"))
+  expect bill_for(ride("10:00", "Central", "Museum") + tuesdays).total == 200
+  expect bill_on("2027-01-05", tuesdays) fails :unknown_stop("Stadium")
+}
+
+test "an exit at an unknown stop refuses the day of its entry" {
+  overnight = days_later(1, [tap_in("03:50", "Central"), tap_out("04:10", "Stadium")])
+  expect bill_for(overnight) fails :unknown_stop("Stadium")
+  expect bill_on("2027-01-05", overnight + days_later(1, ride("10:00", "Central", "Museum"))).total
+    == 200
+}

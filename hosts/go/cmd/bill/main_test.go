@@ -6,9 +6,15 @@ import (
 	"unicode"
 )
 
+const sampleTariff = "../../../../examples/tariff.json"
+
 func bill(log string) (output, problem string) {
+	return billOn(sampleTariff, "2027-01-04", log)
+}
+
+func billOn(tariff, date, log string) (output, problem string) {
 	var printed strings.Builder
-	err := run([]string{"../../../../examples/tariff.json", "2027-01-04"}, strings.NewReader(log), &printed)
+	err := run([]string{tariff, date}, strings.NewReader(log), &printed)
 	if err != nil {
 		problem = err.Error()
 	}
@@ -107,5 +113,19 @@ func TestATapWithNoCardBillsNobody(t *testing.T) {
 		if output != "" || problem != "line 2: the card is blank" {
 			t.Errorf("%q: got %q and %q", card, output, problem)
 		}
+	}
+}
+
+func TestAnUnknownStopRefusesOnlyTheDayOfItsRide(t *testing.T) {
+	log := `bob,2027-01-05T03:50:00+01:00,entry,Central
+bob,2027-01-05T04:10:00+01:00,exit,Stadium
+bob,2027-01-05T10:00:00+01:00,entry,Central
+bob,2027-01-05T10:10:00+01:00,exit,Museum
+`
+	if output, problem := bill(log); output != "" || problem != `card bob: unknown stop: "Stadium"` {
+		t.Errorf("Monday: got %q and %q", output, problem)
+	}
+	if output, problem := billOn(sampleTariff, "2027-01-05", log); output != bobsBill || problem != "" {
+		t.Errorf("Tuesday: got %q and %q", output, problem)
 	}
 }
