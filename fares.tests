@@ -88,14 +88,17 @@ fn expect_each_ride_once(rules: Tariff, days: [Date], taps: [Tap]) {
 type HalfHours = Int where -6 <= it <= 6
 type HalfMinutes = Int where -3 <= it <= 3
 
-test "two days' bills have each ride once" (drawn: [(HalfHours, HalfMinutes, TapKind, Bool)]) {
-  sample = Tariff.compile(sample_json)
-  taps = drawn.map(((coarse, fine, kind, is_central)) => Tap {
+fn around_the_turn(drawn: [(HalfHours, HalfMinutes, TapKind, Bool)], other_stop: Str) -> List<Tap> {
+  drawn.map(((coarse, fine, kind, is_central)) => Tap {
     at: monday("04:00") + 30m * coarse + 30s * fine,
     kind,
-    stop: if is_central { "Central" } else { "Airport" },
+    stop: if is_central { "Central" } else { other_stop },
   })
+}
 
+test "two days' bills have each ride once" (drawn: [(HalfHours, HalfMinutes, TapKind, Bool)]) {
+  sample = Tariff.compile(sample_json)
+  taps = around_the_turn(drawn, "Airport")
   expect_each_ride_once(sample, [date("2027-01-03"), date("2027-01-04")], taps)
 }
 
@@ -258,4 +261,21 @@ test "an exit at an unknown stop refuses the day of its entry" {
   expect bill_for(overnight) fails :unknown_stop("Stadium")
   expect bill_on("2027-01-05", overnight + days_later(1, ride("10:00", "Central", "Museum"))).total
     == 200
+}
+
+// A tariff that has the stop says whose ride each tap is in.
+test "a stop that the tariff lacks refuses the days with a ride there, and changes no other" (
+  drawn: [(HalfHours, HalfMinutes, TapKind, Bool)],
+) {
+  whole = Tariff.compile(sample_json)
+  lacking = Tariff.compile(sample_json.replace(`"Harbor": 2, `, ""))
+  day = date(each("2027-01-03", "2027-01-04"))
+  taps = around_the_turn(drawn, "Harbor").filter(tap => tap_window(whole, day).has(tap.at))
+  owed = price_day(whole, day, taps)
+  rides = owed.charges.map(charge => charge.ride)
+  if rides.any(taken => taken.entry?.stop == "Harbor" or taken.exit?.stop == "Harbor") {
+    expect price_day(lacking, day, taps) fails :unknown_stop("Harbor")
+  } else {
+    expect price_day(lacking, day, taps) == owed
+  }
 }

@@ -2,13 +2,14 @@ package fares
 
 import (
 	"errors"
+	"fmt"
 	"os"
 	"reflect"
 	"testing"
 	"time"
 )
 
-var monday = Date{2027, time.January, 4}
+var monday, tuesday = Date{2027, time.January, 4}, Date{2027, time.January, 5}
 
 // at is a local time on that Monday, in the sample tariff's time zone.
 func at(hour, minute int) time.Time {
@@ -102,6 +103,29 @@ func TestBadTapsAreRefused(t *testing.T) {
 	} {
 		if _, err := tariff.PriceDay(monday, []Tap{tap}); !errors.Is(err, want) {
 			t.Errorf("%v: got %v, want %v", tap, err, want)
+		}
+	}
+}
+
+func TestAnUnknownStopRefusesOnlyItsOwnDayWhateverItsName(t *testing.T) {
+	tariff := sampleTariff()
+	stops := []string{"Stadium", ""}
+	for last := range 256 {
+		stops = append(stops, "Central"+string([]byte{byte(last)}))
+	}
+	for _, stop := range stops {
+		// The second entry is a repeat, so the ride is Monday's.
+		taps := []Tap{{at(24+3, 59), Entry, stop}, {at(24+4, 0), Entry, stop}, {at(24+4, 10), Exit, "Museum"}}
+		if _, err := tariff.PriceDay(monday, taps); fmt.Sprint(err) != fmt.Sprintf("unknown stop: %q", stop) {
+			t.Fatalf("%q on Monday: got %v", stop, err)
+		}
+		if bill, err := tariff.PriceDay(tuesday, taps); err != nil || len(bill.Charges) != 0 {
+			t.Fatalf("%q on Tuesday: got %+v and %v", stop, bill, err)
+		}
+
+		taps[0].Stop += "\xff"
+		if _, err := tariff.PriceDay(tuesday, taps); !errors.Is(err, ErrUnknownStop) {
+			t.Fatalf("%q after another stop: got %v", stop, err)
 		}
 	}
 }
