@@ -12,7 +12,7 @@ The prices here are the sample tariff's.
   - Two rides in the same tick.
   - In and out at 03:50, and again at 04:10, after the day has turned over.
 - **What should a missing tap cost?** The ride is taken to use every zone, so that its fare is valid wherever the rider went. There's no penalty on top, and a pass for all zones still caps the day. An exit with no entry is treated the same way, so a ride that overruns the longest ride counts as two: 151 minutes in zone 1 cost 9.00. It could count as one.
-- **How should a tariff change overnight?** Each day knows only its own. If `day_starts` goes from 04:00 to 03:00, a ride at 03:30 is on both bills. A tap at 06:00 on Tuesday, at a stop that Monday's tariff lacks, refuses Monday's bill. README.md tells callers to avoid both. The alternative is a tariff with dates.
+- **How should a tariff change overnight?** Each day knows only its own. If `day_starts` goes from 04:00 to 03:00, a ride at 03:30 is on both bills. README.md tells callers to avoid that. The alternative is a tariff with dates.
 - **What is an upgrade?** Here it's an add-on that a ticket or a pass offers, which stretches it to more zones, to the peak or to both, for one ride. A ride takes one at most, so a peak step-up and a zone extension can't be combined. Trading a ticket up by paying the difference needs no rule, since the search can buy the wider ticket from the start.
 - **Which zones does a ride use?** Those from its entry's zone to its exit's. Taps don't show the route, so a ride from zone 3 across the center to zone 3 pays for zone 3 alone.
 
@@ -26,6 +26,7 @@ The prices here are the sample tariff's.
 7. Every ride that I tapped for is billed, on the day that it starts, and my entry and its exit are one ride.
 8. The fares, prices and peak hours that I'm charged by are the ones that the operator wrote, and they can price any ride.
 9. The explanation of a charge quotes just what that ride pays.
+10. My day is refused for an unknown stop just when one of its own rides has one.
 
 ## Other rules
 - A fare's whole price is charged to the first ride that uses it, even a peak surcharge that only a later ride needs.
@@ -37,6 +38,6 @@ The prices here are the sample tariff's.
 - Such a ride's exit doesn't repeat the exit before it. Nor does the next entry repeat its entry, if that one's own exit comes next, on the same day.
 - Each repeated tap is timed from the one before it, so a long run of them counts once. The first is the one that counts, for the peak and for the longest ride.
 - If the clocks skip the time at which a day starts, it starts that much later. If they repeat it, the first counts.
-- One tap at an unknown stop, or outside the tap window, refuses that card's whole day.
+- One ride with an unknown stop, or one tap outside the tap window, refuses that card's whole day. If there are both, the stop is named.
 - A tariff is refused if it has an unknown field, two fares with one name, an upgrade that leaves out some of its fare's zones, a price over 1,000,000,000, or a count of minutes or seconds over 65,535.
 - The command ignores spaces and unseen characters around a card's name. A line with a blank card, a bad time or the wrong number of fields bills nobody.

@@ -47,7 +47,7 @@ A bill has a charge for each ride, and the tickets and passes that were bought. 
 
 **Give a card's taps different times if you know their order.** Times are kept to the microsecond, so add one for each earlier tap in the same tick of the readers' clock, the same way on every upload. The order of taps that tie has to be guessed, and a wrong guess charges for a missing tap.
 
-**Price neighboring days with the same `time_zone`, `day_starts`, `longest_ride_minutes` and `repeat_tap_seconds`.** If one changes overnight, a ride near the turn of the day can be on both bills, or on neither. Add a new stop a day before it opens, and keep a closed one for a day, since the window takes in those days' taps.
+**Price neighboring days with the same `time_zone`, `day_starts`, `longest_ride_minutes` and `repeat_tap_seconds`.** If one changes overnight, a ride near the turn of the day can be on both bills, or on neither. Stops may open or close overnight, since an unknown stop refuses only the day on which its ride starts.
 
 ## The tariff
 examples/tariff.json is a whole one. Prices have up to two decimal places, and `zones` is a lowest and a highest zone, such as `[1, 3]`. Fields marked `?` can be left out.
@@ -73,7 +73,7 @@ An upgrade has `name`, `price`, `zones?` and `adds_peak?`. It makes its fare val
 
 **A day's bill,** for any compiled tariff, date and taps (fares.stet):
 - `price_day` always ends, and there's a fare for every ride. It can panic only if a sum of money overflows, which is checked at run time, and would end that one call with an error. That would take some 30 million rides in a day, at the highest prices allowed.
-- A day is refused only for an unknown stop, a tap outside the window, or the last date that there is. The refusal names a real fault.
+- A day is refused for an unknown stop just when one of its own rides has one. Otherwise it's refused only for a tap outside the window, or the last date that there is. The refusal names a real fault.
 - The bill has each ride that starts on the service day, once, and no other. Taps are paired into rides by the rules in src/pairing.stet, and no tap is in two rides.
 - A ride has the zones between its stops, or all zones if a tap is missing. It's at peak just when its start, by the local clock, is in the tariff's peak hours.
 - Each ride has one of the tariff's fares, which is valid for its zones, for the peak if it's at peak, and within its transfer window.
@@ -86,7 +86,7 @@ An upgrade has `name`, `price`, `zones?` and `adds_peak?`. It makes its fare val
 - A day never costs more than the written price of a pass that covers all of its rides.
 - A day's bill has just those rides in the card's whole history that start on that day, so the window never cuts a ride in two.
 - Each service day ends where the next begins. If one day is over when another starts, no tap is on both bills.
-- If all of a card's taps are at known stops, each is in a ride, unless the card made the same kind of tap at that stop within `repeat_tap_seconds` before.
+- Each tap is in a ride, whether or not its stop is known, unless the card made the same kind of tap at that stop within `repeat_tap_seconds` before.
 - An entry that isn't such a repeat, and a later exit within the longest ride, are billed as one ride if the card has no other tap from the one's time to the other's.
 
 The proofs start from what Stet's libraries give them: the values read from the JSON, and each time zone's offsets. They stop at the library's three calls, and don't limit time or memory.

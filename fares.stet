@@ -8,7 +8,8 @@ import ./src/calendar { Period }
 import ./src/pairing { are_rides_in, is_ride, is_sorted_set, no_ride_is_missing, same_ride }
 import ./src/search { cheapest_plan }
 import ./src/taps {
-  Ride, Tap, in_order, is_in_time_order, is_tapped, only_one_order, rides_of, start_in_order,
+  Ride, Tap, has_known_stops, in_order, is_in_time_order, is_tapped, only_one_order, rides_of,
+  start_in_order,
 }
 import ./src/tariff { Tariff }
 
@@ -39,6 +40,9 @@ export fn tap_window(tariff: Tariff, date: Date) -> Period fails Refusal {
 // any order.
 export fn price_day(tariff: Tariff, date: Date, taps: [Tap]) -> Bill fails Refusal {
   claim succeeds == is_acceptable(tariff, date, taps)
+
+  // A day is refused for an unknown stop just when one of its own rides has one.
+  claim (fails :unknown_stop(_)) == not knows_every_stop(tariff, date, taps)
 
   // A refusal names a real fault.
   claim if fails Refusal(refusal) { is_fault(tariff, date, taps, refusal) }
@@ -102,8 +106,7 @@ export fn price_day(tariff: Tariff, date: Date, taps: [Tap]) -> Bill fails Refus
   }
 
   ordered = in_order(taps)
-  rides = rides_on(tariff, date, ordered)
-  spec day = service_day(tariff, date)
+  day = service_day(tariff, date)
   prove every ride: Ride {
     if day.has(ride.travel.start) {
       is_ride(tariff, day, ordered, ride) == is_ride(tariff, day, taps, ride)
@@ -112,6 +115,7 @@ export fn price_day(tariff: Tariff, date: Date, taps: [Tap]) -> Bill fails Refus
     same_ride(tariff, day, ordered, taps, ride)
   }
 
+  rides = rides_on(tariff, date, ordered)
   travels = rides.map(ride => ride.travel)
   owed = itemize(tariff, rides, cheapest_plan(tariff.fares, travels))
 
@@ -135,14 +139,29 @@ pub proof fn upload_order_is_ignored(tariff: Tariff, date: Date, a: [Tap], b: [T
 }
 
 spec fn is_acceptable(tariff: Tariff, date: Date, taps: [Tap]) -> Bool {
-  tap_window(tariff, date) returns window and every tap in taps {
-    tariff.stops.has(tap.stop) and window.from <= tap.at < window.until
+  tap_window(tariff, date) returns window
+    and every tap in taps { window.from <= tap.at < window.until }
+    and knows_every_stop(tariff, date, taps)
+}
+
+spec fn is_own_ride(tariff: Tariff, date: Date, taps: [Tap], ride: Ride) -> Bool {
+  tariff.calendar.service_day(date) is some(day)
+    and is_ride(tariff, day, taps, ride)
+    and day.from <= ride.travel.start < day.until
+}
+
+spec fn knows_every_stop(tariff: Tariff, date: Date, taps: [Tap]) -> Bool {
+  every ride: Ride {
+    if is_own_ride(tariff, date, taps, ride) { has_known_stops(tariff, ride) }
   }
 }
 
 spec fn is_fault(tariff: Tariff, date: Date, taps: [Tap], refusal: Refusal) -> Bool {
   match refusal {
-    :unknown_stop(stop) => not tariff.stops.has(stop) and any tap in taps { tap.stop == stop }
+    :unknown_stop(stop) => not tariff.stops.has(stop) and any ride: Ride {
+      is_own_ride(tariff, date, taps, ride)
+        and (ride.entry?.stop == stop or ride.exit?.stop == stop)
+    }
     :tap_outside_day(at) => tap_window(tariff, date) returns window
       and not (window.from <= at < window.until)
       and any tap in taps { tap.at == at }
@@ -154,6 +173,7 @@ spec fn is_fault(tariff: Tariff, date: Date, taps: [Tap], refusal: Refusal) -> B
 fn rides_on(tariff: Tariff, date: Date, taps: [Tap]) -> List<Ride> fails Refusal {
   proved require is_in_time_order(taps), is_sorted_set(taps)
   claim succeeds == is_acceptable(tariff, date, taps)
+  claim (fails :unknown_stop(_)) == not knows_every_stop(tariff, date, taps)
   claim if fails Refusal(refusal) { is_fault(tariff, date, taps, refusal) }
   claim if succeeds {
     start_in_order(result) and every ride in result { is_tapped(tariff, taps, ride) }
@@ -163,18 +183,26 @@ fn rides_on(tariff: Tariff, date: Date, taps: [Tap]) -> List<Ride> fails Refusal
     tariff.calendar.service_day(date) is some(day) and are_rides_in(day, tariff, taps, result)
   }
 
+  day = service_day(tariff, date)
+  paired = rides_of(tariff, day, taps)
+  proof no_ride_is_missing(tariff, day, taps, paired)
+  rides = paired.filter(ride => day.has(ride.travel.start))
+  for ride in rides {
+    check_stop(tariff, ride.entry)
+    check_stop(tariff, ride.exit)
+  }
+
   window = tap_window(tariff, date)
   for tap in taps {
-    if not tariff.stops.has(tap.stop) { fail :unknown_stop(tap.stop) }
-
     // Skipping this tap would hide a wrong date from the caller, and let the rider go free.
     if not window.has(tap.at) { fail :tap_outside_day(tap.at) }
   }
 
-  day = service_day(tariff, date)
-  rides = rides_of(tariff, day, taps)
-  proof no_ride_is_missing(tariff, day, taps, rides)
-  rides.filter(ride => day.has(ride.travel.start))
+  rides
+}
+
+fn check_stop(tariff: Tariff, end: Tap?) fails Refusal {
+  if end is some(tap) and not tariff.stops.has(tap.stop) { fail :unknown_stop(tap.stop) }
 }
 
 fn service_day(tariff: Tariff, date: Date) -> Period fails Refusal {

@@ -111,8 +111,7 @@ pub spec fn is_fresh(tariff: Tariff, history: [Tap], tap: Tap) -> Bool {
 // Nobody rides free. A fresh tap is in a ride, which is on the bill of the day that it starts.
 // That's the tap's own day or an earlier one.
 pub proof fn no_tap_is_left_off(tariff: Tariff, day: Period, history: [Tap], tap: Tap) {
-  require is_fresh(tariff, history, tap), every each in history { tariff.stops.has(each.stop) }
-  require day.from <= tap.at < day.until
+  require is_fresh(tariff, history, tap), day.from <= tap.at < day.until
   claim any ride: Ride { is_ride(tariff, day, history, ride) and has_tap(ride, tap) }
   claim every ride: Ride {
     every earlier: Period {
@@ -157,9 +156,7 @@ pub proof fn whole_ride_is_not_split(
     prove not is_repeat(history, tariff.repeat_window, entry)
     prove is_just_before(kept, entry, exit)
     prove not is_tied(kept, entry)
-    if tariff.stops.has(entry.stop) and tariff.stops.has(exit.stop) {
-      prove is_ride(tariff, day, history, ride_with(tariff, entry, exit))
-    }
+    prove is_ride(tariff, day, history, ride_with(tariff, entry, exit))
   }
 }
 

@@ -55,7 +55,7 @@ pub proof fn only_one_order(a: [Tap], b: [Tap]) {
 }
 
 // The ride is made of some of these taps. It starts at its first one, and is at peak if that is. It
-// has the zones between its stops, or all zones if a tap is missing.
+// has the zones between its stops, or all zones if a tap is missing or a stop is unknown.
 pub spec fn is_tapped(tariff: Tariff, taps: [Tap], ride: Ride) -> Bool {
   first = (ride.entry else ride.exit) else return false
   if ride.entry is some(tap) and not (tap.kind is :entry and taps.has(tap)) { return false }
@@ -65,14 +65,18 @@ pub spec fn is_tapped(tariff: Tariff, taps: [Tap], ride: Ride) -> Bool {
 
   zones = ride.travel.zones
   (some(entry), some(exit)) = (ride.entry, ride.exit) else return zones == tariff.all_zones
-  from = tariff.stops.get(entry.stop) else return false
-  to = tariff.stops.get(exit.stop) else return false
+  from = tariff.stops.get(entry.stop) else return zones == tariff.all_zones
+  to = tariff.stops.get(exit.stop) else return zones == tariff.all_zones
   (zones.low == from and zones.high == to) or (zones.low == to and zones.high == from)
+}
+
+pub spec fn has_known_stops(tariff: Tariff, ride: Ride) -> Bool {
+  (if ride.entry is some(tap) { tariff.stops.has(tap.stop) })
+    and (if ride.exit is some(tap) { tariff.stops.has(tap.stop) })
 }
 
 // Only the rides that start within `day` can be relied on.
 pub fn rides_of(tariff: Tariff, day: Period, ordered: [Tap]) -> List<Ride> {
-  proved require every tap in ordered { tariff.stops.has(tap.stop) }
   proved require is_in_time_order(ordered), is_sorted_set(ordered)
   claim every ride in result { is_ride(tariff, day, ordered, ride) }
   claim every tap in counted(tariff, day, ordered) {
@@ -226,12 +230,10 @@ fn follows_instant_ride(taps: [Tap], at: Size, longest_ride: Duration, day: Peri
     and taps[at + 1].at < day.until
 }
 
+// A stop that the tariff lacks could be in any zone. No such ride is billed, since its day is
+// refused.
 fn whole_ride(tariff: Tariff, entry: Tap, exit: Tap) -> Ride {
-  proved require tariff.stops.has(entry.stop), tariff.stops.has(exit.stop)
-
-  from = zone_of(tariff, entry)
-  to = zone_of(tariff, exit)
-  zones = Zones { low: min(from, to), high: max(from, to) }
+  zones = zones_between(tariff, entry, exit) else tariff.all_zones
   Ride { entry, exit, travel: travel_at(tariff, entry.at, zones) }
 }
 
@@ -248,8 +250,8 @@ fn travel_at(tariff: Tariff, start: Moment, zones: Zones) -> Travel {
   Travel { start, zones, is_peak: tariff.calendar.is_peak(start) }
 }
 
-fn zone_of(tariff: Tariff, tap: Tap) -> Int {
-  proved require tariff.stops.has(tap.stop)
-
-  tariff.stops.get(tap.stop) else panic("a tap at an unknown stop is refused before this")
+fn zones_between(tariff: Tariff, entry: Tap, exit: Tap) -> Zones? {
+  from = try tariff.stops.get(entry.stop)
+  to = try tariff.stops.get(exit.stop)
+  Zones { low: min(from, to), high: max(from, to) }
 }

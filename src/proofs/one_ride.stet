@@ -86,9 +86,7 @@ pub spec fn ride_with(tariff: Tariff, entry: Tap?, exit: Tap?) -> Ride {
 }
 
 pub proof fn tap_has_a_ride(tariff: Tariff, day: Period, taps: [Tap], tap: Tap) {
-  require taps.has(tap),
-    not is_repeat(taps, tariff.repeat_window, tap),
-    every each in taps { tariff.stops.has(each.stop) }
+  require taps.has(tap), not is_repeat(taps, tariff.repeat_window, tap)
   claim any ride: Ride { is_ride(tariff, day, taps, ride) and has_tap(ride, tap) }
 
   spec kept = counted(tariff, day, taps)
