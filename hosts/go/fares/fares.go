@@ -15,6 +15,8 @@ import (
 	_ "embed"
 	"fmt"
 	"runtime"
+	"strconv"
+	"strings"
 	"time"
 	"unicode/utf8"
 	"unsafe"
@@ -158,26 +160,43 @@ func cTaps(taps []Tap, pinner *runtime.Pinner) (C.fares_TapSlice, error) {
 		if !ok {
 			return C.fares_TapSlice{}, fmt.Errorf("%w: %q", ErrInvalidTap, tap.Kind)
 		}
-		if !utf8.ValidString(tap.Stop) {
-			return C.fares_TapSlice{}, unknownStop(tap.Stop)
-		}
 		// No service day is near such a time, and its microseconds could wrap around into one.
 		if year := tap.At.UTC().Year(); year < -1 || year > 10000 {
 			return C.fares_TapSlice{}, tapOutsideDay(tap.At)
 		}
 
-		converted[i] = C.fares_Tap{at: C.fares_Moment(tap.At.UnixMicro()), kind: kind}
-		if tap.Stop != "" {
-			name := unsafe.StringData(tap.Stop)
-			pinner.Pin(name)
-			converted[i].stop = C.fares_Text{data: (*C.char)(unsafe.Pointer(name)), size: C.size_t(len(tap.Stop))}
-		}
+		converted[i] = C.fares_Tap{at: C.fares_Moment(tap.At.UnixMicro()), kind: kind, stop: cText(escapeStop(tap.Stop), pinner)}
 	}
 	return C.fares_TapSlice{data: unsafe.SliceData(converted), size: C.size_t(len(converted))}, nil
 }
 
-func unknownStop(stop string) error {
-	return fmt.Errorf("%w: %q", ErrUnknownStop, stop)
+func cText(text string, pinner *runtime.Pinner) C.fares_Text {
+	if text == "" {
+		return C.fares_Text{}
+	}
+	data := unsafe.StringData(text)
+	pinner.Pin(data)
+	return C.fares_Text{data: (*C.char)(unsafe.Pointer(data)), size: C.size_t(len(text))}
+}
+
+const escapedPrefix = "\uFFFD\x00not UTF-8: "
+
+// escapeStop gives a name that isn't UTF-8 a stand-in of its own. The library takes only UTF-8, and
+// has to pair such a tap to know which day it refuses.
+func escapeStop(stop string) string {
+	if utf8.ValidString(stop) {
+		return stop
+	}
+	return escapedPrefix + strconv.Quote(stop)
+}
+
+func unescapeStop(name string) string {
+	if quoted, ok := strings.CutPrefix(name, escapedPrefix); ok {
+		if stop, err := strconv.Unquote(quoted); err == nil {
+			return stop
+		}
+	}
+	return name
 }
 
 func tapOutsideDay(at time.Time) error {
@@ -188,7 +207,7 @@ func goRefusal(refusal *C.fares_Refusal) error {
 	value := unsafe.Pointer(&refusal.anon0)
 	switch refusal.kind {
 	case C.fares_Refusal_unknown_stop:
-		return unknownStop(goText((*C.fares_Text)(value)))
+		return fmt.Errorf("%w: %q", ErrUnknownStop, unescapeStop(goText((*C.fares_Text)(value))))
 	case C.fares_Refusal_tap_outside_day:
 		return tapOutsideDay(goTime(*(*C.fares_Moment)(value)))
 	case C.fares_Refusal_date_out_of_range:
