@@ -2,8 +2,14 @@ package main
 
 import (
 	"fmt"
+	"math/rand/v2"
+	"os"
+	"path/filepath"
+	"strings"
 	"testing"
 	"time"
+
+	"backoffice/fares"
 )
 
 // at is a local time in January 2027, in the sample tariff's time zone. Monday is the 4th.
@@ -32,6 +38,63 @@ func TestATicketRunsOnIntoTheNextDay(t *testing.T) {
 	} {
 		if output, problem := billOn(sampleTariff, date, log); output != want || problem != "" {
 			t.Errorf("%s: got %q and %q", date, output, problem)
+		}
+	}
+}
+
+// oneTicketTariff writes a tariff whose only fare is a ticket for 1.00, and returns its path.
+func oneTicketTariff(t *testing.T, timeZone, dayStarts string, window time.Duration) string {
+	path := filepath.Join(t.TempDir(), "tariff.json")
+	source := fmt.Appendf(nil, `{
+		"time_zone": %q, "day_starts": %q, "longest_ride_minutes": 150, "repeat_tap_seconds": 60,
+		"stops": {"Central": 1},
+		"tickets": [{"name": "ticket", "zones": [1, 1], "price": 1, "transfer_minutes": %d}]
+	}`, timeZone, dayStarts, window/time.Minute)
+	if err := os.WriteFile(path, source, 0o600); err != nil {
+		t.Fatal(err)
+	}
+	return path
+}
+
+func pick[T any](rng *rand.Rand, choices ...T) T {
+	return choices[rng.IntN(len(choices))]
+}
+
+// A rider with paper tickets knows nothing of service days, and buys one when the last has run out.
+func TestTheDaysBillsComeToWhatPaperTicketsCost(t *testing.T) {
+	for seed := range uint64(300) {
+		rng := rand.New(rand.NewPCG(seed, 0))
+		window := pick(rng, time.Hour, 24*time.Hour, 72*time.Hour)
+		timeZone := pick(rng, "Europe/Berlin", "Pacific/Kiritimati", "Pacific/Pago_Pago")
+		tariff := oneTicketTariff(t, timeZone, pick(rng, "00:00", "04:00", "23:30"), window)
+
+		var log string
+		var paper, billed fares.Cents
+		var stamped time.Time
+		now := at(4, 0, 30*rng.IntN(48))
+		for range 1 + rng.IntN(8) {
+			now = now.Add(pick(rng, 30*time.Minute, window/2, window, window+time.Second, 23*time.Hour))
+			log = ride(now, "Central", "Central") + log
+			if now.Sub(stamped) > window {
+				paper, stamped = paper+100, now
+			}
+		}
+
+		for day := at(1, 0, 0); day.Before(now.AddDate(0, 0, 2)); day = day.AddDate(0, 0, 1) {
+			output, problem := billOn(tariff, day.Format(time.DateOnly), log)
+			if problem != "" {
+				t.Fatalf("seed %d: %s", seed, problem)
+			}
+			if heading, _, ok := strings.Cut(output, "\n"); ok {
+				var whole fares.Cents
+				if _, err := fmt.Sscanf(heading, "bob owes %d.00", &whole); err != nil {
+					t.Fatalf("seed %d: %q: %v", seed, heading, err)
+				}
+				billed += 100 * whole
+			}
+		}
+		if billed != paper {
+			t.Fatalf("seed %d: the bills come to %v, and paper tickets to %v, for\n%s", seed, billed, paper, log)
 		}
 	}
 }
