@@ -93,7 +93,7 @@ export fn price_day(tariff: Tariff, date: Date, taps: [Tap]) -> Bill fails Refus
 
   // No choice of fares costs less, and so no pass that covers all the rides does.
   claim if succeeds {
-    is_cheapest(tariff.fares, result.charges.map(charge => charge.ride.travel), result.total)
+    is_cheapest(tariff.fares, [], result.charges.map(charge => charge.ride.travel), result.total)
   }
 
   claim if succeeds {
@@ -117,14 +117,14 @@ export fn price_day(tariff: Tariff, date: Date, taps: [Tap]) -> Bill fails Refus
 
   rides = rides_on(tariff, date, ordered)
   travels = rides.map(ride => ride.travel)
-  owed = itemize(tariff, rides, cheapest_plan(tariff.fares, travels))
+  owed = itemize(tariff, rides, cheapest_plan(tariff.fares, [], travels))
 
   prove every index, pass in tariff.fares {
     if pass.kind is :day_pass and every travel in travels { is_in_scope(pass.scope, travel) } {
       owed.total <= pass.base_price + pass.peak_surcharge
     }
   } by {
-    pass_is_a_rival(tariff.fares, travels, owed.total, index)
+    pass_is_a_rival(tariff.fares, [], travels, owed.total, index)
   }
 
   owed

@@ -83,7 +83,7 @@ pub spec fn is_explained(local: Calendar, purchases: [Purchase], charges: [Charg
 }
 
 pub fn itemize(tariff: Tariff, rides: [Ride], covers: [Cover]) -> Bill {
-  proved require is_valid_plan(tariff.fares, rides.map(ride => ride.travel), covers)
+  proved require is_valid_plan(tariff.fares, [], rides.map(ride => ride.travel), covers)
   proved require every ride in rides { ride.entry is not none or ride.exit is not none }
   claim result.charges.map(charge => charge.ride) == rides
   claim every charge in result.charges {

@@ -62,3 +62,6 @@ pub fn Fare.lasts(self, first_used: Moment, start: Moment) -> Bool {
     :day_pass => true
   }
 }
+
+// A ticket that was paid for on an earlier service day, with the terms on which it was bought.
+pub data RunningTicket { first_used: Moment, fare: Fare }

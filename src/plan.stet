@@ -1,10 +1,14 @@
 // A plan is one way to pay for a day: a list with a Cover for each ride. This module says
 // which plans are valid, in its own words, so that the claims don't share a slip with the code.
-import ./fare { Cents, Fare, Scope, Travel }
+import ./fare { Cents, Fare, RunningTicket, Scope, Travel }
+
+// Where a running ticket was bought, which is before the day's first ride.
+pub const earlier_day = -1
 
 // How one ride is paid for. `fare`, `bought_on` and `upgrade` are positions in the tariff's fares,
 // the day's rides and that fare's upgrades. A fare is bought on the first ride that uses it.
-pub data Cover { fare: Size, bought_on: Size, upgrade: Size?, amount: Cents }
+// If `bought_on` is `earlier_day`, `fare` is a position in the running tickets instead.
+pub data Cover { fare: Size, bought_on: Int, upgrade: Size?, amount: Cents }
 
 pub spec fn is_in_scope(scope: Scope, ride: Travel) -> Bool {
   scope.zones.low <= ride.zones.low
@@ -28,10 +32,10 @@ pub spec fn has_fare_for(fares: [Fare], ride: Travel) -> Bool {
   any fare in fares { can_be_used(fare, ride) }
 }
 
-// The ride starts within the transfer window that the ride `first` opened, if the fare has one.
-pub spec fn is_in_time(fare: Fare, first: Travel, ride: Travel) -> Bool {
+// The ride starts within the transfer window that opened at `first_used`, if the fare has one.
+pub spec fn is_in_time(fare: Fare, first_used: Moment, ride: Travel) -> Bool {
   if fare.kind is :ticket(window) {
-    first.start <= ride.start and ride.start - first.start <= window
+    first_used <= ride.start and ride.start - first_used <= window
   }
 }
 
@@ -42,42 +46,72 @@ pub spec fn upgrade_price(fare: Fare, upgrade: Size?) -> Int {
 // The cover is valid for the ride at `at`, which pays for its upgrade, and for the fare if it's the
 // first to use it.
 pub spec fn is_valid_cover(fares: [Fare], rides: [Travel], cover: Cover, at: Int) -> Bool {
-  if not (cover.fare < fares.size and cover.bought_on <= at < rides.size) { return false }
+  if not (cover.fare < fares.size and 0 <= cover.bought_on <= at < rides.size) { return false }
   fare = fares[cover.fare]
   extra = upgrade_price(fare, cover.upgrade)
   fits(fare, cover.upgrade, rides[at])
     and if cover.bought_on == at {
       cover.amount == fare.base_price + fare.peak_surcharge + extra
     } else {
-      is_in_time(fare, rides[cover.bought_on], rides[at]) and cover.amount == extra
+      is_in_time(fare, rides[cover.bought_on].start, rides[at]) and cover.amount == extra
     }
 }
 
 // The ride that this cover names did buy its fare.
 pub spec fn is_paid_for(plan: [Cover], cover: Cover) -> Bool {
-  cover.bought_on < plan.size
+  0 <= cover.bought_on < plan.size
     and plan[cover.bought_on].bought_on == cover.bought_on
     and plan[cover.bought_on].fare == cover.fare
 }
 
-pub spec fn is_valid_plan(fares: [Fare], rides: [Travel], plan: [Cover]) -> Bool {
+// The cover is one of the running tickets, which is valid for the ride and hasn't run out. The ride
+// pays only for its upgrade.
+pub spec fn is_on_running_ticket(running: [RunningTicket], cover: Cover, ride: Travel) -> Bool {
+  ticket = running.get(cover.fare) else return false
+  cover.bought_on == earlier_day
+    and fits(ticket.fare, cover.upgrade, ride)
+    and is_in_time(ticket.fare, ticket.first_used, ride)
+    and cover.amount == upgrade_price(ticket.fare, cover.upgrade)
+}
+
+pub spec fn is_valid_plan(
+  fares: [Fare],
+  running: [RunningTicket],
+  rides: [Travel],
+  plan: [Cover],
+) -> Bool {
   plan.size == rides.size and every at, cover in plan {
-    is_valid_cover(fares, rides, cover, at) and is_paid_for(plan, cover)
+    if cover.bought_on == earlier_day {
+      is_on_running_ticket(running, cover, rides[at])
+    } else {
+      is_valid_cover(fares, rides, cover, at) and is_paid_for(plan, cover)
+    }
   }
 }
 
 pub spec fn cost_of(plan: [Cover]) -> Int { plan.sum(cover => cover.amount) }
 
 // No valid plan costs less than `total`.
-pub spec fn is_cheapest(fares: [Fare], rides: [Travel], total: Int) -> Bool {
+pub spec fn is_cheapest(
+  fares: [Fare],
+  running: [RunningTicket],
+  rides: [Travel],
+  total: Int,
+) -> Bool {
   every rival: List<Cover> {
-    if is_valid_plan(fares, rides, rival) { total <= cost_of(rival) }
+    if is_valid_plan(fares, running, rides, rival) { total <= cost_of(rival) }
   }
 }
 
 // Buying one pass on the first ride is among the plans that the cheapest has to beat.
-pub proof fn pass_is_a_rival(fares: [Fare], rides: [Travel], total: Int, index: Size) {
-  require is_cheapest(fares, rides, total), index < fares.size, rides.size <= 1 << 48
+pub proof fn pass_is_a_rival(
+  fares: [Fare],
+  running: [RunningTicket],
+  rides: [Travel],
+  total: Int,
+  index: Size,
+) {
+  require is_cheapest(fares, running, rides, total), index < fares.size, rides.size <= 1 << 48
   require fares[index].kind is :day_pass,
     every ride in rides { is_in_scope(fares[index].scope, ride) }
   claim total <= fares[index].base_price + fares[index].peak_surcharge

@@ -1,9 +1,9 @@
 import random
 import ./fare { Scope }
-import ./samples { day_pass, scope, ticket, travel, with_upgrade }
+import ./samples { day_pass, minute, scope, ticket, travel, with_upgrade }
 
-fn amounts(fares: [Fare], rides: [Travel]) -> List<Int> {
-  cheapest_plan(fares, rides).map(cover => cover.amount)
+fn amounts(fares: [Fare], rides: [Travel], running: [RunningTicket] = []) -> List<Int> {
+  cheapest_plan(fares, running, rides).map(cover => cover.amount)
 }
 
 expect amounts([ticket(200, scope(1, 1))], []) == []
@@ -20,7 +20,7 @@ test "a new ticket may start while the last one is still valid" {
 
 test "a rider can go back to an earlier ticket" {
   fares = [ticket(200, scope(1, 1)), ticket(150, scope(3, 3)), ticket(500, scope(1, 3))]
-  plan = cheapest_plan(fares, [travel(0, 1, 1), travel(20, 3, 3), travel(50, 1, 1)])
+  plan = cheapest_plan(fares, [], [travel(0, 1, 1), travel(20, 3, 3), travel(50, 1, 1)])
   expect plan.map(cover => (cover.bought_on, cover.amount)) == [(0, 200), (1, 150), (0, 0)]
 }
 
@@ -38,8 +38,17 @@ test "upgrades are used until a wider pass is cheaper" {
 }
 
 test "a ride on a fare that's held doesn't buy a free one" {
-  plan = cheapest_plan([ticket(0, scope(1, 1))], [travel(0, 1, 1), travel(30, 1, 1)])
+  plan = cheapest_plan([ticket(0, scope(1, 1))], [], [travel(0, 1, 1), travel(30, 1, 1)])
   expect plan.map(cover => cover.bought_on) == [0, 0]
+}
+
+test "a running ticket's upgrade is taken unless a new fare is cheaper" {
+  held = with_upgrade(ticket(200, scope(1, 1)), 120, scope(1, 2))
+  running = [RunningTicket { first_used: minute(-10), fare: held }]
+  fares = [ticket(300, scope(1, 2))]
+  rides = [travel(0, 1, 1), travel(10, 1, 2), travel(20, 1, 2), travel(70, 1, 2)]
+  expect amounts(fares, rides[..3], running) == [0, 120, 120]
+  expect amounts(fares, rides, running) == [0, 300, 0, 0]
 }
 
 // The model. A wallet holds fares, each with the time that it was stamped.
@@ -113,4 +122,14 @@ test "the search agrees with trying every wallet" (seed: u64) {
 
   var wallet = List<(Fare, Moment)>()
   expect amounts(fares, rides).sum() == least_cost(fares, rides, edit wallet, 0)
+
+  // A running ticket is in the wallet from the start, and costs nothing.
+  running = List.filled_by(1 + rng.below(3), _ => RunningTicket {
+    first_used: minute(-10 - 10 * rng.below(3)),
+    fare: Fare { ..any_fare(edit rng), kind: :ticket(10m * rng.below(10)) },
+  })
+
+  wallet =
+    running.map(held => (Fare { ..held.fare, base_price: 0, peak_surcharge: 0 }, held.first_used))
+  expect amounts(fares, rides, running).sum() == least_cost(fares, rides, edit wallet, 0)
 }
