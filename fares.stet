@@ -1,11 +1,13 @@
 // Finds the cheapest valid way to charge a day of a rider's taps, and explains each charge.
 import time { Date }
 import ./src/bill {
-  Bill, is_covered, is_explained, is_shared_out, itemize, list_price, lists_its_rides,
+  Bill, is_available, is_covered, is_explained, is_shared_out, itemize, list_price, lists_its_rides,
 }
 import ./src/plan { is_cheapest, is_in_scope, pass_is_a_rival }
 import ./src/calendar { Period }
+import ./src/fare { RunningTicket }
 import ./src/pairing { are_rides_in, is_ride, is_sorted_set, no_ride_is_missing, same_ride }
+import ./src/running { can_be_handed_in, could_be_earlier }
 import ./src/search { cheapest_plan }
 import ./src/taps {
   Ride, Tap, has_known_stops, in_order, is_in_time_order, is_tapped, only_one_order, rides_of,
@@ -13,8 +15,12 @@ import ./src/taps {
 }
 import ./src/tariff { Tariff }
 
-// Why a day's taps can't be priced.
-pub type Refusal = unknown_stop(Text) | tap_outside_day(Moment) | date_out_of_range
+// Why a day can't be priced. `invalid_ticket` has a position in the running tickets.
+pub type Refusal =
+  | unknown_stop(Text)
+  | tap_outside_day(Moment)
+  | date_out_of_range
+  | invalid_ticket(Size)
 
 // The times of the taps that `price_day` accepts. They reach past both ends of the service day, so
 // that a ride which crosses one isn't mistaken for a ride with a missing tap.
@@ -37,15 +43,18 @@ export fn tap_window(tariff: Tariff, date: Date) -> Period fails Refusal {
 }
 
 // Prices the rides that start on one service day. Pass all of one card's taps in `tap_window`, in
-// any order.
-export fn price_day(tariff: Tariff, date: Date, taps: [Tap]) -> Bill fails Refusal {
-  claim succeeds == is_acceptable(tariff, date, taps)
+// any order, and the running tickets from its bill for the day before.
+export fn price_day(tariff: Tariff, date: Date, taps: [Tap], running: [RunningTicket]) -> Bill
+    fails Refusal {
+  claim succeeds
+    == (is_acceptable(tariff, date, taps)
+      and every ticket in running { takes_ticket(tariff, date, ticket) })
 
   // A day is refused for an unknown stop just when one of its own rides has one.
   claim (fails :unknown_stop(_)) == not knows_every_stop(tariff, date, taps)
 
   // A refusal names a real fault.
-  claim if fails Refusal(refusal) { is_fault(tariff, date, taps, refusal) }
+  claim if fails Refusal(refusal) { is_fault(tariff, date, taps, running, refusal) }
 
   // There's always a bill or a refusal, unless the day's sums overflow.
   claim terminates
@@ -64,13 +73,14 @@ export fn price_day(tariff: Tariff, date: Date, taps: [Tap]) -> Bill fails Refus
 
   claim if succeeds { start_in_order(result.charges.map(charge => charge.ride)) }
 
-  // Every ride is covered by one of the tariff's fares, which is valid for its zones and time.
+  // Every ride is covered by one of the tariff's fares or a running ticket, which is valid for its
+  // zones and time.
   claim if succeeds {
     every charge in result.charges { is_covered(result.purchases, charge) }
   }
 
   claim if succeeds {
-    every bought in result.purchases { tariff.fares.has(bought.fare) }
+    every bought in result.purchases { is_available(tariff.fares, running, bought) }
   }
 
   // The charges add up to the total, which pays for each fare and upgrade once.
@@ -93,7 +103,12 @@ export fn price_day(tariff: Tariff, date: Date, taps: [Tap]) -> Bill fails Refus
 
   // No choice of fares costs less, and so no pass that covers all the rides does.
   claim if succeeds {
-    is_cheapest(tariff.fares, [], result.charges.map(charge => charge.ride.travel), result.total)
+    is_cheapest(
+      tariff.fares,
+      running,
+      result.charges.map(charge => charge.ride.travel),
+      result.total,
+    )
   }
 
   claim if succeeds {
@@ -116,24 +131,33 @@ export fn price_day(tariff: Tariff, date: Date, taps: [Tap]) -> Bill fails Refus
   }
 
   rides = rides_on(tariff, date, ordered)
+  check_tickets(day, running)
   travels = rides.map(ride => ride.travel)
-  owed = itemize(tariff, rides, cheapest_plan(tariff.fares, [], travels))
+  owed = itemize(tariff, running, rides, cheapest_plan(tariff.fares, running, travels))
 
   prove every index, pass in tariff.fares {
     if pass.kind is :day_pass and every travel in travels { is_in_scope(pass.scope, travel) } {
       owed.total <= pass.base_price + pass.peak_surcharge
     }
   } by {
-    pass_is_a_rival(tariff.fares, [], travels, owed.total, index)
+    pass_is_a_rival(tariff.fares, running, travels, owed.total, index)
   }
 
   owed
 }
 
 // Two uploads with the same taps, in any order and any number of times, get the same bill.
-pub proof fn upload_order_is_ignored(tariff: Tariff, date: Date, a: [Tap], b: [Tap]) {
+pub proof fn upload_order_is_ignored(
+  tariff: Tariff,
+  date: Date,
+  a: [Tap],
+  b: [Tap],
+  running: [RunningTicket],
+) {
   require every tap in a { b.has(tap) }, every tap in b { a.has(tap) }
-  claim if price_day(tariff, date, a) returns owed { price_day(tariff, date, b) == owed }
+  claim if price_day(tariff, date, a, running) returns owed {
+    price_day(tariff, date, b, running) == owed
+  }
 
   only_one_order(a, b)
 }
@@ -156,7 +180,17 @@ spec fn knows_every_stop(tariff: Tariff, date: Date, taps: [Tap]) -> Bool {
   }
 }
 
-spec fn is_fault(tariff: Tariff, date: Date, taps: [Tap], refusal: Refusal) -> Bool {
+spec fn takes_ticket(tariff: Tariff, date: Date, ticket: RunningTicket) -> Bool {
+  tariff.calendar.service_day(date) is some(day) and can_be_handed_in(ticket, day)
+}
+
+spec fn is_fault(
+  tariff: Tariff,
+  date: Date,
+  taps: [Tap],
+  running: [RunningTicket],
+  refusal: Refusal,
+) -> Bool {
   match refusal {
     :unknown_stop(stop) => not tariff.stops.has(stop) and any ride: Ride {
       is_own_ride(tariff, date, taps, ride)
@@ -166,6 +200,8 @@ spec fn is_fault(tariff: Tariff, date: Date, taps: [Tap], refusal: Refusal) -> B
       and not (window.from <= at < window.until)
       and any tap in taps { tap.at == at }
     :date_out_of_range => date.plus_days(1) is none
+    :invalid_ticket(index) =>
+      index < running.size and not takes_ticket(tariff, date, running[index])
   }
 }
 
@@ -174,7 +210,7 @@ fn rides_on(tariff: Tariff, date: Date, taps: [Tap]) -> List<Ride> fails Refusal
   proved require is_in_time_order(taps), is_sorted_set(taps)
   claim succeeds == is_acceptable(tariff, date, taps)
   claim (fails :unknown_stop(_)) == not knows_every_stop(tariff, date, taps)
-  claim if fails Refusal(refusal) { is_fault(tariff, date, taps, refusal) }
+  claim if fails Refusal(refusal) { is_fault(tariff, date, taps, [], refusal) }
   claim if succeeds {
     start_in_order(result) and every ride in result { is_tapped(tariff, taps, ride) }
   }
@@ -203,6 +239,19 @@ fn rides_on(tariff: Tariff, date: Date, taps: [Tap]) -> List<Ride> fails Refusal
 
 fn check_stop(tariff: Tariff, end: Tap?) fails Refusal {
   if end is some(tap) and not tariff.stops.has(tap.stop) { fail :unknown_stop(tap.stop) }
+}
+
+fn check_tickets(day: Period, running: [RunningTicket]) fails Refusal {
+  claim succeeds == every ticket in running { can_be_handed_in(ticket, day) }
+  claim if fails Refusal(refusal) {
+    refusal is :invalid_ticket(index)
+      and index < running.size
+      and not can_be_handed_in(running[index], day)
+  }
+
+  for index, ticket in running {
+    if not could_be_earlier(ticket, day) { fail :invalid_ticket(index) }
+  }
 }
 
 fn service_day(tariff: Tariff, date: Date) -> Period fails Refusal {

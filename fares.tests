@@ -1,17 +1,12 @@
 import random
-import ./src/samples { date, moment, monday, sample_json, tap_in, tap_out }
+import ./src/samples { date, days_later, moment, monday, ride, sample_json, tap_in, tap_out }
 import ./src/taps { TapKind }
 
 fn bill_on(day: Str, taps: [Tap]) -> Bill {
-  price_day(Tariff.compile(sample_json), date(day), taps)
+  price_day(Tariff.compile(sample_json), date(day), taps, [])
 }
 
 fn bill_for(taps: [Tap]) -> Bill { bill_on("2027-01-04", taps) }
-
-// A ride of ten minutes.
-fn ride(clock: Str, from: Str, to: Str) -> List<Tap> {
-  [tap_in(clock, from), Tap { at: monday(clock) + 10m, kind: :exit, stop: to }]
-}
 
 fn amounts(taps: [Tap]) -> List<Int> { bill_for(taps).charges.map(charge => charge.amount) }
 
@@ -63,7 +58,8 @@ fn expect_each_ride_once(rules: Tariff, days: [Date], taps: [Tap]) {
   history = in_order(taps)
   billed = days.flat_map(day => {
     window = tap_window(rules, day)
-    price_day(rules, day, taps.filter(tap => window.has(tap.at))).charges.map(charge => charge.ride)
+    price_day(rules, day, taps.filter(tap => window.has(tap.at)), []).charges
+      .map(charge => charge.ride)
   })
 
   periods = days.map(day => service_day(rules, day))
@@ -246,10 +242,6 @@ test "a rider who misses no tap is billed for just the rides that they took" (se
     == taps.chunks(2).map(pair => (some(pair[0]), some(pair[1])))
 }
 
-fn days_later(count: Int, taps: [Tap]) -> List<Tap> {
-  taps.map(tap => Tap { ..tap, at: tap.at + 24h * count })
-}
-
 test "a ride from a stop that opens on Tuesday doesn't refuse Monday" {
   tuesdays = days_later(1, ride("06:00", "Stadium", "Central"))
   expect bill_for(ride("10:00", "Central", "Museum") + tuesdays).total == 200
@@ -271,11 +263,11 @@ test "a stop that the tariff lacks refuses the days with a ride there, and chang
   lacking = Tariff.compile(sample_json.replace(`"Harbor": 2, `, ""))
   day = date(each("2027-01-03", "2027-01-04"))
   taps = around_the_turn(drawn, "Harbor").filter(tap => tap_window(whole, day).has(tap.at))
-  owed = price_day(whole, day, taps)
+  owed = price_day(whole, day, taps, [])
   rides = owed.charges.map(charge => charge.ride)
   if rides.any(taken => taken.entry?.stop == "Harbor" or taken.exit?.stop == "Harbor") {
-    expect price_day(lacking, day, taps) fails :unknown_stop("Harbor")
+    expect price_day(lacking, day, taps, []) fails :unknown_stop("Harbor")
   } else {
-    expect price_day(lacking, day, taps) == owed
+    expect price_day(lacking, day, taps, []) == owed
   }
 }

@@ -5,7 +5,7 @@ import time { Date }
 import ./fares { price_day, tap_window }
 import ./src/bill { Bill }
 import ./src/calendar { Period }
-import ./src/fare { Travel }
+import ./src/fare { RunningTicket, Travel }
 import ./src/pairing {
   are_rides_in, counted, tap_has_a_ride, has_tap, is_just_before, is_repeat, is_ride,
   one_ride_for_a_tap, ride_with, run_ends_at, same_overnight_ride, same_ride, is_tied,
@@ -30,9 +30,10 @@ pub proof fn rides_are_billed_on_their_day(
   date: Date,
   history: [Tap],
   taps: [Tap],
+  running: [RunningTicket],
 ) {
   require is_upload(tariff, date, history, taps)
-  claim if price_day(tariff, date, taps) returns bill {
+  claim if price_day(tariff, date, taps, running) returns bill {
     tariff.calendar.service_day(date) is some(day)
       and are_rides_in(day, tariff, history, bill.charges.map(charge => charge.ride))
   }
@@ -63,8 +64,10 @@ pub proof fn no_tap_is_billed_twice(
   history: [Tap],
   first: Date,
   first_taps: [Tap],
+  first_running: [RunningTicket],
   second: Date,
   second_taps: [Tap],
+  second_running: [RunningTicket],
   tap: Tap,
 ) {
   require is_upload(tariff, first, history, first_taps),
@@ -72,13 +75,13 @@ pub proof fn no_tap_is_billed_twice(
   require tariff.calendar.service_day(first) is some(earlier)
     and tariff.calendar.service_day(second) is some(later)
     and earlier.until <= later.from
-  claim if price_day(tariff, first, first_taps) returns a
-      and price_day(tariff, second, second_taps) returns b {
+  claim if price_day(tariff, first, first_taps, first_running) returns a
+      and price_day(tariff, second, second_taps, second_running) returns b {
     not (is_billed(a, tap) and is_billed(b, tap))
   }
 
-  rides_are_billed_on_their_day(tariff, first, history, first_taps)
-  rides_are_billed_on_their_day(tariff, second, history, second_taps)
+  rides_are_billed_on_their_day(tariff, first, history, first_taps, first_running)
+  rides_are_billed_on_their_day(tariff, second, history, second_taps, second_running)
   if tariff.calendar.service_day(first) is some(earlier)
       and tariff.calendar.service_day(second) is some(later) {
     prove every a: Ride {
@@ -134,6 +137,7 @@ pub proof fn whole_ride_is_not_split(
   date: Date,
   history: [Tap],
   taps: [Tap],
+  running: [RunningTicket],
   entry: Tap,
   exit: Tap,
 ) {
@@ -146,11 +150,11 @@ pub proof fn whole_ride_is_not_split(
   }
 
   require tariff.calendar.service_day(date) is some(day) and day.from <= entry.at < day.until
-  claim if price_day(tariff, date, taps) returns bill {
+  claim if price_day(tariff, date, taps, running) returns bill {
     any charge in bill.charges { charge.ride.entry == entry and charge.ride.exit == exit }
   }
 
-  rides_are_billed_on_their_day(tariff, date, history, taps)
+  rides_are_billed_on_their_day(tariff, date, history, taps, running)
   if tariff.calendar.service_day(date) is some(day) {
     spec kept = counted(tariff, day, history)
     prove not is_repeat(history, tariff.repeat_window, entry)
@@ -161,11 +165,17 @@ pub proof fn whole_ride_is_not_split(
 }
 
 // A day never costs more than the price that the operator wrote for a pass that covers its rides.
-pub proof fn written_pass_caps_the_day(text: [u8], date: Date, taps: [Tap], pass: PassSource) {
+pub proof fn written_pass_caps_the_day(
+  text: [u8],
+  date: Date,
+  taps: [Tap],
+  running: [RunningTicket],
+  pass: PassSource,
+) {
   claim if json.decode_strict<Source>(text) returns source
       and source.passes.has(pass)
       and Tariff.compile(text) returns tariff
-      and price_day(tariff, date, taps) returns bill
+      and price_day(tariff, date, taps, running) returns bill
       and every charge in bill.charges { is_on_pass(pass, charge.ride.travel) } {
     bill.total <= pass.price.units
   }

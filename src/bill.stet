@@ -1,8 +1,10 @@
 // Sets a plan out as the fares that were bought, and a charge for each ride.
 import ./calendar { Calendar }
 import ./explain
-import ./fare { Fare, Upgrade }
-import ./plan { Cover, cost_of, is_in_scope, is_valid_plan, upgrade_price }
+import ./fare { Fare, RunningTicket, Upgrade }
+import ./plan {
+  Cover, cost_of, earlier_day, is_in_scope, is_same_purchase, is_valid_plan, upgrade_price,
+}
 import ./taps { Ride }
 import ./tariff { Tariff }
 
@@ -10,8 +12,8 @@ import ./tariff { Tariff }
 pub data Bill { total: Int, purchases: List<Purchase>, charges: List<Charge> }
 
 // A ticket or a pass, with the positions of the charges that it covers. The rides on one ticket
-// are a journey.
-pub data Purchase { fare: Fare, first_used: Moment, rides: List<Size> }
+// are a journey. One that was paid earlier is a running ticket, and costs nothing on this bill.
+pub data Purchase { fare: Fare, first_used: Moment, is_paid_earlier: Bool, rides: List<Size> }
 
 // A ride pays for its upgrade, and for its fare if it's the first to use that. `purchase` is a
 // position in the bill's purchases.
@@ -32,10 +34,23 @@ pub spec fn is_covered(purchases: [Purchase], charge: Charge) -> Bool {
   }
 }
 
-// What all the fares and upgrades cost, counting each once.
+spec fn price_due(bought: Purchase) -> Int {
+  if bought.is_paid_earlier { 0 } else { bought.fare.base_price + bought.fare.peak_surcharge }
+}
+
+// The purchase is one of the tariff's fares, or one of the running tickets just as it was handed
+// in.
+pub spec fn is_available(fares: [Fare], running: [RunningTicket], bought: Purchase) -> Bool {
+  if bought.is_paid_earlier {
+    running.has(RunningTicket { first_used: bought.first_used, fare: bought.fare })
+  } else {
+    fares.has(bought.fare)
+  }
+}
+
+// What all the day's fares and upgrades cost, counting each once.
 pub spec fn list_price(purchases: [Purchase], charges: [Charge]) -> Int {
-  purchases.sum(bought => bought.fare.base_price + bought.fare.peak_surcharge)
-    + charges.sum(charge => charge.upgrade?.price else 0)
+  purchases.sum(bought => price_due(bought)) + charges.sum(charge => charge.upgrade?.price else 0)
 }
 
 // No charge before the one at `at` names its purchase.
@@ -49,22 +64,18 @@ pub spec fn is_shared_out(purchases: [Purchase], charges: [Charge]) -> Bool {
   every at, charge in charges {
     purchases.get(charge.purchase) is some(bought)
       and charge.amount - (charge.upgrade?.price else 0)
-        == if is_first_use(charges, at) {
-          bought.fare.base_price + bought.fare.peak_surcharge
-        } else {
-          0
-        }
+        == if is_first_use(charges, at) { price_due(bought) } else { 0 }
   }
 }
 
 // The purchase at `index` lists just the charges that name it, in order. There's at least one, and
-// the purchase dates from the first.
+// the purchase dates from the first, unless it was paid earlier.
 pub spec fn lists_its_rides(bought: Purchase, index: Int, charges: [Charge]) -> Bool {
   first = bought.rides.first() else return false
   bought.rides.strictly_sorted((a, b) => a < b)
     and every at in bought.rides { at < charges.size }
     and every at, charge in charges { bought.rides.has(at) == (charge.purchase == index) }
-    and bought.first_used == charges[first].ride.travel.start
+    and (bought.is_paid_earlier or bought.first_used == charges[first].ride.travel.start)
 }
 
 // Each explanation is worded from its own charge, and from the purchase that the charge names.
@@ -76,21 +87,21 @@ pub spec fn is_explained(local: Calendar, purchases: [Purchase], charges: [Charg
         local,
         charge.ride,
         bought,
-        is_first_use(charges, at),
+        is_first_use(charges, at) and not bought.is_paid_earlier,
         charge.upgrade,
       )
   }
 }
 
-pub fn itemize(tariff: Tariff, rides: [Ride], covers: [Cover]) -> Bill {
-  proved require is_valid_plan(tariff.fares, [], rides.map(ride => ride.travel), covers)
+pub fn itemize(tariff: Tariff, running: [RunningTicket], rides: [Ride], covers: [Cover]) -> Bill {
+  proved require is_valid_plan(tariff.fares, running, rides.map(ride => ride.travel), covers)
   proved require every ride in rides { ride.entry is not none or ride.exit is not none }
   claim result.charges.map(charge => charge.ride) == rides
   claim every charge in result.charges {
     is_covered(result.purchases, charge) and charge.amount >= 0
   }
 
-  claim every bought in result.purchases { tariff.fares.has(bought.fare) }
+  claim every bought in result.purchases { is_available(tariff.fares, running, bought) }
   claim result.total == cost_of(covers)
   claim result.total == result.charges.sum(charge => charge.amount)
   claim result.total == list_price(result.purchases, result.charges)
@@ -98,16 +109,16 @@ pub fn itemize(tariff: Tariff, rides: [Ride], covers: [Cover]) -> Bill {
   claim every index, bought in result.purchases { lists_its_rides(bought, index, result.charges) }
   claim is_explained(tariff.calendar, result.purchases, result.charges)
 
+  firsts = List.filled_by(covers.size, at => first_user(covers, at))
   var purchases = List<Purchase>(), charges = List<Charge>()
-  spec var buyers: [Int] = []  // The ride that bought each purchase.
+  spec var openers: [Int] = []  // The first ride on each purchase.
   for at, cover in covers {
     invariant charges.size == at
     invariant every done, charge in charges {
       charge.ride == rides[done]
         and charge.amount >= 0
         and is_covered(purchases, charge)
-        and purchases[charge.purchase].fare == tariff.fares[covers[done].fare]
-        and purchases[charge.purchase].first_used == rides[covers[done].bought_on].travel.start
+        and is_named_by(purchases[charge.purchase], covers[done], tariff.fares, running, rides)
     }
 
     invariant every done, charge in charges {
@@ -121,63 +132,104 @@ pub fn itemize(tariff: Tariff, rides: [Ride], covers: [Cover]) -> Bill {
       )
     }
 
-    invariant buyers.size == purchases.size
-    invariant every index, buyer in buyers {
-      0 <= buyer < at
-        and covers[buyer].bought_on == buyer
-        and charges[buyer].purchase == index
-        and are_users(purchases[index].rides, covers, buyer)
+    invariant openers.size == purchases.size
+    invariant every index, first in openers {
+      0 <= first < at
+        and firsts[first] == first
+        and charges[first].purchase == index
+        and are_users(purchases[index].rides, firsts, first)
     }
 
-    invariant every done, charge in charges { buyers[charge.purchase] == covers[done].bought_on }
+    invariant every done, charge in charges { openers[charge.purchase] == firsts[done] }
     invariant every done, charge in charges {
       charge.amount == covers[done].amount
         and (charge.upgrade?.price else 0)
-          == upgrade_price(tariff.fares[covers[done].fare], covers[done].upgrade)
+          == upgrade_price(purchases[charge.purchase].fare, covers[done].upgrade)
     }
 
-    invariant every bought in purchases { tariff.fares.has(bought.fare) }
+    invariant every bought in purchases { is_available(tariff.fares, running, bought) }
     invariant charges.sum(charge => charge.amount) == cost_of(covers[..at])
     invariant list_price(purchases, charges) == cost_of(covers[..at])
 
     ride = rides[at]
-    held = tariff.fares[cover.fare]
-    is_first = cover.bought_on == at
-    purchase = if is_first { purchases.size } else { charges[cover.bought_on].purchase }
+    is_first = firsts[at] == at
+    purchase = if is_first { purchases.size } else { charges[firsts[at]].purchase }
     if is_first {
-      spec buyers = buyers + [at]
+      spec openers = openers + [at]
+      is_paid_earlier = cover.bought_on == earlier_day
       purchases.push(Purchase {
-        fare: held,
-        first_used: ride.travel.start,
-        rides: users_of(covers, at),
+        fare: if is_paid_earlier { running[cover.fare].fare } else { tariff.fares[cover.fare] },
+        first_used: if is_paid_earlier {
+          running[cover.fare].first_used
+        } else {
+          ride.travel.start
+        },
+        is_paid_earlier,
+        rides: users_of(firsts, at),
       })
     }
 
-    upgrade: Upgrade? = cover.upgrade.map(index => held.upgrades[index])
-    explanation = explain.explanation(tariff.calendar, ride, purchases[purchase], is_first, upgrade)
+    held = purchases[purchase]
+    upgrade: Upgrade? = cover.upgrade.map(index => held.fare.upgrades[index])
+    explanation = explain.explanation(tariff.calendar, ride, held, cover.bought_on == at, upgrade)
     charges.push(Charge { ride, purchase, upgrade, amount: cover.amount, explanation })
   }
 
-  prove every at, cover in covers { is_first_use(charges, at) == (cover.bought_on == at) }
+  prove every at, first in firsts { is_first_use(charges, at) == (first == at) }
   Bill { total: covers.sum(cover => cover.amount), purchases, charges }
 }
 
-// The rides that use the fare which one ride bought.
-fn users_of(covers: [Cover], buyer: Size) -> List<Size> {
-  claim are_users(result, covers, buyer)
+spec fn is_named_by(
+  bought: Purchase,
+  cover: Cover,
+  fares: [Fare],
+  running: [RunningTicket],
+  rides: [Ride],
+) -> Bool {
+  if bought.is_paid_earlier {
+    cover.bought_on == earlier_day
+      and running.get(cover.fare)
+        == RunningTicket { first_used: bought.first_used, fare: bought.fare }
+  } else {
+    fares.get(cover.fare) == bought.fare
+      and rides.get(cover.bought_on)?.travel.start == bought.first_used
+  }
+}
+
+// The day's first ride on the same ticket or pass as the ride at `at`.
+fn first_user(covers: [Cover], at: Size) -> Size {
+  proved require at < covers.size
+  claim result <= at and is_same_purchase(covers[result], covers[at])
+  claim every earlier in max(covers[at].bought_on, 0)..result {
+    not is_same_purchase(covers[earlier], covers[at])
+  }
+
+  cover = covers[at]
+  for earlier in max(cover.bought_on, 0)..at {
+    if covers[earlier].bought_on == cover.bought_on and covers[earlier].fare == cover.fare {
+      return earlier
+    }
+  }
+
+  at
+}
+
+// The rides on one ticket or pass, given the first ride on each ride's.
+fn users_of(firsts: [Size], first: Size) -> List<Size> {
+  claim are_users(result, firsts, first)
 
   var rides = List<Size>()
-  for at, cover in covers {
-    invariant are_users(rides, covers[..at], buyer)
+  for at in 0..firsts.size {
+    invariant are_users(rides, firsts[..at], first)
 
-    if cover.bought_on == buyer { rides.push(at) }
+    if firsts[at] == first { rides.push(at) }
   }
 
   rides
 }
 
-spec fn are_users(rides: [Size], covers: [Cover], buyer: Int) -> Bool {
+spec fn are_users(rides: [Size], firsts: [Size], first: Int) -> Bool {
   rides.strictly_sorted((a, b) => a < b)
-    and every at in rides { at < covers.size }
-    and every at, cover in covers { rides.has(at) == (cover.bought_on == buyer) }
+    and every at in rides { at < firsts.size }
+    and every at in 0..firsts.size { rides.has(at) == (firsts[at] == first) }
 }

@@ -46,6 +46,7 @@ fn Calendar.start_of(self, date: Date) -> Moment {
 }
 
 pub fn Calendar.clock_time(self, at: Moment) -> Text { @time_zone.format("%H:%M", at) }
+pub fn Calendar.clock_date(self, at: Moment) -> Text { @time_zone.format("%Y-%m-%d", at) }
 
 const day_ms = 24 * 60 * 60 * 1000
 

@@ -45,8 +45,10 @@ spec fn bought_words(purchase: Purchase, ride: Ride) -> [u8] {
 }
 
 spec fn held_words(local: Calendar, purchase: Purchase) -> [u8] {
+  earlier = " on {local.clock_date(purchase.first_used)}, paid on an earlier bill"
   (if purchase.fare.kind is :day_pass { "covered by" } else { "transfer on" })
     + " the {purchase.fare.name} from {local.clock_time(purchase.first_used)}"
+    + (if purchase.is_paid_earlier { earlier } else { "" })
 }
 
 // `is_first` says that this ride pays for the purchase.
@@ -99,7 +101,12 @@ fn reusing(local: Calendar, purchase: Purchase) -> Text {
     :day_pass => "covered by"
   }
 
-  "{how} the {purchase.fare.name} from {local.clock_time(purchase.first_used)}"
+  var text = "{how} the {purchase.fare.name} from {local.clock_time(purchase.first_used)}"
+  if purchase.is_paid_earlier {
+    text.add(" on {local.clock_date(purchase.first_used)}, paid on an earlier bill")
+  }
+
+  text
 }
 
 fn money(cents: Price) -> Money { Money.units(cents) }

@@ -35,6 +35,10 @@ pub fn Scope.allows(self, travel: Travel) -> Bool {
   @zones.includes(travel.zones) and (@allows_peak or not travel.is_peak)
 }
 
+pub fn Scope.includes(self, other: Scope) -> Bool {
+  @zones.includes(other.zones) and (@allows_peak or not other.allows_peak)
+}
+
 // An add-on that gives a fare a wider scope for one ride.
 pub data Upgrade { name: Text, price: Price, scope: Scope }
 
@@ -55,7 +59,7 @@ pub data Fare {
 
 pub fn Fare.price(self) -> Int { @base_price + @peak_surcharge }
 
-// Whether a ride may still start at `start`, on the same service day as the fare's first use.
+// Whether a ride may still start at `start`. A pass is only asked about its own service day.
 pub fn Fare.lasts(self, first_used: Moment, start: Moment) -> Bool {
   match @kind {
     :ticket(window) => first_used <= start and start - first_used <= window

@@ -10,6 +10,10 @@ pub const earlier_day = -1
 // If `bought_on` is `earlier_day`, `fare` is a position in the running tickets instead.
 pub data Cover { fare: Size, bought_on: Int, upgrade: Size?, amount: Cents }
 
+pub spec fn is_same_purchase(a: Cover, b: Cover) -> Bool {
+  a.fare == b.fare and a.bought_on == b.bought_on
+}
+
 pub spec fn is_in_scope(scope: Scope, ride: Travel) -> Bool {
   scope.zones.low <= ride.zones.low
     and ride.zones.high <= scope.zones.high

@@ -38,3 +38,12 @@ pub fn monday(clock: Str) -> Moment {
 
 pub fn tap_in(clock: Str, stop: Str) -> Tap { Tap { at: monday(clock), kind: :entry, stop } }
 pub fn tap_out(clock: Str, stop: Str) -> Tap { Tap { at: monday(clock), kind: :exit, stop } }
+
+// A ride of ten minutes.
+pub fn ride(clock: Str, from: Str, to: Str) -> List<Tap> {
+  [tap_in(clock, from), Tap { at: monday(clock) + 10m, kind: :exit, stop: to }]
+}
+
+pub fn days_later(count: Int, taps: [Tap]) -> List<Tap> {
+  taps.map(tap => Tap { ..tap, at: tap.at + 24h * count })
+}

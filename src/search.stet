@@ -7,7 +7,7 @@
 import ./fare { Cents, Fare, RunningTicket, Travel }
 import ./plan {
   Cover, cost_of, can_be_used, earlier_day, fits, has_fare_for, is_cheapest, is_in_scope,
-  is_on_running_ticket, is_valid_cover, is_valid_plan, upgrade_price,
+  is_on_running_ticket, is_same_purchase, is_valid_cover, is_valid_plan, upgrade_price,
 }
 
 part proofs/valid, proofs/cheapest

@@ -132,7 +132,7 @@ fn bill_for(tariff: Tariff, trips: [Trip]) -> Bill {
     ]
   })
 
-  price_day(tariff, date("2027-01-04"), taps)
+  price_day(tariff, date("2027-01-04"), taps, [])
 }
 
 // Adds up the sums of money that a rider would read in the text.

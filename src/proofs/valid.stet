@@ -1,10 +1,6 @@
 // Why the search's plan is valid.
 part of search
 
-spec fn is_same_purchase(a: Cover, b: Cover) -> Bool {
-  a.fare == b.fare and a.bought_on == b.bought_on
-}
-
 spec fn is_separate(fares: [Fare], rides: [Travel], covers: [Cover]) -> Bool {
   covers.size == rides.size and every at, cover in covers {
     is_valid_cover(fares, rides, cover, at) and cover.bought_on == at

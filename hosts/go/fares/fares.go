@@ -93,7 +93,7 @@ func (t *Tariff) PriceDay(date Date, taps []Tap) (Bill, error) {
 		return Bill{}, err
 	}
 	done, err := call(func(heap *C.fares_Heap, result *C.fares_BillOrRefusal) C.fares_TryStatus {
-		return C.fares_try_price_day(heap, t.owner.handle, &day, given, result)
+		return C.fares_try_price_day(heap, t.owner.handle, &day, given, C.fares_RunningTicketSlice{}, result)
 	})
 	if err != nil {
 		return Bill{}, err
