@@ -7,7 +7,7 @@ import ./src/plan { is_cheapest, is_in_scope, pass_is_a_rival }
 import ./src/calendar { Period }
 import ./src/fare { RunningTicket }
 import ./src/pairing { are_rides_in, is_ride, is_sorted_set, no_ride_is_missing, same_ride }
-import ./src/running { can_be_handed_in, could_be_earlier }
+import ./src/running { are_handed_on, can_be_handed_in, could_be_earlier }
 import ./src/search { cheapest_plan }
 import ./src/taps {
   Ride, Tap, has_known_stops, in_order, is_in_time_order, is_tapped, only_one_order, rides_of,
@@ -101,7 +101,14 @@ export fn price_day(tariff: Tariff, date: Date, taps: [Tap], running: [RunningTi
     is_explained(tariff.calendar, result.purchases, result.charges)
   }
 
-  // No choice of fares costs less, and so no pass that covers all the rides does.
+  // A ticket is handed on unchanged for as long as it lasts, used or not.
+  claim if succeeds {
+    tariff.calendar.service_day(date) is some(day)
+      and are_handed_on(result.running, running, result.purchases, day.until)
+  }
+
+  // No choice of fares and running tickets costs less, and so no pass that covers all the rides
+  // does.
   claim if succeeds {
     is_cheapest(
       tariff.fares,
@@ -133,7 +140,7 @@ export fn price_day(tariff: Tariff, date: Date, taps: [Tap], running: [RunningTi
   rides = rides_on(tariff, date, ordered)
   check_tickets(day, running)
   travels = rides.map(ride => ride.travel)
-  owed = itemize(tariff, running, rides, cheapest_plan(tariff.fares, running, travels))
+  owed = itemize(tariff, day, running, rides, cheapest_plan(tariff.fares, running, travels))
 
   prove every index, pass in tariff.fares {
     if pass.kind is :day_pass and every travel in travels { is_in_scope(pass.scope, travel) } {

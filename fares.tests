@@ -10,7 +10,7 @@ fn bill_for(taps: [Tap]) -> Bill { bill_on("2027-01-04", taps) }
 
 fn amounts(taps: [Tap]) -> List<Int> { bill_for(taps).charges.map(charge => charge.amount) }
 
-expect bill_for([]) == Bill { total: 0, purchases: [], charges: [] }
+expect bill_for([]) == Bill { total: 0, purchases: [], charges: [], running: [] }
 
 test "rides within a transfer window are one journey" {
   day = bill_for(

@@ -1,15 +1,22 @@
 // Sets a plan out as the fares that were bought, and a charge for each ride.
-import ./calendar { Calendar }
+import ./calendar { Calendar, Period }
 import ./explain
 import ./fare { Fare, RunningTicket, Upgrade }
 import ./plan {
   Cover, cost_of, earlier_day, is_in_scope, is_same_purchase, is_valid_plan, upgrade_price,
 }
+import ./running { are_handed_on, still_running }
 import ./taps { Ride }
 import ./tariff { Tariff }
 
-// What a card owes for one service day, in cents. The charges are in order of time.
-pub data Bill { total: Int, purchases: List<Purchase>, charges: List<Charge> }
+// What a card owes for one service day, in cents. The charges are in order of time. `running` has
+// the tickets whose windows reach into the next service day, to be handed in when that's priced.
+pub data Bill {
+  total: Int,
+  purchases: List<Purchase>,
+  charges: List<Charge>,
+  running: List<RunningTicket>,
+}
 
 // A ticket or a pass, with the positions of the charges that it covers. The rides on one ticket
 // are a journey. One that was paid earlier is a running ticket, and costs nothing on this bill.
@@ -93,7 +100,13 @@ pub spec fn is_explained(local: Calendar, purchases: [Purchase], charges: [Charg
   }
 }
 
-pub fn itemize(tariff: Tariff, running: [RunningTicket], rides: [Ride], covers: [Cover]) -> Bill {
+pub fn itemize(
+  tariff: Tariff,
+  day: Period,
+  running: [RunningTicket],
+  rides: [Ride],
+  covers: [Cover],
+) -> Bill {
   proved require is_valid_plan(tariff.fares, running, rides.map(ride => ride.travel), covers)
   proved require every ride in rides { ride.entry is not none or ride.exit is not none }
   claim result.charges.map(charge => charge.ride) == rides
@@ -108,6 +121,7 @@ pub fn itemize(tariff: Tariff, running: [RunningTicket], rides: [Ride], covers: 
   claim is_shared_out(result.purchases, result.charges)
   claim every index, bought in result.purchases { lists_its_rides(bought, index, result.charges) }
   claim is_explained(tariff.calendar, result.purchases, result.charges)
+  claim are_handed_on(result.running, running, result.purchases, day.until)
 
   firsts = List.filled_by(covers.size, at => first_user(covers, at))
   var purchases = List<Purchase>(), charges = List<Charge>()
@@ -176,7 +190,8 @@ pub fn itemize(tariff: Tariff, running: [RunningTicket], rides: [Ride], covers: 
   }
 
   prove every at, first in firsts { is_first_use(charges, at) == (first == at) }
-  Bill { total: covers.sum(cover => cover.amount), purchases, charges }
+  next = still_running(running, purchases, day.until)
+  Bill { total: covers.sum(cover => cover.amount), purchases, charges, running: next }
 }
 
 spec fn is_named_by(

@@ -1,4 +1,5 @@
-// Checks the tickets that are handed in from earlier days.
+// Checks the tickets that are handed in from earlier days, and hands on those that still last.
+import ./bill { Purchase }
 import ./calendar { Period }
 import ./fare { Fare, RunningTicket }
 
@@ -37,4 +38,59 @@ pub fn could_be_earlier(ticket: RunningTicket, day: Period) -> Bool {
     and fare.upgrades.all(
       upgrade => not upgrade.name.is_blank() and upgrade.scope.includes(fare.scope)
     )
+}
+
+// It's a ticket, and a ride that starts at `turn` wouldn't be too late for it.
+pub spec fn reaches(ticket: RunningTicket, turn: Moment) -> Bool {
+  ticket.fare.kind is :ticket(window)
+    and turn.micros() <= ticket.first_used.micros() + window.micros()
+}
+
+// `next` has just the tickets that reach `turn`, of those that were handed in or bought.
+pub spec fn are_handed_on(
+  next: [RunningTicket],
+  running: [RunningTicket],
+  purchases: [Purchase],
+  turn: Moment,
+) -> Bool {
+  every ticket: RunningTicket {
+    next.has(ticket)
+      == (reaches(ticket, turn) and (running.has(ticket) or is_listed(purchases, ticket)))
+  }
+}
+
+spec fn is_listed(purchases: [Purchase], ticket: RunningTicket) -> Bool {
+  any bought in purchases {
+    bought.first_used == ticket.first_used and bought.fare == ticket.fare
+  }
+}
+
+// The tickets for the service day that starts at `turn`, each of them once.
+pub fn still_running(
+  running: [RunningTicket],
+  purchases: [Purchase],
+  turn: Moment,
+) -> List<RunningTicket> {
+  claim are_handed_on(result, running, purchases, turn)
+
+  var next = List<RunningTicket>()
+  for index, ticket in running {
+    invariant are_handed_on(next, running[..index], [], turn)
+
+    if runs_on(ticket.fare, ticket.first_used, turn) { next.push_unique(ticket) }
+  }
+
+  for index, bought in purchases {
+    invariant are_handed_on(next, running, purchases[..index], turn)
+
+    if runs_on(bought.fare, bought.first_used, turn) {
+      next.push_unique(RunningTicket { first_used: bought.first_used, fare: bought.fare })
+    }
+  }
+
+  next
+}
+
+fn runs_on(fare: Fare, first_used: Moment, turn: Moment) -> Bool {
+  fare.kind is :ticket(window) and turn - first_used <= window
 }

@@ -78,3 +78,65 @@ test "terms that no tariff could have refuse the day, even once they've run out"
     [RunningTicket { ..center_ticket(), fare }],
   ) fails :invalid_ticket(0)
 }
+
+// Prices each day from Monday on, with the running tickets of the day before.
+fn bills(days: [List<Tap>], json: Str = sample_json) -> List<Bill> {
+  var priced = List<Bill>()
+  for day, taps in days {
+    priced.push(bill_on(day, taps, priced.last()?.running else [], json))
+  }
+
+  priced
+}
+
+fn totals(days: [List<Tap>]) -> List<Int> { bills(days).map(owed => owed.total) }
+
+fn to_harbor(day: Int, clocks: [Str]) -> List<Tap> {
+  clocks.flat_map(clock => trip(day, clock, "Central", "Harbor"))
+}
+
+test "a bill gives the tickets whose windows reach the next day, if only its first instant" {
+  owed = bill_on(mon, trip(tue, "03:45", "Central", "Museum"), [])
+  expect owed.total == 200 and owed.running == [center_ticket()]
+  expect bill_on(mon, trip(tue, "02:59:59", "Central", "Museum"), []).running == []
+  expect totals([trip(tue, "03:00", "Central", "Museum"), trip(tue, "04:00", "Museum", "Central")])
+    == [200, 0]
+}
+
+test "a pass ends with its day, and no dearer ticket is bought for the next day's sake" {
+  days = [to_harbor(mon, ["10:00", "13:00"]) + to_harbor(tue, ["03:45"]), to_harbor(tue, ["04:05"])]
+  expect totals(days) == [600, 300]
+  expect bills(days)[mon].running == []
+}
+
+test "a day buys what its running ticket doesn't cover, and a pass still caps it" {
+  eve = to_harbor(tue, ["03:45"])
+  expect totals([eve, to_harbor(tue, ["04:30", "10:00"])]) == [300, 300]
+  busy = bills([eve, to_harbor(tue, ["04:30", "10:00", "13:00", "20:00"])])[tue]
+  expect busy.charges.map(charge => charge.amount) == [0, 600, 0, 0]
+}
+
+fn visitor_json() -> Text {
+  visitor = `{"name": "Visitor ticket", "zones": [1, 2], "price": 5.00, "peak_surcharge": 1.00,`
+    + `"transfer_minutes": 4320, "upgrades": [{"name": "Extension", "zones": [1, 3], "price": 1.20}]},`
+  sample_json.replace(`"tickets": [`, `"tickets": [` + visitor)
+}
+
+test "a ticket that lasts for days keeps its terms, even if the tariff drops it" {
+  days = bills([to_harbor(mon, ["10:00", "14:00"]), [], [], []], visitor_json())
+  expect days.map(owed => (owed.total, owed.running.size)) == [(500, 1), (0, 1), (0, 1), (0, 0)]
+
+  taps = trip(wed, "08:00", "Central", "Museum") + trip(wed, "12:00", "Central", "Airport")
+  owed = bill_on(wed, taps, days[tue].running, each(visitor_json(), sample_json))
+  expect owed.total == 370 and owed.running == days[mon].running
+  expect owed.charges.map(charge => charge.explanation).join("\n") == """
+    08:00 Central to Museum (zone 1, peak): bought the Center ticket for 2.00 plus a peak surcharge of 0.50.
+    12:00 Central to Airport (zones 1-3, off-peak): transfer on the Visitor ticket from 10:00 on 2027-01-04, paid on an earlier bill. Added the Extension for 1.20.
+    """
+}
+
+test "a ticket that's handed in twice counts once" {
+  running = bill_on(mon, to_harbor(mon, ["10:00", "14:00"]), [], visitor_json()).running
+  taps = to_harbor(tue, ["10:00", "14:00"])
+  expect bill_on(tue, taps, running + running) == bill_on(tue, taps, running)
+}

@@ -3,6 +3,7 @@
 import random
 import ../fares { price_day }
 import ./bill { Bill }
+import ./fare { RunningTicket }
 import ./samples { date, moment }
 import ./taps { Tap }
 
@@ -43,14 +44,16 @@ fn Product.json(self, name: Str) -> Text {
   text + `, "upgrades": [` + @extras.map(extra => extra.json()).join(", ") + "]}"
 }
 
-fn tariff_json(products: [Product]) -> Text {
+fn tariff_json(products: [Product], day_starts: Str = "04:00") -> Text {
   var tickets = List<Text>(), passes = List<Text>()
   for at, product in products {
     edit group = if product.minutes is none { passes } else { tickets }
     group.push(product.json("fare {at}"))
   }
 
-  `{"time_zone": "UTC", "day_starts": "04:00", "longest_ride_minutes": 5, "repeat_tap_seconds": 0,`
+  `{"time_zone": "UTC", "day_starts": "`
+    + day_starts
+    + `", "longest_ride_minutes": 5, "repeat_tap_seconds": 0,`
     + `"stops": {"1": 1, "2": 2, "3": 3},`
     + `"peaks": [{"days": ["mon"], "from": "07:30", "until": "08:00"}],`
     + `"tickets": [`
@@ -82,8 +85,16 @@ fn Product.cost(self, trips: [Trip], pays_surcharge: Bool) -> Int? {
   cost
 }
 
+// A ticket from the day before.
+data Held { product: Product, first_minute: Int, paid_surcharge: Bool }
+
+fn Held.upgrade_cost(self, trip: Trip) -> Int? {
+  if trip.minute - @first_minute > (try @product.minutes) { return none }
+  (try @product.cost([trip], @paid_surcharge)) - (try @product.cost([], @paid_surcharge))
+}
+
 // Tries each group of trips that could share a fare with the first, and does the same for the rest.
-fn least_cost(products: [Product], trips: [Trip]) -> Int? {
+fn least_cost(products: [Product], trips: [Trip], held: [Held] = []) -> Int? {
   if trips.is_empty() { return 0 }
 
   var costs = List<Int>()
@@ -93,7 +104,11 @@ fn least_cost(products: [Product], trips: [Trip]) -> Int? {
       if (chosen >> at) % 2 == 1 { together.push(trip) } else { others.push(trip) }
     }
 
-    rest = least_cost(products, others) else continue
+    rest = least_cost(products, others, held) else continue
+    for ticket in held {
+      if together is [only] and ticket.upgrade_cost(only) is some(cost) { costs.push(cost + rest) }
+    }
+
     for product in products {
       for pays_surcharge in [false, true] {
         if product.cost(together, pays_surcharge) is some(cost) { costs.push(cost + rest) }
@@ -123,7 +138,12 @@ fn any_product(edit rng: random.Rng) -> Product {
   }
 }
 
-fn bill_for(tariff: Tariff, trips: [Trip]) -> Bill {
+fn bill_for(
+  tariff: Tariff,
+  trips: [Trip],
+  day: Str = "2027-01-04",
+  running: [RunningTicket] = [],
+) -> Bill {
   taps = trips.flat_map(trip => {
     start = moment("2027-01-04T07:00:00Z") + 1m * trip.minute
     [
@@ -132,7 +152,7 @@ fn bill_for(tariff: Tariff, trips: [Trip]) -> Bill {
     ]
   })
 
-  price_day(tariff, date("2027-01-04"), taps, [])
+  price_day(tariff, date(day), taps, running)
 }
 
 // Adds up the sums of money that a rider would read in the text.
@@ -166,4 +186,38 @@ test "a day costs the least that the written tariff allows, and its words add up
   for bought in bill.purchases {
     if bought.fare.peak_surcharge > 0 { expect bought.rides.any(at => trips[at].is_peak()) }
   }
+}
+
+test "the next day costs the least that its own tariff and the running tickets allow" (seed: u64) {
+  var rng = random.new(seed)
+  products = List.filled_by(2, _ => {
+    anywhere = Product {
+      ..any_product(edit rng),
+      low: 1,
+      high: 3,
+      price: 900,
+      off_peak_only: false,
+      extras: [],
+    }
+
+    List.filled_by(rng.below(5), _ => any_product(edit rng)) + [anywhere]
+  })
+
+  // The day turns over during the peak.
+  tariffs = products.map(sold => Tariff.compile(tariff_json(sold, day_starts: "07:40")))
+  trips =
+    List.filled_by(8, at => Trip { minute: 10 * at, from: 1 + rng.below(3), to: 1 + rng.below(3) })
+  eve = bill_for(tariffs[0], trips[rng.below(3)..3 + rng.below(2)], "2027-01-03")
+  held = eve.purchases.map(bought => Held {
+    product: products[0][
+      bought.fare.name.trim_prefix("fare ").to_int() else panic("fares are numbered")
+    ],
+    first_minute: (bought.first_used - moment("2027-01-04T07:00:00Z")) / 1m,
+    paid_surcharge: bought.fare.peak_surcharge > 0,
+  })
+
+  later = trips[4 + rng.below(4)..]
+  bill = bill_for(tariffs[1], later, running: eve.running)
+  expect bill.total == least_cost(products[1], later, held)
+  for charge in bill.charges { expect quoted_cents(charge.explanation) == charge.amount }
 }
