@@ -1,7 +1,7 @@
 // What a rider can buy, and when it's valid.
 
 // The limit keeps a day's sums far inside an Int.
-pub const max_price = 100_000_000_000
+export const max_price = 100_000_000_000
 
 // All money is counted in cents.
 pub type Price = Int where 0 <= it <= max_price

@@ -9,6 +9,7 @@ package fares
 // #cgo LDFLAGS: ${SRCDIR}/lib/libfares.a
 // #include <stdlib.h>
 // #include "lib/fares.h"
+// static int64_t max_price(void) { return fares_max_price; }
 import "C"
 
 import (
@@ -54,7 +55,7 @@ func Compile(source []byte) (*Tariff, error) {
 	return &Tariff{owner}, nil
 }
 
-// TapWindow returns the times of the taps to pass to PriceDay, from `from` to just before `until`.
+// TapWindow returns the times of the taps that a day is priced from, from `from` to just before `until`.
 // They reach past both ends of the service day, so that a ride which crosses one keeps both taps.
 func (t *Tariff) TapWindow(date Date) (from, until time.Time, err error) {
 	defer runtime.KeepAlive(t.owner)
@@ -78,9 +79,14 @@ func (t *Tariff) TapWindow(date Date) (from, until time.Time, err error) {
 	return goTime(window.from), goTime(window.until), nil
 }
 
-// PriceDay prices the rides that start on one service day. Pass all of one card's taps in
-// TapWindow, in any order.
+// PriceDay is PriceDayWith for a card that has no running tickets.
 func (t *Tariff) PriceDay(date Date, taps []Tap) (Bill, error) {
+	return t.PriceDayWith(date, taps, nil)
+}
+
+// PriceDayWith prices the rides that start on one service day. Pass all of one card's taps in
+// TapWindow, in any order, and the running tickets from its bill for the day before.
+func (t *Tariff) PriceDayWith(date Date, taps []Tap, running []RunningTicket) (Bill, error) {
 	defer runtime.KeepAlive(t.owner)
 	day, err := cDate(date)
 	if err != nil {
@@ -92,8 +98,9 @@ func (t *Tariff) PriceDay(date Date, taps []Tap) (Bill, error) {
 	if err != nil {
 		return Bill{}, err
 	}
+	held := cTickets(running, &pinner)
 	done, err := call(func(heap *C.fares_Heap, result *C.fares_BillOrRefusal) C.fares_TryStatus {
-		return C.fares_try_price_day(heap, t.owner.handle, &day, given, C.fares_RunningTicketSlice{}, result)
+		return C.fares_try_price_day(heap, t.owner.handle, &day, given, held, result)
 	})
 	if err != nil {
 		return Bill{}, err
@@ -170,6 +177,77 @@ func cTaps(taps []Tap, pinner *runtime.Pinner) (C.fares_TapSlice, error) {
 	return C.fares_TapSlice{data: unsafe.SliceData(converted), size: C.size_t(len(converted))}, nil
 }
 
+// cTickets lends the tickets to the library until the pinner is unpinned. One that doesn't fit the
+// library's types would stop the call, so it's left blank, which the library refuses.
+func cTickets(tickets []RunningTicket, pinner *runtime.Pinner) C.fares_RunningTicketSlice {
+	converted := make([]C.fares_RunningTicket, len(tickets))
+	for i, ticket := range tickets {
+		if ticket.fits() {
+			converted[i] = cTicket(ticket, pinner)
+		}
+	}
+	return C.fares_RunningTicketSlice{data: unsafe.SliceData(converted), size: C.size_t(len(converted))}
+}
+
+// No ticket from outside these times reaches a service day, and its microseconds could wrap around.
+var (
+	longAgo   = time.Date(-1, time.January, 1, 0, 0, 0, 0, time.UTC)
+	farFuture = time.Date(10001, time.January, 1, 0, 0, 0, 0, time.UTC)
+)
+
+// cgo can't link to the header's constant, so a function reads it.
+var maxPrice = Cents(C.max_price())
+
+func (t RunningTicket) fits() bool {
+	for _, upgrade := range t.Upgrades {
+		if !utf8.ValidString(upgrade.Name) || !upgrade.Zones.fits() || !upgrade.Price.fits() {
+			return false
+		}
+	}
+	return utf8.ValidString(t.Name) && t.Zones.fits() && t.BasePrice.fits() && t.PeakSurcharge.fits() &&
+		t.FirstUsed.Before(farFuture)
+}
+
+func (z Zones) fits() bool { return z.Low <= z.High }
+func (c Cents) fits() bool { return 0 <= c && c <= maxPrice }
+
+func cTicket(ticket RunningTicket, pinner *runtime.Pinner) C.fares_RunningTicket {
+	fare := C.fares_Fare{
+		name:           cText(ticket.Name, pinner),
+		kind:           C.fares_Kind{kind: C.fares_Kind_ticket},
+		scope:          cScope(ticket.Zones, ticket.AllowsPeak),
+		base_price:     C.int64_t(ticket.BasePrice),
+		peak_surcharge: C.int64_t(ticket.PeakSurcharge),
+	}
+	window := time.Duration(ticket.TransferMinutes) * time.Minute
+	*(*C.fares_Duration)(unsafe.Pointer(&fare.kind.anon0)) = C.fares_Duration(window.Microseconds())
+
+	if len(ticket.Upgrades) > 0 {
+		upgrades := make([]C.fares_Upgrade, len(ticket.Upgrades))
+		for i, upgrade := range ticket.Upgrades {
+			upgrades[i] = C.fares_Upgrade{
+				name:  cText(upgrade.Name, pinner),
+				price: C.int64_t(upgrade.Price),
+				scope: cScope(upgrade.Zones, upgrade.AllowsPeak),
+			}
+		}
+		pinner.Pin(&upgrades[0])
+		fare.upgrades = C.fares_UpgradeList{data: &upgrades[0], size: C.size_t(len(upgrades))}
+	}
+
+	if ticket.FirstUsed.Before(longAgo) {
+		ticket.FirstUsed = longAgo // It has run out either way.
+	}
+	return C.fares_RunningTicket{first_used: C.fares_Moment(ticket.FirstUsed.UnixMicro()), fare: fare}
+}
+
+func cScope(zones Zones, allowsPeak bool) C.fares_Scope {
+	return C.fares_Scope{
+		zones:       C.fares_Zones{low: C.int64_t(zones.Low), high: C.int64_t(zones.High)},
+		allows_peak: C.bool(allowsPeak),
+	}
+}
+
 func cText(text string, pinner *runtime.Pinner) C.fares_Text {
 	if text == "" {
 		return C.fares_Text{}
@@ -212,29 +290,62 @@ func goRefusal(refusal *C.fares_Refusal) error {
 		return tapOutsideDay(goTime(*(*C.fares_Moment)(value)))
 	case C.fares_Refusal_date_out_of_range:
 		return fmt.Errorf("%w: it's out of range", ErrInvalidDate)
+	case C.fares_Refusal_invalid_ticket:
+		return fmt.Errorf("%w: the one at position %d", ErrInvalidTicket, *(*C.int64_t)(value))
 	}
 	panic("fares: the library has a refusal that this package doesn't know")
 }
 
 func goBill(bill *C.fares_Bill) Bill {
-	return Bill{
+	converted := Bill{
 		Total:     Cents(bill.total),
 		Purchases: goList(&bill.purchases.data, bill.purchases.size, goPurchase),
 		Charges:   goList(&bill.charges.data, bill.charges.size, goCharge),
+	}
+	if bill.running.size > 0 {
+		converted.Running = goList(&bill.running.data, bill.running.size, goTicket)
+	}
+	return converted
+}
+
+func goTicket(ticket *C.fares_RunningTicket) RunningTicket {
+	fare := &ticket.fare
+	window := time.Duration(*(*C.fares_Duration)(unsafe.Pointer(&fare.kind.anon0))) * time.Microsecond
+	return RunningTicket{
+		Name:            goText(&fare.name),
+		FirstUsed:       goTime(ticket.first_used),
+		TransferMinutes: uint16(window / time.Minute),
+		Zones:           goZones(fare.scope.zones),
+		AllowsPeak:      bool(fare.scope.allows_peak),
+		BasePrice:       Cents(fare.base_price),
+		PeakSurcharge:   Cents(fare.peak_surcharge),
+		Upgrades:        goList(&fare.upgrades.data, fare.upgrades.size, goUpgradeTerms),
+	}
+}
+
+func goUpgradeTerms(upgrade *C.fares_Upgrade) UpgradeTerms {
+	return UpgradeTerms{
+		Name:       goText(&upgrade.name),
+		Price:      Cents(upgrade.price),
+		Zones:      goZones(upgrade.scope.zones),
+		AllowsPeak: bool(upgrade.scope.allows_peak),
 	}
 }
 
 func goPurchase(purchase *C.fares_Purchase) Purchase {
 	fare := &purchase.fare
-	return Purchase{
-		Name:          goText(&fare.name),
-		IsPass:        fare.kind.kind == C.fares_Kind_day_pass,
-		Zones:         goZones(fare.scope.zones),
-		BasePrice:     Cents(fare.base_price),
-		PeakSurcharge: Cents(fare.peak_surcharge),
-		FirstUsed:     goTime(purchase.first_used),
-		Rides:         goList(&purchase.rides.data, purchase.rides.size, func(at *C.int64_t) int { return int(*at) }),
+	converted := Purchase{
+		Name:        goText(&fare.name),
+		IsPass:      fare.kind.kind == C.fares_Kind_day_pass,
+		Zones:       goZones(fare.scope.zones),
+		FirstUsed:   goTime(purchase.first_used),
+		Rides:       goList(&purchase.rides.data, purchase.rides.size, func(at *C.int64_t) int { return int(*at) }),
+		PaidEarlier: bool(purchase.is_paid_earlier),
 	}
+	if !converted.PaidEarlier {
+		converted.BasePrice, converted.PeakSurcharge = Cents(fare.base_price), Cents(fare.peak_surcharge)
+	}
+	return converted
 }
 
 func goCharge(charge *C.fares_Charge) Charge {

@@ -13,6 +13,7 @@ var (
 	ErrInvalidTap    = errors.New("tap is neither an entry nor an exit")
 	ErrUnknownStop   = errors.New("unknown stop")
 	ErrTapOutsideDay = errors.New("tap is too far from the service day")
+	ErrInvalidTicket = errors.New("running ticket isn't from an earlier day's bill")
 )
 
 // Cents is an amount of money, in hundredths of the tariff's currency.
@@ -58,7 +59,29 @@ type Zones struct{ Low, High int64 }
 type Bill struct {
 	Total     Cents
 	Purchases []Purchase
-	Charges   []Charge // One for each ride, in order of time.
+	Charges   []Charge        // One for each ride, in order of time.
+	Running   []RunningTicket // To hand in for the next service day. Nil if there are none.
+}
+
+// RunningTicket is a ticket whose transfer window reaches into a later service day, with the terms
+// on which it was bought. It's plain data, and can be stored as JSON.
+type RunningTicket struct {
+	Name            string
+	FirstUsed       time.Time // Kept to the microsecond. The window is counted from here.
+	TransferMinutes uint16
+	Zones           Zones
+	AllowsPeak      bool // False if it has a surcharge that wasn't paid.
+	BasePrice       Cents
+	PeakSurcharge   Cents // What was paid.
+	Upgrades        []UpgradeTerms
+}
+
+// UpgradeTerms says where and when a running ticket is valid for a ride that pays this price.
+type UpgradeTerms struct {
+	Name       string
+	Price      Cents
+	Zones      Zones
+	AllowsPeak bool
 }
 
 // Purchase is a ticket or a day pass. The rides on one ticket are a journey.
@@ -70,6 +93,7 @@ type Purchase struct {
 	PeakSurcharge Cents
 	FirstUsed     time.Time
 	Rides         []int // Positions in the bill's Charges.
+	PaidEarlier   bool  // It's a running ticket, so both of its prices are 0 on this bill.
 }
 
 // Charge is what one ride pays: its upgrade, and its fare if it's the first to use that.
