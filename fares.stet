@@ -140,7 +140,8 @@ export fn price_day(tariff: Tariff, date: Date, taps: [Tap], running: [RunningTi
   rides = rides_on(tariff, date, ordered)
   check_tickets(day, running)
   travels = rides.map(ride => ride.travel)
-  owed = itemize(tariff, day, running, rides, cheapest_plan(tariff.fares, running, travels))
+  covers = cheapest_plan(tariff.fares, running, travels, day.until)
+  owed = itemize(tariff, day, running, rides, covers)
 
   prove every index, pass in tariff.fares {
     if pass.kind is :day_pass and every travel in travels { is_in_scope(pass.scope, travel) } {

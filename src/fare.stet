@@ -67,5 +67,10 @@ pub fn Fare.lasts(self, first_used: Moment, start: Moment) -> Bool {
   }
 }
 
+// Whether it's a ticket whose window reaches into the service day that starts at `turn`.
+pub fn Fare.runs_on(self, first_used: Moment, turn: Moment) -> Bool {
+  @kind is :ticket(window) and turn - first_used <= window
+}
+
 // A ticket that was paid for on an earlier service day, with the terms on which it was bought.
 pub data RunningTicket { first_used: Moment, fare: Fare }

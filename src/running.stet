@@ -77,20 +77,16 @@ pub fn still_running(
   for index, ticket in running {
     invariant are_handed_on(next, running[..index], [], turn)
 
-    if runs_on(ticket.fare, ticket.first_used, turn) { next.push_unique(ticket) }
+    if ticket.fare.runs_on(ticket.first_used, turn) { next.push_unique(ticket) }
   }
 
   for index, bought in purchases {
     invariant are_handed_on(next, running, purchases[..index], turn)
 
-    if runs_on(bought.fare, bought.first_used, turn) {
+    if bought.fare.runs_on(bought.first_used, turn) {
       next.push_unique(RunningTicket { first_used: bought.first_used, fare: bought.fare })
     }
   }
 
   next
-}
-
-fn runs_on(fare: Fare, first_used: Moment, turn: Moment) -> Bool {
-  fare.kind is :ticket(window) and turn - first_used <= window
 }

@@ -1,7 +1,9 @@
 import ../fares { price_day }
 import ./bill { Bill }
 import ./fare { Upgrade }
-import ./samples { date, days_later, monday, ride, sample_json, scope, ticket, with_upgrade }
+import ./samples {
+  date, days_later, monday, ride, sample_json, scope, tap_in, ticket, with_upgrade,
+}
 import ./taps { Tap }
 import ./tariff { Tariff }
 
@@ -139,4 +141,12 @@ test "a ticket that's handed in twice counts once" {
   running = bill_on(mon, to_harbor(mon, ["10:00", "14:00"]), [], visitor_json()).running
   taps = to_harbor(tue, ["10:00", "14:00"])
   expect bill_on(tue, taps, running + running) == bill_on(tue, taps, running)
+}
+
+test "a ticket that will run on isn't started while a running one still covers the rides" {
+  json = sample_json.replace(`"transfer_minutes": 60`, `"transfer_minutes": 1440`)
+  today =
+    ["05:00", "05:30", "12:30", "13:00"].flat_map(clock => trip(tue, clock, "Central", "Museum"))
+  owed = bills([trip(mon, "06:00", "Central", "Museum"), today], json)[tue]
+  expect owed.charges.map(charge => charge.amount) == [0, 0, 200, 0]
 }

@@ -20,8 +20,13 @@ type Draft { covers: List<Cover>, spent: Cents }
 // What it takes for a fare that's held to cover a ride.
 type Fit { upgrade: Size?, price: Int }
 
-// The rides have to be in order of time.
-pub fn cheapest_plan(fares: [Fare], running: [RunningTicket], rides: [Travel]) -> List<Cover> {
+// The rides have to be in order of time. `turn` is when the next day starts, and only settles ties.
+pub fn cheapest_plan(
+  fares: [Fare],
+  running: [RunningTicket],
+  rides: [Travel],
+  turn: Moment,
+) -> List<Cover> {
   proved require every ride in rides { has_fare_for(fares, ride) }
   claim is_valid_plan(fares, running, rides, result)
   claim is_cheapest(fares, running, rides, cost_of(result))
@@ -37,7 +42,7 @@ pub fn cheapest_plan(fares: [Fare], running: [RunningTicket], rides: [Travel]) -
     // Whatever a rider might have bought by now, some draft has done as well.
     invariant rivals_are_matched(fares, running, rides, separate, drafts, at)
 
-    drafts = advance(fares, running, rides, separate, drafts, at)
+    drafts = advance(fares, running, rides, separate, drafts, at, turn)
   }
 
   best = drafts.min_by(draft => draft.spent) else panic("a draft is only dropped for a better one")
@@ -219,6 +224,7 @@ fn advance(
   separate: [Cover],
   drafts: [Draft],
   at: Size,
+  turn: Moment,
 ) -> List<Draft> {
   proved require at < rides.size, is_separate(fares, rides, separate)
   proved require every draft in drafts { is_draft(fares, running, rides, separate, draft, at) }
@@ -245,7 +251,8 @@ fn advance(
 
       merged = draft.merged(offer, at)
       proof merge_is_draft(fares, running, rides, separate, draft, offer.covers, merged, at)
-      keep(edit next, merged, at + 1)
+      runs_on = fares[offer.covers[at].fare].runs_on(rides[at].start, turn)
+      keep(edit next, merged, at + 1, runs_on)
     }
   }
 
@@ -268,9 +275,10 @@ fn Draft.merged(self, offer: Draft, at: Size) -> Draft {
   Draft { covers, spent: plus(@spent, offer.covers[at].amount) }
 }
 
-// Adds a draft unless another is as good, and drops those that it makes needless.
-fn keep(edit drafts: List<Draft>, take draft: Draft, settled: Size) {
-  proved require is_tallied(draft, settled)
+// Adds a draft unless another is as good, and drops those that it makes needless. `runs_on` says
+// that it has just bought a ticket which lasts into the next day.
+fn keep(edit drafts: List<Draft>, take draft: Draft, settled: Size, runs_on: Bool = false) {
+  proved require is_tallied(draft, settled), settled > 0
   proved require every other in drafts {
     is_tallied(other, settled) and other.covers.size == draft.covers.size
   }
@@ -286,6 +294,13 @@ fn keep(edit drafts: List<Draft>, take draft: Draft, settled: Size) {
 
     if not drafts[index].is_as_good_as(draft, settled) { continue }
 
+    // Starting that ticket sooner costs no more today, but it would run out sooner tomorrow.
+    if runs_on
+        and draft.has_waited(drafts[index], settled - 1)
+        and draft.is_as_good_as(drafts[index], settled) {
+      break
+    }
+
     // A few drafts rule out most others, and moving them forward can save nine tenths of the time.
     drafts.swap(index, index / 2)
     return
@@ -298,6 +313,16 @@ fn keep(edit drafts: List<Draft>, take draft: Draft, settled: Size) {
 
   proof matches_itself(added, settled)
   prove drafts[drafts.size - 1].covers == added
+}
+
+// Whether `other` bought the fare for the ride at `at` on a ride where this draft used one it held.
+fn Draft.has_waited(self, other: Draft, at: Size) -> Bool {
+  proved require at < @covers.size, other.covers.size == @covers.size
+
+  sooner = other.covers[at]
+  sooner.fare == @covers[at].fare
+    and @covers.get(sooner.bought_on) is some(held)
+    and held.bought_on < sooner.bought_on
 }
 
 // Whether this draft has saved enough on the first `settled` rides to make up for every later ride

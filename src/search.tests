@@ -3,7 +3,7 @@ import ./fare { Scope }
 import ./samples { day_pass, minute, scope, ticket, travel, with_upgrade }
 
 fn amounts(fares: [Fare], rides: [Travel], running: [RunningTicket] = []) -> List<Int> {
-  cheapest_plan(fares, running, rides).map(cover => cover.amount)
+  cheapest_plan(fares, running, rides, minute(1440)).map(cover => cover.amount)
 }
 
 expect amounts([ticket(200, scope(1, 1))], []) == []
@@ -20,7 +20,8 @@ test "a new ticket may start while the last one is still valid" {
 
 test "a rider can go back to an earlier ticket" {
   fares = [ticket(200, scope(1, 1)), ticket(150, scope(3, 3)), ticket(500, scope(1, 3))]
-  plan = cheapest_plan(fares, [], [travel(0, 1, 1), travel(20, 3, 3), travel(50, 1, 1)])
+  plan =
+    cheapest_plan(fares, [], [travel(0, 1, 1), travel(20, 3, 3), travel(50, 1, 1)], minute(1440))
   expect plan.map(cover => (cover.bought_on, cover.amount)) == [(0, 200), (1, 150), (0, 0)]
 }
 
@@ -38,7 +39,12 @@ test "upgrades are used until a wider pass is cheaper" {
 }
 
 test "a ride on a fare that's held doesn't buy a free one" {
-  plan = cheapest_plan([ticket(0, scope(1, 1))], [], [travel(0, 1, 1), travel(30, 1, 1)])
+  plan = cheapest_plan(
+    [ticket(0, scope(1, 1))],
+    [],
+    [travel(0, 1, 1), travel(30, 1, 1)],
+    minute(each(40, 1440)),
+  )
   expect plan.map(cover => cover.bought_on) == [0, 0]
 }
 
@@ -132,4 +138,18 @@ test "the search agrees with trying every wallet" (seed: u64) {
   wallet =
     running.map(held => (Fare { ..held.fare, base_price: 0, peak_surcharge: 0 }, held.first_used))
   expect amounts(fares, rides, running).sum() == least_cost(fares, rides, edit wallet, 0)
+}
+
+test "with one kind of ticket, the one that runs on starts when a paper ticket would" (seed: u64) {
+  var rng = random.new(seed), start = 0, stamped = -1 - rng.below(70)
+  only = ticket(200, scope(1, 1))
+  running = [RunningTicket { first_used: minute(stamped), fare: only }]
+  rides = List.filled_by(1 + rng.below(12), _ => {
+    start += 1 + rng.below(25)
+    if start - stamped > 60 { stamped = start }
+    travel(start, 1, 1)
+  })
+
+  last = cheapest_plan([only], running, rides, minute(stamped + 60))[rides.size - 1]
+  expect (rides.get(last.bought_on)?.start else running[0].first_used) == minute(stamped)
 }
