@@ -3,7 +3,7 @@
 //	bill TARIFF.json YYYY-MM-DD < TAPS.csv
 //
 // Each line of the log has a card, an RFC 3339 time, "entry" or "exit", and a stop. The log may be
-// in any order, and may cover other days too.
+// in any order, and may cover other days too. Its earlier days give each card's running tickets.
 package main
 
 import (
@@ -50,15 +50,15 @@ func run(args []string, log io.Reader, output io.Writer) error {
 	if err != nil {
 		return err
 	}
-	cards, err := readTaps(log, from, until)
+	cards, err := readTaps(log, until)
 	if err != nil {
 		return err
 	}
-	return printBills(output, tariff, date, cards)
+	return printBills(output, tariff, date, from, cards)
 }
 
-// readTaps returns each card's taps from `from` to just before `until`.
-func readTaps(log io.Reader, from, until time.Time) (map[string][]fares.Tap, error) {
+// readTaps returns each card's taps before `until`.
+func readTaps(log io.Reader, until time.Time) (map[string][]fares.Tap, error) {
 	reader := csv.NewReader(log)
 	reader.FieldsPerRecord = 4
 	cards := map[string][]fares.Tap{}
@@ -80,7 +80,7 @@ func readTaps(log io.Reader, from, until time.Time) (map[string][]fares.Tap, err
 			line, _ := reader.FieldPos(1)
 			return nil, fmt.Errorf("line %d: %w", line, err)
 		}
-		if !at.Before(from) && at.Before(until) {
+		if at.Before(until) {
 			cards[card] = append(cards[card], fares.Tap{At: at, Kind: fares.TapKind(kind), Stop: stop})
 		}
 	}
@@ -92,12 +92,23 @@ func isUnseen(char rune) bool {
 	return char == ' ' || !unicode.IsPrint(char)
 }
 
-// printBills goes on past a card that can't be priced, and reports all such cards at the end.
-func printBills(output io.Writer, tariff *fares.Tariff, date fares.Date, cards map[string][]fares.Tap) error {
+// printBills bills the cards with a tap in the date's window, which starts at `from`. It goes on past
+// a card that can't be priced, and reports all such cards at the end.
+func printBills(output io.Writer, tariff *fares.Tariff, date fares.Date, from time.Time, cards map[string][]fares.Tap) error {
 	buffered := bufio.NewWriter(output)
 	var problems []error
 	for _, card := range slices.Sorted(maps.Keys(cards)) {
-		bill, err := tariff.PriceDay(date, cards[card])
+		taps := cards[card]
+		slices.SortStableFunc(taps, func(a, b fares.Tap) int { return a.At.Compare(b.At) })
+		_, today := cut(taps, from)
+		if len(today) == 0 {
+			continue
+		}
+		var bill fares.Bill
+		running, err := runningTickets(tariff, date, taps)
+		if err == nil {
+			bill, err = tariff.PriceDayWith(date, today, running)
+		}
 		if err != nil {
 			problems = append(problems, fmt.Errorf("card %s: %w", card, err))
 			continue
@@ -108,4 +119,45 @@ func printBills(output io.Writer, tariff *fares.Tariff, date fares.Date, cards m
 		}
 	}
 	return errors.Join(append(problems, buffered.Flush())...)
+}
+
+// runningTickets prices a card's days before `date`, each with the tickets of the one before. It
+// skips those with no taps, since the library ignores a ticket that has run out meanwhile.
+func runningTickets(tariff *fares.Tariff, date fares.Date, sorted []fares.Tap) ([]fares.RunningTicket, error) {
+	var running []fares.RunningTicket
+	end := time.Date(date.Year, date.Month, date.Day, 0, 0, 0, 0, time.UTC)
+	for day := time.Date(0, time.January, 1, 0, 0, 0, 0, time.UTC); len(sorted) > 0; day = day.Add(oneDay) {
+		// In any time zone, a tap's service day is at most two days before its date in UTC.
+		if earliest := sorted[0].At.UTC().Truncate(oneDay).Add(-2 * oneDay); day.Before(earliest) {
+			day = earliest
+		}
+		if !day.Before(end) {
+			break
+		}
+		from, until, err := tariff.TapWindow(fares.DateOf(day))
+		if err != nil {
+			return nil, err
+		}
+		_, sorted = cut(sorted, from)
+		taps, _ := cut(sorted, until)
+		if len(taps) == 0 {
+			continue
+		}
+		bill, err := tariff.PriceDayWith(fares.DateOf(day), taps, running)
+		if errors.Is(err, fares.ErrUnknownStop) || errors.Is(err, fares.ErrInvalidTap) {
+			continue // A refused day counts as one with no rides.
+		}
+		if err != nil {
+			return nil, err
+		}
+		running = bill.Running
+	}
+	return running, nil
+}
+
+const oneDay = 24 * time.Hour
+
+func cut(sorted []fares.Tap, at time.Time) (before, rest []fares.Tap) {
+	count, _ := slices.BinarySearchFunc(sorted, at, func(tap fares.Tap, at time.Time) int { return tap.At.Compare(at) })
+	return sorted[:count], sorted[count:]
 }

@@ -98,3 +98,32 @@ func TestTheDaysBillsComeToWhatPaperTicketsCost(t *testing.T) {
 		}
 	}
 }
+
+func TestARefusedDayHandsOnItsTicketsAndBuysNone(t *testing.T) {
+	tariff := oneTicketTariff(t, "Europe/Berlin", "04:00", 72*time.Hour)
+	for _, bad := range []string{"entry,Stadium", "sideways,Central"} {
+		log := "bob,2027-01-05T12:00:00+01:00," + bad + "\n" +
+			ride(at(5, 10, 0), "Central", "Central") + ride(at(6, 10, 0), "Central", "Central")
+		for mondays, want := range map[string]string{"": "bob owes 1.00\n", ride(at(4, 10, 0), "Central", "Central"): "bob owes 0.00\n"} {
+			if output, problem := billOn(tariff, "2027-01-06", log+mondays); !strings.HasPrefix(output, want) || problem != "" {
+				t.Errorf("%s: got %q and %q", bad, output, problem)
+			}
+		}
+	}
+}
+
+func TestACardRidesOnlyOnItsOwnTickets(t *testing.T) {
+	back := ride(at(5, 4, 5), "Museum", "Central")
+	log := strings.ReplaceAll(back, "bob", "cy") + back + ride(at(5, 3, 45), "Central", "Museum")
+	if output, problem := billOn(sampleTariff, "2027-01-05", log); !strings.HasPrefix(output, bobsTransfer+"cy owes 2.00\n") || problem != "" {
+		t.Errorf("got %q and %q", output, problem)
+	}
+}
+
+func TestALogMayReachTheEndsOfTheCalendar(t *testing.T) {
+	log := "bob,0000-01-01T00:00:00+14:00,entry,Central\nbob,9999-12-31T23:59:59-12:00,entry,Central\n" +
+		"bob,0000-01-01T12:00:00Z,entry,Central\n" + bobsRide
+	if output, problem := bill(log); output != bobsBill || problem != "" {
+		t.Errorf("got %q and %q", output, problem)
+	}
+}
