@@ -3,7 +3,7 @@ import time { Date }
 import ./src/bill {
   Bill, is_available, is_covered, is_explained, is_shared_out, itemize, list_price, lists_its_rides,
 }
-import ./src/plan { is_cheapest, is_in_scope, pass_is_a_rival }
+import ./src/plan { can_cost, is_cheapest, is_in_scope, pass_is_a_rival }
 import ./src/calendar { Period }
 import ./src/fare { RunningTicket }
 import ./src/pairing { are_rides_in, is_ride, is_sorted_set, no_ride_is_missing, same_ride }
@@ -107,8 +107,12 @@ export fn price_day(tariff: Tariff, date: Date, taps: [Tap], running: [RunningTi
       and are_handed_on(result.running, running, result.purchases, day.until)
   }
 
-  // No choice of fares and running tickets costs less, and so no pass that covers all the rides
-  // does.
+  // Some choice of fares and running tickets costs just the total.
+  claim if succeeds {
+    can_cost(tariff.fares, running, result.charges.map(charge => charge.ride.travel), result.total)
+  }
+
+  // None costs less, and so no pass that covers all the rides does.
   claim if succeeds {
     is_cheapest(
       tariff.fares,

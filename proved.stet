@@ -10,6 +10,8 @@ import ./src/pairing {
   are_rides_in, counted, tap_has_a_ride, has_tap, is_just_before, is_repeat, is_ride,
   one_ride_for_a_tap, ride_with, run_ends_at, same_overnight_ride, same_ride, is_tied,
 }
+import ./src/plan { fewer_tickets_are_a_rival }
+import ./src/running { can_be_handed_in }
 import ./src/taps { Ride, Tap }
 import ./src/tariff { PassSource, Source, Tariff }
 
@@ -185,4 +187,62 @@ spec fn is_on_pass(pass: PassSource, ride: Travel) -> Bool {
   pass.zones[0] <= ride.zones.low
     and ride.zones.high <= pass.zones[1]
     and not (ride.is_peak and pass.off_peak_only)
+}
+
+// A fare is paid for just on the bill for the day of its first ride, whatever is handed in. So two
+// days that don't overlap never both charge for it.
+pub proof fn fare_is_paid_on_its_first_day(
+  tariff: Tariff,
+  date: Date,
+  taps: [Tap],
+  running: [RunningTicket],
+) {
+  claim if price_day(tariff, date, taps, running) returns bill
+      and tariff.calendar.service_day(date) is some(day) {
+    every bought in bill.purchases {
+      if bought.is_paid_earlier {
+        bought.first_used < day.from
+      } else {
+        day.from <= bought.first_used < day.until
+      }
+    }
+  }
+}
+
+// No later day refuses a bill's running tickets, on any tariff.
+pub proof fn running_tickets_are_accepted(
+  tariff: Tariff,
+  date: Date,
+  taps: [Tap],
+  running: [RunningTicket],
+  later: Period,
+) {
+  require tariff.calendar.service_day(date) is some(day) and day.from <= day.until <= later.from
+  claim if price_day(tariff, date, taps, running) returns bill {
+    every ticket in bill.running { can_be_handed_in(ticket, later) }
+  }
+
+  fare_is_paid_on_its_first_day(tariff, date, taps, running)
+}
+
+// Handing in more tickets never makes a day dearer.
+pub proof fn running_ticket_never_costs_more(
+  tariff: Tariff,
+  date: Date,
+  taps: [Tap],
+  fewer: [RunningTicket],
+  more: [RunningTicket],
+) {
+  require every ticket in fewer { more.has(ticket) }
+  claim if price_day(tariff, date, taps, fewer) returns before
+      and price_day(tariff, date, taps, more) returns after {
+    after.total <= before.total
+  }
+
+  if price_day(tariff, date, taps, fewer) returns before
+      and price_day(tariff, date, taps, more) returns after {
+    spec rides = before.charges.map(charge => charge.ride.travel)
+    prove after.charges.map(charge => charge.ride.travel) == rides
+    fewer_tickets_are_a_rival(tariff.fares, fewer, more, rides, before.total, after.total)
+  }
 }

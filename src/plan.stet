@@ -130,3 +130,41 @@ pub proof fn pass_is_a_rival(
 
   prove cost_of(rival) <= price
 }
+
+pub spec fn can_cost(fares: [Fare], running: [RunningTicket], rides: [Travel], total: Int) -> Bool {
+  any plan: List<Cover> {
+    is_valid_plan(fares, running, rides, plan) and cost_of(plan) == total
+  }
+}
+
+// A plan that uses only some of the running tickets is among those that the cheapest has to beat.
+pub proof fn fewer_tickets_are_a_rival(
+  fares: [Fare],
+  fewer: [RunningTicket],
+  more: [RunningTicket],
+  rides: [Travel],
+  cost: Int,
+  total: Int,
+) {
+  require every ticket in fewer { more.has(ticket) }
+  require can_cost(fares, fewer, rides, cost), is_cheapest(fares, more, rides, total)
+  claim total <= cost
+
+  prove every plan: List<Cover> {
+    if is_valid_plan(fares, fewer, rides, plan) { total <= cost_of(plan) }
+  } by {
+    spec rival = plan.map(cover => renumbered(cover, fewer, more))
+    prove is_valid_plan(fares, more, rides, rival)
+    prove cost_of(rival) == cost_of(plan)
+  }
+}
+
+spec fn renumbered(cover: Cover, from: [RunningTicket], to: [RunningTicket]) -> Cover {
+  if cover.bought_on == earlier_day
+      and from.get(cover.fare) is some(ticket)
+      and to.find(ticket) is some(index) {
+    Cover { ..cover, fare: index }
+  } else {
+    cover
+  }
+}

@@ -5,10 +5,11 @@ import tzdata
 import ./calendar { Calendar, Peak }
 import ./fare { Fare, Scope, Travel, Upgrade, Zones, max_price }
 import ./plan { can_be_used, has_fare_for }
+import ./running { has_possible_terms }
 import ./written {
   are_written_fares, is_as_written, is_pass, is_ticket, offers_ticket, all_include,
   covers_every_ride, has_distinct_names, has_every_stop, is_sound, pass_goes_anywhere,
-  ticket_goes_anywhere, upgrades_only_widen,
+  ticket_goes_anywhere, upgrades_only_widen, written_terms_are_possible,
 }
 
 part proofs/coverage
@@ -27,6 +28,9 @@ pub type Tariff {
   claim @stops.values().has(@all_zones.low) and @stops.values().has(@all_zones.high)
 
   claim 0s <= @longest_ride <= 1m * 65_535 and 0s <= @repeat_window <= 1s * 65_535
+
+  // No later day refuses one of these tickets for its terms.
+  claim every fare in @fares { fare.kind is :day_pass or has_possible_terms(fare) }
 
   // There's a fare for any ride in those zones, and for the peak if there is one.
   claim has_fare_for(@fares, Travel {
@@ -108,6 +112,7 @@ fn Tariff.of(take source: Source) -> Tariff fails InvalidTariff {
   check_names(source)
 
   fares = source.fares()
+  proof written_terms_are_possible(source, fares)
 
   // A ride with a missing tap asks the most of a fare, so one that's valid for it will do for any.
   hardest = Travel { start: Moment.epoch(), zones: all_zones, is_peak: not source.peaks.is_empty() }

@@ -2,6 +2,7 @@
 // calls none of the code that compiles one, so that the claims don't share a slip with that.
 import tzdata
 import ./fare { Fare, Upgrade, Zones }
+import ./running { has_possible_terms }
 import ./tariff { PassSource, Source, Tariff, TicketSource, UpgradeSource, ZonePair }
 
 pub spec fn is_as_written(tariff: Tariff, source: Source) -> Bool {
@@ -124,4 +125,9 @@ pub spec fn pass_goes_anywhere(pass: PassSource, source: Source) -> Bool {
 
 pub spec fn has_every_stop(zones: ZonePair, source: Source) -> Bool {
   every _, zone in source.stops { zones[0] <= zone <= zones[1] }
+}
+
+pub proof fn written_terms_are_possible(source: Source, fares: [Fare]) {
+  require are_written_fares(fares, source), upgrades_only_widen(source)
+  claim every fare in fares { fare.kind is :day_pass or has_possible_terms(fare) }
 }
