@@ -31,23 +31,35 @@ if err != nil {
 	return err
 }
 start := time.Date(2027, time.January, 4, 9, 0, 0, 0, time.UTC)
-bill, err := tariff.PriceDay(fares.Date{Year: 2027, Month: time.January, Day: 4}, []fares.Tap{
+bill, err := tariff.PriceDayWith(fares.Date{Year: 2027, Month: time.January, Day: 4}, []fares.Tap{
 	{At: start, Kind: fares.Entry, Stop: "Central"},
 	{At: start.Add(20 * time.Minute), Kind: fares.Exit, Stop: "Harbor"},
-})
+}, yesterday.Running)
 if err != nil {
 	return err
 }
 fmt.Println(bill.Total) // 3.00
 ```
 
-A bill has a charge for each ride, and the tickets and passes that were bought. The rides on one ticket are a journey.
+A bill has a charge for each ride, and the tickets and passes that they used. The rides on one ticket are a journey.
 
-**Pass all of the card's taps in `tariff.TapWindow(date)`.** That reaches a little past both ends of the service day, so that a ride which crosses one isn't mistaken for a ride with a missing tap. Only the rides that start within the day are charged. If a tap arrives late, price the day again and replace its bill, whose total may go up or down.
+**Store each bill's `Running`, and hand it in for the card's next day.** Those are its running tickets, whose transfer windows reach into that day. They're plain data, and keep the terms on which they were bought. A ride on one pays only for its upgrade, and its purchase is marked `PaidEarlier`. If a day is refused, or you skip one with no taps, hand the same tickets to the day after, since any that have run out are ignored. A ticket whose first ride isn't before the day's start, or whose terms no tariff could have, gets `ErrInvalidTicket`. The library can't tell whether this card really bought it. `PriceDay` hands in none, so it can charge for a ride that an earlier ticket covers.
+
+**Pass all of the card's taps in `tariff.TapWindow(date)`.** That reaches a little past both ends of the service day, so that a ride which crosses one isn't mistaken for a ride with a missing tap. Only the rides that start within the day are charged.
+
+**After a late tap, price again each day whose tap window has it,** earliest first. That can include the days before and after the tap's own. Then go on through the following days, each with the new running tickets, until a day hands on the same ones as it did before. Replace those bills, whose totals may go up or down.
 
 **Give a card's taps different times if you know their order.** Times are kept to the microsecond, so add one for each earlier tap in the same tick of the readers' clock, the same way on every upload. The order of taps that tie has to be guessed, and a wrong guess charges for a missing tap.
 
 **Price neighboring days with the same `time_zone`, `day_starts`, `longest_ride_minutes` and `repeat_tap_seconds`.** If one changes overnight, a ride near the turn of the day can be on both bills, or on neither. Stops may open or close overnight, since an unknown stop refuses only the day on which its ride starts.
+
+## Limits
+Prices here are the sample tariff's.
+- Each day is the cheapest for its own rides, given its running tickets. It never buys a dearer ticket for the sake of a later day, so several days can cost more than the best paper tickets for them all. Central to Museum at 03:45 and on to Harbor at 04:05 cost 5.00, where one City ticket costs 3.00.
+- A ride uses one fare, with one upgrade at most. Central to Airport costs 4.50, though two tickets have its zones between them for 4.40.
+- A ride's zones come from its two stops, so one from zone 3 across the center to zone 3 pays for zone 3 alone.
+- A missing tap counts as all zones, with no penalty. A ride that overruns the longest ride counts as two, so 151 minutes in zone 1 cost 9.00.
+- The search is exact and has no time limit, so one card can hold up a billing run. See Speed, below.
 
 ## The tariff
 examples/tariff.json is a whole one. Prices have up to two decimal places, and `zones` is a lowest and a highest zone, such as `[1, 3]`. Fields marked `?` can be left out.
@@ -71,19 +83,23 @@ An upgrade has `name`, `price`, `zones?` and `adds_peak?`. It makes its fare val
 - A tariff whose JSON can be read is refused only for an unknown time zone, no stops, two fares with one name, an upgrade that leaves out some of its fare's zones, or no fare for all zones and hours. It's always refused for those.
 - Compiling always ends, and never panics.
 
-**A day's bill,** for any compiled tariff, date and taps (fares.stet):
+**A day's bill,** for any compiled tariff, date, taps and running tickets (fares.stet):
 - `price_day` always ends, and there's a fare for every ride. It can panic only if a sum of money overflows, which is checked at run time, and would end that one call with an error. That would take some 30 million rides in a day, at the highest prices allowed.
-- A day is refused for an unknown stop just when one of its own rides has one. Otherwise it's refused only for a tap outside the window, or the last date that there is. The refusal names a real fault.
+- A day is refused for an unknown stop just when one of its own rides has one. Otherwise it's refused only for a tap outside the window, a running ticket that's too late or has impossible terms, or the last date that there is, and it's always refused for those. The refusal names a real fault.
 - The bill has each ride that starts on the service day, once, and no other. Taps are paired into rides by the rules in src/pairing.stet, and no tap is in two rides.
 - A ride has the zones between its stops, or all zones if a tap is missing. It's at peak just when its start, by the local clock, is in the tariff's peak hours.
-- Each ride has one of the tariff's fares, which is valid for its zones, for the peak if it's at peak, and within its transfer window.
-- No choice of the tariff's tickets, passes and upgrades covers the rides for less, even one that holds several fares at once. That counts the choices in which each ride is on one fare, with one upgrade at most, and no ticket is left from the day before.
-- The charges add up to the total, which is also the price of the listed fares and upgrades. A fare is charged whole to its first ride, and an upgrade to the ride that takes it. Each purchase lists just the rides that use it, and has at least one.
-- Each explanation gives its own ride's time, stops, zones and fare, and quotes the prices that the ride pays and no others.
+- Each ride has one of the tariff's fares or one of the running tickets, which is valid for its zones, for the peak if it's at peak, and within its transfer window.
+- No choice of the tariff's fares, the running tickets and their upgrades covers the rides for less, even one that holds several fares at once. That counts the choices in which each ride is on one fare, with one upgrade at most.
+- The charges add up to the total, which is also the price of the fares and upgrades bought that day. A fare is charged whole to its first ride, and an upgrade to the ride that takes it. A running ticket is charged nothing. Each purchase lists just the rides that use it, and has at least one.
+- The bill's running tickets are just those, bought or handed in, whose windows reach the next day, with their terms unchanged. A pass is never one.
+- Each explanation gives its own ride's time, stops, zones and fare, and quotes the prices that the ride pays and no others. For a running ticket, it gives the time and date of the first ride.
 - The same taps give the same bill, in any order and however often each is sent.
 
-**Across calls** (proved.stet). All but the first need each day to be priced on the same tariff, and given all of the card's taps in its window:
+**Across calls** (proved.stet). All but the first four need each day to be priced on the same tariff, and given all of the card's taps in its window:
 - A day never costs more than the written price of a pass that covers all of its rides.
+- Handing in more running tickets never makes a day dearer.
+- A bill charges for a ticket or a pass only if its first ride is on that day, so two days that don't overlap never both charge for it.
+- A bill's running tickets aren't refused by any day that starts once its own is over, on any tariff. That supposes that its own day doesn't end before it begins, which is only tested.
 - A day's bill has just those rides in the card's whole history that start on that day, so the window never cuts a ride in two.
 - Each service day ends where the next begins. If one day is over when another starts, no tap is on both bills.
 - Each tap is in a ride, whether or not its stop is known, unless the card made the same kind of tap at that stop within `repeat_tap_seconds` before.
@@ -96,10 +112,14 @@ The proofs start from what Stet's libraries give them: the values read from the 
 - That the pairing rules find the rides that were really taken, when a ride or a change of trains takes no time. That's tried on generated days with no missing or repeated taps, and no three that tie. NOTES.md has cases in which they don't.
 - When a service day starts if the clocks skip that time, or in the years 0 and 9999. Otherwise it's proved to be the first time that the clock shows `day_starts`.
 - That no service day ends before it begins, which could make two days overlap. That's tried around every change of the clocks from 1800 to 2039, in every time zone.
-- How an explanation spells a time, a run of zones and a sum of money, and that a surcharge "for a later ride" has such a ride.
-- The Go package and the command, including the command's choice of the taps in a window.
+- How an explanation spells a time, a date, a run of zones and a sum of money, and that a surcharge "for a later ride" has such a ride.
+- That a ticket which has run out, or is handed in twice, changes nothing on the bill.
+- How ties between equally cheap plans are settled. On tariffs with one ticket, generated weeks of bills come to just what paper tickets cost.
+- The Go package and the command, including storing a running ticket, the command's choice of the taps in a window, and its handing tickets from day to day.
 
 ## Speed
 On the sample tariff, one core prices a million cards of up to six rides in 6 s, and a card with a ride every minute in 60 ms. The search is exact and has no time limit, and its worst case grows exponentially with the number of fares. With 12 zones and 156 fares that all have upgrades, 20 scattered rides took 3 ms, 40 took 40 ms, and 100 took 1.5 s.
 
 Far fewer can be slow if many passes are each just worth buying. With one ticket and a pass for each zone, a rider who goes through all the zones twice takes 0.1 s for 12 zones, 2.4 s for 14, and over a minute for 16, which is only 32 rides. A call can't be canceled, so try such a day on any tariff with many zones. Time also grows with the square of the rides, and 16,000 on one card take 13 s on the sample tariff.
+
+The command holds the log's earlier days in memory, and prices them all for each card that it bills. Thirty days of 10,000 cards take 3.5 s and 500 MB. A back office that stores running tickets prices each day once.
