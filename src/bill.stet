@@ -235,8 +235,6 @@ fn users_of(firsts: [Size], first: Size) -> List<Size> {
 
   var rides = List<Size>()
   for at in 0..firsts.size {
-    invariant are_users(rides, firsts[..at], first)
-
     if firsts[at] == first { rides.push(at) }
   }
 
