@@ -46,7 +46,7 @@ spec fn bought_words(purchase: Purchase, ride: Ride) -> [u8] {
 
 spec fn held_words(local: Calendar, purchase: Purchase) -> [u8] {
   earlier = " on {local.clock_date(purchase.first_used)}, paid on an earlier bill"
-  (if purchase.fare.kind is :day_pass { "covered by" } else { "transfer on" })
+  (if purchase.fare.kind is :ticket(_) { "transfer on" } else { "covered by" })
     + " the {purchase.fare.name} from {local.clock_time(purchase.first_used)}"
     + (if purchase.is_paid_earlier { earlier } else { "" })
 }
@@ -98,7 +98,7 @@ fn buying(purchase: Purchase, ride: Ride) -> Text {
 fn reusing(local: Calendar, purchase: Purchase) -> Text {
   how = match purchase.fare.kind {
     :ticket(_) => "transfer on"
-    :day_pass => "covered by"
+    :day_pass | :week_pass => "covered by"
   }
 
   var text = "{how} the {purchase.fare.name} from {local.clock_time(purchase.first_used)}"

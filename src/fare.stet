@@ -45,7 +45,7 @@ pub data Upgrade { name: Text, price: Price, scope: Scope }
 // How long after a ticket's first entry another ride may start on it.
 pub type TransferWindow = Duration where it >= 0s
 
-pub type Kind = ticket(TransferWindow) | day_pass
+pub type Kind = ticket(TransferWindow) | day_pass | week_pass
 
 // A ticket with a peak surcharge is two Fares: one for off-peak rides, and one for any time.
 pub data Fare {
@@ -59,11 +59,11 @@ pub data Fare {
 
 pub fn Fare.price(self) -> Int { @base_price + @peak_surcharge }
 
-// Whether a ride may still start at `start`. A pass is only asked about its own service day.
+// Whether a ride may still start at `start`. A pass is only asked about its own day or week.
 pub fn Fare.lasts(self, first_used: Moment, start: Moment) -> Bool {
   match @kind {
     :ticket(window) => first_used <= start and start - first_used <= window
-    :day_pass => true
+    :day_pass | :week_pass => true
   }
 }
 

@@ -5,6 +5,9 @@ import ./fare { Fare, Price, Scope, Travel, Upgrade, Zones }
 
 pub const sample_json: Str = embed "../examples/tariff.json"
 
+// The same, with the Center, City and Region weeks.
+pub const week_json: Str = embed "../examples/week-tariff.json"
+
 pub fn date(text: Str) -> time.Date { time.Date.parse(text) else panic("that's a date") }
 
 pub fn moment(text: Str) -> Moment { time.parse(text) else panic("that's a timestamp") }

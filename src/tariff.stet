@@ -3,13 +3,13 @@ import json { Json }
 import time { TimeOfDay }
 import tzdata
 import ./calendar { Calendar, Peak }
-import ./fare { Fare, Scope, Travel, Upgrade, Zones, max_price }
+import ./fare { Fare, Kind, Scope, Travel, Upgrade, Zones, max_price }
 import ./plan { can_be_used, has_fare_for }
 import ./running { has_possible_terms }
 import ./written {
-  are_written_fares, is_as_written, is_pass, is_ticket, offers_ticket, all_include,
-  covers_every_ride, has_distinct_names, has_every_stop, is_sound, pass_goes_anywhere,
-  ticket_goes_anywhere, upgrades_only_widen, written_terms_are_possible,
+  are_written_fares, are_written_week_passes, is_as_written, is_pass, is_ticket, offers_ticket,
+  all_include, covers_every_ride, has_distinct_names, has_every_stop, is_sound, pass_goes_anywhere,
+  ticket_goes_anywhere, upgrades_only_widen, week_upgrades_only_widen, written_terms_are_possible,
 }
 
 part proofs/coverage
@@ -20,6 +20,7 @@ pub type Tariff {
   pub readonly stops: Map<Text, Int>,
   pub readonly all_zones: Zones,
   pub readonly fares: List<Fare>,
+  pub readonly week_passes: List<Fare>,
   pub readonly longest_ride: Duration,
   pub readonly repeat_window: Duration,
 }
@@ -59,6 +60,7 @@ pub data Source is Json {
   peaks: List<Peak> = [],
   tickets: List<TicketSource> = [],
   passes: List<PassSource> = [],
+  week_passes: List<PassSource> = [],
 }
 
 pub data TicketSource {
@@ -112,6 +114,7 @@ fn Tariff.of(take source: Source) -> Tariff fails InvalidTariff {
   check_names(source)
 
   fares = source.fares()
+  week_passes = source.week_fares()
   proof written_terms_are_possible(source, fares)
 
   // A ride with a missing tap asks the most of a fare, so one that's valid for it will do for any.
@@ -126,6 +129,7 @@ fn Tariff.of(take source: Source) -> Tariff fails InvalidTariff {
     stops: source.stops,
     all_zones,
     fares,
+    week_passes,
     longest_ride: 1m * source.longest_ride_minutes,
     repeat_window: 1s * source.repeat_tap_seconds,
   }
@@ -146,7 +150,9 @@ fn check_names(source: Source) {
   claim succeeds == has_distinct_names(source)
 
   var seen = Set<Text>()
-  names = source.tickets.map(ticket => ticket.name) + source.passes.map(pass => pass.name)
+  names = source.tickets.map(ticket => ticket.name)
+    + source.passes.map(pass => pass.name)
+    + source.week_passes.map(pass => pass.name)
   for at, name in names {
     invariant every known in seen {
       any earlier in 0..at { names[earlier] == known }
@@ -167,12 +173,19 @@ fn Source.fares(self) -> List<Fare> {
   claim if succeeds { are_written_fares(result, self) }
 
   tickets = @tickets.flat_map(ticket => ticket.fares())
-  passes = @passes.map(pass => pass.fare())
+  passes = @passes.map(pass => pass.fare(:day_pass))
   prove every fare in tickets {
     any ticket in @tickets { is_ticket(fare, ticket) }
   }
 
   tickets + passes
+}
+
+fn Source.week_fares(self) -> List<Fare> {
+  claim succeeds == week_upgrades_only_widen(self)
+  claim if succeeds { are_written_week_passes(result, self) }
+
+  @week_passes.map(pass => pass.fare(:week_pass))
 }
 
 fn TicketSource.fares(self) -> List<Fare> {
@@ -202,14 +215,14 @@ fn TicketSource.fare(self, allows_peak: Bool) -> Fare {
   }
 }
 
-fn PassSource.fare(self) -> Fare {
+fn PassSource.fare(self, kind: Kind) -> Fare {
   claim succeeds == all_include(@upgrades, @zones)
-  claim if succeeds { is_pass(result, self) }
+  claim if succeeds { is_pass(result, self, kind) }
 
   scope = Scope { zones: zones_of(@zones), allows_peak: not @off_peak_only }
   Fare {
     name: @name,
-    kind: :day_pass,
+    kind,
     scope,
     base_price: @price.units,
     upgrades: @upgrades.map(upgrade => upgrade.on_top_of(scope)),

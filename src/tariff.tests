@@ -1,4 +1,4 @@
-import ./samples { sample_json, scope }
+import ./samples { sample_json, scope, week_json }
 
 fn refusal(text: Str) -> Text {
   _ = Tariff.compile(text) catch problem { return problem.reason }
@@ -67,4 +67,32 @@ test "a tariff needs stops, and a fare for the peak if it has one" {
   expect refusal(start + `"stops": {"A": 1}}`) == "accepted"
   expect refusal(start + `"stops": {}}`) == "there are no stops"
   expect refusal(start + peaks + `"stops": {"A": 1}}`) == "no fare covers zone 1 at all hours"
+}
+
+test "week passes are kept in order, and apart from the day's fares" {
+  weekly = Tariff.compile(week_json)
+  expect weekly.fares == Tariff.compile(sample_json).fares
+  expect weekly.week_passes.map(pass => pass.name) == ["Center week", "City week", "Region week"]
+  expect weekly.week_passes[1] == Fare {
+    name: "City week",
+    kind: :week_pass,
+    scope: scope(1, 2),
+    base_price: 2800,
+    upgrades: [Upgrade { name: "Airport extension", price: 180, scope: scope(1, 3) }],
+  }
+}
+
+test "week passes are checked like day passes" {
+  expect refusal(week_json.replace("18.00", "-18.00"))
+    == `"week_passes[0].price": must be from 0 to 1000000000`
+  name = each("City ticket", "City pass", "City week")
+  expect refusal(week_json.replace("Center week", name)) == "two fares are named {name}"
+  expect refusal(week_json.replace(`[1, 2], "price": 28.00`, `[0, 2], "price": 28.00`))
+    == "the upgrade Airport extension has to include its fare's zones 0-2"
+}
+
+test "a week pass doesn't count as the fare for all zones and hours" {
+  wider = week_json.replace(`"Airport": 3`, `"Airport": 4`)
+  expect refusal(wider.replace(`[1, 3], "price": 40.00`, `[1, 4], "price": 40.00`))
+    == "no fare covers zones 1-4 at all hours"
 }

@@ -1,7 +1,7 @@
 // Says when a compiled tariff is the one that its operator wrote, and which ones are accepted. It
 // calls none of the code that compiles one, so that the claims don't share a slip with that.
 import tzdata
-import ./fare { Fare, Upgrade, Zones }
+import ./fare { Fare, Kind, Upgrade, Zones }
 import ./running { has_possible_terms }
 import ./tariff { PassSource, Source, Tariff, TicketSource, UpgradeSource, ZonePair }
 
@@ -14,18 +14,25 @@ pub spec fn is_as_written(tariff: Tariff, source: Source) -> Bool {
     and tariff.longest_ride.micros() == source.longest_ride_minutes * 60_000_000
     and tariff.repeat_window.micros() == source.repeat_tap_seconds * 1_000_000
     and are_written_fares(tariff.fares, source)
+    and are_written_week_passes(tariff.week_passes, source)
 }
 
 // No fare is made up, and none is left out.
 pub spec fn are_written_fares(fares: [Fare], source: Source) -> Bool {
   every fare in fares {
     any ticket in source.tickets { is_ticket(fare, ticket) }
-      or any pass in source.passes { is_pass(fare, pass) }
+      or any pass in source.passes { is_pass(fare, pass, :day_pass) }
   }
     and every ticket in source.tickets { offers_ticket(fares, ticket) }
     and every pass in source.passes {
-      any fare in fares { is_pass(fare, pass) }
+      any fare in fares { is_pass(fare, pass, :day_pass) }
     }
+}
+
+// Their order is kept too, since it settles ties.
+pub spec fn are_written_week_passes(passes: [Fare], source: Source) -> Bool {
+  passes.size == source.week_passes.size
+    and every at, fare in passes { is_pass(fare, source.week_passes[at], :week_pass) }
 }
 
 // The ticket can be had for any time, and for off-peak rides without its surcharge if it has one.
@@ -48,11 +55,11 @@ pub spec fn is_ticket(fare: Fare, ticket: TicketSource) -> Bool {
     and has_upgrades(fare, ticket.upgrades)
 }
 
-pub spec fn is_pass(fare: Fare, pass: PassSource) -> Bool {
+pub spec fn is_pass(fare: Fare, pass: PassSource, kind: Kind) -> Bool {
   opaque
 
   fare.name == pass.name
-    and fare.kind is :day_pass
+    and fare.kind == kind
     and is_span(fare.scope.zones, pass.zones)
     and fare.scope.allows_peak != pass.off_peak_only
     and fare.base_price == pass.price.units
@@ -84,11 +91,14 @@ pub spec fn is_sound(source: Source) -> Bool {
     and source.stops.size > 0
     and has_distinct_names(source)
     and upgrades_only_widen(source)
+    and week_upgrades_only_widen(source)
     and covers_every_ride(source)
 }
 
 pub spec fn has_distinct_names(source: Source) -> Bool {
-  names = source.tickets.map(ticket => ticket.name) + source.passes.map(pass => pass.name)
+  names = source.tickets.map(ticket => ticket.name)
+    + source.passes.map(pass => pass.name)
+    + source.week_passes.map(pass => pass.name)
   every later, name in names {
     every earlier in 0..later { names[earlier] != name }
   }
@@ -99,13 +109,17 @@ pub spec fn upgrades_only_widen(source: Source) -> Bool {
     and every pass in source.passes { all_include(pass.upgrades, pass.zones) }
 }
 
+pub spec fn week_upgrades_only_widen(source: Source) -> Bool {
+  every pass in source.week_passes { all_include(pass.upgrades, pass.zones) }
+}
+
 pub spec fn all_include(upgrades: [UpgradeSource], zones: ZonePair) -> Bool {
   every upgrade in upgrades {
     if upgrade.zones is some(wider) { wider[0] <= zones[0] and zones[1] <= wider[1] }
   }
 }
 
-// One ticket or pass, perhaps with an upgrade, is valid at every stop and at all hours.
+// One ticket or day pass, perhaps with an upgrade, is valid at every stop and at all hours.
 pub spec fn covers_every_ride(source: Source) -> Bool {
   any ticket in source.tickets { ticket_goes_anywhere(ticket, source) }
     or any pass in source.passes { pass_goes_anywhere(pass, source) }

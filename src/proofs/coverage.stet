@@ -19,8 +19,8 @@ proof fn ticket_is_tried(source: Source, ticket: TicketSource, fare: Fare, harde
 }
 
 proof fn pass_is_tried(source: Source, pass: PassSource, fare: Fare, hardest: Travel) {
-  about is_hardest(hardest, source), is_pass(fare, pass)
-  claim if is_hardest(hardest, source) and is_pass(fare, pass) {
+  about is_hardest(hardest, source), is_pass(fare, pass, :day_pass)
+  claim if is_hardest(hardest, source) and is_pass(fare, pass, :day_pass) {
     can_be_used(fare, hardest) == pass_goes_anywhere(pass, source)
   }
 }
