@@ -5,15 +5,17 @@ import ./src/bill {
 }
 import ./src/plan { can_cost, is_cheapest, is_in_scope, pass_is_a_rival }
 import ./src/calendar { Period }
+import ./src/capping { cheapest_payment }
 import ./src/fare { RunningTicket }
 import ./src/pairing { are_rides_in, is_ride, is_sorted_set, no_ride_is_missing, same_ride }
 import ./src/running { are_handed_on, can_be_handed_in, could_be_earlier }
-import ./src/search { cheapest_plan }
+import ./src/search
 import ./src/taps {
   Ride, Tap, has_known_stops, in_order, is_in_time_order, is_tapped, only_one_order, rides_of,
   start_in_order,
 }
 import ./src/tariff { Tariff }
+import ./src/week { WeekSoFar, opening_week }
 
 // Why a day can't be priced. `invalid_ticket` has a position in the running tickets.
 pub type Refusal =
@@ -43,9 +45,14 @@ export fn tap_window(tariff: Tariff, date: Date) -> Period fails Refusal {
 }
 
 // Prices the rides that start on one service day. Pass all of one card's taps in `tap_window`, in
-// any order, and the running tickets from its bill for the day before.
-export fn price_day(tariff: Tariff, date: Date, taps: [Tap], running: [RunningTicket]) -> Bill
-    fails Refusal {
+// any order, and the running tickets and the week so far from its bill for the day before.
+export fn price_day(
+  tariff: Tariff,
+  date: Date,
+  taps: [Tap],
+  running: [RunningTicket],
+  week: WeekSoFar? = none,
+) -> Bill fails Refusal {
   claim succeeds
     == (is_acceptable(tariff, date, taps)
       and every ticket in running { takes_ticket(tariff, date, ticket) })
@@ -144,8 +151,9 @@ export fn price_day(tariff: Tariff, date: Date, taps: [Tap], running: [RunningTi
   rides = rides_on(tariff, date, ordered)
   check_tickets(day, running)
   travels = rides.map(ride => ride.travel)
-  covers = cheapest_plan(tariff.fares, running, travels, day.until)
-  owed = itemize(tariff, day, running, rides, covers)
+  opening = opening_week(tariff.week_passes, week, date, has_rides: not rides.is_empty())
+  payment = cheapest_payment(tariff.fares, running, opening, date, travels, day.until)
+  owed = itemize(tariff, day, running, rides, payment)
 
   prove every index, pass in tariff.fares {
     if pass.kind is :day_pass and every travel in travels { is_in_scope(pass.scope, travel) } {

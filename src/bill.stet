@@ -1,5 +1,6 @@
 // Sets a plan out as the fares that were bought, and a charge for each ride.
 import ./calendar { Calendar, Period }
+import ./capping { Payment }
 import ./explain
 import ./fare { Fare, RunningTicket, Upgrade }
 import ./plan {
@@ -8,14 +9,17 @@ import ./plan {
 import ./running { are_handed_on, still_running }
 import ./taps { Ride }
 import ./tariff { Tariff }
+import ./week { WeekSoFar }
 
 // What a card owes for one service day, in cents. The charges are in order of time. `running` has
 // the tickets whose windows reach into the next service day, to be handed in when that's priced.
+// So is `week`, which is none until the week has had a ride with a week pass on sale.
 pub data Bill {
   total: Int,
   purchases: List<Purchase>,
   charges: List<Charge>,
   running: List<RunningTicket>,
+  week: WeekSoFar? = none,
 }
 
 // A ticket or a pass, with the positions of the charges that it covers. The rides on one ticket
@@ -105,9 +109,14 @@ pub fn itemize(
   day: Period,
   running: [RunningTicket],
   rides: [Ride],
-  covers: [Cover],
+  payment: Payment,
 ) -> Bill {
-  proved require is_valid_plan(tariff.fares, running, rides.map(ride => ride.travel), covers)
+  proved require is_valid_plan(
+    tariff.fares,
+    running,
+    rides.map(ride => ride.travel),
+    payment.covers,
+  )
   proved require every ride in rides { ride.entry is not none or ride.exit is not none }
   claim result.charges.map(charge => charge.ride) == rides
   claim every charge in result.charges {
@@ -115,7 +124,7 @@ pub fn itemize(
   }
 
   claim every bought in result.purchases { is_available(tariff.fares, running, bought) }
-  claim result.total == cost_of(covers)
+  claim result.total == cost_of(payment.covers)
   claim result.total == result.charges.sum(charge => charge.amount)
   claim result.total == list_price(result.purchases, result.charges)
   claim is_shared_out(result.purchases, result.charges)
@@ -123,6 +132,7 @@ pub fn itemize(
   claim is_explained(tariff.calendar, result.purchases, result.charges)
   claim are_handed_on(result.running, running, result.purchases, day.until)
 
+  covers = payment.covers
   firsts = List.filled_by(covers.size, at => first_user(covers, at))
   var purchases = List<Purchase>(), charges = List<Charge>()
   spec var openers: [Int] = []  // The first ride on each purchase.
@@ -191,7 +201,13 @@ pub fn itemize(
 
   prove every at, first in firsts { is_first_use(charges, at) == (first == at) }
   next = still_running(running, purchases, day.until)
-  Bill { total: covers.sum(cover => cover.amount), purchases, charges, running: next }
+  Bill {
+    total: covers.sum(cover => cover.amount),
+    purchases,
+    charges,
+    running: next,
+    week: payment.week,
+  }
 }
 
 spec fn is_named_by(

@@ -346,4 +346,4 @@ fn Draft.is_as_good_as(self, other: Draft, settled: Size) -> Bool {
 
 // This has a name so that `price_day` can claim that only a sum may panic. It would take 30 million
 // rides at the highest prices to overflow.
-fn plus(spent: Cents, amount: Cents) -> Cents { spent + amount }
+pub fn plus(spent: Cents, amount: Cents) -> Cents { spent + amount }

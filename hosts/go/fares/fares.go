@@ -100,7 +100,7 @@ func (t *Tariff) PriceDayWith(date Date, taps []Tap, running []RunningTicket) (B
 	}
 	held := cTickets(running, &pinner)
 	done, err := call(func(heap *C.fares_Heap, result *C.fares_BillOrRefusal) C.fares_TryStatus {
-		return C.fares_try_price_day(heap, t.owner.handle, &day, given, held, result)
+		return C.fares_try_price_day(heap, t.owner.handle, &day, given, held, C.fares_WeekSoFarOrNone{}, result)
 	})
 	if err != nil {
 		return Bill{}, err
