@@ -1,8 +1,8 @@
 // Sets a plan out as the fares that were bought, and a charge for each ride.
 import ./calendar { Calendar, Period }
-import ./capping { Payment }
+import ./capping { Payment, is_on_week_pass }
 import ./explain
-import ./fare { Fare, RunningTicket, Upgrade }
+import ./fare { Fare, Price, RunningTicket, Upgrade }
 import ./plan {
   Cover, cost_of, earlier_day, is_in_scope, is_same_purchase, is_valid_plan, upgrade_price,
 }
@@ -23,8 +23,15 @@ pub data Bill {
 }
 
 // A ticket or a pass, with the positions of the charges that it covers. The rides on one ticket
-// are a journey. One that was paid earlier is a running ticket, and costs nothing on this bill.
-pub data Purchase { fare: Fare, first_used: Moment, is_paid_earlier: Bool, rides: List<Size> }
+// are a journey. One that was paid earlier is a running ticket or a week pass, and costs nothing
+// on this bill. `credit` is what came off the price of a week pass that was bought on this one.
+pub data Purchase {
+  fare: Fare,
+  first_used: Moment,
+  is_paid_earlier: Bool,
+  credit: Price = 0,
+  rides: List<Size>,
+}
 
 // A ride pays for its upgrade, and for its fare if it's the first to use that. `purchase` is a
 // position in the bill's purchases.
@@ -46,7 +53,11 @@ pub spec fn is_covered(purchases: [Purchase], charge: Charge) -> Bool {
 }
 
 spec fn price_due(bought: Purchase) -> Int {
-  if bought.is_paid_earlier { 0 } else { bought.fare.base_price + bought.fare.peak_surcharge }
+  if bought.is_paid_earlier {
+    0
+  } else {
+    bought.fare.base_price + bought.fare.peak_surcharge - bought.credit
+  }
 }
 
 // The purchase is one of the tariff's fares, or one of the running tickets just as it was handed
@@ -180,33 +191,49 @@ pub fn itemize(
     purchase = if is_first { purchases.size } else { charges[firsts[at]].purchase }
     if is_first {
       spec openers = openers + [at]
-      is_paid_earlier = cover.bought_on == earlier_day
-      purchases.push(Purchase {
-        fare: if is_paid_earlier { running[cover.fare].fare } else { tariff.fares[cover.fare] },
-        first_used: if is_paid_earlier {
-          running[cover.fare].first_used
-        } else {
-          ride.travel.start
-        },
-        is_paid_earlier,
-        rides: users_of(firsts, at),
-      })
+      bought = purchase_for(tariff.fares, running, payment.pass, cover, ride)
+      purchases.push(Purchase { ..bought, rides: users_of(firsts, at) })
     }
 
     held = purchases[purchase]
+    pays = is_first and not held.is_paid_earlier
     upgrade: Upgrade? = cover.upgrade.map(index => held.fare.upgrades[index])
-    explanation = explain.explanation(tariff.calendar, ride, held, cover.bought_on == at, upgrade)
-    charges.push(Charge { ride, purchase, upgrade, amount: cover.amount, explanation })
+    amount = if pays and is_on_week_pass(cover, running) {
+      held.fare.price() - held.credit + cover.amount
+    } else {
+      cover.amount
+    }
+
+    explanation = explain.explanation(tariff.calendar, ride, held, pays, upgrade)
+    charges.push(Charge { ride, purchase, upgrade, amount, explanation })
   }
 
   prove every at, first in firsts { is_first_use(charges, at) == (first == at) }
   next = still_running(running, purchases, day.until)
   Bill {
-    total: covers.sum(cover => cover.amount),
+    total: charges.sum(charge => charge.amount),
     purchases,
     charges,
     running: next,
     week: payment.week,
+  }
+}
+
+// The ticket or pass that a cover names, given its first ride of the day. No rides are listed yet.
+fn purchase_for(
+  fares: [Fare],
+  running: [RunningTicket],
+  pass: Purchase?,
+  cover: Cover,
+  first: Ride,
+) -> Purchase {
+  if pass is some(bought) and is_on_week_pass(cover, running) { return bought }
+  is_paid_earlier = cover.bought_on == earlier_day
+  Purchase {
+    fare: if is_paid_earlier { running[cover.fare].fare } else { fares[cover.fare] },
+    first_used: if is_paid_earlier { running[cover.fare].first_used } else { first.travel.start },
+    is_paid_earlier,
+    rides: [],
   }
 }
 

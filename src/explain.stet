@@ -1,13 +1,14 @@
 // Words a charge for the rider.
 import ./bill { Purchase }
 import ./calendar { Calendar }
-import ./fare { Price, Upgrade }
+import ./fare { Upgrade }
 import ./taps { Ride }
 
 type Money = Decimal(2)
 
 // The text gives the ride's time, its stops, its zones and whether it's at peak. Then it names the
-// fare, and quotes each price that the ride pays and no other.
+// fare, and quotes each price that the ride pays and no other, except to show how a credit was
+// used.
 pub spec fn explains(
   text: [u8],
   local: Calendar,
@@ -39,7 +40,9 @@ spec fn bought_words(purchase: Purchase, ride: Ride) -> [u8] {
   fare = purchase.fare
   why = if ride.travel.is_peak { "" } else { " for a later ride" }
   surcharge = " plus a peak surcharge of {Money.units(fare.peak_surcharge)}{why}"
-  "bought the {fare.name} for {Money.units(fare.base_price)}"
+  less = ", which is {Money.units(fare.base_price)} less a credit of {Money.units(purchase.credit)}"
+  "bought the {fare.name} for {Money.units(fare.base_price - purchase.credit)}"
+    + (if purchase.credit > 0 { less } else { "" })
     + (if fare.peak_surcharge > 0 { surcharge } else { "" })
     + (if purchase.rides.size > 1 { ", to cover {purchase.rides.size} rides" } else { "" })
 }
@@ -85,7 +88,11 @@ fn route(ride: Ride) -> Text {
 
 fn buying(purchase: Purchase, ride: Ride) -> Text {
   bought = purchase.fare
-  var text = "bought the {bought.name} for {money(bought.base_price)}"
+  var text = "bought the {bought.name} for {money(bought.base_price - purchase.credit)}"
+  if purchase.credit > 0 {
+    text.add(", which is {money(bought.base_price)} less a credit of {money(purchase.credit)}")
+  }
+
   if bought.peak_surcharge > 0 {
     text.add(" plus a peak surcharge of {money(bought.peak_surcharge)}")
     if not ride.travel.is_peak { text.add(" for a later ride") }
@@ -109,4 +116,4 @@ fn reusing(local: Calendar, purchase: Purchase) -> Text {
   text
 }
 
-fn money(cents: Price) -> Money { Money.units(cents) }
+fn money(cents: Int) -> Money { Money.units(cents) }

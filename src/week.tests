@@ -1,6 +1,6 @@
 import ../fares { price_day }
-import ./bill { Bill }
-import ./samples { date, days_later, ride, sample_json, week_json }
+import ./bill { Bill, Purchase }
+import ./samples { date, days_later, ride, monday, sample_json, tap_in, week_json }
 import ./taps { Tap }
 import ./tariff { Tariff }
 
@@ -86,4 +86,113 @@ test "a week is seven service days from Monday, all through the calendar" {
       expect (owed.week is none) == days[at + 1..later + 1].any(day => day.weekday() == 1)
     }
   }
+}
+
+fn explanations(owed: Bill) -> Text { owed.charges.map(charge => charge.explanation).join("\n") }
+
+fn held_name(owed: Bill) -> Text? {
+  week = try owed.week
+  week.passes[(try week.held).pass].fare.name
+}
+
+test "a commuter earns the City week on Thursday" {
+  priced = bills(commutes(fri))
+  expect totals(priced) == [720, 720, 720, 640, 0] and week_of(priced[thu]).total == 2800
+  expect priced[thu].charges.map(charge => charge.amount) == [640, 0]
+  expect explanations(priced[thu]) == """
+    08:00 Harbor to Central (zones 1-2, peak): bought the City week for 6.40, which is 28.00 less a credit of 21.60, to cover 2 rides.
+    17:30 Central to Harbor (zones 1-2, peak): covered by the City week from 08:00.
+    """
+
+  pass = Purchase {
+    fare: Tariff.compile(week_json).week_passes[1],
+    first_used: monday("08:00") + 24h * thu,
+    is_paid_earlier: false,
+    credit: 2160,
+    rides: [0, 1],
+  }
+
+  expect priced[thu].purchases == [pass]
+  expect priced[fri].purchases == [Purchase { ..pass, is_paid_earlier: true, credit: 0 }]
+  expect bill_on(thu, commute(thu), none).total == 720
+}
+
+test "a week pass and the credits end with Sunday's service day" {
+  priced = bills(
+    commutes(fri) + [
+      [],
+      trip(next_mon, "03:45", "Harbor", "Central"),
+      trip(next_mon, "04:05", "Central", "Harbor"),
+    ]
+  )
+  expect priced[sun].total == 0 and priced[sun].running == []
+  expect priced[next_mon].total == 300 and credits(priced[next_mon]) == [0, 300, 300]
+  expect held_name(priced[next_mon]) is none
+}
+
+test "a week pass's upgrades are paid by the ride" {
+  no_exit = days_later(sat, [tap_in("12:00", "Central")])
+  priced = bills([commute(mon, "Airport")] + commutes(fri)[tue..] + [no_exit])
+  expect totals(priced) == [1100, 720, 720, 620, 0, 180]
+  expect credits(priced[mon]) == [0, 740, 1100] and week_of(priced[sat]).total == 3340
+  expect explanations(priced[sat]) == """
+    12:00 from Central with no exit tap (counted as zones 1-3, off-peak): covered by the City week from 08:00 on 2027-01-07, paid on an earlier bill. Added the Airport extension for 1.80.
+    """
+}
+
+test "a wider week pass takes the place of the one that's held" {
+  saturday = trip(sat, "10:00", "Harbor", "Central") + trip(sat, "15:00", "Central", "Harbor")
+  priced = bills(commutes(thu, "Museum") + [commute(fri), saturday])
+  expect totals(priced) == [500, 500, 500, 300, 720, 280]
+  expect priced[wed..].map(held_name) == [none, "Center week", "Center week", "City week"]
+  expect week_of(priced[sat]).total == 2800 and credits(priced[sat]) == [1480, 2800, 2800]
+}
+
+fn with_outer_week() -> Text {
+  week_json.replace(`40.00}`, `40.00}, {"name": "Outer week", "zones": [2, 3], "price": 10.00}`)
+}
+
+test "a credit falls when another pass does better, but never below nothing" {
+  priced = bills(commutes(wed, "Harbor", "Airport") + [commute(thu, "Museum")], [with_outer_week()])
+  expect totals(priced) == [480, 480, 40, 500]
+  expect credits(priced[wed]) == [0, 0, 1000, 1000]
+  expect credits(priced[thu]) == [500, 500, 1500, 1000]
+}
+
+test "a pass that was replaced no longer covers rides, and can be bought again" {
+  json = with_outer_week().replace("18.00", "4.00")
+  outer = commutes(wed, "Harbor", "Airport")
+  mixed = commute(fri, "Harbor", "Airport") + trip(fri, "12:00", "Museum", "Central")
+  priced = bills(outer + [commute(thu, "Museum"), mixed], [json])
+  expect totals(priced) == [480, 480, 40, 400, 300] and credits(priced[thu])[3] == 900
+  expect priced[wed..].map(held_name) == ["Outer week", "Center week", "Outer week"]
+  expect priced[fri].purchases.map(bought => bought.fare.name) == ["Outer week", "Center ticket"]
+}
+
+test "a week pass isn't bought in a tie, and may be bought for nothing" {
+  priced = bills(commutes(fri), [week_json.replace("28.00", "28.80")])
+  expect totals(priced) == [720, 720, 720, 720, 0]
+  expect priced[thu].purchases.map(bought => bought.fare.name) == ["City ticket", "City ticket"]
+  expect priced[fri].charges[0].explanation.ends_with(
+    "bought the City week for 0.00, which is 28.80 less a credit of 28.80, to cover 2 rides."
+  )
+}
+
+test "of equally cheap week passes, the first listed is bought" {
+  expect held_name(bills(commutes(thu), [week_json.replace("40.00", "28.00")])[thu]) == "City week"
+  expect held_name(bills(commutes(thu), [week_json.replace("40.00", "27.99")])[thu])
+    == "Region week"
+}
+
+test "with no credit, a week pass is bought in the same words as a day pass" {
+  owed = bill_on(mon, commute(mon), none, week_json.replace("28.00", "7.00"))
+  expect owed.charges[0].explanation
+    == "08:00 Harbor to Central (zones 1-2, peak): bought the City week for 7.00, to cover 2 rides."
+}
+
+test "a change to the week passes waits for the next week" {
+  changed = each(week_json.replace("28.00", "35.00"), copy sample_json)
+  priced = bills(commutes(next_mon), [week_json, week_json, changed])
+  expect priced[..next_mon] == bills(commutes(sun))
+  expect priced[next_mon] == bill_on(next_mon, commute(next_mon), none, changed)
 }
