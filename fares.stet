@@ -15,7 +15,7 @@ import ./src/taps {
   start_in_order,
 }
 import ./src/tariff { Tariff }
-import ./src/week { WeekSoFar, opening_week }
+import ./src/week { WeekSoFar, is_possible_before, opening_week }
 
 // Why a day can't be priced. `invalid_ticket` has a position in the running tickets.
 pub type Refusal =
@@ -23,6 +23,7 @@ pub type Refusal =
   | tap_outside_day(Moment)
   | date_out_of_range
   | invalid_ticket(Size)
+  | invalid_week
 
 // The times of the taps that `price_day` accepts. They reach past both ends of the service day, so
 // that a ride which crosses one isn't mistaken for a ride with a missing tap.
@@ -55,13 +56,14 @@ export fn price_day(
 ) -> Bill fails Refusal {
   claim succeeds
     == (is_acceptable(tariff, date, taps)
-      and every ticket in running { takes_ticket(tariff, date, ticket) })
+      and every ticket in running { takes_ticket(tariff, date, ticket) }
+      and takes_week(tariff, date, week))
 
   // A day is refused for an unknown stop just when one of its own rides has one.
   claim (fails :unknown_stop(_)) == not knows_every_stop(tariff, date, taps)
 
   // A refusal names a real fault.
-  claim if fails Refusal(refusal) { is_fault(tariff, date, taps, running, refusal) }
+  claim if fails Refusal(refusal) { is_fault(tariff, date, taps, running, week, refusal) }
 
   // There's always a bill or a refusal, unless the day's sums overflow.
   claim terminates
@@ -150,6 +152,7 @@ export fn price_day(
 
   rides = rides_on(tariff, date, ordered)
   check_tickets(day, running)
+  if week is some(so_far) and not so_far.could_be_earlier(date, day) { fail :invalid_week }
   travels = rides.map(ride => ride.travel)
   opening = opening_week(tariff.week_passes, week, date, has_rides: not rides.is_empty())
   payment = cheapest_payment(tariff.fares, running, opening, date, travels, day.until)
@@ -204,11 +207,17 @@ spec fn takes_ticket(tariff: Tariff, date: Date, ticket: RunningTicket) -> Bool 
   tariff.calendar.service_day(date) is some(day) and can_be_handed_in(ticket, day)
 }
 
+spec fn takes_week(tariff: Tariff, date: Date, week: WeekSoFar?) -> Bool {
+  so_far = week else return true
+  tariff.calendar.service_day(date) is some(day) and is_possible_before(so_far, date, day)
+}
+
 spec fn is_fault(
   tariff: Tariff,
   date: Date,
   taps: [Tap],
   running: [RunningTicket],
+  week: WeekSoFar?,
   refusal: Refusal,
 ) -> Bool {
   match refusal {
@@ -222,6 +231,10 @@ spec fn is_fault(
     :date_out_of_range => date.plus_days(1) is none
     :invalid_ticket(index) =>
       index < running.size and not takes_ticket(tariff, date, running[index])
+    // This is looked for last.
+    :invalid_week => not takes_week(tariff, date, week)
+      and is_acceptable(tariff, date, taps)
+      and every ticket in running { takes_ticket(tariff, date, ticket) }
   }
 }
 
@@ -230,7 +243,7 @@ fn rides_on(tariff: Tariff, date: Date, taps: [Tap]) -> List<Ride> fails Refusal
   proved require is_in_time_order(taps), is_sorted_set(taps)
   claim succeeds == is_acceptable(tariff, date, taps)
   claim (fails :unknown_stop(_)) == not knows_every_stop(tariff, date, taps)
-  claim if fails Refusal(refusal) { is_fault(tariff, date, taps, [], refusal) }
+  claim if fails Refusal(refusal) { is_fault(tariff, date, taps, [], none, refusal) }
   claim if succeeds {
     start_in_order(result) and every ride in result { is_tapped(tariff, taps, ride) }
   }

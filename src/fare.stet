@@ -59,6 +59,38 @@ pub data Fare {
 
 pub fn Fare.price(self) -> Int { @base_price + @peak_surcharge }
 
+pub fn Fare.has_sound_upgrades(self) -> Bool {
+  @upgrades.all(upgrade => not upgrade.name.is_blank() and upgrade.scope.includes(@scope))
+}
+
+// A bill tells fares apart by their names, so no two may have the same one.
+pub fn repeated_name(names: [Text]) -> Text? {
+  claim (result is none) == are_distinct(names)
+
+  var seen = Set<Text>()
+  for at, name in names {
+    invariant every known in seen {
+      any earlier in 0..at { names[earlier] == known }
+    }
+
+    invariant every earlier in 0..at { seen.has(names[earlier]) }
+    invariant every later in 0..at {
+      every earlier in 0..later { names[earlier] != names[later] }
+    }
+
+    if seen.has(name) { return name }
+    seen.add(name)
+  }
+
+  none
+}
+
+pub spec fn are_distinct(names: [Text]) -> Bool {
+  every later, name in names {
+    every earlier in 0..later { names[earlier] != name }
+  }
+}
+
 // Whether a ride may still start at `start`. A pass is only asked about its own day or week.
 pub fn Fare.lasts(self, first_used: Moment, start: Moment) -> Bool {
   match @kind {

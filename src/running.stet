@@ -12,12 +12,16 @@ pub spec fn has_possible_terms(fare: Fare) -> Bool {
     and window.micros() <= 65_535 * 60_000_000
     and not fare.name.is_blank()
     and (if fare.peak_surcharge > 0 { fare.scope.allows_peak })
-    and every upgrade in fare.upgrades {
-      not upgrade.name.is_blank()
-        and upgrade.scope.zones.low <= fare.scope.zones.low
-        and fare.scope.zones.high <= upgrade.scope.zones.high
-        and (if fare.scope.allows_peak { upgrade.scope.allows_peak })
-    }
+    and has_possible_upgrades(fare)
+}
+
+pub spec fn has_possible_upgrades(fare: Fare) -> Bool {
+  every upgrade in fare.upgrades {
+    not upgrade.name.is_blank()
+      and upgrade.scope.zones.low <= fare.scope.zones.low
+      and fare.scope.zones.high <= upgrade.scope.zones.high
+      and (if fare.scope.allows_peak { upgrade.scope.allows_peak })
+  }
 }
 
 pub spec fn can_be_handed_in(ticket: RunningTicket, day: Period) -> Bool {
@@ -35,9 +39,7 @@ pub fn could_be_earlier(ticket: RunningTicket, day: Period) -> Bool {
     and window == 1m * minutes
     and not fare.name.is_blank()
     and (fare.scope.allows_peak or fare.peak_surcharge == 0)
-    and fare.upgrades.all(
-      upgrade => not upgrade.name.is_blank() and upgrade.scope.includes(fare.scope)
-    )
+    and fare.has_sound_upgrades()
 }
 
 // It's a ticket, and a ride that starts at `turn` wouldn't be too late for it.

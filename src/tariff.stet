@@ -3,7 +3,7 @@ import json { Json }
 import time { TimeOfDay }
 import tzdata
 import ./calendar { Calendar, Peak }
-import ./fare { Fare, Kind, Scope, Travel, Upgrade, Zones, max_price }
+import ./fare { Fare, Kind, Scope, Travel, Upgrade, Zones, max_price, repeated_name }
 import ./plan { can_be_used, has_fare_for }
 import ./running { has_possible_terms }
 import ./written {
@@ -145,26 +145,14 @@ fn can_cover(held: Fare, ride: Travel) -> Bool {
   held.scope.allows(ride) or held.upgrades.any(upgrade => upgrade.scope.allows(ride))
 }
 
-// A bill tells fares apart by their names.
 fn check_names(source: Source) {
   claim succeeds == has_distinct_names(source)
 
-  var seen = Set<Text>()
   names = source.tickets.map(ticket => ticket.name)
     + source.passes.map(pass => pass.name)
     + source.week_passes.map(pass => pass.name)
-  for at, name in names {
-    invariant every known in seen {
-      any earlier in 0..at { names[earlier] == known }
-    }
-
-    invariant every earlier in 0..at { seen.has(names[earlier]) }
-    invariant every later in 0..at {
-      every earlier in 0..later { names[earlier] != names[later] }
-    }
-
-    if seen.has(name) { fail InvalidTariff { reason: "two fares are named {name}" } }
-    seen.add(name)
+  if repeated_name(names) is some(name) {
+    fail InvalidTariff { reason: "two fares are named {name}" }
   }
 }
 

@@ -1,6 +1,8 @@
 // What a card carries from one day of a week to the next.
 import time { Date }
-import ./fare { Cents, Fare, Price }
+import ./calendar { Period }
+import ./fare { Cents, Fare, Price, are_distinct, repeated_name }
+import ./running { has_possible_upgrades }
 
 // A card's week, up to and including `last_day`. `passes` are those that were on sale on its first
 // day, in the tariff's order and with that day's terms.
@@ -13,6 +15,55 @@ pub fn WeekPass.price_left(self) -> Int { @fare.base_price - @credit }
 
 // `pass` is a position in the week's passes.
 pub data HeldPass { pass: Size, first_used: Moment }
+
+// A tariff could sell this as a week pass. The types already limit its prices and order its zones.
+pub spec fn is_possible_week_pass(fare: Fare) -> Bool {
+  fare.kind is :week_pass
+    and not fare.name.is_blank()
+    and fare.peak_surcharge == 0
+    and has_possible_upgrades(fare)
+}
+
+// Its terms and amounts are possible. The types already rule out a negative amount.
+pub spec fn is_possible_week(week: WeekSoFar) -> Bool {
+  week.passes.size > 0
+    and are_distinct(week.passes.map(pass => pass.fare.name))
+    and every pass in week.passes {
+      is_possible_week_pass(pass.fare)
+        and pass.credit <= pass.fare.base_price
+        and pass.credit <= week.total
+    }
+    and (if week.held is some(held) { held.pass < week.passes.size })
+}
+
+// The week doesn't yet count `date`, whose service day is `day`.
+pub spec fn is_possible_before(week: WeekSoFar, date: Date, day: Period) -> Bool {
+  is_possible_week(week)
+    and week.last_day.day_number() < date.day_number()
+    and (if week.held is some(held) { held.first_used < day.from })
+}
+
+// Whether a bill from before this day could have given the week, on any tariff.
+pub fn WeekSoFar.could_be_earlier(self, date: Date, day: Period) -> Bool {
+  claim result == is_possible_before(self, date, day)
+
+  if @held is some(held) and (held.pass >= @passes.size or held.first_used >= day.from) {
+    return false
+  }
+
+  @last_day < date
+    and not @passes.is_empty()
+    and @passes.all(pass => pass.is_sound(@total))
+    and repeated_name(@passes.map(pass => pass.fare.name)) is none
+}
+
+fn WeekPass.is_sound(self, paid: Cents) -> Bool {
+  @fare.kind is :week_pass
+    and not @fare.name.is_blank()
+    and @fare.peak_surcharge == 0
+    and @fare.has_sound_upgrades()
+    and @credit <= min(@fare.base_price, paid)
+}
 
 // Weeks are counted from a Monday. Day 0, which is 1 January 1970, was a Thursday.
 fn week_number(date: Date) -> Int { (date.day_number() + 3).floor_div(7) }

@@ -1,6 +1,9 @@
 import ../fares { price_day }
 import ./bill { Bill, Purchase }
-import ./samples { date, days_later, ride, monday, sample_json, tap_in, week_json }
+import ./fare { RunningTicket, Upgrade }
+import ./samples {
+  date, days_later, ride, monday, sample_json, scope, tap_in, week_json, with_upgrade,
+}
 import ./taps { Tap }
 import ./tariff { Tariff }
 
@@ -195,4 +198,64 @@ test "a change to the week passes waits for the next week" {
   priced = bills(commutes(next_mon), [week_json, week_json, changed])
   expect priced[..next_mon] == bills(commutes(sun))
   expect priced[next_mon] == bill_on(next_mon, commute(next_mon), none, changed)
+}
+
+test "after a refused day, the same week so far is handed to the next" {
+  tuesdays = week_of(bills(commutes(tue))[tue])
+  expect bill_on(wed, commute(wed, "Stadium"), tuesdays) fails :unknown_stop("Stadium")
+  thursday = bill_on(thu, commute(thu), tuesdays)
+  expect thursday.total == 720 and bill_on(fri, commute(fri), thursday.week).total == 640
+}
+
+test "a week so far that already counts the day is refused, and an earlier week's is ignored" {
+  thursdays = week_of(bills(commutes(thu))[thu])
+  day = each(thu, tue, mon - 1)
+  expect bill_on(day, commute(day), thursdays, each(week_json, sample_json)) fails :invalid_week
+
+  taps = each(commute(next_mon), [])
+  expect bill_on(next_mon, taps, thursdays) == bill_on(next_mon, taps, none)
+}
+
+test "a week so far that no bill could have given is refused, even in a later week" {
+  sound = week_of(bills(commutes(thu))[thu])
+  day = each(fri, next_mon)
+  city = sound.passes[1]
+  week = each(
+    WeekSoFar { ..sound, total: 2799 },
+    WeekSoFar { ..sound, passes: [sound.passes[0], WeekPass { ..city, credit: 2801 }] },
+    WeekSoFar {
+      ..sound,
+      total: 5000,
+      passes: [sound.passes[0], WeekPass { ..city, credit: 2801 }],
+    },
+    WeekSoFar { ..sound, passes: [city, city] },
+    WeekSoFar { ..sound, passes: [city] },
+    WeekSoFar { ..sound, passes: [], held: none },
+    WeekSoFar { ..sound, held: HeldPass { pass: 1, first_used: monday("04:00") + 24h * day } },
+  )
+  expect bill_on(day, [], week) fails :invalid_week
+}
+
+test "a week pass with terms that no tariff could have is refused" {
+  sound = Tariff.compile(week_json).week_passes[1]
+  fare = each(
+    Fare { ..sound, kind: :day_pass },
+    Fare { ..sound, kind: :ticket(60m) },
+    Fare { ..sound, name: " " },
+    Fare { ..sound, peak_surcharge: 50 },
+    Fare { ..sound, upgrades: [Upgrade { name: "", price: 100, scope: scope(1, 3) }] },
+    with_upgrade(sound, 100, scope(2, 3)),
+    with_upgrade(sound, 100, scope(1, 3, allows_peak: false)),
+  )
+  week = WeekSoFar { last_day: date_of(mon), total: 0, passes: [WeekPass { fare, credit: 0 }] }
+  expect bill_on(tue, [], week) fails :invalid_week
+}
+
+test "a bad week so far is looked for last, and a week pass is no running ticket" {
+  tariff = Tariff.compile(week_json)
+  bad = WeekSoFar { last_day: date_of(mon), total: 0, passes: [] }
+  running = [RunningTicket { first_used: monday("08:00"), fare: tariff.week_passes[1] }]
+  expect bill_on(tue, commute(tue, "Stadium"), bad) fails :unknown_stop(_)
+  expect bill_on(tue, commute(thu), bad) fails :tap_outside_day(_)
+  expect price_day(tariff, date_of(tue), [], running, bad) fails :invalid_ticket(0)
 }

@@ -1,7 +1,7 @@
 // Says when a compiled tariff is the one that its operator wrote, and which ones are accepted. It
 // calls none of the code that compiles one, so that the claims don't share a slip with that.
 import tzdata
-import ./fare { Fare, Kind, Upgrade, Zones }
+import ./fare { Fare, Kind, Upgrade, Zones, are_distinct }
 import ./running { has_possible_terms }
 import ./tariff { PassSource, Source, Tariff, TicketSource, UpgradeSource, ZonePair }
 
@@ -99,9 +99,7 @@ pub spec fn has_distinct_names(source: Source) -> Bool {
   names = source.tickets.map(ticket => ticket.name)
     + source.passes.map(pass => pass.name)
     + source.week_passes.map(pass => pass.name)
-  every later, name in names {
-    every earlier in 0..later { names[earlier] != name }
-  }
+  are_distinct(names)
 }
 
 pub spec fn upgrades_only_widen(source: Source) -> Bool {
