@@ -6,6 +6,7 @@ import ./bill { Bill }
 import ./fare { RunningTicket }
 import ./samples { date, moment }
 import ./taps { Tap }
+import ./week { WeekSoFar }
 
 // A ticket if it has `minutes`, and otherwise a pass. Prices are in cents.
 data Product {
@@ -20,10 +21,10 @@ data Product {
 
 data Extra { zones: (Int, Int)?, adds_peak: Bool, price: Int }
 
-// A ride that starts some minutes after 07:00. The peak is from 07:30 to 08:00.
+// A ride that starts some minutes after 07:00 on Monday. The peak is from 07:30 to 08:00 each day.
 data Trip { minute: Int, from: Int, to: Int }
 
-fn Trip.is_peak(self) -> Bool { 30 <= @minute < 60 }
+fn Trip.is_peak(self) -> Bool { 30 <= @minute % 1440 < 60 }
 fn Trip.is_within(self, low: Int, high: Int) -> Bool { low <= @from <= high and low <= @to <= high }
 
 fn written_price(cents: Int) -> Text { "{cents / 100}.{(cents % 100).zero_pad(2)}" }
@@ -44,7 +45,7 @@ fn Product.json(self, name: Str) -> Text {
   text + `, "upgrades": [` + @extras.map(extra => extra.json()).join(", ") + "]}"
 }
 
-fn tariff_json(products: [Product], day_starts: Str = "04:00") -> Text {
+fn tariff_json(products: [Product], day_starts: Str = "04:00", weekly: [Product] = []) -> Text {
   var tickets = List<Text>(), passes = List<Text>()
   for at, product in products {
     edit group = if product.minutes is none { passes } else { tickets }
@@ -55,11 +56,14 @@ fn tariff_json(products: [Product], day_starts: Str = "04:00") -> Text {
     + day_starts
     + `", "longest_ride_minutes": 5, "repeat_tap_seconds": 0,`
     + `"stops": {"1": 1, "2": 2, "3": 3},`
-    + `"peaks": [{"days": ["mon"], "from": "07:30", "until": "08:00"}],`
+    + `"peaks": [{"days": ["mon", "tue", "wed", "thu", "fri", "sat", "sun"],`
+    + `"from": "07:30", "until": "08:00"}],`
     + `"tickets": [`
     + tickets.join(", ")
     + `], "passes": [`
     + passes.join(", ")
+    + `], "week_passes": [`
+    + List.filled_by(weekly.size, at => weekly[at].json("week {at}")).join(", ")
     + "]}"
 }
 
@@ -143,6 +147,7 @@ fn bill_for(
   trips: [Trip],
   day: Str = "2027-01-04",
   running: [RunningTicket] = [],
+  week: WeekSoFar? = none,
 ) -> Bill {
   taps = trips.flat_map(trip => {
     start = moment("2027-01-04T07:00:00Z") + 1m * trip.minute
@@ -152,7 +157,7 @@ fn bill_for(
     ]
   })
 
-  price_day(tariff, date(day), taps, running)
+  price_day(tariff, date(day), taps, running, week)
 }
 
 // Adds up the sums of money that a rider would read in the text.
@@ -188,36 +193,134 @@ test "a day costs the least that the written tariff allows, and its words add up
   }
 }
 
+// The last of them covers every ride.
+fn any_products(edit rng: random.Rng) -> List<Product> {
+  anywhere = Product {
+    ..any_product(edit rng),
+    low: 1,
+    high: 3,
+    price: 900,
+    off_peak_only: false,
+    extras: [],
+  }
+
+  List.filled_by(rng.below(5), _ => any_product(edit rng)) + [anywhere]
+}
+
+fn held_from(sold: [Product], fare: Fare, first_used: Moment) -> Held {
+  Held {
+    product: sold[fare.name.trim_prefix("fare ").to_int() else panic("fares are numbered")],
+    first_minute: (first_used - moment("2027-01-04T07:00:00Z")) / 1m,
+    paid_surcharge: fare.peak_surcharge > 0,
+  }
+}
+
 test "the next day costs the least that its own tariff and the running tickets allow" (seed: u64) {
   var rng = random.new(seed)
-  products = List.filled_by(2, _ => {
-    anywhere = Product {
-      ..any_product(edit rng),
-      low: 1,
-      high: 3,
-      price: 900,
-      off_peak_only: false,
-      extras: [],
-    }
-
-    List.filled_by(rng.below(5), _ => any_product(edit rng)) + [anywhere]
-  })
+  products = List.filled_by(2, _ => any_products(edit rng))
 
   // The day turns over during the peak.
   tariffs = products.map(sold => Tariff.compile(tariff_json(sold, day_starts: "07:40")))
   trips =
     List.filled_by(8, at => Trip { minute: 10 * at, from: 1 + rng.below(3), to: 1 + rng.below(3) })
   eve = bill_for(tariffs[0], trips[rng.below(3)..3 + rng.below(2)], "2027-01-03")
-  held = eve.purchases.map(bought => Held {
-    product: products[0][
-      bought.fare.name.trim_prefix("fare ").to_int() else panic("fares are numbered")
-    ],
-    first_minute: (bought.first_used - moment("2027-01-04T07:00:00Z")) / 1m,
-    paid_surcharge: bought.fare.peak_surcharge > 0,
-  })
-
+  held = eve.purchases.map(bought => held_from(products[0], bought.fare, bought.first_used))
   later = trips[4 + rng.below(4)..]
   bill = bill_for(tariffs[1], later, running: eve.running)
   expect bill.total == least_cost(products[1], later, held)
   for charge in bill.charges { expect quoted_cents(charge.explanation) == charge.amount }
+}
+
+// The model of a week, which hasn't started if it has no passes.
+data Week {
+  passes: List<Product> = [],
+  credits: List<Int> = [],
+  held: Int? = none,
+  total: Int = 0,
+  trips: List<Trip> = [],
+}
+
+// Returns what the day costs.
+fn Week.add_day(edit self, sold: [Product], trips: [Trip], running: [Held]) -> Int {
+  if_free = @passes.map(pass => {
+    least_cost(sold + [Product { ..pass, price: 0 }], trips, running) else panic("it's covered")
+  })
+
+  plain = least_cost(sold, trips, running) else panic("it's covered")
+  unchanged = @held.map(at => if_free[at]) else plain
+  offers = List.filled_by(@passes.size, at => @passes[at].price - @credits[at] + if_free[at])
+  total = min(unchanged, offers.min() else unchanged)
+  if total < unchanged { @held = offers.find(total) }
+  for at, free in if_free { @credits[at] = max(0, @credits[at] + total - free) }
+  @total += total
+  @trips.extend(trips)
+  total
+}
+
+// Its prices are round, so that there are ties.
+fn any_week_pass(edit rng: random.Rng) -> Product {
+  low = 1 + rng.below(3)
+  high = low + rng.below(4 - low)
+  Product {
+    low,
+    high,
+    price: 100 * rng.below(12),
+    minutes: none,
+    surcharge: 0,
+    off_peak_only: rng.below(4) == 0,
+    extras: List.filled_by(rng.below(3), _ => Extra {
+      zones: (1 + rng.below(low), 3 - rng.below(4 - high)),
+      adds_peak: rng.below(2) == 0,
+      price: 100 * rng.below(3),
+    }),
+  }
+}
+
+// The tariff changes every day, and the day turns over during the peak, with rides on both sides.
+test "nine days' bills follow the rules for weeks, and no week costs more than a pass" (seed: u64) {
+  var rng = random.new(seed), model = Week {}, held = List<Held>()
+  var eve = Bill { total: 0, purchases: [], charges: [], running: [] }
+  for day in 0..9 {
+    sold = any_products(edit rng).map(each => Product { ..each, price: each.price.round_up(100) })
+    weekly = List.filled_by(rng.below(4), _ => any_week_pass(edit rng))
+    low = 1 + rng.below(3)
+    trips = [40, 60, 90, 1440, 1470]
+      .filter(_ => rng.below(2) == 0)
+      .map(minute => Trip { minute: 1440 * day + minute, from: low, to: low + rng.below(4 - low) })
+
+    if day == 7 or model.passes.is_empty() {
+      model = if trips.is_empty() {
+        Week {}
+      } else {
+        Week { passes: weekly, credits: weekly.map(_ => 0) }
+      }
+    }
+
+    tariff = Tariff.compile(tariff_json(sold, "07:40", weekly))
+    today = "2027-01-{(4 + day).zero_pad(2)}"
+    bill = bill_for(tariff, trips, today, eve.running, eve.week)
+    expect bill.total == model.add_day(sold, trips, held)
+    expect (bill.week is none) == model.passes.is_empty()
+    if bill.week is some(week) {
+      expect week.passes.map(pass => pass.credit) == model.credits
+      expect week.total == model.total and week.held?.pass == model.held
+      expect week.passes.all(pass => pass.credit <= model.total)
+      for pass in model.passes {
+        if pass.cost(model.trips, false) is some(paper) { expect week.total <= paper }
+      }
+    }
+
+    expect bill.total <= (least_cost(sold, trips, held) else panic("it's covered"))
+    for charge in bill.charges {
+      // A price and its credit are quoted after the sum that's paid.
+      bought = bill.purchases[charge.purchase]
+      shows_credit = bought.credit > 0 and bill.charges[bought.rides[0]] == charge
+      expect charge.amount >= 0
+      expect quoted_cents(charge.explanation)
+        == charge.amount + if shows_credit { bought.fare.base_price + bought.credit } else { 0 }
+    }
+
+    held = bill.running.map(ticket => held_from(sold, ticket.fare, ticket.first_used))
+    eve = bill
+  }
 }
