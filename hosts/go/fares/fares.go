@@ -84,9 +84,14 @@ func (t *Tariff) PriceDay(date Date, taps []Tap) (Bill, error) {
 	return t.PriceDayWith(date, taps, nil)
 }
 
-// PriceDayWith prices the rides that start on one service day. Pass all of one card's taps in
-// TapWindow, in any order, and the running tickets from its bill for the day before.
+// PriceDayWith is PriceDayInWeek for a card that has no week so far.
 func (t *Tariff) PriceDayWith(date Date, taps []Tap, running []RunningTicket) (Bill, error) {
+	return t.PriceDayInWeek(date, taps, running, nil)
+}
+
+// PriceDayInWeek prices the rides that start on one service day. Pass all of one card's taps in
+// TapWindow, in any order, and the running tickets and the week so far from its bill for the day before.
+func (t *Tariff) PriceDayInWeek(date Date, taps []Tap, running []RunningTicket, week *WeekSoFar) (Bill, error) {
 	defer runtime.KeepAlive(t.owner)
 	day, err := cDate(date)
 	if err != nil {
@@ -98,9 +103,9 @@ func (t *Tariff) PriceDayWith(date Date, taps []Tap, running []RunningTicket) (B
 	if err != nil {
 		return Bill{}, err
 	}
-	held := cTickets(running, &pinner)
+	held, soFar := cTickets(running, &pinner), cWeek(week, &pinner)
 	done, err := call(func(heap *C.fares_Heap, result *C.fares_BillOrRefusal) C.fares_TryStatus {
-		return C.fares_try_price_day(heap, t.owner.handle, &day, given, held, C.fares_WeekSoFarOrNone{}, result)
+		return C.fares_try_price_day(heap, t.owner.handle, &day, given, held, soFar, result)
 	})
 	if err != nil {
 		return Bill{}, err
@@ -199,13 +204,34 @@ var (
 var maxPrice = Cents(C.max_price())
 
 func (t RunningTicket) fits() bool {
-	for _, upgrade := range t.Upgrades {
-		if !utf8.ValidString(upgrade.Name) || !upgrade.Zones.fits() || !upgrade.Price.fits() {
+	return utf8.ValidString(t.Name) && t.Zones.fits() && t.BasePrice.fits() && t.PeakSurcharge.fits() &&
+		t.FirstUsed.Before(farFuture) && allFit(t.Upgrades)
+}
+
+func (w WeekSoFar) fits() bool {
+	if held := w.Held; held != nil {
+		if held.Pass < 0 || held.Pass >= len(w.Passes) || held.FirstUsed.Before(longAgo) || !held.FirstUsed.Before(farFuture) {
 			return false
 		}
 	}
-	return utf8.ValidString(t.Name) && t.Zones.fits() && t.BasePrice.fits() && t.PeakSurcharge.fits() &&
-		t.FirstUsed.Before(farFuture)
+	return w.Total >= 0 && allFit(w.Passes)
+}
+
+func (p WeekPass) fits() bool {
+	return utf8.ValidString(p.Name) && p.Zones.fits() && p.Price.fits() && p.Credit.fits() && allFit(p.Upgrades)
+}
+
+func (u UpgradeTerms) fits() bool {
+	return utf8.ValidString(u.Name) && u.Zones.fits() && u.Price.fits()
+}
+
+func allFit[T interface{ fits() bool }](items []T) bool {
+	for _, item := range items {
+		if !item.fits() {
+			return false
+		}
+	}
+	return true
 }
 
 func (z Zones) fits() bool { return z.Low <= z.High }
@@ -218,27 +244,68 @@ func cTicket(ticket RunningTicket, pinner *runtime.Pinner) C.fares_RunningTicket
 		scope:          cScope(ticket.Zones, ticket.AllowsPeak),
 		base_price:     C.int64_t(ticket.BasePrice),
 		peak_surcharge: C.int64_t(ticket.PeakSurcharge),
+		upgrades:       cUpgrades(ticket.Upgrades, pinner),
 	}
 	window := time.Duration(ticket.TransferMinutes) * time.Minute
 	*(*C.fares_Duration)(unsafe.Pointer(&fare.kind.anon0)) = C.fares_Duration(window.Microseconds())
-
-	if len(ticket.Upgrades) > 0 {
-		upgrades := make([]C.fares_Upgrade, len(ticket.Upgrades))
-		for i, upgrade := range ticket.Upgrades {
-			upgrades[i] = C.fares_Upgrade{
-				name:  cText(upgrade.Name, pinner),
-				price: C.int64_t(upgrade.Price),
-				scope: cScope(upgrade.Zones, upgrade.AllowsPeak),
-			}
-		}
-		pinner.Pin(&upgrades[0])
-		fare.upgrades = C.fares_UpgradeList{data: &upgrades[0], size: C.size_t(len(upgrades))}
-	}
 
 	if ticket.FirstUsed.Before(longAgo) {
 		ticket.FirstUsed = longAgo // It has run out either way.
 	}
 	return C.fares_RunningTicket{first_used: C.fares_Moment(ticket.FirstUsed.UnixMicro()), fare: fare}
+}
+
+// cWeek lends the week to the library until the pinner is unpinned. One that doesn't fit the
+// library's types is left with no passes, which the library refuses once it has looked for other faults.
+func cWeek(week *WeekSoFar, pinner *runtime.Pinner) C.fares_WeekSoFarOrNone {
+	if week == nil {
+		return C.fares_WeekSoFarOrNone{}
+	}
+	lastDay, err := cDate(week.LastDay)
+	if err != nil || !week.fits() || len(week.Passes) == 0 {
+		blank := C.fares_WeekSoFar{last_day: C.fares_Date{month: 1, day: 1}}
+		return C.fares_WeekSoFarOrNone{is_some: true, value: blank}
+	}
+
+	passes := make([]C.fares_WeekPass, len(week.Passes))
+	for i, pass := range week.Passes {
+		fare := C.fares_Fare{
+			name:       cText(pass.Name, pinner),
+			kind:       C.fares_Kind{kind: C.fares_Kind_week_pass},
+			scope:      cScope(pass.Zones, pass.AllowsPeak),
+			base_price: C.int64_t(pass.Price),
+			upgrades:   cUpgrades(pass.Upgrades, pinner),
+		}
+		passes[i] = C.fares_WeekPass{fare: fare, credit: C.int64_t(pass.Credit)}
+	}
+	pinner.Pin(&passes[0])
+
+	converted := C.fares_WeekSoFar{
+		last_day: lastDay,
+		total:    C.int64_t(week.Total),
+		passes:   C.fares_WeekPassList{data: &passes[0], size: C.size_t(len(passes))},
+	}
+	if held := week.Held; held != nil {
+		converted.held.is_some = true
+		converted.held.value = C.fares_HeldPass{pass: C.int64_t(held.Pass), first_used: C.fares_Moment(held.FirstUsed.UnixMicro())}
+	}
+	return C.fares_WeekSoFarOrNone{is_some: true, value: converted}
+}
+
+func cUpgrades(terms []UpgradeTerms, pinner *runtime.Pinner) C.fares_UpgradeList {
+	if len(terms) == 0 {
+		return C.fares_UpgradeList{}
+	}
+	upgrades := make([]C.fares_Upgrade, len(terms))
+	for i, upgrade := range terms {
+		upgrades[i] = C.fares_Upgrade{
+			name:  cText(upgrade.Name, pinner),
+			price: C.int64_t(upgrade.Price),
+			scope: cScope(upgrade.Zones, upgrade.AllowsPeak),
+		}
+	}
+	pinner.Pin(&upgrades[0])
+	return C.fares_UpgradeList{data: &upgrades[0], size: C.size_t(len(upgrades))}
 }
 
 func cScope(zones Zones, allowsPeak bool) C.fares_Scope {
@@ -292,6 +359,8 @@ func goRefusal(refusal *C.fares_Refusal) error {
 		return fmt.Errorf("%w: it's out of range", ErrInvalidDate)
 	case C.fares_Refusal_invalid_ticket:
 		return fmt.Errorf("%w: the one at position %d", ErrInvalidTicket, *(*C.int64_t)(value))
+	case C.fares_Refusal_invalid_week:
+		return ErrInvalidWeek
 	}
 	panic("fares: the library has a refusal that this package doesn't know")
 }
@@ -305,7 +374,34 @@ func goBill(bill *C.fares_Bill) Bill {
 	if bill.running.size > 0 {
 		converted.Running = goList(&bill.running.data, bill.running.size, goTicket)
 	}
+	if bill.week.is_some {
+		converted.Week = goWeek(&bill.week.value)
+	}
 	return converted
+}
+
+func goWeek(week *C.fares_WeekSoFar) *WeekSoFar {
+	converted := &WeekSoFar{
+		LastDay: Date{int(week.last_day.year), time.Month(week.last_day.month), int(week.last_day.day)},
+		Total:   Cents(week.total),
+		Passes:  goList(&week.passes.data, week.passes.size, goWeekPass),
+	}
+	if held := &week.held; held.is_some {
+		converted.Held = &HeldPass{Pass: int(held.value.pass), FirstUsed: goTime(held.value.first_used)}
+	}
+	return converted
+}
+
+func goWeekPass(pass *C.fares_WeekPass) WeekPass {
+	fare := &pass.fare
+	return WeekPass{
+		Name:       goText(&fare.name),
+		Zones:      goZones(fare.scope.zones),
+		AllowsPeak: bool(fare.scope.allows_peak),
+		Price:      Cents(fare.base_price),
+		Upgrades:   goList(&fare.upgrades.data, fare.upgrades.size, goUpgradeTerms),
+		Credit:     Cents(pass.credit),
+	}
 }
 
 func goTicket(ticket *C.fares_RunningTicket) RunningTicket {
@@ -336,11 +432,13 @@ func goPurchase(purchase *C.fares_Purchase) Purchase {
 	fare := &purchase.fare
 	converted := Purchase{
 		Name:        goText(&fare.name),
-		IsPass:      fare.kind.kind == C.fares_Kind_day_pass,
+		IsPass:      fare.kind.kind != C.fares_Kind_ticket,
 		Zones:       goZones(fare.scope.zones),
 		FirstUsed:   goTime(purchase.first_used),
 		Rides:       goList(&purchase.rides.data, purchase.rides.size, func(at *C.int64_t) int { return int(*at) }),
 		PaidEarlier: bool(purchase.is_paid_earlier),
+		IsWeekPass:  fare.kind.kind == C.fares_Kind_week_pass,
+		Credit:      Cents(purchase.credit),
 	}
 	if !converted.PaidEarlier {
 		converted.BasePrice, converted.PeakSurcharge = Cents(fare.base_price), Cents(fare.peak_surcharge)

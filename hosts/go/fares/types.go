@@ -14,6 +14,7 @@ var (
 	ErrUnknownStop   = errors.New("unknown stop")
 	ErrTapOutsideDay = errors.New("tap is too far from the service day")
 	ErrInvalidTicket = errors.New("running ticket isn't from an earlier day's bill")
+	ErrInvalidWeek   = errors.New("week so far isn't from an earlier day's bill")
 )
 
 // Cents is an amount of money, in hundredths of the tariff's currency.
@@ -61,6 +62,7 @@ type Bill struct {
 	Purchases []Purchase
 	Charges   []Charge        // One for each ride, in order of time.
 	Running   []RunningTicket // To hand in for the next service day. Nil if there are none.
+	Week      *WeekSoFar      `json:",omitempty"` // To hand in too. Nil until the week has started.
 }
 
 // RunningTicket is a ticket whose transfer window reaches into a later service day, with the terms
@@ -76,7 +78,32 @@ type RunningTicket struct {
 	Upgrades        []UpgradeTerms
 }
 
-// UpgradeTerms says where and when a running ticket is valid for a ride that pays this price.
+// WeekSoFar is a card's week, from its first day with a ride and a week pass on sale. It's plain
+// data, and can be stored as JSON.
+type WeekSoFar struct {
+	LastDay Date       // The day of the bill that gave it.
+	Total   Cents      // What its bills come to.
+	Passes  []WeekPass // Those that were on sale on its first day, in the tariff's order.
+	Held    *HeldPass  // Nil if none has been bought.
+}
+
+// WeekPass has the terms that a week started with, and the credit that comes off its price.
+type WeekPass struct {
+	Name       string
+	Zones      Zones
+	AllowsPeak bool
+	Price      Cents
+	Upgrades   []UpgradeTerms
+	Credit     Cents
+}
+
+type HeldPass struct {
+	Pass      int // A position in the week's Passes.
+	FirstUsed time.Time
+}
+
+// UpgradeTerms says where and when a running ticket or a week pass is valid for a ride that pays
+// this price.
 type UpgradeTerms struct {
 	Name       string
 	Price      Cents
@@ -84,16 +111,18 @@ type UpgradeTerms struct {
 	AllowsPeak bool
 }
 
-// Purchase is a ticket or a day pass. The rides on one ticket are a journey.
+// Purchase is a ticket, a day pass or a week pass. The rides on one ticket are a journey.
 type Purchase struct {
 	Name          string
-	IsPass        bool
+	IsPass        bool // It's a day pass or a week pass.
 	Zones         Zones
 	BasePrice     Cents
 	PeakSurcharge Cents
 	FirstUsed     time.Time
 	Rides         []int // Positions in the bill's Charges.
-	PaidEarlier   bool  // It's a running ticket, so both of its prices are 0 on this bill.
+	PaidEarlier   bool  // It's a running ticket or a held week pass, so both of its prices are 0 on this bill.
+	IsWeekPass    bool  `json:",omitempty"`
+	Credit        Cents `json:",omitempty"` // What came off a week pass's BasePrice on this bill.
 }
 
 // Charge is what one ride pays: its upgrade, and its fare if it's the first to use that.
