@@ -3,7 +3,8 @@
 //	bill TARIFF.json YYYY-MM-DD < TAPS.csv
 //
 // Each line of the log has a card, an RFC 3339 time, "entry" or "exit", and a stop. The log may be
-// in any order, and may cover other days too. Its earlier days give each card's running tickets.
+// in any order, and may cover other days too. Its earlier days give each card's running tickets and
+// its week so far.
 package main
 
 import (
@@ -105,9 +106,9 @@ func printBills(output io.Writer, tariff *fares.Tariff, date fares.Date, from ti
 			continue
 		}
 		var bill fares.Bill
-		running, err := runningTickets(tariff, date, taps)
+		last, err := lastBill(tariff, date, taps)
 		if err == nil {
-			bill, err = tariff.PriceDayWith(date, today, running)
+			bill, err = tariff.PriceDayInWeek(date, today, last.Running, last.Week)
 		}
 		if err != nil {
 			problems = append(problems, fmt.Errorf("card %s: %w", card, err))
@@ -117,14 +118,18 @@ func printBills(output io.Writer, tariff *fares.Tariff, date fares.Date, from ti
 		for _, charge := range bill.Charges {
 			fmt.Fprintf(buffered, "%6v  %s\n", charge.Amount, charge.Explanation)
 		}
+		if bill.Week != nil {
+			fmt.Fprintf(buffered, "  week so far %v\n", bill.Week.Total)
+		}
 	}
 	return errors.Join(append(problems, buffered.Flush())...)
 }
 
-// runningTickets prices a card's days before `date`, each with the tickets of the one before. It
-// skips those with no taps, since the library ignores a ticket that has run out meanwhile.
-func runningTickets(tariff *fares.Tariff, date fares.Date, sorted []fares.Tap) ([]fares.RunningTicket, error) {
-	var running []fares.RunningTicket
+// lastBill prices a card's days before `date`, each with what the one before hands on, and returns
+// the last bill, or an empty one. It skips the days with no taps, since the library ignores a ticket
+// or a week that has run out meanwhile.
+func lastBill(tariff *fares.Tariff, date fares.Date, sorted []fares.Tap) (fares.Bill, error) {
+	var last fares.Bill
 	end := time.Date(date.Year, date.Month, date.Day, 0, 0, 0, 0, time.UTC)
 	for day := time.Date(0, time.January, 1, 0, 0, 0, 0, time.UTC); len(sorted) > 0; day = day.Add(oneDay) {
 		// In any time zone, a tap's service day is at most two days before its date in UTC.
@@ -136,23 +141,23 @@ func runningTickets(tariff *fares.Tariff, date fares.Date, sorted []fares.Tap) (
 		}
 		from, until, err := tariff.TapWindow(fares.DateOf(day))
 		if err != nil {
-			return nil, err
+			return fares.Bill{}, err
 		}
 		_, sorted = cut(sorted, from)
 		taps, _ := cut(sorted, until)
 		if len(taps) == 0 {
 			continue
 		}
-		bill, err := tariff.PriceDayWith(fares.DateOf(day), taps, running)
+		bill, err := tariff.PriceDayInWeek(fares.DateOf(day), taps, last.Running, last.Week)
 		if errors.Is(err, fares.ErrUnknownStop) || errors.Is(err, fares.ErrInvalidTap) {
 			continue // A refused day counts as one with no rides.
 		}
 		if err != nil {
-			return nil, err
+			return fares.Bill{}, err
 		}
-		running = bill.Running
+		last = bill
 	}
-	return running, nil
+	return last, nil
 }
 
 const oneDay = 24 * time.Hour
