@@ -15,7 +15,8 @@ import ./src/taps {
   start_in_order,
 }
 import ./src/tariff { Tariff }
-import ./src/week { WeekSoFar, is_possible_before, opening_week }
+import ./src/week { WeekSoFar, is_possible_before, is_possible_week, opening_week }
+import ./src/week_rules { follows_week_rules, is_held_pass, week_before }
 
 // Why a day can't be priced. `invalid_ticket` has a position in the running tickets.
 pub type Refusal =
@@ -65,7 +66,7 @@ export fn price_day(
   // A refusal names a real fault.
   claim if fails Refusal(refusal) { is_fault(tariff, date, taps, running, week, refusal) }
 
-  // There's always a bill or a refusal, unless the day's sums overflow.
+  // There's always a bill or a refusal, unless a sum of money overflows.
   claim terminates
   claim never panics except [search.plus, prelude.Slice.sum]
 
@@ -82,14 +83,19 @@ export fn price_day(
 
   claim if succeeds { start_in_order(result.charges.map(charge => charge.ride)) }
 
-  // Every ride is covered by one of the tariff's fares or a running ticket, which is valid for its
-  // zones and time.
+  // Every ride is covered by one of the tariff's fares, a running ticket or the week pass that's
+  // held, which is valid for its zones and time.
   claim if succeeds {
     every charge in result.charges { is_covered(result.purchases, charge) }
   }
 
   claim if succeeds {
-    every bought in result.purchases { is_available(tariff.fares, running, bought) }
+    every bought in result.purchases {
+      is_available(tariff.fares, running, bought)
+        or (week_before(tariff, week, date, result.charges.size > 0) is some(before)
+          and result.week is some(after)
+          and is_held_pass(bought, before, after))
+    }
   }
 
   // The charges add up to the total, which pays for each fare and upgrade once.
@@ -116,12 +122,42 @@ export fn price_day(
       and are_handed_on(result.running, running, result.purchases, day.until)
   }
 
-  // Some choice of fares and running tickets costs just the total.
-  claim if succeeds {
-    can_cost(tariff.fares, running, result.charges.map(charge => charge.ride.travel), result.total)
+  // Without a week so far, some choice of fares and running tickets costs just the total.
+  claim if succeeds and week_before(tariff, week, date, result.charges.size > 0) is none {
+    result.week is none
+      and can_cost(
+        tariff.fares,
+        running,
+        result.charges.map(charge => charge.ride.travel),
+        result.total,
+      )
   }
 
-  // None costs less, and so no pass that covers all the rides does.
+  // With one, the total, the pass that's held and the credits are just what the rules say.
+  claim if succeeds and week_before(tariff, week, date, result.charges.size > 0) is some(before) {
+    result.week is some(after)
+      and after.last_day == date
+      and follows_week_rules(
+        tariff.fares,
+        running,
+        result.charges.map(charge => charge.ride.travel),
+        result.total,
+        before,
+        after,
+      )
+  }
+
+  // No credit is above its pass's price or the week's total, and a pass was first used on this day
+  // or before it.
+  claim if succeeds and result.week is some(after) {
+    is_possible_week(after)
+      and (after.held is none
+        or after.held == week?.held
+        or any charge in result.charges { after.held?.first_used == charge.ride.travel.start })
+  }
+
+  // No choice of fares and running tickets costs less. So a week pass never makes the day dearer,
+  // and no day pass that covers all the rides is cheaper.
   claim if succeeds {
     is_cheapest(
       tariff.fares,
@@ -154,7 +190,7 @@ export fn price_day(
   check_tickets(day, running)
   if week is some(so_far) and not so_far.could_be_earlier(date, day) { fail :invalid_week }
   travels = rides.map(ride => ride.travel)
-  opening = opening_week(tariff.week_passes, week, date, has_rides: not rides.is_empty())
+  opening = opening_week(tariff, week, date, has_rides: not rides.is_empty())
   payment = cheapest_payment(tariff.fares, running, opening, date, travels, day.until)
   owed = itemize(tariff, day, running, rides, payment)
 
@@ -176,10 +212,11 @@ pub proof fn upload_order_is_ignored(
   a: [Tap],
   b: [Tap],
   running: [RunningTicket],
+  week: WeekSoFar?,
 ) {
   require every tap in a { b.has(tap) }, every tap in b { a.has(tap) }
-  claim if price_day(tariff, date, a, running) returns owed {
-    price_day(tariff, date, b, running) == owed
+  claim if price_day(tariff, date, a, running, week) returns owed {
+    price_day(tariff, date, b, running, week) == owed
   }
 
   only_one_order(a, b)

@@ -14,6 +14,8 @@ import ./src/plan { fewer_tickets_are_a_rival }
 import ./src/running { can_be_handed_in }
 import ./src/taps { Ride, Tap }
 import ./src/tariff { PassSource, Source, Tariff }
+import ./src/week { WeekSoFar }
+import ./src/week_rules { fewer_tickets_in_a_week, week_before }
 
 // The taps are those that the README asks for: all of the card's in the date's tap window.
 pub spec fn is_upload(tariff: Tariff, date: Date, history: [Tap], taps: [Tap]) -> Bool {
@@ -33,9 +35,10 @@ pub proof fn rides_are_billed_on_their_day(
   history: [Tap],
   taps: [Tap],
   running: [RunningTicket],
+  week: WeekSoFar?,
 ) {
   require is_upload(tariff, date, history, taps)
-  claim if price_day(tariff, date, taps, running) returns bill {
+  claim if price_day(tariff, date, taps, running, week) returns bill {
     tariff.calendar.service_day(date) is some(day)
       and are_rides_in(day, tariff, history, bill.charges.map(charge => charge.ride))
   }
@@ -67,9 +70,11 @@ pub proof fn no_tap_is_billed_twice(
   first: Date,
   first_taps: [Tap],
   first_running: [RunningTicket],
+  first_week: WeekSoFar?,
   second: Date,
   second_taps: [Tap],
   second_running: [RunningTicket],
+  second_week: WeekSoFar?,
   tap: Tap,
 ) {
   require is_upload(tariff, first, history, first_taps),
@@ -77,13 +82,13 @@ pub proof fn no_tap_is_billed_twice(
   require tariff.calendar.service_day(first) is some(earlier)
     and tariff.calendar.service_day(second) is some(later)
     and earlier.until <= later.from
-  claim if price_day(tariff, first, first_taps, first_running) returns a
-      and price_day(tariff, second, second_taps, second_running) returns b {
+  claim if price_day(tariff, first, first_taps, first_running, first_week) returns a
+      and price_day(tariff, second, second_taps, second_running, second_week) returns b {
     not (is_billed(a, tap) and is_billed(b, tap))
   }
 
-  rides_are_billed_on_their_day(tariff, first, history, first_taps, first_running)
-  rides_are_billed_on_their_day(tariff, second, history, second_taps, second_running)
+  rides_are_billed_on_their_day(tariff, first, history, first_taps, first_running, first_week)
+  rides_are_billed_on_their_day(tariff, second, history, second_taps, second_running, second_week)
   if tariff.calendar.service_day(first) is some(earlier)
       and tariff.calendar.service_day(second) is some(later) {
     prove every a: Ride {
@@ -140,6 +145,7 @@ pub proof fn whole_ride_is_not_split(
   history: [Tap],
   taps: [Tap],
   running: [RunningTicket],
+  week: WeekSoFar?,
   entry: Tap,
   exit: Tap,
 ) {
@@ -152,11 +158,11 @@ pub proof fn whole_ride_is_not_split(
   }
 
   require tariff.calendar.service_day(date) is some(day) and day.from <= entry.at < day.until
-  claim if price_day(tariff, date, taps, running) returns bill {
+  claim if price_day(tariff, date, taps, running, week) returns bill {
     any charge in bill.charges { charge.ride.entry == entry and charge.ride.exit == exit }
   }
 
-  rides_are_billed_on_their_day(tariff, date, history, taps, running)
+  rides_are_billed_on_their_day(tariff, date, history, taps, running, week)
   if tariff.calendar.service_day(date) is some(day) {
     spec kept = counted(tariff, day, history)
     prove not is_repeat(history, tariff.repeat_window, entry)
@@ -172,12 +178,13 @@ pub proof fn written_pass_caps_the_day(
   date: Date,
   taps: [Tap],
   running: [RunningTicket],
+  week: WeekSoFar?,
   pass: PassSource,
 ) {
   claim if json.decode_strict<Source>(text) returns source
       and source.passes.has(pass)
       and Tariff.compile(text) returns tariff
-      and price_day(tariff, date, taps, running) returns bill
+      and price_day(tariff, date, taps, running, week) returns bill
       and every charge in bill.charges { is_on_pass(pass, charge.ride.travel) } {
     bill.total <= pass.price.units
   }
@@ -196,8 +203,9 @@ pub proof fn fare_is_paid_on_its_first_day(
   date: Date,
   taps: [Tap],
   running: [RunningTicket],
+  week: WeekSoFar?,
 ) {
-  claim if price_day(tariff, date, taps, running) returns bill
+  claim if price_day(tariff, date, taps, running, week) returns bill
       and tariff.calendar.service_day(date) is some(day) {
     every bought in bill.purchases {
       if bought.is_paid_earlier {
@@ -215,14 +223,15 @@ pub proof fn running_tickets_are_accepted(
   date: Date,
   taps: [Tap],
   running: [RunningTicket],
+  week: WeekSoFar?,
   later: Period,
 ) {
   require tariff.calendar.service_day(date) is some(day) and day.from <= day.until <= later.from
-  claim if price_day(tariff, date, taps, running) returns bill {
+  claim if price_day(tariff, date, taps, running, week) returns bill {
     every ticket in bill.running { can_be_handed_in(ticket, later) }
   }
 
-  fare_is_paid_on_its_first_day(tariff, date, taps, running)
+  fare_is_paid_on_its_first_day(tariff, date, taps, running, week)
 }
 
 // Handing in more tickets never makes a day dearer.
@@ -232,17 +241,26 @@ pub proof fn running_ticket_never_costs_more(
   taps: [Tap],
   fewer: [RunningTicket],
   more: [RunningTicket],
+  week: WeekSoFar?,
 ) {
   require every ticket in fewer { more.has(ticket) }
-  claim if price_day(tariff, date, taps, fewer) returns before
-      and price_day(tariff, date, taps, more) returns after {
+  claim if price_day(tariff, date, taps, fewer, week) returns before
+      and price_day(tariff, date, taps, more, week) returns after {
     after.total <= before.total
   }
 
-  if price_day(tariff, date, taps, fewer) returns before
-      and price_day(tariff, date, taps, more) returns after {
+  if price_day(tariff, date, taps, fewer, week) returns before
+      and price_day(tariff, date, taps, more, week) returns after {
     spec rides = before.charges.map(charge => charge.ride.travel)
     prove after.charges.map(charge => charge.ride.travel) == rides
-    fewer_tickets_are_a_rival(tariff.fares, fewer, more, rides, before.total, after.total)
+    if week_before(tariff, week, date, rides.size > 0) is some(start)
+        and before.week is some(dearer)
+        and after.week is some(cheaper) {
+      fewer_tickets_in_a_week(
+        tariff.fares, fewer, more, rides, start, before.total, dearer, after.total, cheaper,
+      )
+    } else {
+      fewer_tickets_are_a_rival(tariff.fares, fewer, more, rides, before.total, after.total)
+    }
   }
 }

@@ -1,11 +1,9 @@
 // Sets a plan out as the fares that were bought, and a charge for each ride.
 import ./calendar { Calendar, Period }
-import ./capping { Payment, is_on_week_pass }
+import ./capping { Payment, first_on_pass, is_on_week_pass, is_valid_payment, total_of }
 import ./explain
 import ./fare { Fare, Price, RunningTicket, Upgrade }
-import ./plan {
-  Cover, cost_of, earlier_day, is_in_scope, is_same_purchase, is_valid_plan, upgrade_price,
-}
+import ./plan { Cover, cost_of, earlier_day, is_in_scope, is_same_purchase, upgrade_price }
 import ./running { are_handed_on, still_running }
 import ./taps { Ride }
 import ./tariff { Tariff }
@@ -52,7 +50,7 @@ pub spec fn is_covered(purchases: [Purchase], charge: Charge) -> Bool {
   }
 }
 
-spec fn price_due(bought: Purchase) -> Int {
+pub spec fn price_due(bought: Purchase) -> Int {
   if bought.is_paid_earlier {
     0
   } else {
@@ -63,11 +61,12 @@ spec fn price_due(bought: Purchase) -> Int {
 // The purchase is one of the tariff's fares, or one of the running tickets just as it was handed
 // in.
 pub spec fn is_available(fares: [Fare], running: [RunningTicket], bought: Purchase) -> Bool {
-  if bought.is_paid_earlier {
-    running.has(RunningTicket { first_used: bought.first_used, fare: bought.fare })
-  } else {
-    fares.has(bought.fare)
-  }
+  bought.credit == 0
+    and if bought.is_paid_earlier {
+      running.has(RunningTicket { first_used: bought.first_used, fare: bought.fare })
+    } else {
+      fares.has(bought.fare)
+    }
 }
 
 // What all the day's fares and upgrades cost, counting each once.
@@ -122,20 +121,18 @@ pub fn itemize(
   rides: [Ride],
   payment: Payment,
 ) -> Bill {
-  proved require is_valid_plan(
-    tariff.fares,
-    running,
-    rides.map(ride => ride.travel),
-    payment.covers,
-  )
+  proved require is_valid_payment(tariff.fares, running, rides.map(ride => ride.travel), payment)
   proved require every ride in rides { ride.entry is not none or ride.exit is not none }
   claim result.charges.map(charge => charge.ride) == rides
   claim every charge in result.charges {
     is_covered(result.purchases, charge) and charge.amount >= 0
   }
 
-  claim every bought in result.purchases { is_available(tariff.fares, running, bought) }
-  claim result.total == cost_of(payment.covers)
+  claim every bought in result.purchases {
+    is_available(tariff.fares, running, bought) or is_pass(bought, payment.pass)
+  }
+
+  claim result.total == total_of(payment) and result.week == payment.week
   claim result.total == result.charges.sum(charge => charge.amount)
   claim result.total == list_price(result.purchases, result.charges)
   claim is_shared_out(result.purchases, result.charges)
@@ -145,6 +142,12 @@ pub fn itemize(
 
   covers = payment.covers
   firsts = List.filled_by(covers.size, at => first_user(covers, at))
+  spec pass_price = if payment.pass is some(pass) { price_due(pass) } else { 0 }
+  spec pass_opener = first_on_pass(covers, running)
+  prove every at, cover in covers {
+    (is_on_week_pass(cover, running) and firsts[at] == at) == (at == pass_opener)
+  }
+
   var purchases = List<Purchase>(), charges = List<Charge>()
   spec var openers: [Int] = []  // The first ride on each purchase.
   for at, cover in covers {
@@ -153,7 +156,14 @@ pub fn itemize(
       charge.ride == rides[done]
         and charge.amount >= 0
         and is_covered(purchases, charge)
-        and is_named_by(purchases[charge.purchase], covers[done], tariff.fares, running, rides)
+        and is_named_by(
+          purchases[charge.purchase],
+          covers[done],
+          tariff.fares,
+          running,
+          payment.pass,
+          rides,
+        )
     }
 
     invariant every done, charge in charges {
@@ -162,7 +172,7 @@ pub fn itemize(
         tariff.calendar,
         charge.ride,
         purchases[charge.purchase],
-        covers[done].bought_on == done,
+        firsts[done] == done and not purchases[charge.purchase].is_paid_earlier,
         charge.upgrade,
       )
     }
@@ -177,14 +187,18 @@ pub fn itemize(
 
     invariant every done, charge in charges { openers[charge.purchase] == firsts[done] }
     invariant every done, charge in charges {
-      charge.amount == covers[done].amount
+      charge.amount == covers[done].amount + (if done == pass_opener { pass_price } else { 0 })
         and (charge.upgrade?.price else 0)
           == upgrade_price(purchases[charge.purchase].fare, covers[done].upgrade)
     }
 
-    invariant every bought in purchases { is_available(tariff.fares, running, bought) }
-    invariant charges.sum(charge => charge.amount) == cost_of(covers[..at])
-    invariant list_price(purchases, charges) == cost_of(covers[..at])
+    invariant every bought in purchases {
+      is_available(tariff.fares, running, bought) or is_pass(bought, payment.pass)
+    }
+
+    invariant charges.sum(charge => charge.amount)
+      == cost_of(covers[..at]) + (if pass_opener < at { pass_price } else { 0 })
+    invariant list_price(purchases, charges) == charges.sum(charge => charge.amount)
 
     ride = rides[at]
     is_first = firsts[at] == at
@@ -237,21 +251,32 @@ fn purchase_for(
   }
 }
 
+pub spec fn is_pass(bought: Purchase, pass: Purchase?) -> Bool {
+  pass is some(known)
+    and bought.fare == known.fare
+    and bought.first_used == known.first_used
+    and bought.is_paid_earlier == known.is_paid_earlier
+    and bought.credit == known.credit
+}
+
 spec fn is_named_by(
   bought: Purchase,
   cover: Cover,
   fares: [Fare],
   running: [RunningTicket],
+  pass: Purchase?,
   rides: [Ride],
 ) -> Bool {
-  if bought.is_paid_earlier {
-    cover.bought_on == earlier_day
-      and running.get(cover.fare)
-        == RunningTicket { first_used: bought.first_used, fare: bought.fare }
-  } else {
-    fares.get(cover.fare) == bought.fare
-      and rides.get(cover.bought_on)?.travel.start == bought.first_used
-  }
+  if cover.bought_on == earlier_day and cover.fare == running.size { return is_pass(bought, pass) }
+  bought.credit == 0
+    and if bought.is_paid_earlier {
+      cover.bought_on == earlier_day
+        and running.get(cover.fare)
+          == RunningTicket { first_used: bought.first_used, fare: bought.fare }
+    } else {
+      fares.get(cover.fare) == bought.fare
+        and rides.get(cover.bought_on)?.travel.start == bought.first_used
+    }
 }
 
 // The day's first ride on the same ticket or pass as the ride at `at`.

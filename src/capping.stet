@@ -3,15 +3,46 @@
 // To the search, a week pass that's free is one more running ticket, which lasts all day. So the
 // day is searched once with each pass, and those costs decide everything else.
 import time { Date }
-import ./bill { Purchase }
+import ./bill { Purchase, price_due }
 import ./fare { Cents, Fare, RunningTicket, Travel }
-import ./plan { Cover, earlier_day }
+import ./plan {
+  Cover, can_cost, cost_of, earlier_day, free_pass_never_costs_more, has_fare_for, is_cheapest,
+  is_least_cost, is_valid_plan, pass_may_go_unused, with_free_pass,
+}
 import ./search { cheapest_plan, plus }
-import ./week { HeldPass, WeekPass, WeekSoFar }
+import ./week { HeldPass, WeekPass, WeekSoFar, is_possible_week }
+import ./week_rules {
+  LeastCosts, are_least, cost_if_bought, follows_buying_rule, follows_credit_rule,
+  follows_week_rules, is_held_pass,
+}
 
 // How a day is paid for, and the week so far that it leaves. `pass` is the week pass that the
 // covers may use, with its rides not yet listed. Its price isn't in the covers' amounts.
 pub data Payment { covers: List<Cover>, pass: Purchase? = none, week: WeekSoFar? = none }
+
+// The covers are a valid plan, and a pass that's bought dates from the first ride on it.
+pub spec fn is_valid_payment(
+  fares: [Fare],
+  running: [RunningTicket],
+  rides: [Travel],
+  payment: Payment,
+) -> Bool {
+  pass = payment.pass else return is_valid_plan(fares, running, rides, payment.covers)
+  is_valid_plan(fares, with_free_pass(running, pass.fare), rides, payment.covers)
+    and pass.fare.kind is :week_pass
+    and pass.credit <= pass.fare.base_price
+    and (pass.is_paid_earlier
+      or rides.get(first_on_pass(payment.covers, running))?.start == pass.first_used)
+}
+
+pub spec fn first_on_pass(covers: [Cover], running: [RunningTicket]) -> Int {
+  covers.find_where(cover => cover.bought_on == earlier_day and cover.fare == running.size)
+    else covers.size
+}
+
+pub spec fn total_of(payment: Payment) -> Int {
+  cost_of(payment.covers) + if payment.pass is some(pass) { price_due(pass) } else { 0 }
+}
 
 // The rides have to be in order of time. `turn` is when the next day starts.
 pub fn cheapest_payment(
@@ -22,20 +53,43 @@ pub fn cheapest_payment(
   rides: [Travel],
   turn: Moment,
 ) -> Payment {
+  proved require every ride in rides { has_fare_for(fares, ride) }
+  proved require if opening is some(week) { is_possible_week(week) }
+  claim is_valid_payment(fares, running, rides, result)
+  claim is_cheapest(fares, running, rides, total_of(result))
+  claim if opening is none {
+    result.week is none
+      and result.pass is none
+      and can_cost(fares, running, rides, total_of(result))
+  }
+
+  claim if opening is some(before) {
+    result.week is some(after)
+      and after.last_day == date
+      and is_possible_week(after)
+      and follows_week_rules(fares, running, rides, total_of(result), before, after)
+      and (if result.pass is some(pass) { is_held_pass(pass, before, after) })
+      and (after.held == before.held or any ride in rides { after.held?.first_used == ride.start })
+  }
+
   week = opening else return Payment { covers: cheapest_plan(fares, running, rides, turn) }
-  plans = week.passes.map(pass => cheapest_plan(fares, with_pass(running, pass.fare), rides, turn))
-  if_free = plans.map(plan => cost(plan))
+  plans = week.passes.map(pass => plan_with(fares, running, pass.fare, rides, turn))
   unchanged = match week.held {
     some(held) => plans[held.pass]
     none => cheapest_plan(fares, running, rides, turn)
   }
 
-  if best_buy(week.passes, if_free, cost(unchanged)) is some(index) {
+  costs = LeastCosts { unchanged: cost(unchanged), if_free: plans.map(plan => cost(plan)) }
+  prove are_least(costs, fares, running, rides, week)
+  prove is_cheapest(fares, running, rides, costs.unchanged)
+
+  if best_buy(week.passes, costs) is some(index) {
     pass = week.passes[index]
+    proof pass_may_go_unused(fares, running, pass.fare, rides, plans[index])
     first = plans[index].find_where(cover => is_on_week_pass(cover, running))
       else panic("a pass can't make the day cheaper unless a ride uses it")
     first_used = rides[first].start
-    total = pass.price_left() + if_free[index]
+    total = pass.price_left() + costs.if_free[index]
     return Payment {
       covers: plans[index],
       pass: Purchase {
@@ -45,7 +99,7 @@ pub fn cheapest_payment(
         credit: pass.credit,
         rides: [],
       },
-      week: after_day(week, date, total, if_free, HeldPass { pass: index, first_used }),
+      week: after_day(week, date, total, costs, HeldPass { pass: index, first_used }),
     }
   }
 
@@ -57,16 +111,53 @@ pub fn cheapest_payment(
       is_paid_earlier: true,
       rides: [],
     }),
-    week: after_day(week, date, cost(unchanged), if_free, week.held),
+    week: after_day(week, date, costs.unchanged, costs, week.held),
   }
 }
 
-// The first of the passes that make the day cheapest, if that's less than `unchanged`. `if_free`
-// has what the day would cost with each pass for free.
-fn best_buy(passes: [WeekPass], if_free: [Cents], unchanged: Cents) -> Size? {
-  var best: Size? = none, least = unchanged
+// The cheapest plan with a week pass for free.
+fn plan_with(
+  fares: [Fare],
+  running: [RunningTicket],
+  pass: Fare,
+  rides: [Travel],
+  turn: Moment,
+) -> List<Cover> {
+  proved require every ride in rides { has_fare_for(fares, ride) }
+  claim is_valid_plan(fares, with_free_pass(running, pass), rides, result)
+  claim is_least_cost(fares, with_free_pass(running, pass), rides, cost_of(result))
+  claim is_cheapest(fares, running, rides, cost_of(result))
+
+  // The pass has no window, so its time is never looked at.
+  held = running + [RunningTicket { first_used: Moment.epoch(), fare: pass }]
+  covers = cheapest_plan(fares, held, rides, turn)
+  proof free_pass_never_costs_more(fares, running, pass, rides, cost_of(covers))
+  covers
+}
+
+pub fn is_on_week_pass(cover: Cover, running: [RunningTicket]) -> Bool {
+  cover.bought_on == earlier_day and cover.fare == running.size
+}
+
+fn cost(plan: [Cover]) -> Cents { plan.sum(cover => cover.amount) }
+
+// The first of the passes that make the day cheapest, if any makes it cheaper.
+fn best_buy(passes: [WeekPass], costs: LeastCosts) -> Size? {
+  proved require costs.if_free.size == passes.size
+  proved require every pass in passes { pass.credit <= pass.fare.base_price }
+  claim is_best_buy(result, passes, costs, passes.size)
+
+  var best: Size? = none, least = costs.unchanged
   for index, pass in passes {
-    total = plus(pass.price_left(), if_free[index])
+    invariant is_best_buy(best, passes, costs, index)
+    invariant least
+      == if best is some(known) {
+        cost_if_bought(passes[known], costs.if_free[known])
+      } else {
+        costs.unchanged
+      }
+
+    total = plus(pass.price_left(), costs.if_free[index])
     if total < least {
       best = index
       least = total
@@ -76,27 +167,39 @@ fn best_buy(passes: [WeekPass], if_free: [Cents], unchanged: Cents) -> Size? {
   best
 }
 
-// The pass comes after the running tickets. It has no window, so its time is never looked at.
-fn with_pass(running: [RunningTicket], pass: Fare) -> List<RunningTicket> {
-  running + [RunningTicket { first_used: Moment.epoch(), fare: pass }]
-}
+spec fn is_best_buy(best: Size?, passes: [WeekPass], costs: LeastCosts, tried: Int) -> Bool {
+  if not (tried <= passes.size and passes.size == costs.if_free.size) { return false }
+  index = best else return every other in 0..tried {
+    costs.unchanged <= cost_if_bought(passes[other], costs.if_free[other])
+  }
 
-pub fn is_on_week_pass(cover: Cover, running: [RunningTicket]) -> Bool {
-  cover.bought_on == earlier_day and cover.fare == running.size
+  if index >= tried { return false }
+  least = cost_if_bought(passes[index], costs.if_free[index])
+  least < costs.unchanged and every other in 0..tried {
+    total = cost_if_bought(passes[other], costs.if_free[other])
+    if other < index { least < total } else { least <= total }
+  }
 }
-
-fn cost(plan: [Cover]) -> Cents { plan.sum(cover => cover.amount) }
 
 fn after_day(
   week: WeekSoFar,
   date: Date,
   total: Cents,
-  if_free: [Cents],
+  costs: LeastCosts,
   held: HeldPass?,
 ) -> WeekSoFar {
+  proved require is_possible_week(week), costs.if_free.size == week.passes.size
+  proved require every index, pass in week.passes {
+    total <= cost_if_bought(pass, costs.if_free[index])
+  }
+
+  proved require if held is some(known) { known.pass < week.passes.size }
+  claim follows_credit_rule(costs, total, week, result) and is_possible_week(result)
+  claim result.last_day == date and result.held == held
+
   passes = List.filled_by(week.passes.size, index => {
     pass = week.passes[index]
-    WeekPass { ..pass, credit: max(pass.credit + (total - if_free[index]), 0) }
+    WeekPass { ..pass, credit: max(pass.credit + (total - costs.if_free[index]), 0) }
   })
 
   WeekSoFar { last_day: date, total: plus(week.total, total), passes, held }

@@ -107,6 +107,52 @@ pub spec fn is_cheapest(
   }
 }
 
+pub spec fn is_least_cost(
+  fares: [Fare],
+  running: [RunningTicket],
+  rides: [Travel],
+  total: Int,
+) -> Bool {
+  opaque
+
+  can_cost(fares, running, rides, total) and is_cheapest(fares, running, rides, total)
+}
+
+// A plan may use a week pass that's free just as it does a running ticket. The pass has no window.
+pub spec fn with_free_pass(running: [RunningTicket], pass: Fare) -> [RunningTicket] {
+  running + [RunningTicket { first_used: Moment.epoch(), fare: pass }]
+}
+
+// The plans that don't use a free pass are just the plans without it.
+pub proof fn pass_may_go_unused(
+  fares: [Fare],
+  running: [RunningTicket],
+  pass: Fare,
+  rides: [Travel],
+  plan: [Cover],
+) {
+  claim is_valid_plan(fares, running, rides, plan)
+    == (is_valid_plan(fares, with_free_pass(running, pass), rides, plan)
+      and every cover in plan { cover.bought_on != earlier_day or cover.fare != running.size })
+}
+
+pub proof fn free_pass_never_costs_more(
+  fares: [Fare],
+  running: [RunningTicket],
+  pass: Fare,
+  rides: [Travel],
+  total: Int,
+) {
+  require is_cheapest(fares, with_free_pass(running, pass), rides, total)
+  claim is_cheapest(fares, running, rides, total)
+
+  prove every rival: List<Cover> {
+    if is_valid_plan(fares, running, rides, rival) { total <= cost_of(rival) }
+  } by {
+    pass_may_go_unused(fares, running, pass, rides, rival)
+  }
+}
+
 // Buying one pass on the first ride is among the plans that the cheapest has to beat.
 pub proof fn pass_is_a_rival(
   fares: [Fare],
@@ -146,7 +192,7 @@ pub proof fn fewer_tickets_are_a_rival(
   cost: Int,
   total: Int,
 ) {
-  require every ticket in fewer { more.has(ticket) }
+  require more.size <= 1 << 56, every ticket in fewer { more.has(ticket) }
   require can_cost(fares, fewer, rides, cost), is_cheapest(fares, more, rides, total)
   claim total <= cost
 
@@ -154,6 +200,16 @@ pub proof fn fewer_tickets_are_a_rival(
     if is_valid_plan(fares, fewer, rides, plan) { total <= cost_of(plan) }
   } by {
     spec rival = plan.map(cover => renumbered(cover, fewer, more))
+    prove every at, cover in plan {
+      rival[at].amount == cover.amount
+        and rival[at].bought_on == cover.bought_on
+        and if cover.bought_on == earlier_day {
+          is_on_running_ticket(more, rival[at], rides[at])
+        } else {
+          rival[at] == cover
+        }
+    }
+
     prove is_valid_plan(fares, more, rides, rival)
     prove cost_of(rival) == cost_of(plan)
   }
@@ -162,6 +218,7 @@ pub proof fn fewer_tickets_are_a_rival(
 spec fn renumbered(cover: Cover, from: [RunningTicket], to: [RunningTicket]) -> Cover {
   if cover.bought_on == earlier_day
       and from.get(cover.fare) is some(ticket)
+      and to.size <= 1 << 56
       and to.find(ticket) is some(index) {
     Cover { ..cover, fare: index }
   } else {

@@ -3,13 +3,15 @@ import json { Json }
 import time { TimeOfDay }
 import tzdata
 import ./calendar { Calendar, Peak }
-import ./fare { Fare, Kind, Scope, Travel, Upgrade, Zones, max_price, repeated_name }
+import ./fare { Fare, Kind, Scope, Travel, Upgrade, Zones, are_distinct, max_price, repeated_name }
 import ./plan { can_be_used, has_fare_for }
 import ./running { has_possible_terms }
+import ./week { is_possible_week_pass }
 import ./written {
   are_written_fares, are_written_week_passes, is_as_written, is_pass, is_ticket, offers_ticket,
   all_include, covers_every_ride, has_distinct_names, has_every_stop, is_sound, pass_goes_anywhere,
   ticket_goes_anywhere, upgrades_only_widen, week_upgrades_only_widen, written_terms_are_possible,
+  written_week_passes_are_possible,
 }
 
 part proofs/coverage
@@ -32,6 +34,10 @@ pub type Tariff {
 
   // No later day refuses one of these tickets for its terms.
   claim every fare in @fares { fare.kind is :day_pass or has_possible_terms(fare) }
+
+  // Nor does it refuse a week so far for these passes.
+  claim every pass in @week_passes { is_possible_week_pass(pass) }
+  claim are_distinct(@week_passes.map(pass => pass.name))
 
   // There's a fare for any ride in those zones, and for the peak if there is one.
   claim has_fare_for(@fares, Travel {
@@ -116,6 +122,7 @@ fn Tariff.of(take source: Source) -> Tariff fails InvalidTariff {
   fares = source.fares()
   week_passes = source.week_fares()
   proof written_terms_are_possible(source, fares)
+  proof written_week_passes_are_possible(source, week_passes)
 
   // A ride with a missing tap asks the most of a fare, so one that's valid for it will do for any.
   hardest = Travel { start: Moment.epoch(), zones: all_zones, is_peak: not source.peaks.is_empty() }

@@ -3,6 +3,8 @@ import time { Date }
 import ./calendar { Period }
 import ./fare { Cents, Fare, Price, are_distinct, repeated_name }
 import ./running { has_possible_upgrades }
+import ./tariff { Tariff }
+import ./week_rules { week_before }
 
 // A card's week, up to and including `last_day`. `passes` are those that were on sale on its first
 // day, in the tariff's order and with that day's terms.
@@ -18,6 +20,8 @@ pub data HeldPass { pass: Size, first_used: Moment }
 
 // A tariff could sell this as a week pass. The types already limit its prices and order its zones.
 pub spec fn is_possible_week_pass(fare: Fare) -> Bool {
+  opaque
+
   fare.kind is :week_pass
     and not fare.name.is_blank()
     and fare.peak_surcharge == 0
@@ -70,12 +74,20 @@ fn week_number(date: Date) -> Int { (date.day_number() + 3).floor_div(7) }
 
 // The week so far that a day is priced in, before the day itself is counted.
 pub fn opening_week(
-  on_sale: [Fare],
+  tariff: Tariff,
   handed_in: WeekSoFar?,
   date: Date,
   has_rides: Bool,
 ) -> WeekSoFar? {
+  proved require if handed_in is some(week) { is_possible_week(week) }
+  claim result == week_before(tariff, handed_in, date, has_rides)
+  claim if result is some(week) { is_possible_week(week) }
+
   if handed_in is some(week) and week_number(week.last_day) == week_number(date) { return week }
-  if on_sale.is_empty() or not has_rides { return none }
-  WeekSoFar { last_day: date, total: 0, passes: on_sale.map(fare => WeekPass { fare, credit: 0 }) }
+  if tariff.week_passes.is_empty() or not has_rides { return none }
+  WeekSoFar {
+    last_day: date,
+    total: 0,
+    passes: tariff.week_passes.map(fare => WeekPass { fare, credit: 0 }),
+  }
 }

@@ -4,6 +4,7 @@ import tzdata
 import ./fare { Fare, Kind, Upgrade, Zones, are_distinct }
 import ./running { has_possible_terms }
 import ./tariff { PassSource, Source, Tariff, TicketSource, UpgradeSource, ZonePair }
+import ./week { is_possible_week_pass }
 
 pub spec fn is_as_written(tariff: Tariff, source: Source) -> Bool {
   tzdata.load(source.time_zone) is some(time_zone)
@@ -142,4 +143,19 @@ pub spec fn has_every_stop(zones: ZonePair, source: Source) -> Bool {
 pub proof fn written_terms_are_possible(source: Source, fares: [Fare]) {
   require are_written_fares(fares, source), upgrades_only_widen(source)
   claim every fare in fares { fare.kind is :day_pass or has_possible_terms(fare) }
+}
+
+pub proof fn written_week_passes_are_possible(source: Source, passes: [Fare]) {
+  require are_written_week_passes(passes, source),
+    week_upgrades_only_widen(source),
+    has_distinct_names(source)
+  claim every pass in passes { is_possible_week_pass(pass) }
+  claim are_distinct(passes.map(pass => pass.name))
+
+  spec names = source.tickets.map(ticket => ticket.name)
+    + source.passes.map(pass => pass.name)
+    + source.week_passes.map(pass => pass.name)
+  prove every at, pass in passes {
+    pass.name == names[source.tickets.size + source.passes.size + at]
+  }
 }
