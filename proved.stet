@@ -5,17 +5,21 @@ import time { Date }
 import ./fares { price_day, tap_window }
 import ./src/bill { Bill }
 import ./src/calendar { Period }
-import ./src/fare { RunningTicket, Travel }
+import ./src/fare { Fare, RunningTicket, Travel }
 import ./src/pairing {
   are_rides_in, counted, tap_has_a_ride, has_tap, is_just_before, is_repeat, is_ride,
   one_ride_for_a_tap, ride_with, run_ends_at, same_overnight_ride, same_ride, is_tied,
 }
-import ./src/plan { fewer_tickets_are_a_rival }
+import ./src/plan { can_be_used, fewer_tickets_are_a_rival, upgrade_needed }
 import ./src/running { can_be_handed_in }
 import ./src/taps { Ride, Tap }
 import ./src/tariff { PassSource, Source, Tariff }
-import ./src/week { WeekSoFar }
-import ./src/week_rules { fewer_tickets_in_a_week, week_before }
+import ./src/week { WeekSoFar, is_possible_before, is_possible_week }
+import ./src/week_rules {
+  credit_has_the_excess, fewer_tickets_in_a_week, follows_week_rules, is_same_week, week_before,
+}
+
+part src/proofs/whole_week
 
 // The taps are those that the README asks for: all of the card's in the date's tap window.
 pub spec fn is_upload(tariff: Tariff, date: Date, history: [Tap], taps: [Tap]) -> Bool {
@@ -262,5 +266,107 @@ pub proof fn running_ticket_never_costs_more(
     } else {
       fewer_tickets_are_a_rival(tariff.fares, fewer, more, rides, before.total, after.total)
     }
+  }
+}
+
+// One call of `price_day`, apart from the week that's handed in, and the bill that it gave.
+pub data PricedDay {
+  tariff: Tariff,
+  date: Date,
+  taps: List<Tap>,
+  running: List<RunningTicket>,
+  bill: Bill,
+}
+
+// The days are in one week, and the first starts the week so far. Each may have any tariff and any
+// running tickets.
+pub spec fn is_week_so_far(days: [PricedDay]) -> Bool {
+  days.size > 0
+    and days[0].bill.week is not none
+    and every day in days { is_same_week(day.date, days[0].date) }
+}
+
+pub spec fn handed_to(days: [PricedDay], at: Int) -> WeekSoFar? { days.get(at - 1)?.bill.week }
+
+pub spec fn paid_on(days: [PricedDay]) -> Int { days.sum(day => day.bill.total) }
+
+pub spec fn covers_day(pass: Fare, day: PricedDay) -> Bool {
+  every charge in day.bill.charges { can_be_used(pass, charge.ride.travel) }
+}
+
+pub spec fn upgrades_on(pass: Fare, day: PricedDay) -> Int {
+  day.bill.charges.map(charge => charge.ride.travel).sum(ride => upgrade_needed(pass, ride))
+}
+
+// A week so far never costs more than a week pass that was on sale on its first day and covers all
+// of its rides, plus the upgrades that they'd need.
+pub proof fn week_pass_caps_the_week(days: [PricedDay], index: Size) {
+  require every at, day in days {
+    price_day(day.tariff, day.date, day.taps, day.running, handed_to(days, at)) returns _
+  }
+
+  require every at, day in days {
+    price_day(day.tariff, day.date, day.taps, day.running, handed_to(days, at)) == day.bill
+  }
+
+  require is_week_so_far(days), index < days[0].tariff.week_passes.size
+
+  spec pass = days[0].tariff.week_passes[index]
+
+  require every day in days { covers_day(pass, day) }
+
+  claim paid_on(days) <= pass.base_price + days.sum(day => upgrades_on(pass, day))
+
+  bills_follow_on(days)
+  week_adds_up(days, index, days.size)
+}
+
+// The week's total is what its bills came to, and no credit is more than that.
+pub proof fn credit_was_paid_this_week(days: [PricedDay]) {
+  require every at, day in days {
+    price_day(day.tariff, day.date, day.taps, day.running, handed_to(days, at)) returns _
+  }
+
+  require every at, day in days {
+    price_day(day.tariff, day.date, day.taps, day.running, handed_to(days, at)) == day.bill
+  }
+
+  require is_week_so_far(days)
+  claim days[days.size - 1].bill.week is some(week)
+    and week.total == paid_on(days)
+    and every pass in week.passes { pass.credit <= paid_on(days) }
+
+  bills_follow_on(days)
+  week_adds_up(days, 0, days.size)
+}
+
+// No credit or week pass outlasts its week: an earlier week's is the same as none.
+pub proof fn earlier_week_is_ignored(
+  tariff: Tariff,
+  date: Date,
+  taps: [Tap],
+  running: [RunningTicket],
+  week: WeekSoFar,
+) {
+  require not is_same_week(week.last_day, date)
+  claim if price_day(tariff, date, taps, running, week) returns bill {
+    price_day(tariff, date, taps, running, none) == bill
+  }
+}
+
+// No later day refuses a bill's week so far, on any tariff.
+pub proof fn week_so_far_is_accepted(
+  tariff: Tariff,
+  date: Date,
+  taps: [Tap],
+  running: [RunningTicket],
+  week: WeekSoFar?,
+  later_date: Date,
+  later: Period,
+) {
+  require tariff.calendar.service_day(date) is some(day) and day.from <= day.until <= later.from
+  require date.day_number() < later_date.day_number()
+  claim if price_day(tariff, date, taps, running, week) returns bill and bill.week is some(next) {
+    is_possible_before(next, later_date, later)
   }
 }

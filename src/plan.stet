@@ -153,6 +153,51 @@ pub proof fn free_pass_never_costs_more(
   }
 }
 
+// The price of the cheapest upgrade that makes the fare valid for the ride, if it needs one.
+pub spec fn upgrade_needed(fare: Fare, ride: Travel) -> Int {
+  if is_in_scope(fare.scope, ride) { return 0 }
+  fare.upgrades
+      .filter(upgrade => is_in_scope(upgrade.scope, ride))
+      .map(upgrade => upgrade.price)
+      .min()
+    else 0
+}
+
+// Taking every ride on a free pass is among the plans that the cheapest has to beat.
+pub proof fn free_pass_is_a_rival(
+  fares: [Fare],
+  running: [RunningTicket],
+  pass: Fare,
+  rides: [Travel],
+  total: Int,
+) {
+  require is_least_cost(fares, with_free_pass(running, pass), rides, total),
+    running.size <= 1 << 48,
+    rides.size <= 1 << 48
+  require pass.kind is :week_pass, every ride in rides { can_be_used(pass, ride) }
+  claim total <= rides.sum(ride => upgrade_needed(pass, ride))
+
+  spec rival = rides.map(ride => cover_on(pass, running.size, ride))
+  prove is_valid_plan(fares, with_free_pass(running, pass), rides, rival)
+  prove cost_of(rival) == rides.sum(ride => upgrade_needed(pass, ride))
+}
+
+spec fn cover_on(pass: Fare, position: Size, ride: Travel) -> Cover {
+  claim result.amount == upgrade_needed(pass, ride)
+  claim if can_be_used(pass, ride) {
+    fits(pass, result.upgrade, ride) and result.amount == upgrade_price(pass, result.upgrade)
+  }
+
+  amount = upgrade_needed(pass, ride)
+  upgrade = if is_in_scope(pass.scope, ride) {
+    none
+  } else {
+    pass.upgrades.find_where(each => is_in_scope(each.scope, ride) and each.price == amount)
+  }
+
+  Cover { fare: position, bought_on: earlier_day, upgrade, amount }
+}
+
 // Buying one pass on the first ride is among the plans that the cheapest has to beat.
 pub proof fn pass_is_a_rival(
   fares: [Fare],

@@ -3,7 +3,10 @@
 import time { Date }
 import ./bill { Purchase }
 import ./fare { Cents, Fare, RunningTicket, Travel }
-import ./plan { fewer_tickets_are_a_rival, is_least_cost, with_free_pass }
+import ./plan {
+  can_be_used, fewer_tickets_are_a_rival, free_pass_is_a_rival, upgrade_needed, is_least_cost,
+  with_free_pass,
+}
 import ./tariff { Tariff }
 import ./week { WeekPass, WeekSoFar }
 
@@ -117,6 +120,37 @@ pub spec fn is_held_pass(bought: Purchase, before: WeekSoFar, after: WeekSoFar) 
     and bought.first_used == held.first_used
     and bought.is_paid_earlier == (before.held == after.held)
     and bought.credit == if bought.is_paid_earlier { 0 } else { pass.credit }
+}
+
+// If a pass covers the day's rides, its credit gains all that the day cost beyond their upgrades.
+pub proof fn credit_has_the_excess(
+  fares: [Fare],
+  running: [RunningTicket],
+  rides: [Travel],
+  total: Int,
+  before: WeekSoFar,
+  after: WeekSoFar,
+  index: Size,
+) {
+  require follows_week_rules(fares, running, rides, total, before, after),
+    running.size <= 1 << 48,
+    rides.size <= 1 << 48
+  require index < before.passes.size
+
+  spec pass = before.passes[index]
+
+  require pass.fare.kind is :week_pass, every ride in rides { can_be_used(pass.fare, ride) }
+
+  claim after.passes[index].credit
+    >= pass.credit + total - rides.sum(ride => upgrade_needed(pass.fare, ride))
+
+  prove every costs: LeastCosts {
+    if are_least(costs, fares, running, rides, before) {
+      costs.if_free[index] <= rides.sum(ride => upgrade_needed(pass.fare, ride))
+    }
+  } by {
+    free_pass_is_a_rival(fares, running, pass.fare, rides, costs.if_free[index])
+  }
 }
 
 // More running tickets make each of the day's choices no dearer, and so the cheapest of them too.
