@@ -299,7 +299,7 @@ pub spec fn upgrades_on(pass: Fare, day: PricedDay) -> Int {
 }
 
 // A week so far never costs more than a week pass that was on sale on its first day and covers all
-// of its rides, plus the upgrades that they'd need.
+// of its rides, plus the upgrades that they'd need. Each day is handed the week of the bill before.
 pub proof fn week_pass_caps_the_week(days: [PricedDay], index: Size) {
   require every at, day in days {
     price_day(day.tariff, day.date, day.taps, day.running, handed_to(days, at)) returns _
@@ -317,7 +317,6 @@ pub proof fn week_pass_caps_the_week(days: [PricedDay], index: Size) {
 
   claim paid_on(days) <= pass.base_price + days.sum(day => upgrades_on(pass, day))
 
-  bills_follow_on(days)
   week_adds_up(days, index, days.size)
 }
 
@@ -336,7 +335,6 @@ pub proof fn credit_was_paid_this_week(days: [PricedDay]) {
     and week.total == paid_on(days)
     and every pass in week.passes { pass.credit <= paid_on(days) }
 
-  bills_follow_on(days)
   week_adds_up(days, 0, days.size)
 }
 

@@ -6,8 +6,8 @@ import time { Date }
 import ./bill { Purchase, price_due }
 import ./fare { Cents, Fare, RunningTicket, Travel }
 import ./plan {
-  Cover, can_cost, cost_of, earlier_day, free_pass_never_costs_more, has_fare_for, is_cheapest,
-  is_least_cost, is_valid_plan, pass_may_go_unused, with_free_pass,
+  Cover, can_cost, cost_of, earlier_day, has_fare_for, is_cheapest, is_least_cost, is_valid_plan,
+  pass_may_go_unused, with_free_pass,
 }
 import ./search { cheapest_plan, plus }
 import ./week { HeldPass, WeekPass, WeekSoFar, is_possible_week }
@@ -130,9 +130,7 @@ fn plan_with(
 
   // The pass has no window, so its time is never looked at.
   held = running + [RunningTicket { first_used: Moment.epoch(), fare: pass }]
-  covers = cheapest_plan(fares, held, rides, turn)
-  proof free_pass_never_costs_more(fares, running, pass, rides, cost_of(covers))
-  covers
+  cheapest_plan(fares, held, rides, turn)
 }
 
 pub fn is_on_week_pass(cover: Cover, running: [RunningTicket]) -> Bool {
@@ -149,7 +147,6 @@ fn best_buy(passes: [WeekPass], costs: LeastCosts) -> Size? {
 
   var best: Size? = none, least = costs.unchanged
   for index, pass in passes {
-    invariant is_best_buy(best, passes, costs, index)
     invariant least
       == if best is some(known) {
         cost_if_bought(passes[known], costs.if_free[known])

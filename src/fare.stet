@@ -73,11 +73,6 @@ pub fn repeated_name(names: [Text]) -> Text? {
       any earlier in 0..at { names[earlier] == known }
     }
 
-    invariant every earlier in 0..at { seen.has(names[earlier]) }
-    invariant every later in 0..at {
-      every earlier in 0..later { names[earlier] != names[later] }
-    }
-
     if seen.has(name) { return name }
     seen.add(name)
   }

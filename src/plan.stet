@@ -136,23 +136,6 @@ pub proof fn pass_may_go_unused(
       and every cover in plan { cover.bought_on != earlier_day or cover.fare != running.size })
 }
 
-pub proof fn free_pass_never_costs_more(
-  fares: [Fare],
-  running: [RunningTicket],
-  pass: Fare,
-  rides: [Travel],
-  total: Int,
-) {
-  require is_cheapest(fares, with_free_pass(running, pass), rides, total)
-  claim is_cheapest(fares, running, rides, total)
-
-  prove every rival: List<Cover> {
-    if is_valid_plan(fares, running, rides, rival) { total <= cost_of(rival) }
-  } by {
-    pass_may_go_unused(fares, running, pass, rides, rival)
-  }
-}
-
 // The price of the cheapest upgrade that makes the fare valid for the ride, if it needs one.
 pub spec fn upgrade_needed(fare: Fare, ride: Travel) -> Int {
   if is_in_scope(fare.scope, ride) { return 0 }
@@ -179,7 +162,6 @@ pub proof fn free_pass_is_a_rival(
 
   spec rival = rides.map(ride => cover_on(pass, running.size, ride))
   prove is_valid_plan(fares, with_free_pass(running, pass), rides, rival)
-  prove cost_of(rival) == rides.sum(ride => upgrade_needed(pass, ride))
 }
 
 spec fn cover_on(pass: Fare, position: Size, ride: Travel) -> Cover {

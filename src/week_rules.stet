@@ -204,9 +204,6 @@ proof fn fewer_tickets_cost_more(
   prove every index, pass in week.passes { low.if_free[index] <= high.if_free[index] } by {
     spec some_held = with_free_pass(fewer, pass.fare)
     spec all_held = with_free_pass(more, pass.fare)
-    prove every ticket in some_held { all_held.has(ticket) }
-    prove is_least_cost(fares, some_held, rides, high.if_free[index])
-    prove is_least_cost(fares, all_held, rides, low.if_free[index])
     fewer_tickets_are_a_rival(
       fares,
       some_held,

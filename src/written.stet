@@ -151,11 +151,4 @@ pub proof fn written_week_passes_are_possible(source: Source, passes: [Fare]) {
     has_distinct_names(source)
   claim every pass in passes { is_possible_week_pass(pass) }
   claim are_distinct(passes.map(pass => pass.name))
-
-  spec names = source.tickets.map(ticket => ticket.name)
-    + source.passes.map(pass => pass.name)
-    + source.week_passes.map(pass => pass.name)
-  prove every at, pass in passes {
-    pass.name == names[source.tickets.size + source.passes.size + at]
-  }
 }

@@ -30,27 +30,6 @@ spec fn follows_on(day: PricedDay, handed_in: WeekSoFar?) -> Bool {
     and follows_week_rules(day.tariff.fares, day.running, rides, day.bill.total, before, after)
 }
 
-proof fn bill_follows_on(day: PricedDay, handed_in: WeekSoFar?) {
-  claim if price_day(day.tariff, day.date, day.taps, day.running, handed_in) returns bill
-      and bill == day.bill {
-    follows_on(day, handed_in)
-  }
-}
-
-proof fn bills_follow_on(days: [PricedDay]) {
-  require every at, day in days {
-    price_day(day.tariff, day.date, day.taps, day.running, handed_to(days, at)) returns _
-  }
-
-  require every at, day in days {
-    price_day(day.tariff, day.date, day.taps, day.running, handed_to(days, at)) == day.bill
-  }
-
-  claim every at, day in days { follows_on(day, handed_to(days, at)) } by {
-    bill_follows_on(day, handed_to(days, at))
-  }
-}
-
 proof fn day_adds_up(day: PricedDay, handed_in: WeekSoFar?, before: WeekSoFar, index: Size) {
   require follows_on(day, handed_in), index < before.passes.size
   require week_before(day.tariff, handed_in, day.date, day.bill.charges.size > 0) == before
@@ -61,7 +40,6 @@ proof fn day_adds_up(day: PricedDay, handed_in: WeekSoFar?, before: WeekSoFar, i
     credit_after(day, index) >= pass.credit + day.bill.total - upgrades_on(pass.fare, day)
   }
 
-  prove keeps_pass(day, index, pass.fare)
   if day.bill.week is some(after) and covers_day(pass.fare, day) {
     spec rides = day.bill.charges.map(charge => charge.ride.travel)
     credit_has_the_excess(
@@ -84,7 +62,6 @@ proof fn week_adds_up(days: [PricedDay], index: Size, count: Int) {
 
   if count > 1 { week_adds_up(days, index, count - 1) }
   spec handed_in = handed_to(days, count - 1)
-  prove follows_on(last, handed_in)
   if week_before(last.tariff, handed_in, last.date, last.bill.charges.size > 0) is some(before) {
     day_adds_up(last, handed_in, before, index)
   }
