@@ -300,6 +300,7 @@ test "nine days' bills follow the rules for weeks, and no week costs more than a
     today = "2027-01-{(4 + day).zero_pad(2)}"
     bill = bill_for(tariff, trips, today, eve.running, eve.week)
     expect bill.total == model.add_day(sold, trips, held)
+    expect bill.purchases.count(bought => bought.fare.kind is :week_pass) <= 1
     expect (bill.week is none) == model.passes.is_empty()
     if bill.week is some(week) {
       expect week.passes.map(pass => pass.credit) == model.credits
