@@ -20,6 +20,28 @@ It prints:
       0.00  13:00 Central to University (zones 1-2, off-peak): covered by the Off-peak pass from 10:00.
       1.50  17:00 University to Museum (zones 1-2, peak): covered by the Off-peak pass from 10:00. Added the Peak step-up for 1.50.
 
+examples/week-tariff.json adds three week passes. A commuter who pays 7.20 a day from Monday earns one on Thursday:
+
+    go run ./cmd/bill ../../examples/week-tariff.json 2027-01-07 < ../../examples/week-taps.csv
+
+It prints:
+
+    cy owes 6.40
+      6.40  08:00 Harbor to Central (zones 1-2, peak): bought the City week for 6.40, which is 28.00 less a credit of 21.60, to cover 2 rides.
+      0.00  17:30 Central to Harbor (zones 1-2, peak): covered by the City week from 08:00.
+      week so far 28.00
+
+And on Friday:
+
+    go run ./cmd/bill ../../examples/week-tariff.json 2027-01-08 < ../../examples/week-taps.csv
+
+It prints:
+
+    cy owes 0.00
+      0.00  08:00 Harbor to Central (zones 1-2, peak): covered by the City week from 08:00 on 2027-01-07, paid on an earlier bill.
+      0.00  17:30 Central to Harbor (zones 1-2, peak): covered by the City week from 08:00 on 2027-01-07, paid on an earlier bill.
+      week so far 28.00
+
 To ship the library, build it with `release` in place of `build`.
 
 ## Call it from Go
@@ -31,10 +53,10 @@ if err != nil {
 	return err
 }
 start := time.Date(2027, time.January, 4, 9, 0, 0, 0, time.UTC)
-bill, err := tariff.PriceDayWith(fares.Date{Year: 2027, Month: time.January, Day: 4}, []fares.Tap{
+bill, err := tariff.PriceDayInWeek(fares.Date{Year: 2027, Month: time.January, Day: 4}, []fares.Tap{
 	{At: start, Kind: fares.Entry, Stop: "Central"},
 	{At: start.Add(20 * time.Minute), Kind: fares.Exit, Stop: "Harbor"},
-}, yesterday.Running)
+}, yesterday.Running, yesterday.Week)
 if err != nil {
 	return err
 }
@@ -45,24 +67,34 @@ A bill has a charge for each ride, and the tickets and passes that they used. Th
 
 **Store each bill's `Running`, and hand it in for the card's next day.** Those are its running tickets, whose transfer windows reach into that day. They're plain data, and keep the terms on which they were bought. A ride on one pays only for its upgrade, and its purchase is marked `PaidEarlier`. If a day is refused, or you skip one with no taps, hand the same tickets to the day after, since any that have run out are ignored. A ticket whose first ride isn't before the day's start, or whose terms no tariff could have, gets `ErrInvalidTicket`. The library can't tell whether this card really bought it. `PriceDay` hands in none, so it can charge for a ride that an earlier ticket covers.
 
+**Store each bill's `Week` too, and hand it in with them.** That's the week so far, as plain data: its `Total`, the pass that's `Held`, and each pass's `Price` and `Credit`. It's nil until the week's first day with a ride and a week pass on sale. If a day is refused or skipped, hand the same one to the day after. One from an earlier week is ignored. One that already counts the day or a later one gets `ErrInvalidWeek`, and so does one with impossible terms, a negative amount, or a credit above its price or the total. The library can't tell whether it's really this card's. `PriceDayWith` and `PriceDay` hand in none, so they start the week afresh every day, and never build up a credit.
+
 **Pass all of the card's taps in `tariff.TapWindow(date)`.** That reaches a little past both ends of the service day, so that a ride which crosses one isn't mistaken for a ride with a missing tap. Only the rides that start within the day are charged.
 
-**After a late tap, price again each day whose tap window has it,** earliest first. That can include the days before and after the tap's own. Then go on through the following days, each with the new running tickets, until a day hands on the same ones as it did before. Replace those bills, whose totals may go up or down.
+**After a late tap, price again each day whose tap window has it,** earliest first. That can include the days before and after the tap's own. Then go on through the following days, each on its own tariff and with the new running tickets and week so far, until a day hands on the same of both as it did before. With week passes, expect that to take the rest of the week, through Sunday, and more if Sunday's running tickets change. Replace those bills, whose totals may go up or down. Do the same from a refused day once it can be priced.
 
 **Give a card's taps different times if you know their order.** Times are kept to the microsecond, so add one for each earlier tap in the same tick of the readers' clock, the same way on every upload. The order of taps that tie has to be guessed, and a wrong guess charges for a missing tap.
 
 **Price neighboring days with the same `time_zone`, `day_starts`, `longest_ride_minutes` and `repeat_tap_seconds`.** If one changes overnight, a ride near the turn of the day can be on both bills, or on neither. Stops may open or close overnight, since an unknown stop refuses only the day on which its ride starts.
 
+## Week passes
+A week is seven service days from Monday. It keeps the week passes that were on sale when it started, on those terms, so a change waits for the next week.
+
+Each pass has a credit, which starts at 0.00. Each day adds its total, and takes off the least that it would have cost with that pass for free, no other week pass and the same running tickets. A credit never goes below 0.00.
+
+A day buys a week pass for its price less its credit just when that makes the day cheaper, and of equally cheap ones it buys the first listed. The pass covers rides on its terms until Sunday's service day ends, and its upgrades are paid by the ride. Its purchase is marked `IsWeekPass`. That has the `BasePrice` and the `Credit` that came off it, or is marked `PaidEarlier`.
+
 ## Limits
 Prices here are the sample tariff's.
-- Each day is the cheapest for its own rides, given its running tickets. It never buys a dearer ticket for the sake of a later day, so several days can cost more than the best paper tickets for them all. Central to Museum at 03:45 and on to Harbor at 04:05 cost 5.00, where one City ticket costs 3.00.
+- Each day is the cheapest for its own rides, given its running tickets and its week so far. It never buys a dearer ticket for the sake of a later day, so several days can cost more than the best paper tickets for them all. Central to Museum at 03:45 and on to Harbor at 04:05 cost 5.00, where one City ticket costs 3.00.
+- A card holds one week pass at a time. Buying another replaces it from the start of that day, and the old one can be bought again for its price less its credit. So a week can cost more than two paper week passes that cover its rides between them.
 - A ride uses one fare, with one upgrade at most. Central to Airport costs 4.50, though two tickets have its zones between them for 4.40.
 - A ride's zones come from its two stops, so one from zone 3 across the center to zone 3 pays for zone 3 alone.
 - A missing tap counts as all zones, with no penalty. A ride that overruns the longest ride counts as two, so 151 minutes in zone 1 cost 9.00.
 - The search is exact and has no time limit, so one card can hold up a billing run. See Speed, below.
 
 ## The tariff
-examples/tariff.json is a whole one. Prices have up to two decimal places, and `zones` is a lowest and a highest zone, such as `[1, 3]`. Fields marked `?` can be left out.
+examples/week-tariff.json is a whole one. Prices have up to two decimal places, and `zones` is a lowest and a highest zone, such as `[1, 3]`. Fields marked `?` can be left out.
 
 | Field | What it says |
 |-|-|
@@ -74,32 +106,36 @@ examples/tariff.json is a whole one. Prices have up to two decimal places, and `
 | `peaks?` | Each has `days`, `from` and `until`. A ride is at peak if it starts in one. |
 | `tickets?` | Each has `name`, `zones`, `price`, `transfer_minutes`, `peak_surcharge?` and `upgrades?`. It covers the rides in its zones that start within that time of its first. The surcharge is paid once, if any of them needs it. |
 | `passes?` | Each has `name`, `zones`, `price`, `off_peak_only?` and `upgrades?`. It lasts for the service day. |
+| `week_passes?` | Written like `passes`. Each lasts until Sunday's service day ends. |
 
-An upgrade has `name`, `price`, `zones?` and `adds_peak?`. It makes its fare valid in those wider zones, or at peak, for one ride. Some fare has to cover every zone at all hours, since a ride with a missing tap counts as using every zone. NOTES.md has the finer rules.
+An upgrade has `name`, `price`, `zones?` and `adds_peak?`. It makes its fare valid in those wider zones, or at peak, for one ride. Some ticket or day pass has to cover every zone at all hours, since a ride with a missing tap counts as using every zone. NOTES.md has the finer rules.
 
 ## What's proved
 **The tariff,** for any text that `compile` is given (src/written.stet):
-- The compiled fares are the tickets and passes that were written, with their names, zones, prices, surcharges, transfer windows and upgrades. None is added or left out. The stops, peak hours, time zone, start of the day and limits on taps are as written too.
-- A tariff whose JSON can be read is refused only for an unknown time zone, no stops, two fares with one name, an upgrade that leaves out some of its fare's zones, or no fare for all zones and hours. It's always refused for those.
+- The compiled fares are the tickets, day passes and week passes that were written, with their names, zones, prices, surcharges, transfer windows and upgrades. None is added or left out, and the week passes keep their order. The stops, peak hours, time zone, start of the day and limits on taps are as written too.
+- A tariff whose JSON can be read is refused only for an unknown time zone, no stops, two fares with one name, an upgrade that leaves out some of its fare's zones, or no ticket or day pass for all zones and hours. It's always refused for those.
 - Compiling always ends, and never panics.
 
-**A day's bill,** for any compiled tariff, date, taps and running tickets (fares.stet):
-- `price_day` always ends, and there's a fare for every ride. It can panic only if a sum of money overflows, which is checked at run time, and would end that one call with an error. That would take some 30 million rides in a day, at the highest prices allowed.
-- A day is refused for an unknown stop just when one of its own rides has one. Otherwise it's refused only for a tap outside the window, a running ticket that's too late or has impossible terms, or the last date that there is, and it's always refused for those. The refusal names a real fault.
+**A day's bill,** for any compiled tariff, date, taps, running tickets and week so far (fares.stet):
+- `price_day` always ends, and there's a fare for every ride. It can panic only if a sum of money overflows, which is checked at run time, and would end that one call with an error. That would take some 30 million rides in a day, at the highest prices allowed, or a week so far with a made-up total of some 9 × 10¹⁶.
+- A day is refused for an unknown stop just when one of its own rides has one. Otherwise it's refused only for a tap outside the window, a running ticket that's too late or has impossible terms, a week so far that counts the day already or has impossible terms or credits, or the last date that there is, and it's always refused for those. The refusal names a real fault, and names the week only if there's no other.
 - The bill has each ride that starts on the service day, once, and no other. Taps are paired into rides by the rules in src/pairing.stet, and no tap is in two rides.
 - A ride has the zones between its stops, or all zones if a tap is missing. It's at peak just when its start, by the local clock, is in the tariff's peak hours.
-- Each ride has one of the tariff's fares or one of the running tickets, which is valid for its zones, for the peak if it's at peak, and within its transfer window.
-- No choice of the tariff's fares, the running tickets and their upgrades covers the rides for less, even one that holds several fares at once. That counts the choices in which each ride is on one fare, with one upgrade at most.
-- The charges add up to the total, which is also the price of the fares and upgrades bought that day. A fare is charged whole to its first ride, and an upgrade to the ride that takes it. A running ticket is charged nothing. Each purchase lists just the rides that use it, and has at least one.
+- Each ride has one of the tariff's fares, one of the running tickets or the one week pass that's held, which is valid for its zones, for the peak if it's at peak, and within its transfer window.
+- No choice of the tariff's fares, the running tickets and their upgrades covers the rides for less, even one that holds several fares at once. That counts the choices in which each ride is on one fare, with one upgrade at most. So a week pass never makes a day dearer. With no week so far, one of those choices costs just the total.
+- The week so far starts, keeps its terms, buys a pass and changes its credits just as Week passes says, above (src/week_rules.stet). The total is the least that the day can cost with the pass that it ends up holding, if any, plus whatever it paid for that. No credit is above its pass's price or the week's total.
+- The charges add up to the total, which is also the price of the fares and upgrades bought that day, less a week pass's credit. None is negative. A fare is charged whole to its first ride, and an upgrade to the ride that takes it. A running ticket is charged nothing, and nor is a week pass that was already held. Each purchase lists just the rides that use it, and has at least one.
 - The bill's running tickets are just those, bought or handed in, whose windows reach the next day, with their terms unchanged. A pass is never one.
-- Each explanation gives its own ride's time, stops, zones and fare, and quotes the prices that the ride pays and no others. For a running ticket, it gives the time and date of the first ride.
+- Each explanation gives its own ride's time, stops, zones and fare, and quotes the prices that the ride pays and no others, except a week pass's price and the credit that came off it. For a running ticket or a week pass from an earlier day, it gives the time and date of the first ride.
 - The same taps give the same bill, in any order and however often each is sent.
 
-**Across calls** (proved.stet). All but the first four need each day to be priced on the same tariff, and given all of the card's taps in its window:
-- A day never costs more than the written price of a pass that covers all of its rides.
-- Handing in more running tickets never makes a day dearer.
+**Across calls** (proved.stet). The last four need each day to be priced on the same tariff, and given all of the card's taps in its window:
+- A day never costs more than the written price of a day pass that covers all of its rides.
+- Handing in more running tickets never makes a day dearer, given the same week so far.
+- A week so far never costs more than a week pass that was on sale on its first day and covers all of its rides, plus the upgrades that they'd need. Its total is what its bills come to, and no credit is more than that. Both suppose that its first day is handed no week, and each later one the week of the bill before, on any tariffs.
+- A day that accepts an earlier week's week so far has the same bill as with none, so no credit or week pass outlasts its week.
 - A bill charges for a ticket or a pass only if its first ride is on that day, so two days that don't overlap never both charge for it.
-- A bill's running tickets aren't refused by any day that starts once its own is over, on any tariff. That supposes that its own day doesn't end before it begins, which is only tested.
+- A bill's running tickets and week so far aren't refused by any later day that starts once its own is over, on any tariff. That supposes that its own day doesn't end before it begins, which is only tested.
 - A day's bill has just those rides in the card's whole history that start on that day, so the window never cuts a ride in two.
 - Each service day ends where the next begins. If one day is over when another starts, no tap is on both bills.
 - Each tap is in a ride, whether or not its stop is known, unless the card made the same kind of tap at that stop within `repeat_tap_seconds` before.
@@ -114,12 +150,15 @@ The proofs start from what Stet's libraries give them: the values read from the 
 - That no service day ends before it begins, which could make two days overlap. That's tried around every change of the clocks from 1800 to 2039, in every time zone.
 - How an explanation spells a time, a date, a run of zones and a sum of money, and that a surcharge "for a later ride" has such a ride.
 - That a ticket which has run out, or is handed in twice, changes nothing on the bill.
-- How ties between equally cheap plans are settled. On tariffs with one ticket, generated weeks of bills come to just what paper tickets cost.
-- The Go package and the command, including storing a running ticket, the command's choice of the taps in a window, and its handing tickets from day to day.
+- That a bill lists a week pass as just one purchase. The rules for weeks are also compared with a model, on nine generated days whose tariff changes daily.
+- How other ties between equally cheap plans are settled. On tariffs with one ticket, generated weeks of bills come to just what paper tickets cost.
+- The Go package and the command, including storing a running ticket or a week so far, refusing one with a negative amount, the command's choice of the taps in a window, and its handing tickets and weeks from day to day.
 
 ## Speed
 On the sample tariff, one core prices a million cards of up to six rides in 6 s, and a card with a ride every minute in 60 ms. The search is exact and has no time limit, and its worst case grows exponentially with the number of fares. With 12 zones and 156 fares that all have upgrades, 20 scattered rides took 3 ms, 40 took 40 ms, and 100 took 1.5 s.
 
 Far fewer can be slow if many passes are each just worth buying. With one ticket and a pass for each zone, a rider who goes through all the zones twice takes 0.1 s for 12 zones, 2.4 s for 14, and over a minute for 16, which is only 32 rides. A call can't be canceled, so try such a day on any tariff with many zones. Time also grows with the square of the rides, and 16,000 on one card take 13 s on the sample tariff.
 
-The command holds the log's earlier days in memory, and prices them all for each card that it bills. Thirty days of 10,000 cards take 3.5 s and 500 MB. A back office that stores running tickets prices each day once.
+A day in a week so far is searched once for each week pass, and once more if none is held. With the three in examples/week-tariff.json, the command takes 1.7 times as long on ordinary cards, and 3.3 times as long on one with 16,000 rides.
+
+The command holds the log's earlier days in memory, and prices them all for each card that it bills. Thirty days of 10,000 cards take 3.5 s and 500 MB. A back office that stores running tickets and weeks prices each day once.
