@@ -8,6 +8,11 @@ pub const sample_json: Str = embed "../examples/tariff.json"
 // The same, with the Center, City and Region weeks.
 pub const week_json: Str = embed "../examples/week-tariff.json"
 
+// `fees` is what goes between the braces of the tariff's `entry_fees`.
+pub fn with_fees(fees: Str, json: Str = sample_json) -> Text {
+  json.replace(`"peaks":`, `"entry_fees": {` + fees + `}, "peaks":`)
+}
+
 pub fn date(text: Str) -> time.Date { time.Date.parse(text) else panic("that's a date") }
 
 pub fn moment(text: Str) -> Moment { time.parse(text) else panic("that's a timestamp") }

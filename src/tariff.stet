@@ -11,7 +11,7 @@ import ./written {
   are_written_fares, are_written_week_passes, is_as_written, is_pass, is_ticket, offers_ticket,
   all_include, covers_every_ride, has_distinct_names, has_every_stop, is_sound, pass_goes_anywhere,
   ticket_goes_anywhere, upgrades_only_widen, week_upgrades_only_widen, written_terms_are_possible,
-  written_week_passes_are_possible,
+  written_week_passes_are_possible, has_fees_only_at_stops,
 }
 
 part proofs/coverage
@@ -20,6 +20,7 @@ part proofs/coverage
 pub type Tariff {
   pub readonly calendar: Calendar,
   pub readonly stops: Map<Text, Int>,
+  pub readonly entry_fees: Map<Text, Amount>,
   pub readonly all_zones: Zones,
   pub readonly fares: List<Fare>,
   pub readonly week_passes: List<Fare>,
@@ -63,6 +64,7 @@ pub data Source is Json {
   longest_ride_minutes: RideMinutes,
   repeat_tap_seconds: u16,
   stops: Map<Text, Int>,
+  entry_fees: Map<Text, Amount> = Map(),
   peaks: List<Peak> = [],
   tickets: List<TicketSource> = [],
   passes: List<PassSource> = [],
@@ -117,6 +119,7 @@ fn Tariff.of(take source: Source) -> Tariff fails InvalidTariff {
     else fail InvalidTariff { reason: "there's no time zone named {source.time_zone}" }
   all_zones = span_of(source.stops.values())
     else fail InvalidTariff { reason: "there are no stops" }
+  check_entry_fees(source)
   check_names(source)
 
   fares = source.fares()
@@ -134,6 +137,7 @@ fn Tariff.of(take source: Source) -> Tariff fails InvalidTariff {
   Tariff {
     calendar: Calendar { time_zone, day_starts: source.day_starts, peaks: source.peaks },
     stops: source.stops,
+    entry_fees: source.entry_fees,
     all_zones,
     fares,
     week_passes,
@@ -150,6 +154,16 @@ fn can_cover(held: Fare, ride: Travel) -> Bool {
   claim result == can_be_used(held, ride)
 
   held.scope.allows(ride) or held.upgrades.any(upgrade => upgrade.scope.allows(ride))
+}
+
+fn check_entry_fees(source: Source) {
+  claim succeeds == has_fees_only_at_stops(source)
+
+  for stop, _ in source.entry_fees {
+    if not source.stops.has(stop) {
+      fail InvalidTariff { reason: "there's an entry fee at {stop}, which isn't one of the stops" }
+    }
+  }
 }
 
 fn check_names(source: Source) {

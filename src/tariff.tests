@@ -1,4 +1,4 @@
-import ./samples { sample_json, scope, week_json }
+import ./samples { sample_json, scope, week_json, with_fees }
 
 fn refusal(text: Str) -> Text {
   _ = Tariff.compile(text) catch problem { return problem.reason }
@@ -95,4 +95,24 @@ test "a week pass doesn't count as the fare for all zones and hours" {
   wider = week_json.replace(`"Airport": 3`, `"Airport": 4`)
   expect refusal(wider.replace(`[1, 3], "price": 40.00`, `[1, 4], "price": 40.00`))
     == "no fare covers zones 1-4 at all hours"
+}
+
+test "entry fees are kept as they were written" {
+  fees = Tariff.compile(with_fees(`"Airport": 2.50, "Harbor": 1000000000`)).entry_fees
+  expect fees.map((stop, fee) => "{stop} {fee}") == ["Airport 2.50", "Harbor 1000000000.00"]
+  expect Tariff.compile(each(copy sample_json, with_fees(""))).entry_fees.is_empty()
+}
+
+test "an entry fee has to be at one of the stops, even if it's nothing" {
+  expect refusal(with_fees(`"Airport": 2.50, "Stadium": ` + each("2.50", "0.00")))
+    == "there's an entry fee at Stadium, which isn't one of the stops"
+}
+
+test "an entry fee has the limits of any price" {
+  expect refusal(with_fees(`"Airport": ` + each("-1.00", "1000000000.01")))
+    == `"entry_fees.*, line 7": must be from 0 to 1000000000`
+  expect refusal(with_fees(`"Airport": 2.505`))
+    == `"entry_fees.*, line 7": must have at most 2 digits after the point`
+  expect refusal(with_fees(`"Airport": 2.50, "Airport": 3`))
+    == `"entry_fees.*, line 7": appears twice`
 }

@@ -12,6 +12,7 @@ pub spec fn is_as_written(tariff: Tariff, source: Source) -> Bool {
     and tariff.calendar.day_starts == source.day_starts
     and tariff.calendar.peaks == source.peaks
     and tariff.stops == source.stops
+    and tariff.entry_fees == source.entry_fees
     and tariff.longest_ride.micros() == source.longest_ride_minutes * 60_000_000
     and tariff.repeat_window.micros() == source.repeat_tap_seconds * 1_000_000
     and are_written_fares(tariff.fares, source)
@@ -90,10 +91,15 @@ spec fn is_span(zones: Zones, pair: ZonePair) -> Bool {
 pub spec fn is_sound(source: Source) -> Bool {
   tzdata.load(source.time_zone) is not none
     and source.stops.size > 0
+    and has_fees_only_at_stops(source)
     and has_distinct_names(source)
     and upgrades_only_widen(source)
     and week_upgrades_only_widen(source)
     and covers_every_ride(source)
+}
+
+pub spec fn has_fees_only_at_stops(source: Source) -> Bool {
+  every stop, _ in source.entry_fees { source.stops.has(stop) }
 }
 
 pub spec fn has_distinct_names(source: Source) -> Bool {
