@@ -98,14 +98,14 @@ export fn price_day(
     }
   }
 
-  // The charges add up to the total, which pays for each fare and upgrade once.
+  // The charges add up to the total, which pays for each fare, upgrade and entry fee once.
   claim if succeeds { result.total == result.charges.sum(charge => charge.amount) }
   claim if succeeds { result.total == list_price(result.purchases, result.charges) }
   claim if succeeds {
     every charge in result.charges { charge.amount >= 0 }
   }
 
-  // A fare is charged to the first of its rides, and an upgrade to the ride that takes it.
+  // A fare is charged to the first of its rides, and an upgrade or an entry fee to its own ride.
   claim if succeeds { is_shared_out(result.purchases, result.charges) }
   claim if succeeds {
     every index, bought in result.purchases { lists_its_rides(bought, index, result.charges) }

@@ -3,7 +3,7 @@ import ./calendar { Calendar, Period }
 import ./capping { Payment, first_on_pass, is_on_week_pass, is_valid_payment, total_of }
 import ./explain
 import ./fare { Fare, Price, RunningTicket, Upgrade }
-import ./plan { Cover, cost_of, earlier_day, is_in_scope, is_same_purchase, upgrade_price }
+import ./plan { Cover, cost_of, earlier_day, fee_due, is_in_scope, is_same_purchase, upgrade_price }
 import ./running { are_handed_on, still_running }
 import ./taps { Ride }
 import ./tariff { Tariff }
@@ -31,9 +31,17 @@ pub data Purchase {
   rides: List<Size>,
 }
 
-// A ride pays for its upgrade, and for its fare if it's the first to use that. `purchase` is a
-// position in the bill's purchases.
-pub data Charge { ride: Ride, purchase: Size, upgrade: Upgrade?, amount: Int, explanation: Text }
+// A ride pays for its upgrade and its entry fee, and for its fare if it's the first to use that.
+// `purchase` is a position in the bill's purchases. `entry_fee` is the part of `amount` that goes
+// to the stop where the ride tapped in.
+pub data Charge {
+  ride: Ride,
+  purchase: Size,
+  upgrade: Upgrade?,
+  amount: Int,
+  explanation: Text,
+  entry_fee: Price = 0,
+}
 
 // The charge names one of the purchases, which is valid for its ride's zones and time, perhaps with
 // an upgrade that its fare offers.
@@ -69,9 +77,11 @@ pub spec fn is_available(fares: [Fare], running: [RunningTicket], bought: Purcha
     }
 }
 
-// What all the day's fares and upgrades cost, counting each once.
+spec fn paid_on_top(charge: Charge) -> Int { (charge.upgrade?.price else 0) + charge.entry_fee }
+
+// What all the day's fares, upgrades and entry fees cost, counting each once.
 pub spec fn list_price(purchases: [Purchase], charges: [Charge]) -> Int {
-  purchases.sum(bought => price_due(bought)) + charges.sum(charge => charge.upgrade?.price else 0)
+  purchases.sum(bought => price_due(bought)) + charges.sum(charge => paid_on_top(charge))
 }
 
 // No charge before the one at `at` names its purchase.
@@ -80,11 +90,12 @@ pub spec fn is_first_use(charges: [Charge], at: Int) -> Bool {
     and every earlier in 0..at { charges[earlier].purchase != charges[at].purchase }
 }
 
-// Each ride pays for its own upgrade, and for the whole of its fare if it's the first to use that.
+// Each ride pays for its own upgrade and entry fee, and for the whole of its fare if it's the first
+// to use that.
 pub spec fn is_shared_out(purchases: [Purchase], charges: [Charge]) -> Bool {
   every at, charge in charges {
     purchases.get(charge.purchase) is some(bought)
-      and charge.amount - (charge.upgrade?.price else 0)
+      and charge.amount - paid_on_top(charge)
         == if is_first_use(charges, at) { price_due(bought) } else { 0 }
   }
 }
@@ -110,6 +121,7 @@ pub spec fn is_explained(local: Calendar, purchases: [Purchase], charges: [Charg
         bought,
         is_first_use(charges, at) and not bought.is_paid_earlier,
         charge.upgrade,
+        charge.entry_fee,
       )
   }
 }
@@ -174,6 +186,7 @@ pub fn itemize(
         purchases[charge.purchase],
         firsts[done] == done and not purchases[charge.purchase].is_paid_earlier,
         charge.upgrade,
+        charge.entry_fee,
       )
     }
 
@@ -218,8 +231,9 @@ pub fn itemize(
       cover.amount
     }
 
-    explanation = explain.explanation(tariff.calendar, ride, held, pays, upgrade)
-    charges.push(Charge { ride, purchase, upgrade, amount, explanation })
+    entry_fee = held.fare.fee_for(ride.travel)
+    explanation = explain.explanation(tariff.calendar, ride, held, pays, upgrade, entry_fee)
+    charges.push(Charge { ride, purchase, upgrade, amount, explanation, entry_fee })
   }
 
   prove every at, first in firsts { is_first_use(charges, at) == (first == at) }

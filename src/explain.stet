@@ -1,7 +1,7 @@
 // Words a charge for the rider.
 import ./bill { Purchase }
 import ./calendar { Calendar }
-import ./fare { Upgrade }
+import ./fare { Price, Upgrade }
 import ./taps { Ride }
 
 type Money = Decimal(2)
@@ -16,13 +16,13 @@ pub spec fn explains(
   purchase: Purchase,
   is_first: Bool,
   upgrade: Upgrade?,
+  entry_fee: Price,
 ) -> Bool {
   opaque
 
   heading = "{local.clock_time(ride.travel.start)} " + ride_words(ride) + ": "
   reason = if is_first { bought_words(purchase, ride) } else { held_words(local, purchase) }
-  added = upgrade else return text == heading + reason + "."
-  text == heading + reason + ". Added the {added.name} for {Money.units(added.price)}."
+  text == heading + reason + "." + upgrade_words(upgrade) + fee_words(ride, entry_fee)
 }
 
 spec fn ride_words(ride: Ride) -> [u8] {
@@ -54,6 +54,20 @@ spec fn held_words(local: Calendar, purchase: Purchase) -> [u8] {
     + (if purchase.is_paid_earlier { earlier } else { "" })
 }
 
+spec fn upgrade_words(upgrade: Upgrade?) -> [u8] {
+  added = upgrade else return ""
+  " Added the {added.name} for {Money.units(added.price)}."
+}
+
+spec fn fee_words(ride: Ride, fee: Price) -> [u8] {
+  entry = ride.entry else return ""
+  if fee > 0 {
+    " Added the entry fee at {entry.stop} for {Money.units(fee)}."
+  } else {
+    ""
+  }
+}
+
 // `is_first` says that this ride pays for the purchase.
 pub fn explanation(
   local: Calendar,
@@ -61,14 +75,19 @@ pub fn explanation(
   purchase: Purchase,
   is_first: Bool,
   upgrade: Upgrade?,
+  entry_fee: Price,
 ) -> Text {
   proved require ride.entry is not none or ride.exit is not none
-  claim explains(result, local, ride, purchase, is_first, upgrade)
+  claim explains(result, local, ride, purchase, is_first, upgrade, entry_fee)
 
   reason = if is_first { buying(purchase, ride) } else { reusing(local, purchase) }
   var text = "{local.clock_time(ride.travel.start)} {route(ride)}: {reason}."
   if upgrade is some(added) {
     text.add(" Added the {added.name} for {money(added.price)}.")
+  }
+
+  if entry_fee > 0 and ride.entry is some(entry) {
+    text.add(" Added the entry fee at {entry.stop} for {money(entry_fee)}.")
   }
 
   text

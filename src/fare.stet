@@ -20,8 +20,9 @@ Zones is Shown {
 
 pub fn Zones.includes(self, other: Zones) -> Bool { @low <= other.low and other.high <= @high }
 
-// The facts about a ride that decide which fares are valid for it.
-pub data Travel { start: Moment, zones: Zones, is_peak: Bool }
+// The facts about a ride that decide which fares are valid for it, and what it costs on each.
+// `entry_fee` is that of the stop where it tapped in, whether or not the ride ends up paying it.
+pub data Travel { start: Moment, zones: Zones, is_peak: Bool, entry_fee: Price = 0 }
 
 // Where, and at what times of day, a fare or an upgrade lets its holder ride.
 pub data Scope { zones: Zones, allows_peak: Bool }
@@ -58,6 +59,14 @@ pub data Fare {
 }
 
 pub fn Fare.price(self) -> Int { @base_price + @peak_surcharge }
+
+// The entry fee that a ride pays on this fare. A pass includes it.
+pub fn Fare.fee_for(self, travel: Travel) -> Price {
+  match @kind {
+    :ticket(_) => travel.entry_fee
+    :day_pass | :week_pass => 0
+  }
+}
 
 pub fn Fare.has_sound_upgrades(self) -> Bool {
   @upgrades.all(upgrade => not upgrade.name.is_blank() and upgrade.scope.includes(@scope))

@@ -2,7 +2,7 @@
 // positions, so that the claims don't share a slip with the code in taps.stet.
 import ./calendar { Period, is_in_peak_hours }
 import ./fare { Travel, Zones }
-import ./taps { Ride, Tap, is_tapped }
+import ./taps { Ride, Tap, fee_to_enter, is_tapped }
 import ./tariff { Tariff }
 
 part proofs/nearby, proofs/one_ride, proofs/overnight, proofs/repeats, proofs/ties

@@ -47,12 +47,22 @@ pub spec fn upgrade_price(fare: Fare, upgrade: Size?) -> Int {
   if upgrade is some(index) and index < fare.upgrades.size { fare.upgrades[index].price } else { 0 }
 }
 
-// The cover is valid for the ride at `at`, which pays for its upgrade, and for the fare if it's the
+// Each ride on a ticket pays its own entry fee, and no ride on a pass does.
+pub spec fn fee_due(fare: Fare, ride: Travel) -> Int {
+  if fare.kind is :ticket(_) { ride.entry_fee } else { 0 }
+}
+
+// What a ride pays on top of its fare.
+pub spec fn extras(fare: Fare, upgrade: Size?, ride: Travel) -> Int {
+  upgrade_price(fare, upgrade) + fee_due(fare, ride)
+}
+
+// The cover is valid for the ride at `at`, which pays for its extras, and for the fare if it's the
 // first to use it.
 pub spec fn is_valid_cover(fares: [Fare], rides: [Travel], cover: Cover, at: Int) -> Bool {
   if not (cover.fare < fares.size and 0 <= cover.bought_on <= at < rides.size) { return false }
   fare = fares[cover.fare]
-  extra = upgrade_price(fare, cover.upgrade)
+  extra = extras(fare, cover.upgrade, rides[at])
   fits(fare, cover.upgrade, rides[at])
     and if cover.bought_on == at {
       cover.amount == fare.base_price + fare.peak_surcharge + extra
@@ -69,13 +79,13 @@ pub spec fn is_paid_for(plan: [Cover], cover: Cover) -> Bool {
 }
 
 // The cover is one of the running tickets, which is valid for the ride and hasn't run out. The ride
-// pays only for its upgrade.
+// pays only for its extras.
 pub spec fn is_on_running_ticket(running: [RunningTicket], cover: Cover, ride: Travel) -> Bool {
   ticket = running.get(cover.fare) else return false
   cover.bought_on == earlier_day
     and fits(ticket.fare, cover.upgrade, ride)
     and is_in_time(ticket.fare, ticket.first_used, ride)
-    and cover.amount == upgrade_price(ticket.fare, cover.upgrade)
+    and cover.amount == extras(ticket.fare, cover.upgrade, ride)
 }
 
 pub spec fn is_valid_plan(

@@ -7,7 +7,7 @@
 import ./fare { Cents, Fare, RunningTicket, Travel }
 import ./plan {
   Cover, cost_of, can_be_used, earlier_day, fits, has_fare_for, is_cheapest, is_in_scope,
-  is_on_running_ticket, is_same_purchase, is_valid_cover, is_valid_plan, upgrade_price,
+  is_on_running_ticket, is_same_purchase, is_valid_cover, is_valid_plan, extras,
 }
 
 part proofs/valid, proofs/cheapest
@@ -17,7 +17,7 @@ part proofs/valid, proofs/cheapest
 // bought for it alone.
 type Draft { covers: List<Cover>, spent: Cents }
 
-// What it takes for a fare that's held to cover a ride.
+// What it takes for a fare that's held to cover a ride. The price includes any entry fee.
 type Fit { upgrade: Size?, price: Int }
 
 // The rides have to be in order of time. `turn` is when the next day starts, and only settles ties.
@@ -53,22 +53,24 @@ pub fn cheapest_plan(
 // Returns none if the fare isn't valid for the ride, even with an upgrade.
 fn cheapest_fit(fare: Fare, ride: Travel) -> Fit? {
   claim if result is some(fit) {
-    fits(fare, fit.upgrade, ride) and fit.price == upgrade_price(fare, fit.upgrade)
+    fits(fare, fit.upgrade, ride) and fit.price == extras(fare, fit.upgrade, ride)
   }
 
   claim (result is not none) == can_be_used(fare, ride)
   claim every other: Size? {
     if fits(fare, other, ride) {
-      result is some(fit) and fit.price <= upgrade_price(fare, other)
+      result is some(fit) and fit.price <= extras(fare, other, ride)
     }
   }
 
-  if fare.scope.allows(ride) { return Fit { upgrade: none, price: 0 } }
+  fee = fare.fee_for(ride)
+  if fare.scope.allows(ride) { return Fit { upgrade: none, price: fee } }
 
   var best: Fit? = none
   for index, upgrade in fare.upgrades {
-    if best is some(fit) and fit.price <= upgrade.price { continue }
-    if upgrade.scope.allows(ride) { best = Fit { upgrade: index, price: upgrade.price } }
+    price = upgrade.price + fee
+    if best is some(fit) and fit.price <= price { continue }
+    if upgrade.scope.allows(ride) { best = Fit { upgrade: index, price } }
   }
 
   best
@@ -344,6 +346,6 @@ fn Draft.is_as_good_as(self, other: Draft, settled: Size) -> Bool {
   saved >= 0
 }
 
-// This has a name so that `price_day` can claim that only a sum may panic. It would take 30 million
+// This has a name so that `price_day` can claim that only a sum may panic. It would take 20 million
 // rides at the highest prices to overflow.
 pub fn plus(spent: Cents, amount: Cents) -> Cents { spent + amount }

@@ -1,6 +1,6 @@
 // Turns a card's taps into rides.
 import ./calendar { Period, is_in_peak_hours }
-import ./fare { Travel, Zones }
+import ./fare { Price, Travel, Zones }
 import ./pairing {
   across_pair, is_accounted_for, same_repeated_exit, across_tie, run_ends_at, counted,
   follows_instant, has_loose_end, has_loose_start, is_counted, is_instant, is_tied, has_tap,
@@ -55,19 +55,25 @@ pub proof fn only_one_order(a: [Tap], b: [Tap]) {
 }
 
 // The ride is made of some of these taps. It starts at its first one, and is at peak if that is. It
-// has the zones between its stops, or all zones if a tap is missing or a stop is unknown.
+// has the zones between its stops, or all zones if a tap is missing or a stop is unknown. Its entry
+// fee is that of the stop where it tapped in.
 pub spec fn is_tapped(tariff: Tariff, taps: [Tap], ride: Ride) -> Bool {
   first = (ride.entry else ride.exit) else return false
   if ride.entry is some(tap) and not (tap.kind is :entry and taps.has(tap)) { return false }
   if ride.exit is some(tap) and not (tap.kind is :exit and taps.has(tap)) { return false }
   if ride.travel.start != first.at { return false }
   if ride.travel.is_peak != is_in_peak_hours(tariff.calendar, first.at) { return false }
+  if ride.travel.entry_fee != fee_to_enter(tariff, ride.entry) { return false }
 
   zones = ride.travel.zones
   (some(entry), some(exit)) = (ride.entry, ride.exit) else return zones == tariff.all_zones
   from = tariff.stops.get(entry.stop) else return zones == tariff.all_zones
   to = tariff.stops.get(exit.stop) else return zones == tariff.all_zones
   (zones.low == from and zones.high == to) or (zones.low == to and zones.high == from)
+}
+
+pub spec fn fee_to_enter(tariff: Tariff, entry: Tap?) -> Price {
+  if entry is some(tap) and tariff.entry_fees.get(tap.stop) is some(fee) { fee.units } else { 0 }
 }
 
 pub spec fn has_known_stops(tariff: Tariff, ride: Ride) -> Bool {
@@ -234,20 +240,25 @@ fn follows_instant_ride(taps: [Tap], at: Size, longest_ride: Duration, day: Peri
 // refused.
 fn whole_ride(tariff: Tariff, entry: Tap, exit: Tap) -> Ride {
   zones = zones_between(tariff, entry, exit) else tariff.all_zones
-  Ride { entry, exit, travel: travel_at(tariff, entry.at, zones) }
+  Ride { entry, exit, travel: travel_from(tariff, entry, zones) }
 }
 
 // The other end of the ride could be anywhere, so its fare has to be valid everywhere.
 fn partial_ride(tariff: Tariff, tap: Tap) -> Ride {
-  travel = travel_at(tariff, tap.at, tariff.all_zones)
+  travel = travel_from(tariff, tap, tariff.all_zones)
   match tap.kind {
     :entry => Ride { entry: tap, exit: none, travel }
     :exit => Ride { entry: none, exit: tap, travel }
   }
 }
 
-fn travel_at(tariff: Tariff, start: Moment, zones: Zones) -> Travel {
-  Travel { start, zones, is_peak: tariff.calendar.is_peak(start) }
+fn travel_from(tariff: Tariff, first: Tap, zones: Zones) -> Travel {
+  entry_fee = match first.kind {
+    :entry => tariff.entry_fees.get(first.stop)?.units else 0
+    :exit => 0
+  }
+
+  Travel { start: first.at, zones, is_peak: tariff.calendar.is_peak(first.at), entry_fee }
 }
 
 fn zones_between(tariff: Tariff, entry: Tap, exit: Tap) -> Zones? {

@@ -81,7 +81,12 @@ pub spec fn ride_with(tariff: Tariff, entry: Tap?, exit: Tap?) -> Ride {
   Ride {
     entry,
     exit,
-    travel: Travel { start, zones, is_peak: is_in_peak_hours(tariff.calendar, start) },
+    travel: Travel {
+      start,
+      zones,
+      is_peak: is_in_peak_hours(tariff.calendar, start),
+      entry_fee: fee_to_enter(tariff, entry),
+    },
   }
 }
 
