@@ -75,9 +75,10 @@ fn cost_with(wallet: [(Fare, Moment)], rides: [Travel]) -> Int? {
         continue
       }
 
-      if is_within(held.scope, ride) { extras.push(0) }
+      fee = if held.kind is :ticket(_) { ride.entry_fee } else { 0 }
+      if is_within(held.scope, ride) { extras.push(fee) }
       for upgrade in held.upgrades {
-        if is_within(upgrade.scope, ride) { extras.push(upgrade.price) }
+        if is_within(upgrade.scope, ride) { extras.push(upgrade.price + fee) }
       }
     }
 
@@ -120,10 +121,12 @@ fn any_fare(edit rng: random.Rng) -> Fare {
 test "the search agrees with trying every wallet" (seed: u64) {
   var rng = random.new(seed), start = 0
   fares = List.filled_by(3, _ => any_fare(edit rng)) + [ticket(15, scope(0, 3), 20m)]
+  highest_fee = each(0, 7)
   rides = List.filled_by(1 + rng.below(5), _ => {
     start += 10 * rng.below(4)
     zones = any_scope(edit rng).zones
-    travel(start, zones.low, zones.high, is_peak: rng.below(3) == 0)
+    taken = travel(start, zones.low, zones.high, is_peak: rng.below(3) == 0)
+    Travel { ..taken, entry_fee: rng.below(highest_fee + 1) }
   })
 
   var wallet = List<(Fare, Moment)>()

@@ -22,7 +22,17 @@ data Product {
 data Extra { zones: (Int, Int)?, adds_peak: Bool, price: Int }
 
 // A ride that starts some minutes after 07:00 on Monday. The peak is from 07:30 to 08:00 each day.
-data Trip { minute: Int, from: Int, to: Int }
+// `fee` is what its own day's tariff asks for entering at `from`.
+data Trip { minute: Int, from: Int, to: Int, fee: Int = 0 }
+
+// The entry fees at stops 1, 2 and 3, or at none of them.
+fn any_fees(edit rng: random.Rng) -> List<Int> {
+  if rng.below(3) == 0 { [] } else { List.filled_by(3, _ => 100 * rng.below(4)) }
+}
+
+fn under_fees(trips: [Trip], fees: [Int]) -> List<Trip> {
+  trips.map(trip => Trip { ..trip, fee: fees.get(trip.from - 1) else 0 })
+}
 
 fn Trip.is_peak(self) -> Bool { 30 <= @minute % 1440 < 60 }
 fn Trip.is_within(self, low: Int, high: Int) -> Bool { low <= @from <= high and low <= @to <= high }
@@ -45,7 +55,12 @@ fn Product.json(self, name: Str) -> Text {
   text + `, "upgrades": [` + @extras.map(extra => extra.json()).join(", ") + "]}"
 }
 
-fn tariff_json(products: [Product], day_starts: Str = "04:00", weekly: [Product] = []) -> Text {
+fn tariff_json(
+  products: [Product],
+  fees: [Int],
+  day_starts: Str = "04:00",
+  weekly: [Product] = [],
+) -> Text {
   var tickets = List<Text>(), passes = List<Text>()
   for at, product in products {
     edit group = if product.minutes is none { passes } else { tickets }
@@ -56,7 +71,9 @@ fn tariff_json(products: [Product], day_starts: Str = "04:00", weekly: [Product]
     + day_starts
     + `", "longest_ride_minutes": 5, "repeat_tap_seconds": 0,`
     + `"stops": {"1": 1, "2": 2, "3": 3},`
-    + `"peaks": [{"days": ["mon", "tue", "wed", "thu", "fri", "sat", "sun"],`
+    + `"entry_fees": {`
+    + List.filled_by(fees.size, at => "\"{at + 1}\": {written_price(fees[at])}").join(", ")
+    + `}, "peaks": [{"days": ["mon", "tue", "wed", "thu", "fri", "sat", "sun"],`
     + `"from": "07:30", "until": "08:00"}],`
     + `"tickets": [`
     + tickets.join(", ")
@@ -67,7 +84,7 @@ fn tariff_json(products: [Product], day_starts: Str = "04:00", weekly: [Product]
     + "]}"
 }
 
-// What one of these costs for all of the trips, with the upgrades that they need.
+// What one of these costs for all of the trips, with the upgrades and entry fees that they need.
 fn Product.cost(self, trips: [Trip], pays_surcharge: Bool) -> Int? {
   if @minutes is some(limit) and trips.any(trip => trip.minute - trips[0].minute > limit) {
     return none
@@ -76,6 +93,7 @@ fn Product.cost(self, trips: [Trip], pays_surcharge: Bool) -> Int? {
   has_peak = not @off_peak_only and (pays_surcharge or @surcharge == 0)
   var cost = @price + if pays_surcharge { @surcharge } else { 0 }
   for trip in trips {
+    if @minutes is not none { cost += trip.fee }
     has_hours = has_peak or not trip.is_peak()
     if has_hours and trip.is_within(@low, @high) { continue }
     usable = @extras.filter(extra => {
@@ -92,7 +110,7 @@ fn Product.cost(self, trips: [Trip], pays_surcharge: Bool) -> Int? {
 // A ticket from the day before.
 data Held { product: Product, first_minute: Int, paid_surcharge: Bool }
 
-fn Held.upgrade_cost(self, trip: Trip) -> Int? {
+fn Held.cost(self, trip: Trip) -> Int? {
   if trip.minute - @first_minute > (try @product.minutes) { return none }
   (try @product.cost([trip], @paid_surcharge)) - (try @product.cost([], @paid_surcharge))
 }
@@ -110,7 +128,7 @@ fn least_cost(products: [Product], trips: [Trip], held: [Held] = []) -> Int? {
 
     rest = least_cost(products, others, held) else continue
     for ticket in held {
-      if together is [only] and ticket.upgrade_cost(only) is some(cost) { costs.push(cost + rest) }
+      if together is [only] and ticket.cost(only) is some(cost) { costs.push(cost + rest) }
     }
 
     for product in products {
@@ -170,21 +188,33 @@ fn quoted_cents(text: Str) -> Int {
     .sum()
 }
 
+// Each ride on a ticket pays its fee, and no other ride pays one.
+fn expect_fees(bill: Bill, trips: [Trip]) {
+  for at, charge in bill.charges {
+    is_on_ticket = bill.purchases[charge.purchase].fare.kind is :ticket(_)
+    expect charge.entry_fee == if is_on_ticket { trips[at].fee } else { 0 }
+  }
+}
+
 test "a day costs the least that the written tariff allows, and its words add up" (seed: u64) {
   var rng = random.new(seed), minute = 0
   products = List.filled_by(1 + rng.below(5), _ => any_product(edit rng))
-  trips = List.filled_by(1 + rng.below(5), _ => {
+  fees = any_fees(edit rng)
+  taken = List.filled_by(1 + rng.below(5), _ => {
     minute += 10 + 10 * rng.below(3)
     Trip { minute, from: 1 + rng.below(3), to: 1 + rng.below(3) }
   })
 
+  trips = under_fees(taken, fees)
+
   if least_cost(products, [Trip { minute: 30, from: 1, to: 3 }]) is none {
-    expect Tariff.compile(tariff_json(products)) fails _
+    expect Tariff.compile(tariff_json(products, fees)) fails _
     return
   }
 
-  bill = bill_for(Tariff.compile(tariff_json(products)), trips)
+  bill = bill_for(Tariff.compile(tariff_json(products, fees)), trips)
   expect bill.total == least_cost(products, trips)
+  expect_fees(bill, trips)
   for charge in bill.charges { expect quoted_cents(charge.explanation) == charge.amount }
 
   // An explanation puts a surcharge down to its own ride or a later one, so one has to be at peak.
@@ -218,16 +248,18 @@ fn held_from(sold: [Product], fare: Fare, first_used: Moment) -> Held {
 test "the next day costs the least that its own tariff and the running tickets allow" (seed: u64) {
   var rng = random.new(seed)
   products = List.filled_by(2, _ => any_products(edit rng))
+  fees = List.filled_by(2, _ => any_fees(edit rng))
 
   // The day turns over during the peak.
-  tariffs = products.map(sold => Tariff.compile(tariff_json(sold, day_starts: "07:40")))
+  tariffs = List.filled_by(2, day => Tariff.compile(tariff_json(products[day], fees[day], "07:40")))
   trips =
     List.filled_by(8, at => Trip { minute: 10 * at, from: 1 + rng.below(3), to: 1 + rng.below(3) })
   eve = bill_for(tariffs[0], trips[rng.below(3)..3 + rng.below(2)], "2027-01-03")
   held = eve.purchases.map(bought => held_from(products[0], bought.fare, bought.first_used))
-  later = trips[4 + rng.below(4)..]
+  later = under_fees(trips[4 + rng.below(4)..], fees[1])
   bill = bill_for(tariffs[1], later, running: eve.running)
   expect bill.total == least_cost(products[1], later, held)
+  expect_fees(bill, later)
   for charge in bill.charges { expect quoted_cents(charge.explanation) == charge.amount }
 }
 
@@ -283,10 +315,12 @@ test "nine days' bills follow the rules for weeks, and no week costs more than a
   for day in 0..9 {
     sold = any_products(edit rng).map(each => Product { ..each, price: each.price.round_up(100) })
     weekly = List.filled_by(rng.below(4), _ => any_week_pass(edit rng))
+    fees = any_fees(edit rng)
     low = 1 + rng.below(3)
-    trips = [40, 60, 90, 1440, 1470]
+    taken = [40, 60, 90, 1440, 1470]
       .filter(_ => rng.below(2) == 0)
       .map(minute => Trip { minute: 1440 * day + minute, from: low, to: low + rng.below(4 - low) })
+    trips = under_fees(taken, fees)
 
     if day == 7 or model.passes.is_empty() {
       model = if trips.is_empty() {
@@ -296,10 +330,11 @@ test "nine days' bills follow the rules for weeks, and no week costs more than a
       }
     }
 
-    tariff = Tariff.compile(tariff_json(sold, "07:40", weekly))
+    tariff = Tariff.compile(tariff_json(sold, fees, "07:40", weekly))
     today = "2027-01-{(4 + day).zero_pad(2)}"
     bill = bill_for(tariff, trips, today, eve.running, eve.week)
     expect bill.total == model.add_day(sold, trips, held)
+    expect_fees(bill, trips)
     expect bill.purchases.count(bought => bought.fare.kind is :week_pass) <= 1
     expect (bill.week is none) == model.passes.is_empty()
     if bill.week is some(week) {
