@@ -459,6 +459,7 @@ func goCharge(charge *C.fares_Charge) Charge {
 		Purchase:    int(charge.purchase),
 		Amount:      Cents(charge.amount),
 		Explanation: goText(&charge.explanation),
+		EntryFee:    Cents(charge.entry_fee),
 	}
 	if upgrade := &charge.upgrade; upgrade.is_some {
 		converted.Upgrade = &Upgrade{Name: goText(&upgrade.value.name), Price: Cents(upgrade.value.price)}

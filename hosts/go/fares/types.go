@@ -125,13 +125,14 @@ type Purchase struct {
 	Credit        Cents `json:",omitempty"` // What came off a week pass's BasePrice on this bill.
 }
 
-// Charge is what one ride pays: its upgrade, and its fare if it's the first to use that.
+// Charge is what one ride pays: its upgrade, its entry fee, and its fare if it's the first to use that.
 type Charge struct {
 	Ride        Ride
 	Purchase    int      // A position in the bill's Purchases.
 	Upgrade     *Upgrade // Nil if the ride needs none.
 	Amount      Cents
 	Explanation string
+	EntryFee    Cents `json:",omitempty"` // The part of Amount that's the fee at Ride.Entry's stop.
 }
 
 type Ride struct {
