@@ -11,8 +11,8 @@ import ./src/pairing { are_rides_in, is_ride, is_sorted_set, no_ride_is_missing,
 import ./src/running { are_handed_on, can_be_handed_in, could_be_earlier }
 import ./src/search
 import ./src/taps {
-  Ride, Tap, has_known_stops, in_order, is_in_time_order, is_tapped, only_one_order, rides_of,
-  start_in_order,
+  Ride, Tap, fee_to_enter, has_known_stops, in_order, is_in_time_order, is_tapped, only_one_order,
+  rides_of, start_in_order,
 }
 import ./src/tariff { Tariff }
 import ./src/week { WeekSoFar, is_possible_before, is_possible_week, opening_week }
@@ -109,6 +109,23 @@ export fn price_day(
   claim if succeeds { is_shared_out(result.purchases, result.charges) }
   claim if succeeds {
     every index, bought in result.purchases { lists_its_rides(bought, index, result.charges) }
+  }
+
+  // A ride on a ticket pays the fee of the stop where it tapped in, and no other ride pays one.
+  claim if succeeds {
+    every charge in result.charges {
+      charge.entry_fee
+        == if result.purchases[charge.purchase].fare.kind is :ticket(_) {
+          fee_to_enter(tariff, charge.ride.entry)
+        } else {
+          0
+        }
+    }
+  }
+
+  // The back office never passes on a fee that the ride wasn't charged.
+  claim if succeeds {
+    every charge in result.charges { charge.entry_fee <= charge.amount }
   }
 
   // An explanation quotes the prices that its ride pays.

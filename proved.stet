@@ -3,7 +3,7 @@
 import json
 import time { Date }
 import ./fares { price_day, tap_window }
-import ./src/bill { Bill }
+import ./src/bill { Bill, Charge }
 import ./src/calendar { Period }
 import ./src/fare { Fare, RunningTicket, Travel }
 import ./src/pairing {
@@ -198,6 +198,36 @@ spec fn is_on_pass(pass: PassSource, ride: Travel) -> Bool {
   pass.zones[0] <= ride.zones.low
     and ride.zones.high <= pass.zones[1]
     and not (ride.is_peak and pass.off_peak_only)
+}
+
+// A ride pays the fee that the operator wrote if it's on a ticket and tapped in at that stop, and
+// its explanation ends by quoting it. Any other ride pays none.
+pub proof fn written_fee_is_paid_and_quoted(
+  text: [u8],
+  date: Date,
+  taps: [Tap],
+  running: [RunningTicket],
+  week: WeekSoFar?,
+) {
+  claim if json.decode_strict<Source>(text) returns source
+      and Tariff.compile(text) returns tariff
+      and price_day(tariff, date, taps, running, week) returns bill {
+    every charge in bill.charges {
+      has_written_fee(source, bill.purchases[charge.purchase].fare, charge)
+    }
+  }
+}
+
+spec fn has_written_fee(source: Source, fare: Fare, charge: Charge) -> Bool {
+  if fare.kind is :ticket(_)
+      and charge.ride.entry is some(entry)
+      and source.entry_fees.get(entry.stop) is some(fee)
+      and fee.units > 0 {
+    charge.entry_fee == fee.units
+      and charge.explanation.ends_with(" Added the entry fee at {entry.stop} for {fee}.")
+  } else {
+    charge.entry_fee == 0
+  }
 }
 
 // A fare is paid for just on the bill for the day of its first ride, whatever is handed in. So two

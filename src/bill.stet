@@ -140,6 +140,11 @@ pub fn itemize(
     is_covered(result.purchases, charge) and charge.amount >= 0
   }
 
+  claim every charge in result.charges {
+    charge.entry_fee == fee_due(result.purchases[charge.purchase].fare, charge.ride.travel)
+      and charge.entry_fee <= charge.amount
+  }
+
   claim every bought in result.purchases {
     is_available(tariff.fares, running, bought) or is_pass(bought, payment.pass)
   }
@@ -188,6 +193,11 @@ pub fn itemize(
         charge.upgrade,
         charge.entry_fee,
       )
+    }
+
+    invariant every charge in charges {
+      charge.entry_fee == fee_due(purchases[charge.purchase].fare, charge.ride.travel)
+        and charge.entry_fee <= charge.amount
     }
 
     invariant openers.size == purchases.size
