@@ -42,6 +42,18 @@ It prints:
       0.00  17:30 Central to Harbor (zones 1-2, peak): covered by the City week from 08:00 on 2027-01-07, paid on an earlier bill.
       week so far 28.00
 
+examples/fee-tariff.json has an entry fee of 2.50 at Airport. It makes a pass the cheaper way for Ed to ride from there twice:
+
+    go run ./cmd/bill ../../examples/fee-tariff.json 2027-01-04 < ../../examples/fee-taps.csv
+
+It prints:
+
+    di owes 7.00
+      7.00  10:00 Airport to Central (zones 1-3, off-peak): bought the Region ticket for 4.50. Added the entry fee at Airport for 2.50.
+    ed owes 12.00
+     12.00  10:00 Airport to Central (zones 1-3, off-peak): bought the Region pass for 12.00, to cover 2 rides.
+      0.00  14:00 Airport to Central (zones 1-3, off-peak): covered by the Region pass from 10:00.
+
 To ship the library, build it with `release` in place of `build`.
 
 ## Call it from Go
@@ -65,7 +77,7 @@ fmt.Println(bill.Total) // 3.00
 
 A bill has a charge for each ride, and the tickets and passes that they used. The rides on one ticket are a journey.
 
-**Store each bill's `Running`, and hand it in for the card's next day.** Those are its running tickets, whose transfer windows reach into that day. They're plain data, and keep the terms on which they were bought. A ride on one pays only for its upgrade, and its purchase is marked `PaidEarlier`. If a day is refused, or you skip one with no taps, hand the same tickets to the day after, since any that have run out are ignored. A ticket whose first ride isn't before the day's start, or whose terms no tariff could have, gets `ErrInvalidTicket`. The library can't tell whether this card really bought it. `PriceDay` hands in none, so it can charge for a ride that an earlier ticket covers.
+**Store each bill's `Running`, and hand it in for the card's next day.** Those are its running tickets, whose transfer windows reach into that day. They're plain data, and keep the terms on which they were bought. A ride on one pays only for its upgrade and its entry fee, and its purchase is marked `PaidEarlier`. If a day is refused, or you skip one with no taps, hand the same tickets to the day after, since any that have run out are ignored. A ticket whose first ride isn't before the day's start, or whose terms no tariff could have, gets `ErrInvalidTicket`. The library can't tell whether this card really bought it. `PriceDay` hands in none, so it can charge for a ride that an earlier ticket covers.
 
 **Store each bill's `Week` too, and hand it in with them.** That's the week so far, as plain data: its `Total`, the pass that's `Held`, and each pass's `Price` and `Credit`. It's nil until the week's first day with a ride and a week pass on sale. If a day is refused or skipped, hand the same one to the day after. One from an earlier week is ignored. One that already counts the day or a later one gets `ErrInvalidWeek`, and so does one with impossible terms, a negative amount, or a credit above its price or the total. The library can't tell whether it's really this card's. `PriceDayWith` and `PriceDay` hand in none, so they start the week afresh every day, and never build up a credit.
 
@@ -84,6 +96,11 @@ Each pass has a credit, which starts at 0.00. Each day adds its total, and takes
 
 A day buys a week pass for its price less its credit just when that makes the day cheaper, and of equally cheap ones it buys the first listed. The pass covers rides on its terms until Sunday's service day ends, and its upgrades are paid by the ride. Its purchase is marked `IsWeekPass`. That has the `BasePrice` and the `Credit` that came off it, or is marked `PaidEarlier`.
 
+## Entry fees
+A ride on a ticket pays the fee of the stop where it tapped in, by the tariff of its own day. That includes a transfer, a ride on a running ticket and a ride with no exit tap. A ride with no entry tap pays none, and nor does one on a day pass or a week pass, with or without an upgrade. The fees count when the cheapest fares are chosen.
+
+A charge's `EntryFee` is the part of its `Amount` to pass on to the stop, which is `Ride.Entry.Stop`. It's already in the bill's `Total`, so don't add it again.
+
 ## Limits
 Prices here are the sample tariff's.
 - Each day is the cheapest for its own rides, given its running tickets and its week so far. It never buys a dearer ticket for the sake of a later day, so several days can cost more than the best paper tickets for them all. Central to Museum at 03:45 and on to Harbor at 04:05 cost 5.00, where one City ticket costs 3.00.
@@ -94,7 +111,7 @@ Prices here are the sample tariff's.
 - The search is exact and has no time limit, so one card can hold up a billing run. See Speed, below.
 
 ## The tariff
-examples/week-tariff.json is a whole one. Prices have up to two decimal places, and `zones` is a lowest and a highest zone, such as `[1, 3]`. Fields marked `?` can be left out.
+examples/week-tariff.json and examples/fee-tariff.json have every field between them. Prices have up to two decimal places, and `zones` is a lowest and a highest zone, such as `[1, 3]`. Fields marked `?` can be left out.
 
 | Field | What it says |
 |-|-|
@@ -103,6 +120,7 @@ examples/week-tariff.json is a whole one. Prices have up to two decimal places, 
 | `longest_ride_minutes` | An exit that comes later than this after an entry belongs to another ride. |
 | `repeat_tap_seconds` | A tap is ignored if it repeats the one before, at the same stop, within this time. |
 | `stops` | Each stop's zone. |
+| `entry_fees?` | A price for some of those stops, such as `{"Airport": 2.50}`. One of 0.00 is the same as none. A stop that isn't in `stops` refuses the tariff. |
 | `peaks?` | Each has `days`, `from` and `until`. A ride is at peak if it starts in one. |
 | `tickets?` | Each has `name`, `zones`, `price`, `transfer_minutes`, `peak_surcharge?` and `upgrades?`. It covers the rides in its zones that start within that time of its first. The surcharge is paid once, if any of them needs it. |
 | `passes?` | Each has `name`, `zones`, `price`, `off_peak_only?` and `upgrades?`. It lasts for the service day. |
@@ -112,25 +130,27 @@ An upgrade has `name`, `price`, `zones?` and `adds_peak?`. It makes its fare val
 
 ## What's proved
 **The tariff,** for any text that `compile` is given (src/written.stet):
-- The compiled fares are the tickets, day passes and week passes that were written, with their names, zones, prices, surcharges, transfer windows and upgrades. None is added or left out, and the week passes keep their order. The stops, peak hours, time zone, start of the day and limits on taps are as written too.
-- A tariff whose JSON can be read is refused only for an unknown time zone, no stops, two fares with one name, an upgrade that leaves out some of its fare's zones, or no ticket or day pass for all zones and hours. It's always refused for those.
+- The compiled fares are the tickets, day passes and week passes that were written, with their names, zones, prices, surcharges, transfer windows and upgrades. None is added or left out, and the week passes keep their order. The stops, entry fees, peak hours, time zone, start of the day and limits on taps are as written too.
+- A tariff whose JSON can be read is refused only for an unknown time zone, no stops, an entry fee at a stop that it doesn't have, two fares with one name, an upgrade that leaves out some of its fare's zones, or no ticket or day pass for all zones and hours. It's always refused for those.
 - Compiling always ends, and never panics.
 
 **A day's bill,** for any compiled tariff, date, taps, running tickets and week so far (fares.stet):
-- `price_day` always ends, and there's a fare for every ride. It can panic only if a sum of money overflows, which is checked at run time, and would end that one call with an error. That would take some 30 million rides in a day, at the highest prices allowed, or a week so far with a made-up total of some 9 × 10¹⁶.
+- `price_day` always ends, and there's a fare for every ride. It can panic only if a sum of money overflows, which is checked at run time, and would end that one call with an error. That would take some 20 million rides in a day, at the highest prices allowed, or a week so far with a made-up total of some 9 × 10¹⁶.
 - A day is refused for an unknown stop just when one of its own rides has one. Otherwise it's refused only for a tap outside the window, a running ticket that's too late or has impossible terms, a week so far that counts the day already or has impossible terms or credits, or the last date that there is, and it's always refused for those. The refusal names a real fault, and names the week only if there's no other.
 - The bill has each ride that starts on the service day, once, and no other. Taps are paired into rides by the rules in src/pairing.stet, and no tap is in two rides.
 - A ride has the zones between its stops, or all zones if a tap is missing. It's at peak just when its start, by the local clock, is in the tariff's peak hours.
 - Each ride has one of the tariff's fares, one of the running tickets or the one week pass that's held, which is valid for its zones, for the peak if it's at peak, and within its transfer window.
-- No choice of the tariff's fares, the running tickets and their upgrades covers the rides for less, even one that holds several fares at once. That counts the choices in which each ride is on one fare, with one upgrade at most. So a week pass never makes a day dearer. With no week so far, one of those choices costs just the total.
+- A ride pays an entry fee just when it's on a ticket and tapped in at a stop that has one. It pays that stop's fee once, as part of its charge.
+- No choice of the tariff's fares, the running tickets and their upgrades covers the rides for less, even one that holds several fares at once. That counts the choices in which each ride is on one fare, with one upgrade at most, and pays its entry fee if that fare is a ticket. So a week pass never makes a day dearer. With no week so far, one of those choices costs just the total.
 - The week so far starts, keeps its terms, buys a pass and changes its credits just as Week passes says, above (src/week_rules.stet). The total is the least that the day can cost with the pass that it ends up holding, if any, plus whatever it paid for that. No credit is above its pass's price or the week's total.
-- The charges add up to the total, which is also the price of the fares and upgrades bought that day, less a week pass's credit. None is negative. A fare is charged whole to its first ride, and an upgrade to the ride that takes it. A running ticket is charged nothing, and nor is a week pass that was already held. Each purchase lists just the rides that use it, and has at least one.
+- The charges add up to the total, which is also the price of the fares and upgrades bought that day, plus the entry fees, less a week pass's credit. None is negative. A fare is charged whole to its first ride, and an upgrade to the ride that takes it. Nothing is charged for a running ticket itself, or for a week pass that was already held. Each purchase lists just the rides that use it, and has at least one.
 - The bill's running tickets are just those, bought or handed in, whose windows reach the next day, with their terms unchanged. A pass is never one.
 - Each explanation gives its own ride's time, stops, zones and fare, and quotes the prices that the ride pays and no others, except a week pass's price and the credit that came off it. For a running ticket or a week pass from an earlier day, it gives the time and date of the first ride.
 - The same taps give the same bill, in any order and however often each is sent.
 
 **Across calls** (proved.stet). The last four need each day to be priced on the same tariff, and given all of the card's taps in its window:
 - A day never costs more than the written price of a day pass that covers all of its rides.
+- The entry fee that a ride pays is the one written in its own day's tariff, and its explanation ends by quoting that and the stop.
 - Handing in more running tickets never makes a day dearer, given the same week so far.
 - A week so far never costs more than a week pass that was on sale on its first day and covers all of its rides, plus the upgrades that they'd need. Its total is what its bills come to, and no credit is more than that. Both suppose that its first day is handed no week, and each later one the week of the bill before, on any tariffs.
 - A day that accepts an earlier week's week so far has the same bill as with none, so no credit or week pass outlasts its week.
@@ -144,11 +164,12 @@ An upgrade has `name`, `price`, `zones?` and `adds_peak?`. It makes its fare val
 The proofs start from what Stet's libraries give them: the values read from the JSON, and each time zone's offsets. They stop at the library's three calls, and don't limit time or memory.
 
 ## What's only tested
-- That the JSON's fields are named and limited as above, and that each weekday's name means that day. Generated tariffs are priced from their JSON, and compared with a model that tries every way of grouping the rides.
+- That the JSON's fields are named and limited as above, and that each weekday's name means that day. Generated tariffs, with and without entry fees, are priced from their JSON, and compared with a model that tries every way of grouping the rides.
 - That the pairing rules find the rides that were really taken, when a ride or a change of trains takes no time. That's tried on generated days with no missing or repeated taps, and no three that tie. NOTES.md has cases in which they don't.
 - When a service day starts if the clocks skip that time, or in the years 0 and 9999. Otherwise it's proved to be the first time that the clock shows `day_starts`.
 - That no service day ends before it begins, which could make two days overlap. That's tried around every change of the clocks from 1800 to 2039, in every time zone.
 - How an explanation spells a time, a date, a run of zones and a sum of money, and that a surcharge "for a later ride" has such a ride.
+- That a fee of 0.00 gives the very same bill as none. It's proved to be charged nothing.
 - That a ticket which has run out, or is handed in twice, changes nothing on the bill.
 - That a bill lists a week pass as just one purchase. The rules for weeks are also compared with a model, on nine generated days whose tariff changes daily.
 - How other ties between equally cheap plans are settled. On tariffs with one ticket, generated weeks of bills come to just what paper tickets cost.
