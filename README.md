@@ -131,44 +131,50 @@ An upgrade has `name`, `price`, `zones?` and `adds_peak?`. It makes its fare val
 ## What's proved
 **The tariff,** for any text that `compile` is given (src/written.stet):
 - The compiled fares are the tickets, day passes and week passes that were written, with their names, zones, prices, surcharges, transfer windows and upgrades. None is added or left out, and the week passes keep their order. The stops, entry fees, peak hours, time zone, start of the day and limits on taps are as written too.
-- A tariff whose JSON can be read is refused only for an unknown time zone, no stops, an entry fee at a stop that it doesn't have, two fares with one name, an upgrade that leaves out some of its fare's zones, or no ticket or day pass for all zones and hours. It's always refused for those.
+- If each of its fields is valid by itself, a tariff is refused just when it has an unknown time zone, no stops, an entry fee at a stop that it doesn't have, two fares with one name, an upgrade that leaves out some of its fare's zones, or no ticket or day pass for all zones and hours.
 - Compiling always ends, and never panics.
 
 **A day's bill,** for any compiled tariff, date, taps, running tickets and week so far (fares.stet):
-- `price_day` always ends, and there's a fare for every ride. It can panic only if a sum of money overflows, which is checked at run time, and would end that one call with an error. That would take some 20 million rides in a day, at the highest prices allowed, or a week so far with a made-up total of some 9 × 10¹⁶.
-- A day is refused for an unknown stop just when one of its own rides has one. Otherwise it's refused only for a tap outside the window, a running ticket that's too late or has impossible terms, a week so far that counts the day already or has impossible terms or credits, or the last date that there is, and it's always refused for those. The refusal names a real fault, and names the week only if there's no other.
+- Pricing a day always ends with a bill or a refusal, unless a sum of money overflows. That's checked on every call, and ends just that call with an error. It would take some 20 million rides in a day at the highest prices allowed, or a week so far with a made-up total of some 9 × 10¹⁶.
+- A day is refused for an unknown stop just when one of its own rides has one.
+- Otherwise it's refused just when a tap is outside its tap window, the date is 9999-12-31, or a running ticket or the week so far is invalid. One is invalid if it doesn't date from an earlier day, or has impossible terms or credits. The refusal names a real fault, and names the week only if there's no other.
 - The bill has each ride that starts on the service day, once, and no other. Taps are paired into rides by the rules in src/pairing.stet, and no tap is in two rides.
 - A ride has the zones between its stops, or all zones if a tap is missing. It's at peak just when its start, by the local clock, is in the tariff's peak hours.
-- Each ride has one of the tariff's fares, one of the running tickets or the one week pass that's held, which is valid for its zones, for the peak if it's at peak, and within its transfer window.
+- Each ride is on one of the tariff's fares, a running ticket or the one week pass that's held. That fare, with the ride's upgrade if it takes one, is valid for the ride's zones and time.
 - A ride pays an entry fee just when it's on a ticket and tapped in at a stop that has one. It pays that stop's fee once, as part of its charge.
-- No choice of the tariff's fares, the running tickets and their upgrades covers the rides for less, even one that holds several fares at once. That counts the choices in which each ride is on one fare, with one upgrade at most, and pays its entry fee if that fare is a ticket. So a week pass never makes a day dearer. With no week so far, one of those choices costs just the total.
-- The week so far starts, keeps its terms, buys a pass and changes its credits just as Week passes says, above (src/week_rules.stet). The total is the least that the day can cost with the pass that it ends up holding, if any, plus whatever it paid for that. No credit is above its pass's price or the week's total.
-- The charges add up to the total, which is also the price of the fares and upgrades bought that day, plus the entry fees, less a week pass's credit. None is negative. A fare is charged whole to its first ride, and an upgrade to the ride that takes it. Nothing is charged for a running ticket itself, or for a week pass that was already held. Each purchase lists just the rides that use it, and has at least one.
+- No choice of the tariff's tickets, its day passes and the running tickets covers the rides for less, counting upgrades and entry fees. A choice may hold several fares at once, but puts each ride on one fare with one upgrade at most. So a week pass never makes a day dearer.
+- The day isn't undercharged either. Its total is just the least that it can cost with the week pass that it ends up holding, if any, plus what it paid for that pass.
+- The week so far starts, keeps its terms, buys a pass and changes its credits just as "Week passes" says above (src/week_rules.stet). No credit is above its pass's price or the week's total.
+- The charges add up to the total, and none is negative. The total is also the price of the fares and upgrades bought that day, plus the entry fees, less a week pass's credit.
+- A fare is charged whole to its first ride, and an upgrade to the ride that takes it. Nothing is charged for a running ticket itself, or for a week pass that was already held.
+- Each purchase lists just the rides that use it, and has at least one.
 - The bill's running tickets are just those, bought or handed in, whose windows reach the next day, with their terms unchanged. A pass is never one.
 - Each explanation gives its own ride's time, stops, zones and fare, and quotes the prices that the ride pays and no others, except a week pass's price and the credit that came off it. For a running ticket or a week pass from an earlier day, it gives the time and date of the first ride.
 - The same taps give the same bill, in any order and however often each is sent.
 
-**Across calls** (proved.stet). The last four need each day to be priced on the same tariff, and given all of the card's taps in its window:
-- A day never costs more than the written price of a day pass that covers all of its rides.
+**From the written tariff to the bill, and from day to day** (proved.stet):
+- A day never costs more than the written price of a day pass that covers all of its rides with no upgrade.
 - The entry fee that a ride pays is the one written in its own day's tariff, and its explanation ends by quoting that and the stop.
 - Handing in more running tickets never makes a day dearer, given the same week so far.
-- A week so far never costs more than a week pass that was on sale on its first day and covers all of its rides, plus the upgrades that they'd need. Its total is what its bills come to, and no credit is more than that. Both suppose that its first day is handed no week, and each later one the week of the bill before, on any tariffs.
-- A day that accepts an earlier week's week so far has the same bill as with none, so no credit or week pass outlasts its week.
+- A week so far never costs more than a week pass that was on sale on its first day and covers all of its rides, plus the upgrades that they'd need. Its total is what its bills come to, and no credit is more than that. This holds even if the tariff changes, as long as each day is handed the week so far from the bill before.
+- No credit or week pass outlasts its week: a valid week so far from an earlier week gives the same bill as none.
 - A bill charges for a ticket or a pass only if its first ride is on that day, so two days that don't overlap never both charge for it.
 - A bill's running tickets and week so far aren't refused by any later day that starts once its own is over, on any tariff. That supposes that its own day doesn't end before it begins, which is only tested.
+
+**A card's whole history** (proved.stet), if each day is priced on the same tariff and given all of the card's taps in its window:
 - A day's bill has just those rides in the card's whole history that start on that day, so the window never cuts a ride in two.
 - Each service day ends where the next begins. If one day is over when another starts, no tap is on both bills.
 - Each tap is in a ride, whether or not its stop is known, unless the card made the same kind of tap at that stop within `repeat_tap_seconds` before.
 - An entry that isn't such a repeat, and a later exit within the longest ride, are billed as one ride if the card has no other tap from the one's time to the other's.
 
-The proofs start from what Stet's libraries give them: the values read from the JSON, and each time zone's offsets. They stop at the library's three calls, and don't limit time or memory.
+The proofs start from what Stet's libraries give them: the values read from the JSON, and each time zone's offsets. They stop at the library's three calls, and don't limit time or memory. The command stores no bills, and prices earlier days again on the one tariff that it's given. So after a tariff changes, its running tickets and credits can differ from what the rider paid for, and a week can cost more than a pass.
 
 ## What's only tested
-- That the JSON's fields are named and limited as above, and that each weekday's name means that day. Generated tariffs, with and without entry fees, are priced from their JSON, and compared with a model that tries every way of grouping the rides.
+- Which fields are valid by themselves: their names, and limits such as that no price or entry fee is negative. Also that each weekday's name means that day, and that a refused tariff's error names the right fault. Generated tariffs, with and without entry fees, are priced from their JSON, and compared with a model that tries every way of grouping the rides.
 - That the pairing rules find the rides that were really taken, when a ride or a change of trains takes no time. That's tried on generated days with no missing or repeated taps, and no three that tie. NOTES.md has cases in which they don't.
 - When a service day starts if the clocks skip that time, or in the years 0 and 9999. Otherwise it's proved to be the first time that the clock shows `day_starts`.
 - That no service day ends before it begins, which could make two days overlap. That's tried around every change of the clocks from 1800 to 2039, in every time zone.
-- How an explanation spells a time, a date, a run of zones and a sum of money, and that a surcharge "for a later ride" has such a ride.
+- That an explanation's times and dates are by the local clock, and how it spells those, a run of zones and a sum of money. Also that a surcharge "for a later ride" has such a ride.
 - That a fee of 0.00 gives the very same bill as none. It's proved to be charged nothing.
 - That a ticket which has run out, or is handed in twice, changes nothing on the bill.
 - That a bill lists a week pass as just one purchase. The rules for weeks are also compared with a model, on nine generated days whose tariff changes daily.
