@@ -1,10 +1,14 @@
 package main
 
 import (
+	"fmt"
+	"math/rand/v2"
 	"os"
 	"path/filepath"
+	"slices"
 	"strings"
 	"testing"
+	"time"
 )
 
 // editedTariff writes a copy of a tariff with each old text replaced by its new one, and returns its path.
@@ -69,4 +73,60 @@ func TestOnlyMondaysBillNamesARefusedSunday(t *testing.T) {
 		"2027-01-11": bobsBill + "  leaves out 2027-01-10: unknown stop: \"Stadium\"\n",
 		"2027-01-12": bobsBill,
 	})
+}
+
+// faultyLog has a few taps in the two weeks from Monday the 4th. Some of them tie, and some have an
+// unknown stop or kind.
+func faultyLog(rng *rand.Rand) (lines []string) {
+	for range 1 + rng.IntN(8) {
+		when := at(4+rng.IntN(14), rng.IntN(24), 0).Format(time.RFC3339)
+		for range 1 + rng.IntN(2) {
+			kind := pick(rng, "entry", "entry", "entry", "exit", "exit", "exit", "Entry", "out")
+			lines = append(lines, fmt.Sprintf("bob,%s,%s,%s\n", when, kind, pick(rng, "Central", "Harbor", "Airport", "Moon", "Mars")))
+		}
+	}
+	return lines
+}
+
+// The command is run for every day, so its own refusals say what each bill has to name.
+func TestEachBillEndsWithJustTheRefusalsOfItsWeek(t *testing.T) {
+	named := 0
+	for seed := range uint64(300) {
+		rng := rand.New(rand.NewPCG(seed, 0))
+		tariff := editedTariff(t, pick(rng, sampleTariff, weekTariff),
+			"Europe/Berlin", pick(rng, "Europe/Berlin", "Pacific/Kiritimati", "Pacific/Pago_Pago"),
+			"04:00", pick(rng, "00:00", "04:00", "23:30"),
+			"150", pick(rng, "1", "150", "1500", "3000")) // The longest ride sets how far a bad tap reaches.
+		lines := faultyLog(rng)
+
+		var refused []string
+		for day := at(-3, 0, 0); day.Before(at(22, 0, 0)); day = day.AddDate(0, 0, 1) {
+			date, log := day.Format(time.DateOnly), strings.Join(lines, "")
+			output, problem := billOn(tariff, date, log)
+
+			slices.Reverse(lines)
+			if again, _ := billOn(tariff, date, strings.Join(lines, "")); again != output {
+				t.Fatalf("seed %d, %s: got\n%sand with the log reversed\n%s", seed, date, output, again)
+			}
+
+			want := strings.Join(refused, "")
+			if output != "" {
+				rest, ok := strings.CutSuffix(output, want)
+				if !ok || strings.Contains(rest, "leaves out") || problem != "" {
+					t.Fatalf("seed %d, %s: got %q and\n%swhich should end with\n%sfor\n%s", seed, date, problem, output, want, log)
+				}
+				named += strings.Count(want, "\n")
+			}
+
+			if day.Weekday() == time.Sunday || day.Weekday() == time.Monday {
+				refused = nil // Monday's bill looks back only to Sunday, and Tuesday's to Monday.
+			}
+			if reason, ok := strings.CutPrefix(problem, "card bob: "); ok {
+				refused = append(refused, "  leaves out "+date+": "+reason+"\n")
+			}
+		}
+	}
+	if named < 100 {
+		t.Errorf("the bills named only %d days", named)
+	}
 }
