@@ -56,6 +56,18 @@ It prints:
 
 To ship the library, build it with `release` in place of `build`.
 
+## The command's log
+Each line has a card, an RFC 3339 time, `entry` or `exit`, and a stop. The command stores no bills, so it prices the log's earlier days again, on the one tariff that it's given.
+
+**A bill names the refused days that it leaves out.** It ends with a line for each of the card's refused days since that week's Monday, earliest first, or on a Monday for the day before. That's so even without week passes, and doesn't change the exit status.
+
+      week so far 7.20
+      leaves out 2027-01-04: unknown stop: "University"
+
+Such a day adds nothing to the week's credits and buys no running ticket, so the bill may be too high. **Hold that bill, and mend what the line names.** Correct the tap in the log, or put the stop back in the tariff, with the zone and fee that it had. Then run the command again for that day and each one since, and replace their bills. To avoid this when a stop closes, keep it in the tariff until the week of its last ride is over, and the next Monday is billed. Older days aren't named, even if a ticket from one would still be running.
+
+**A changed price or fee gets no such line.** The earlier days are counted at the new prices, so credits and running tickets can differ from what the rider paid for, with no warning. A change on a Monday keeps the credits right. To keep both right whenever it comes, store each bill's running tickets and week so far, as below.
+
 ## Call it from Go
 Import `backoffice/fares`, which is in hosts/go/fares. Compile a tariff once, and share it among goroutines. Go's collector doesn't see its size, so compiling one for each card can take a gigabyte.
 
@@ -180,6 +192,7 @@ The proofs start from what Stet's libraries give them: the values read from the 
 - That a bill lists a week pass as just one purchase. The rules for weeks are also compared with a model, on nine generated days whose tariff changes daily.
 - How other ties between equally cheap plans are settled. On tariffs with one ticket, generated weeks of bills come to just what paper tickets cost.
 - The Go package and the command, including storing a running ticket or a week so far, refusing one with a negative amount, the command's choice of the taps in a window, and its handing tickets and weeks from day to day.
+- That the command's bills name the refused days that they leave out. On generated logs, each bill is compared with what the command says for the days before it.
 
 ## Speed
 On the sample tariff, one core prices a million cards of up to six rides in 6 s, and a card with a ride every minute in 60 ms. The search is exact and has no time limit, and its worst case grows exponentially with the number of fares. With 12 zones and 156 fares that all have upgrades, 20 scattered rides took 3 ms, 40 took 40 ms, and 100 took 1.5 s.

@@ -4,11 +4,12 @@
 //
 // Each line of the log has a card, an RFC 3339 time, "entry" or "exit", and a stop. The log may be
 // in any order, and may cover other days too. Its earlier days give each card's running tickets and
-// its week so far.
+// its week so far, and a bill ends by naming those of its week that were refused.
 package main
 
 import (
 	"bufio"
+	"cmp"
 	"encoding/csv"
 	"errors"
 	"fmt"
@@ -55,7 +56,7 @@ func run(args []string, log io.Reader, output io.Writer) error {
 	if err != nil {
 		return err
 	}
-	return printBills(output, tariff, date, from, cards)
+	return printBills(output, tariff, date, from, until.Sub(midnight), cards)
 }
 
 // readTaps returns each card's taps before `until`.
@@ -93,20 +94,21 @@ func isUnseen(char rune) bool {
 	return char == ' ' || !unicode.IsPrint(char)
 }
 
-// printBills bills the cards with a tap in the date's window, which starts at `from`. It goes on past
-// a card that can't be priced, and reports all such cards at the end.
-func printBills(output io.Writer, tariff *fares.Tariff, date fares.Date, from time.Time, cards map[string][]fares.Tap) error {
+// printBills bills the cards with a tap in the date's window, which starts at `from` and ends `reach`
+// after the date begins in UTC. It goes on past a card that can't be priced, and reports all such
+// cards at the end.
+func printBills(output io.Writer, tariff *fares.Tariff, date fares.Date, from time.Time, reach time.Duration, cards map[string][]fares.Tap) error {
 	buffered := bufio.NewWriter(output)
 	var problems []error
 	for _, card := range slices.Sorted(maps.Keys(cards)) {
 		taps := cards[card]
-		slices.SortStableFunc(taps, func(a, b fares.Tap) int { return a.At.Compare(b.At) })
+		slices.SortStableFunc(taps, byTimeAndKind)
 		_, today := cut(taps, from)
 		if len(today) == 0 {
 			continue
 		}
 		var bill fares.Bill
-		last, err := lastBill(tariff, date, taps)
+		last, leftOut, err := lastBill(tariff, date, reach, taps)
 		if err == nil {
 			bill, err = tariff.PriceDayInWeek(date, today, last.Running, last.Week)
 		}
@@ -121,19 +123,36 @@ func printBills(output io.Writer, tariff *fares.Tariff, date fares.Date, from ti
 		if bill.Week != nil {
 			fmt.Fprintf(buffered, "  week so far %v\n", bill.Week.Total)
 		}
+		for _, day := range leftOut {
+			fmt.Fprintf(buffered, "  leaves out %s: %v\n", day.date.Format(time.DateOnly), day.reason)
+		}
 	}
 	return errors.Join(append(problems, buffered.Flush())...)
 }
 
+// A refusal quotes the first kind that's mistyped, which mustn't depend on the order of the log.
+func byTimeAndKind(a, b fares.Tap) int {
+	if order := a.At.Compare(b.At); order != 0 {
+		return order
+	}
+	return cmp.Compare(a.Kind, b.Kind)
+}
+
+type refusedDay struct {
+	date   time.Time
+	reason error
+}
+
 // lastBill prices a card's days before `date`, each with what the one before hands on, and returns
-// the last bill, or an empty one. It skips the days with no taps, since the library ignores a ticket
-// or a week that has run out meanwhile.
-func lastBill(tariff *fares.Tariff, date fares.Date, sorted []fares.Tap) (fares.Bill, error) {
-	var last fares.Bill
+// the last bill, or an empty one, and the refused days that the date's bill has to name. It skips the
+// days with no taps, since the library ignores a ticket or a week that has run out meanwhile.
+func lastBill(tariff *fares.Tariff, date fares.Date, reach time.Duration, sorted []fares.Tap) (last fares.Bill, leftOut []refusedDay, err error) {
 	end := time.Date(date.Year, date.Month, date.Day, 0, 0, 0, 0, time.UTC)
+	sinceMonday := (int(end.Weekday()) + 6) % 7
+	firstNamed := end.AddDate(0, 0, -max(sinceMonday, 1)) // A Monday looks back to Sunday.
 	for day := time.Date(0, time.January, 1, 0, 0, 0, 0, time.UTC); len(sorted) > 0; day = day.Add(oneDay) {
-		// In any time zone, a tap's service day is at most two days before its date in UTC.
-		if earliest := sorted[0].At.UTC().Truncate(oneDay).Add(-2 * oneDay); day.Before(earliest) {
+		// No earlier day's window has this tap, even if the time zone has since moved by two days.
+		if earliest := sorted[0].At.UTC().Add(-reach).Truncate(oneDay).Add(-oneDay); day.Before(earliest) {
 			day = earliest
 		}
 		if !day.Before(end) {
@@ -141,7 +160,7 @@ func lastBill(tariff *fares.Tariff, date fares.Date, sorted []fares.Tap) (fares.
 		}
 		from, until, err := tariff.TapWindow(fares.DateOf(day))
 		if err != nil {
-			return fares.Bill{}, err
+			return fares.Bill{}, nil, err
 		}
 		_, sorted = cut(sorted, from)
 		taps, _ := cut(sorted, until)
@@ -150,14 +169,17 @@ func lastBill(tariff *fares.Tariff, date fares.Date, sorted []fares.Tap) (fares.
 		}
 		bill, err := tariff.PriceDayInWeek(fares.DateOf(day), taps, last.Running, last.Week)
 		if errors.Is(err, fares.ErrUnknownStop) || errors.Is(err, fares.ErrInvalidTap) {
+			if !day.Before(firstNamed) {
+				leftOut = append(leftOut, refusedDay{day, err})
+			}
 			continue // A refused day counts as one with no rides.
 		}
 		if err != nil {
-			return fares.Bill{}, err
+			return fares.Bill{}, nil, err
 		}
 		last = bill
 	}
-	return last, nil
+	return last, leftOut, nil
 }
 
 const oneDay = 24 * time.Hour

@@ -125,7 +125,8 @@ bob,2027-01-05T10:10:00+01:00,exit,Museum
 	if output, problem := bill(log); output != "" || problem != `card bob: unknown stop: "Stadium"` {
 		t.Errorf("Monday: got %q and %q", output, problem)
 	}
-	if output, problem := billOn(sampleTariff, "2027-01-05", log); output != bobsBill || problem != "" {
+	want := bobsBill + "  leaves out 2027-01-04: unknown stop: \"Stadium\"\n"
+	if output, problem := billOn(sampleTariff, "2027-01-05", log); output != want || problem != "" {
 		t.Errorf("Tuesday: got %q and %q", output, problem)
 	}
 }

@@ -75,6 +75,17 @@ func TestOnlyMondaysBillNamesARefusedSunday(t *testing.T) {
 	})
 }
 
+func TestABillNamesADayThatIsRefusedForATapDaysLater(t *testing.T) {
+	// Monday's tap window reaches to 06:00 on Thursday.
+	tariff := editedTariff(t, sampleTariff, `"longest_ride_minutes": 150`, `"longest_ride_minutes": 3000`)
+	log := "bob,2027-01-07T05:00:00+01:00,out,Harbor\n" + ride(at(10, 10, 0), "Central", "Museum")
+	want := bobsBill
+	for day := 4; day <= 9; day++ {
+		want += fmt.Sprintf("  leaves out 2027-01-%02d: tap is neither an entry nor an exit: \"out\"\n", day)
+	}
+	expectBills(t, tariff, log, map[string]string{"2027-01-10": want})
+}
+
 // faultyLog has a few taps in the two weeks from Monday the 4th. Some of them tie, and some have an
 // unknown stop or kind.
 func faultyLog(rng *rand.Rand) (lines []string) {

@@ -16,7 +16,7 @@ func commutes(home string, days ...int) (log string) {
 	return log
 }
 
-// expectTotals is given what Bob owes on some days of January, and his week so far after each.
+// expectTotals is given what Bob owes on some days of January, and how each bill ends after "week so far".
 func expectTotals(t *testing.T, log string, days map[int][2]string) {
 	t.Helper()
 	for day, want := range days {
@@ -47,12 +47,16 @@ func TestAWeekSkipsDaysWithNoTapsAndEndsWithSunday(t *testing.T) {
 }
 
 func TestARefusedDayAddsNothingToTheWeek(t *testing.T) {
-	for _, wednesday := range []string{commutes("Stadium", 6), commutes("Harbor", 6) + "bob,2027-01-06T12:00:00+01:00,sideways,Central\n"} {
+	for reason, wednesday := range map[string]string{
+		`unknown stop: "Stadium"`:                         commutes("Stadium", 6),
+		`tap is neither an entry nor an exit: "sideways"`: commutes("Harbor", 6) + "bob,2027-01-06T12:00:00+01:00,sideways,Central\n",
+	} {
 		log := commutes("Harbor", 4, 5, 7, 8) + wednesday
 		if output, problem := billOn(weekTariff, "2027-01-06", log); output != "" || problem == "" {
 			t.Errorf("got %q and %q", output, problem)
 		}
-		expectTotals(t, log, map[int][2]string{7: {"7.20", "21.60"}, 8: {"6.40", "28.00"}})
+		leftOut := "\n  leaves out 2027-01-06: " + reason
+		expectTotals(t, log, map[int][2]string{7: {"7.20", "21.60" + leftOut}, 8: {"6.40", "28.00" + leftOut}})
 	}
 }
 
