@@ -93,6 +93,25 @@ func TestALogMayStartWithAByteOrderMark(t *testing.T) {
 	}
 }
 
+func TestAnExitUnderTheSameNameAndAnUnseenCharacterEndsTheRide(t *testing.T) {
+	for _, unseen := range []string{"\uFE0F", "\u034F", "\u3164", "\uFFA0", "\U000E0100"} {
+		for _, card := range []string{unseen + "bob", "bob" + unseen} {
+			if output, problem := bill(strings.Replace(bobsRide, "bob", card, 1)); output != bobsBill || problem != "" {
+				t.Errorf("%+q: got %q and %q", card, output, problem)
+			}
+		}
+	}
+}
+
+func TestAnAccentOrACharacterInsideANameMakesAnotherCard(t *testing.T) {
+	for _, card := range []string{"bob\u0301", "bob\u0301\uFE0F", "bo\uFE0Fb", "bo\uFEFFb", "bo b"} {
+		output, problem := bill(strings.Replace(bobsRide, "bob", card, 1))
+		if strings.Count(output, " owes 4.50\n") != 2 || problem != "" {
+			t.Errorf("%+q: got %q and %q", card, output, problem)
+		}
+	}
+}
+
 func TestNoUnseenCharacterMakesANewCard(t *testing.T) {
 	for unseen := range unicode.MaxRune {
 		if !unicode.In(unseen, unicode.White_Space, unicode.Cc, unicode.Cf) {
@@ -108,7 +127,7 @@ func TestNoUnseenCharacterMakesANewCard(t *testing.T) {
 }
 
 func TestATapWithNoCardBillsNobody(t *testing.T) {
-	for _, card := range []string{"", " ", "\uFEFF"} {
+	for _, card := range []string{"", " ", "\uFEFF", "\u3164"} {
 		output, problem := bill(strings.Replace(bobsRide, "\nbob", "\n"+card, 1))
 		if output != "" || problem != "line 2: the card is blank" {
 			t.Errorf("%q: got %q and %q", card, output, problem)
