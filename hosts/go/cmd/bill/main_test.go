@@ -1,6 +1,7 @@
 package main
 
 import (
+	"slices"
 	"strings"
 	"testing"
 	"unicode"
@@ -112,15 +113,33 @@ func TestAnAccentOrACharacterInsideANameMakesAnotherCard(t *testing.T) {
 	}
 }
 
+// isDefaultIgnorable is Default_Ignorable_Code_Point, as Unicode's DerivedCoreProperties.txt lists it.
+func isDefaultIgnorable(char rune) bool {
+	return slices.ContainsFunc([][2]rune{
+		{0xAD, 0xAD}, {0x34F, 0x34F}, {0x61C, 0x61C}, {0x115F, 0x1160}, {0x17B4, 0x17B5}, {0x180B, 0x180F},
+		{0x200B, 0x200F}, {0x202A, 0x202E}, {0x2060, 0x206F}, {0x3164, 0x3164}, {0xFE00, 0xFE0F},
+		{0xFEFF, 0xFEFF}, {0xFFA0, 0xFFA0}, {0xFFF0, 0xFFF8}, {0x1BCA0, 0x1BCA3}, {0x1D173, 0x1D17A},
+		{0xE0000, 0xE0FFF},
+	}, func(span [2]rune) bool { return span[0] <= char && char <= span[1] })
+}
+
+func TestEveryOtherLetterMarkOrSignIsPartOfAName(t *testing.T) {
+	for char := range unicode.MaxRune {
+		if unicode.In(char, unicode.L, unicode.M, unicode.N, unicode.P, unicode.S) && !isDefaultIgnorable(char) && isUnseen(char) {
+			t.Fatalf("%U is ignored", char)
+		}
+	}
+}
+
 func TestNoUnseenCharacterMakesANewCard(t *testing.T) {
 	for unseen := range unicode.MaxRune {
-		if !unicode.In(unseen, unicode.White_Space, unicode.Cc, unicode.Cf) {
+		if !unicode.In(unseen, unicode.White_Space, unicode.Cc, unicode.Cf) && !isDefaultIgnorable(unseen) {
 			continue
 		}
 		for _, card := range []string{string(unseen) + "bob", "bob" + string(unseen)} {
 			output, problem := bill(strings.Replace(bobsRide, "bob", `"`+card+`"`, 1))
 			if output != bobsBill || problem != "" {
-				t.Fatalf("%q: got %q and %q", card, output, problem)
+				t.Fatalf("%+q: got %q and %q", card, output, problem)
 			}
 		}
 	}
