@@ -37,6 +37,7 @@ The prices here are the sample tariff's.
 15. I pay an entry fee just when my ride is on a ticket and I tapped in at a stop that has one, and only once for that ride.
 16. The fee that I pay is the one that the operator wrote, and my ride's explanation quotes it.
 17. My bill from the command names each refused day of its week that it leaves out.
+18. Unseen characters around my card's name never change my bill.
 
 ## Other rules
 - A fare's whole price is charged to the first ride that uses it, even a peak surcharge that only a later ride needs.
@@ -62,4 +63,4 @@ The prices here are the sample tariff's.
 - A tariff is refused if it has an unknown field, two fares with one name (week passes included), an upgrade that leaves out some of its fare's zones, a price or an entry fee over 1,000,000,000, or a count of minutes or seconds over 65,535.
 - The command prints a bill just for the cards with a tap in the day's tap window. It prices the log's earlier days on the one tariff that it's given.
 - If a day has several taps that are neither an entry nor an exit, the command quotes the earliest, and of tied ones the kind that sorts first.
-- The command ignores spaces and unseen characters around a card's name. A line with a blank card, a bad time or the wrong number of fields bills nobody.
+- A line of the log with a blank card, a bad time or the wrong number of fields bills nobody.

@@ -88,10 +88,11 @@ func readTaps(log io.Reader, until time.Time) (map[string][]fares.Tap, error) {
 	}
 }
 
-// isUnseen matches spaces, byte-order marks and the like. One beside a card's name would split its
-// taps between two bills, each with a missing tap.
+// isUnseen matches spaces, what can't be printed, and the rest of what Unicode calls default ignorable.
+// One beside a card's name would split its taps between two bills, each with a missing tap.
 func isUnseen(char rune) bool {
-	return char == ' ' || !unicode.IsPrint(char)
+	return char == ' ' || !unicode.IsPrint(char) ||
+		unicode.In(char, unicode.Variation_Selector, unicode.Other_Default_Ignorable_Code_Point)
 }
 
 // printBills bills the cards with a tap in the date's window, which starts at `from` and ends `reach`
