@@ -1,6 +1,7 @@
 package main
 
 import (
+	"io"
 	"slices"
 	"strings"
 	"testing"
@@ -14,8 +15,12 @@ func bill(log string) (output, problem string) {
 }
 
 func billOn(tariff, date, log string) (output, problem string) {
+	return billFrom(tariff, date, strings.NewReader(log))
+}
+
+func billFrom(tariff, date string, log io.Reader) (output, problem string) {
 	var printed strings.Builder
-	err := run([]string{tariff, date}, strings.NewReader(log), &printed)
+	err := run([]string{tariff, date}, log, &printed)
 	if err != nil {
 		problem = err.Error()
 	}
