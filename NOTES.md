@@ -63,4 +63,5 @@ The prices here are the sample tariff's.
 - A tariff is refused if it has an unknown field, two fares with one name (week passes included), an upgrade that leaves out some of its fare's zones, a price or an entry fee over 1,000,000,000, or a count of minutes or seconds over 65,535.
 - The command prints a bill just for the cards with a tap in the day's tap window. It prices the log's earlier days on the one tariff that it's given.
 - If a day has several taps that are neither an entry nor an exit, the command quotes the earliest, and of tied ones the kind that sorts first.
+- Several byte-order marks in a row are ignored at the start of a line, even of one that a quoted field runs on to. Any other character outside a field's quotes bills nobody, even an unseen one.
 - A line of the log with a blank card, a bad time or the wrong number of fields bills nobody.

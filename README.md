@@ -57,7 +57,7 @@ It prints:
 To ship the library, build it with `release` in place of `build`.
 
 ## The command's log
-Each line has a card, an RFC 3339 time, `entry` or `exit`, and a stop. The command stores no bills, so it prices the log's earlier days again, on the one tariff that it's given.
+Each line has a card, an RFC 3339 time, `entry` or `exit`, and a stop. A byte-order mark at the start of any line is ignored, so exports can be joined end to end. The command stores no bills, so it prices the log's earlier days again, on the one tariff that it's given.
 
 **Unseen characters around a card's name are ignored.** Those are spaces, characters that can't be printed, and all that Unicode calls default ignorable, such as U+FE0F. A name with nothing else is blank, and then nobody is billed. Accents still count, and so does any character inside a name, seen or not. So two names that look alike can still be two cards, each charged for a missing tap. That includes an `é` that's written as one character in one name, and as `e` and an accent in the other.
 
@@ -195,7 +195,7 @@ The proofs start from what Stet's libraries give them: the values read from the 
 - How other ties between equally cheap plans are settled. On tariffs with one ticket, generated weeks of bills come to just what paper tickets cost.
 - The Go package and the command, including storing a running ticket or a week so far, refusing one with a negative amount, the command's choice of the taps in a window, and its handing tickets and weeks from day to day.
 - That the command's bills name the refused days that they leave out. On generated logs, each bill is compared with what the command says for the days before it.
-- How the command reads its log. Every space, control, format and default-ignorable character is tried on each side of a card's name.
+- How the command reads its log. Every space, control, format and default-ignorable character is tried on each side of a card's name, and generated exports are joined with their byte-order marks and without.
 
 ## Speed
 On the sample tariff, one core prices a million cards of up to six rides in 6 s, and a card with a ride every minute in 60 ms. The search is exact and has no time limit, and its worst case grows exponentially with the number of fares. With 12 zones and 156 fares that all have upgrades, 20 scattered rides took 3 ms, 40 took 40 ms, and 100 took 1.5 s.

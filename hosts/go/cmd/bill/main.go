@@ -9,6 +9,7 @@ package main
 
 import (
 	"bufio"
+	"bytes"
 	"cmp"
 	"encoding/csv"
 	"errors"
@@ -61,8 +62,9 @@ func run(args []string, log io.Reader, output io.Writer) error {
 
 // readTaps returns each card's taps before `until`.
 func readTaps(log io.Reader, until time.Time) (map[string][]fares.Tap, error) {
-	reader := csv.NewReader(log)
+	reader := csv.NewReader(&withoutMarks{log: bufio.NewReader(log)})
 	reader.FieldsPerRecord = 4
+	reader.ReuseRecord = true
 	cards := map[string][]fares.Tap{}
 	for {
 		row, err := reader.Read()
@@ -85,6 +87,41 @@ func readTaps(log io.Reader, until time.Time) (map[string][]fares.Tap, error) {
 		if at.Before(until) {
 			cards[card] = append(cards[card], fares.Tap{At: at, Kind: fares.TapKind(kind), Stop: stop})
 		}
+	}
+}
+
+// withoutMarks drops the byte-order marks that start a line, since the CSV reader would refuse a
+// quote after one. Exports get joined end to end, and an empty one leaves just its mark.
+type withoutMarks struct {
+	log  *bufio.Reader
+	line []byte // What's left of the line that's being read.
+	err  error  // What ended the log after that line.
+}
+
+var byteOrderMark = []byte("\uFEFF")
+
+func (r *withoutMarks) Read(buffer []byte) (int, error) {
+	if len(r.line) == 0 && r.err == nil {
+		r.nextLine()
+	}
+	if len(r.line) == 0 {
+		return 0, r.err
+	}
+	count := copy(buffer, r.line)
+	r.line = r.line[count:]
+	return count, nil
+}
+
+// nextLine copies only a line that overflows the buffer. Copying them all slows reading by half.
+func (r *withoutMarks) nextLine() {
+	r.line, r.err = r.log.ReadSlice('\n')
+	if r.err == bufio.ErrBufferFull {
+		start := slices.Clone(r.line)
+		r.line, r.err = r.log.ReadBytes('\n')
+		r.line = append(start, r.line...)
+	}
+	for bytes.HasPrefix(r.line, byteOrderMark) {
+		r.line = r.line[len(byteOrderMark):]
 	}
 }
 
