@@ -29,6 +29,18 @@ test "a transfer one second late needs a ticket with a longer window" {
     == [300, 0]
 }
 
+test "a change of trains in a window's last second is a transfer, whatever the fractions" {
+  (delay, name, total) =
+    each((1us, "City ticket", 300), (999_999us, "City ticket", 300), (1s, "Region ticket", 450))
+  day = bill_for([
+    tap_in(each("10:00:00", "10:00:00.9"), "Harbor"),
+    tap_out("11:30", "Central"),
+    Tap { at: monday("11:30") + delay, kind: :entry, stop: "Central" },
+    tap_out("11:40", "Museum"),
+  ])
+  expect day.total == total and day.purchases.map(bought => bought.fare.name) == [name]
+}
+
 test "a journey pays the peak surcharge once, whichever of its rides are at peak" {
   first = each("06:10", "06:30")
   expect amounts(ride(first, "Central", "Museum") + ride("06:50", "Museum", "Harbor")) == [360, 0]

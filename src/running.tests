@@ -105,6 +105,23 @@ test "a bill gives the tickets whose windows reach the next day, if only its fir
     == [200, 0]
 }
 
+test "a running ticket lasts through its window's last second" {
+  (out, back, running, total) = each(
+    ("03:00:00", "04:00:00.5", 1, 0),
+    ("03:00:00", "04:00:01", 1, 200),
+    ("02:59:59.9", "04:00:00", 0, 200),
+  )
+  days = bills([trip(tue, out, "Central", "Museum"), trip(tue, back, "Museum", "Central")])
+  expect days[mon].running.size == running
+  expect days.map(owed => owed.total) == [200, total]
+}
+
+test "a ticket runs on if the next day starts partway through its last second" {
+  json = sample_json.replace("04:00", "04:00:00.5")
+  days = [trip(tue, "03:00", "Central", "Museum"), trip(tue, "04:00:00.7", "Museum", "Central")]
+  expect bills(days, json).map(owed => owed.total) == [200, 0]
+}
+
 test "a pass ends with its day, and no dearer ticket is bought for the next day's sake" {
   days = [to_harbor(mon, ["10:00", "13:00"]) + to_harbor(tue, ["03:45"]), to_harbor(tue, ["04:05"])]
   expect totals(days) == [600, 300]

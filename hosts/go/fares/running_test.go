@@ -52,6 +52,21 @@ func TestAStoredTicketKeepsItsTerms(t *testing.T) {
 	}
 }
 
+func TestATicketThatWasStoredWithAFractionLastsThroughItsLastSecond(t *testing.T) {
+	const stored = `[{"Name":"Center ticket","FirstUsed":"2027-01-05T02:45:00.4Z","TransferMinutes":60,
+		"Zones":{"Low":1,"High":1},"AllowsPeak":false,"BasePrice":200,"PeakSurcharge":0,"Upgrades":[]}]`
+	var running []RunningTicket
+	if err := json.Unmarshal([]byte(stored), &running); err != nil {
+		t.Fatal(err)
+	}
+	for delay, want := range map[time.Duration]Cents{time.Second - time.Nanosecond: 0, time.Second: 200} {
+		taps := []Tap{{at(24+4, 45).Add(delay), Entry, "Central"}, {at(24+4, 55), Exit, "Museum"}}
+		if got := must(sampleTariff().PriceDayWith(tuesday, taps, running)).Total; got != want {
+			t.Errorf("%v after 04:45: got %v", delay, got)
+		}
+	}
+}
+
 func TestARunningTicketCostsNothingOnALaterBill(t *testing.T) {
 	tariff, running := sampleTariff(), []RunningTicket{visitorTicket(8, 100)}
 	want := []Purchase{{Name: "Visitor ticket", Zones: Zones{1, 2}, FirstUsed: at(8, 0), Rides: []int{0, 1}, PaidEarlier: true}}
