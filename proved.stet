@@ -10,13 +10,17 @@ import ./src/pairing {
   are_rides_in, counted, tap_has_a_ride, has_tap, is_just_before, is_repeat, is_ride,
   one_ride_for_a_tap, ride_with, run_ends_at, same_overnight_ride, same_ride, is_tied,
 }
-import ./src/plan { can_be_used, fewer_tickets_are_a_rival, upgrade_needed }
-import ./src/running { can_be_handed_in }
+import ./src/plan {
+  can_be_used, come_after, differ_by_fractions, fewer_tickets_are_a_rival, is_in_time, same_plans,
+  upgrade_needed,
+}
+import ./src/running { can_be_handed_in, is_listed }
 import ./src/taps { Ride, Tap }
 import ./src/tariff { PassSource, Source, Tariff }
 import ./src/week { WeekSoFar, is_possible_before, is_possible_week }
 import ./src/week_rules {
-  credit_has_the_excess, fewer_tickets_in_a_week, follows_week_rules, is_same_week, week_before,
+  credit_has_the_excess, fewer_tickets_in_a_week, follows_week_rules, is_same_week,
+  same_total_in_a_week, week_before,
 }
 
 part src/proofs/whole_week
@@ -295,6 +299,62 @@ pub proof fn running_ticket_never_costs_more(
       )
     } else {
       fewer_tickets_are_a_rival(tariff.fares, fewer, more, rides, before.total, after.total)
+    }
+  }
+}
+
+// A ticket that was bought or handed in is still there for any later ride that it's in time for.
+pub proof fn ticket_is_kept_for_its_last_transfer(
+  tariff: Tariff,
+  date: Date,
+  taps: [Tap],
+  running: [RunningTicket],
+  week: WeekSoFar?,
+  ticket: RunningTicket,
+  later: Travel,
+) {
+  require tariff.calendar.service_day(date) is some(day) and day.until <= later.start
+  require ticket.fare.kind is :ticket(_), is_in_time(ticket.fare, ticket.first_used, later)
+  claim if price_day(tariff, date, taps, running, week) returns bill
+      and (running.has(ticket) or is_listed(bill.purchases, ticket)) {
+    bill.running.has(ticket)
+  }
+}
+
+// Two uploads cost the same if their rides differ only in the fractions of a second in their
+// starts.
+pub proof fn fractions_never_change_the_total(
+  tariff: Tariff,
+  date: Date,
+  a: [Tap],
+  b: [Tap],
+  running: [RunningTicket],
+  week: WeekSoFar?,
+) {
+  claim if price_day(tariff, date, a, running, week) returns first
+      and price_day(tariff, date, b, running, week) returns second
+      and differ_by_fractions(
+        first.charges.map(charge => charge.ride.travel),
+        second.charges.map(charge => charge.ride.travel),
+      ) {
+    first.total == second.total
+  }
+
+  if price_day(tariff, date, a, running, week) returns first
+      and price_day(tariff, date, b, running, week) returns second {
+    spec these = first.charges.map(charge => charge.ride.travel)
+    spec those = second.charges.map(charge => charge.ride.travel)
+    if differ_by_fractions(these, those) {
+      prove come_after(running, these) and come_after(running, those)
+      if week_before(tariff, week, date, these.size > 0) is some(start)
+          and first.week is some(one)
+          and second.week is some(other) {
+        same_total_in_a_week(
+          tariff.fares, running, these, those, start, first.total, one, second.total, other,
+        )
+      } else {
+        same_plans(tariff.fares, running, these, those)
+      }
     }
   }
 }

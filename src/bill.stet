@@ -3,7 +3,9 @@ import ./calendar { Calendar, Period }
 import ./capping { Payment, first_on_pass, is_on_week_pass, is_valid_payment, total_of }
 import ./explain
 import ./fare { Fare, Price, RunningTicket, Upgrade }
-import ./plan { Cover, cost_of, earlier_day, fee_due, is_in_scope, is_same_purchase, upgrade_price }
+import ./plan {
+  Cover, cost_of, earlier_day, fee_due, is_in_scope, is_same_purchase, last_second, upgrade_price,
+}
 import ./running { are_handed_on, still_running }
 import ./taps { Ride }
 import ./tariff { Tariff }
@@ -49,7 +51,8 @@ pub spec fn is_covered(purchases: [Purchase], charge: Charge) -> Bool {
   bought = purchases.get(charge.purchase) else return false
   travel = charge.ride.travel
   is_in_time = if bought.fare.kind is :ticket(window) {
-    bought.first_used <= travel.start and travel.start - bought.first_used <= window
+    bought.first_used <= travel.start
+      and travel.start.seconds() <= last_second(bought.first_used, window)
   }
 
   is_in_time and match charge.upgrade {

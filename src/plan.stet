@@ -36,10 +36,15 @@ pub spec fn has_fare_for(fares: [Fare], ride: Travel) -> Bool {
   any fare in fares { can_be_used(fare, ride) }
 }
 
+// A transfer window goes by whole seconds, and includes this one. It's counted from 1970.
+pub spec fn last_second(first_used: Moment, window: Duration) -> Int {
+  first_used.seconds() + window.seconds()
+}
+
 // The ride starts within the transfer window that opened at `first_used`, if the fare has one.
 pub spec fn is_in_time(fare: Fare, first_used: Moment, ride: Travel) -> Bool {
   if fare.kind is :ticket(window) {
-    first_used <= ride.start and ride.start - first_used <= window
+    first_used <= ride.start and ride.start.seconds() <= last_second(first_used, window)
   }
 }
 
@@ -260,5 +265,28 @@ spec fn renumbered(cover: Cover, from: [RunningTicket], to: [RunningTicket]) -> 
     Cover { ..cover, fare: index }
   } else {
     cover
+  }
+}
+
+// Each ride has the same zones, peak and entry fee in both, and starts in the same second.
+pub spec fn differ_by_fractions(a: [Travel], b: [Travel]) -> Bool {
+  a.size == b.size and every at, ride in a {
+    b[at] == Travel { ..ride, start: b[at].start } and b[at].start.seconds() == ride.start.seconds()
+  }
+}
+
+// The rides are in order of time, and none is before the first ride on a running ticket.
+pub spec fn come_after(running: [RunningTicket], rides: [Travel]) -> Bool {
+  every at, ride in rides {
+    every earlier in 0..at { rides[earlier].start <= ride.start } and every ticket in running {
+      if ticket.fare.kind is :ticket(_) { ticket.first_used <= ride.start }
+    }
+  }
+}
+
+pub proof fn same_plans(fares: [Fare], running: [RunningTicket], a: [Travel], b: [Travel]) {
+  require differ_by_fractions(a, b), come_after(running, a), come_after(running, b)
+  claim every plan: List<Cover> {
+    is_valid_plan(fares, running, a, plan) == is_valid_plan(fares, running, b, plan)
   }
 }

@@ -2,6 +2,7 @@
 import ./bill { Purchase }
 import ./calendar { Period }
 import ./fare { Fare, RunningTicket }
+import ./plan { last_second }
 
 // A tariff could sell this as a ticket. The types already limit its prices and order its zones.
 pub spec fn has_possible_terms(fare: Fare) -> Bool {
@@ -44,8 +45,7 @@ pub fn could_be_earlier(ticket: RunningTicket, day: Period) -> Bool {
 
 // It's a ticket, and a ride that starts at `turn` wouldn't be too late for it.
 pub spec fn reaches(ticket: RunningTicket, turn: Moment) -> Bool {
-  ticket.fare.kind is :ticket(window)
-    and turn.micros() <= ticket.first_used.micros() + window.micros()
+  ticket.fare.kind is :ticket(window) and turn.seconds() <= last_second(ticket.first_used, window)
 }
 
 // `next` has just the tickets that reach `turn`, of those that were handed in or bought.
@@ -61,7 +61,7 @@ pub spec fn are_handed_on(
   }
 }
 
-spec fn is_listed(purchases: [Purchase], ticket: RunningTicket) -> Bool {
+pub spec fn is_listed(purchases: [Purchase], ticket: RunningTicket) -> Bool {
   any bought in purchases {
     bought.first_used == ticket.first_used and bought.fare == ticket.fare
   }

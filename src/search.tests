@@ -71,7 +71,8 @@ fn cost_with(wallet: [(Fare, Moment)], rides: [Travel]) -> Int? {
   for ride in rides {
     var extras = List<Int>()
     for (held, stamped) in wallet {
-      if held.kind is :ticket(window) and not (stamped <= ride.start <= stamped + window) {
+      if held.kind is :ticket(window)
+          and not (stamped <= ride.start < stamped.round_down(1s) + window + 1s) {
         continue
       }
 
@@ -122,11 +123,16 @@ test "the search agrees with trying every wallet" (seed: u64) {
   var rng = random.new(seed), start = 0
   fares = List.filled_by(3, _ => any_fare(edit rng)) + [ticket(15, scope(0, 3), 20m)]
   highest_fee = each(0, 7)
+
+  // Each ride is later past its minute than the one before, by some fractions of a second.
+  fraction = [0s, 1us, 400ms][rng.below(3)]
+  var late = 0s
   rides = List.filled_by(1 + rng.below(5), _ => {
     start += 10 * rng.below(4)
     zones = any_scope(edit rng).zones
     taken = travel(start, zones.low, zones.high, is_peak: rng.below(3) == 0)
-    Travel { ..taken, entry_fee: rng.below(highest_fee + 1) }
+    late += fraction * rng.below(3)
+    Travel { ..taken, start: taken.start + late, entry_fee: rng.below(highest_fee + 1) }
   })
 
   var wallet = List<(Fare, Moment)>()
@@ -134,7 +140,7 @@ test "the search agrees with trying every wallet" (seed: u64) {
 
   // A running ticket is in the wallet from the start, and costs nothing.
   running = List.filled_by(1 + rng.below(3), _ => RunningTicket {
-    first_used: minute(-10 - 10 * rng.below(3)),
+    first_used: minute(-10 - 10 * rng.below(3)) + fraction * rng.below(3),
     fare: Fare { ..any_fare(edit rng), kind: :ticket(10m * rng.below(10)) },
   })
 

@@ -4,8 +4,8 @@ import time { Date }
 import ./bill { Purchase }
 import ./fare { Cents, Fare, RunningTicket, Travel }
 import ./plan {
-  can_be_used, fewer_tickets_are_a_rival, free_pass_is_a_rival, upgrade_needed, is_least_cost,
-  with_free_pass,
+  can_be_used, come_after, differ_by_fractions, same_plans, fewer_tickets_are_a_rival,
+  free_pass_is_a_rival, upgrade_needed, is_least_cost, with_free_pass,
 }
 import ./tariff { Tariff }
 import ./week { WeekPass, WeekSoFar }
@@ -216,5 +216,38 @@ proof fn fewer_tickets_cost_more(
 
   if week.held is none {
     fewer_tickets_are_a_rival(fares, fewer, more, rides, high.unchanged, low.unchanged)
+  }
+}
+
+// Each of the day's choices costs the same for both lists of rides, and so does the cheapest.
+pub proof fn same_total_in_a_week(
+  fares: [Fare],
+  running: [RunningTicket],
+  a: [Travel],
+  b: [Travel],
+  before: WeekSoFar,
+  total_a: Int,
+  after_a: WeekSoFar,
+  total_b: Int,
+  after_b: WeekSoFar,
+) {
+  require differ_by_fractions(a, b), come_after(running, a), come_after(running, b)
+  require every pass in before.passes { pass.fare.kind is :week_pass }
+  require follows_week_rules(fares, running, a, total_a, before, after_a),
+    follows_week_rules(fares, running, b, total_b, before, after_b)
+  claim total_a == total_b
+
+  prove every one: LeastCosts {
+    every other: LeastCosts {
+      if are_least(one, fares, running, a, before) and are_least(other, fares, running, b, before) {
+        one == other
+      }
+    }
+  } by {
+    prove every index, pass in before.passes { one.if_free[index] == other.if_free[index] } by {
+      same_plans(fares, with_free_pass(running, pass.fare), a, b)
+    }
+
+    same_plans(fares, running, a, b)
   }
 }

@@ -20,7 +20,7 @@ func at(day, hour, minute int) time.Time {
 // ride is the log of one of Bob's rides, which takes ten minutes.
 func ride(start time.Time, from, to string) string {
 	return fmt.Sprintf("bob,%s,entry,%s\nbob,%s,exit,%s\n",
-		start.Format(time.RFC3339), from, start.Add(10*time.Minute).Format(time.RFC3339), to)
+		start.Format(time.RFC3339Nano), from, start.Add(10*time.Minute).Format(time.RFC3339Nano), to)
 }
 
 const bobsTransfer = `bob owes 0.00
@@ -61,6 +61,7 @@ func pick[T any](rng *rand.Rand, choices ...T) T {
 }
 
 // A rider with paper tickets knows nothing of service days, and buys one when the last has run out.
+// The stamp shows whole seconds, whatever fractions the log has.
 func TestTheDaysBillsComeToWhatPaperTicketsCost(t *testing.T) {
 	for seed := range uint64(300) {
 		rng := rand.New(rand.NewPCG(seed, 0))
@@ -74,7 +75,7 @@ func TestTheDaysBillsComeToWhatPaperTicketsCost(t *testing.T) {
 		now := at(4, 0, 30*rng.IntN(48))
 		for range 1 + rng.IntN(8) {
 			now = now.Add(pick(rng, 30*time.Minute, window/2, window, window+time.Second, 23*time.Hour))
-			log = ride(now, "Central", "Central") + log
+			log = ride(now.Add(pick(rng, 0, 0, time.Microsecond, time.Second-time.Microsecond)), "Central", "Central") + log
 			if now.Sub(stamped) > window {
 				paper, stamped = paper+100, now
 			}
