@@ -38,11 +38,12 @@ The prices here are the sample tariff's.
 16. The fee that I pay is the one that the operator wrote, and my ride's explanation quotes it.
 17. My bill from the command names each refused day of its week that it leaves out.
 18. Unseen characters around my card's name never change my bill.
+19. My ticket covers transfers through its window's last second, and never after.
 
 ## Other rules
 - A fare's whole price is charged to the first ride that uses it, even a peak surcharge that only a later ride needs.
-- A transfer window runs from entry to entry, and includes its last instant. A ride may end after it.
-- A ticket is running even if its window ends at the very instant that the next day starts. One that's handed in twice is handed on once.
+- A transfer window runs from entry to entry, so a ride may end after it.
+- A ticket is running even if the next day starts in its window's last second. One that's handed in twice is handed on once.
 - Whether a ride on a running ticket is at peak, which zones it has and its entry fee go by the tariff of the ride's own day.
 - If a ticket that will run on could start on either of two rides for the same total, because a fare that's already held covers the first, the search favors the second.
 - No tariff could have a ticket with a blank name, a surcharge that doesn't make it valid at peak, or an upgrade that has a blank name or narrows its zones or hours. Nor could it have one outside the limits below, or whose window isn't whole minutes. Such a ticket refuses the day even if it has run out.

@@ -99,7 +99,7 @@ A bill has a charge for each ride, and the tickets and passes that they used. Th
 
 **After a late tap, price again each day whose tap window has it,** earliest first. That can include the days before and after the tap's own. Then go on through the following days, each on its own tariff and with the new running tickets and week so far, until a day hands on the same of both as it did before. With week passes, expect that to take the rest of the week, through Sunday, and more if Sunday's running tickets change. Replace those bills, whose totals may go up or down. Do the same from a refused day once it can be priced.
 
-**Give a card's taps different times if you know their order.** Times are kept to the microsecond, so add one for each earlier tap in the same tick of the readers' clock, the same way on every upload. The order of taps that tie has to be guessed, and a wrong guess charges for a missing tap.
+**Give a card's taps different times if you know their order.** Times are kept to the microsecond, so add one for each earlier tap in the same tick of the readers' clock, the same way on every upload. The order of taps that tie has to be guessed, and a wrong guess charges for a missing tap. Those microseconds don't cost a transfer, since a transfer window goes by whole seconds. The longest ride and repeated taps are timed to the microsecond, so they can put a tap that's exactly at one of those limits past it.
 
 **Price neighboring days with the same `time_zone`, `day_starts`, `longest_ride_minutes` and `repeat_tap_seconds`.** If one changes overnight, a ride near the turn of the day can be on both bills, or on neither. Stops may open or close overnight, since an unknown stop refuses only the day on which its ride starts.
 
@@ -136,7 +136,7 @@ examples/week-tariff.json and examples/fee-tariff.json have every field between 
 | `stops` | Each stop's zone. |
 | `entry_fees?` | A price for some of those stops, such as `{"Airport": 2.50}`. One of 0.00 is the same as none. A stop that isn't in `stops` refuses the tariff. |
 | `peaks?` | Each has `days`, `from` and `until`. A ride is at peak if it starts in one. |
-| `tickets?` | Each has `name`, `zones`, `price`, `transfer_minutes`, `peak_surcharge?` and `upgrades?`. It covers the rides in its zones that start within that time of its first. The surcharge is paid once, if any of them needs it. |
+| `tickets?` | Each has `name`, `zones`, `price`, `transfer_minutes`, `peak_surcharge?` and `upgrades?`. It covers the rides in its zones that start within that time of its first. Any fraction of a second is dropped from both starts, and the window includes its last second, on a running ticket too. The surcharge is paid once, if any of them needs it. |
 | `passes?` | Each has `name`, `zones`, `price`, `off_peak_only?` and `upgrades?`. It lasts for the service day. |
 | `week_passes?` | Written like `passes`. Each lasts until Sunday's service day ends. |
 
@@ -154,9 +154,9 @@ An upgrade has `name`, `price`, `zones?` and `adds_peak?`. It makes its fare val
 - Otherwise it's refused just when a tap is outside its tap window, the date is 9999-12-31, or a running ticket or the week so far is invalid. One is invalid if it doesn't date from an earlier day, or has impossible terms or credits. The refusal names a real fault, and names the week only if there's no other.
 - The bill has each ride that starts on the service day, once, and no other. Taps are paired into rides by the rules in src/pairing.stet, and no tap is in two rides.
 - A ride has the zones between its stops, or all zones if a tap is missing. It's at peak just when its start, by the local clock, is in the tariff's peak hours.
-- Each ride is on one of the tariff's fares, a running ticket or the one week pass that's held. That fare, with the ride's upgrade if it takes one, is valid for the ride's zones and time.
+- Each ride is on one of the tariff's fares, a running ticket or the one week pass that's held. That fare, with the ride's upgrade if it takes one, is valid for the ride's zones and time. So a ticket covers no ride after its window's last second.
 - A ride pays an entry fee just when it's on a ticket and tapped in at a stop that has one. It pays that stop's fee once, as part of its charge.
-- No choice of the tariff's tickets, its day passes and the running tickets covers the rides for less, counting upgrades and entry fees. A choice may hold several fares at once, but puts each ride on one fare with one upgrade at most. So a week pass never makes a day dearer.
+- No choice of the tariff's tickets, its day passes and the running tickets covers the rides for less, counting upgrades and entry fees. A choice may hold several fares at once, but puts each ride on one fare with one upgrade at most. It may use a ticket all through its window's last second. So a week pass never makes a day dearer.
 - The day isn't undercharged either. Its total is just the least that it can cost with the week pass that it ends up holding, if any, plus what it paid for that pass.
 - The week so far starts, keeps its terms, buys a pass and changes its credits just as "Week passes" says above (src/week_rules.stet). No credit is above its pass's price or the week's total.
 - The charges add up to the total, and none is negative. The total is also the price of the fares and upgrades bought that day, plus the entry fees, less a week pass's credit.
@@ -170,6 +170,8 @@ An upgrade has `name`, `price`, `zones?` and `adds_peak?`. It makes its fare val
 - A day never costs more than the written price of a day pass that covers all of its rides with no upgrade.
 - The entry fee that a ride pays is the one written in its own day's tariff, and its explanation ends by quoting that and the stop.
 - Handing in more running tickets never makes a day dearer, given the same week so far.
+- Fractions of a second in the rides' starts never change a day's total, given the same running tickets and week so far. That's for rides with the same order, zones, peak and entry fees, so it doesn't cover a fraction that changes how taps are paired.
+- A ticket that a day bought or was handed is handed on if a later day's ride could be in time for it.
 - A week so far never costs more than a week pass that was on sale on its first day and covers all of its rides, plus the upgrades that they'd need. Its total is what its bills come to, and no credit is more than that. This holds even if the tariff changes, as long as each day is handed the week so far from the bill before.
 - No credit or week pass outlasts its week: a valid week so far from an earlier week gives the same bill as none.
 - A bill charges for a ticket or a pass only if its first ride is on that day, so two days that don't overlap never both charge for it.

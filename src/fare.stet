@@ -95,17 +95,22 @@ pub spec fn are_distinct(names: [Text]) -> Bool {
   }
 }
 
+// A window goes by whole seconds, so the fractions that put taps in order never cost a transfer.
+fn is_still_open(window: TransferWindow, first_used: Moment, at: Moment) -> Bool {
+  at.seconds() - first_used.seconds() <= window.seconds()
+}
+
 // Whether a ride may still start at `start`. A pass is only asked about its own day or week.
 pub fn Fare.lasts(self, first_used: Moment, start: Moment) -> Bool {
   match @kind {
-    :ticket(window) => first_used <= start and start - first_used <= window
+    :ticket(window) => first_used <= start and is_still_open(window, first_used, start)
     :day_pass | :week_pass => true
   }
 }
 
 // Whether it's a ticket whose window reaches into the service day that starts at `turn`.
 pub fn Fare.runs_on(self, first_used: Moment, turn: Moment) -> Bool {
-  @kind is :ticket(window) and turn - first_used <= window
+  @kind is :ticket(window) and is_still_open(window, first_used, turn)
 }
 
 // A ticket that was paid for on an earlier service day, with the terms on which it was bought.

@@ -13,9 +13,12 @@ test "only an off-peak scope cares about the peak" {
   expect not scope(1, 1, allows_peak: false).allows(travel(0, 1, 1, is_peak: true))
 }
 
-test "a ticket lasts to the very end of its window, and a pass lasts all day" {
-  expect ticket(200, scope(1, 1)).lasts(minute(10), minute(70))
-  expect not ticket(200, scope(1, 1)).lasts(minute(10), minute(70) + 1us)
+test "a ticket lasts through its window's last second, and a pass lasts all day" {
+  // Before 1970, a fraction is dropped toward the past too.
+  first = minute(each(10, -30, -100))
+  first_used = first + each(0s, 999_999us)
+  expect ticket(200, scope(1, 1)).lasts(first_used, first + 60m + each(0s, 1us, 999_999us))
+  expect not ticket(200, scope(1, 1)).lasts(first_used, first + 60m + 1s)
   expect day_pass(700, scope(1, 1)).lasts(minute(0), minute(1499))
 }
 

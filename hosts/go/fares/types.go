@@ -69,7 +69,7 @@ type Bill struct {
 // on which it was bought. It's plain data, and can be stored as JSON.
 type RunningTicket struct {
 	Name            string
-	FirstUsed       time.Time // Kept to the microsecond. The window is counted from here.
+	FirstUsed       time.Time // Kept to the microsecond. The window is counted from its whole second.
 	TransferMinutes uint16
 	Zones           Zones
 	AllowsPeak      bool // False if it has a surcharge that wasn't paid.
