@@ -101,6 +101,8 @@ A bill has a charge for each ride, and the tickets and passes that they used. Th
 
 **Give a card's taps different times if you know their order.** Times are kept to the microsecond, so add one for each earlier tap in the same tick of the readers' clock, the same way on every upload. The order of taps that tie has to be guessed, and a wrong guess charges for a missing tap. Those microseconds don't cost a transfer, since a transfer window goes by whole seconds. The longest ride and repeated taps are timed to the microsecond, so they can put a tap that's exactly at one of those limits past it.
 
+**Keep the readers' clocks in step.** Any two have to differ by less than the shortest time in which a rider can tap at one and then at the other, which is usually the quickest change of trains. If that can take a second, they have to agree to better than a second. Taps are read in the order of their times, and can't show that a clock was wrong. So if a change of trains has its entry before its exit, two rides are billed as three, and two of those have a missing tap and count as all zones. Rides worth 2.00 on the sample tariff then cost 4.50, or 9.00 if the first and last taps are over two hours apart, and more at peak. A smaller difference can still move a tap across the end of a transfer window, the edge of a peak or the turn of the day.
+
 **Price neighboring days with the same `time_zone`, `day_starts`, `longest_ride_minutes` and `repeat_tap_seconds`.** If one changes overnight, a ride near the turn of the day can be on both bills, or on neither. Stops may open or close overnight, since an unknown stop refuses only the day on which its ride starts.
 
 ## Week passes

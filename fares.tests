@@ -233,6 +233,14 @@ test "two rides that each end within one tick of the readers' clock are billed a
     """
 }
 
+test "taps are read in the order of their times, even if the readers' clocks disagree" {
+  (first, last, in_step, swapped) =
+    each(("10:00", "10:20", [200, 0], [450, 0, 0]), ("09:35", "11:40", [200, 0], [450, 0, 450]))
+  ends = [tap_in(first, "Central"), tap_out(last, "Central")]
+  expect amounts(ends + [tap_out("10:10:00", "Museum"), tap_in("10:10:01", "Museum")]) == in_step
+  expect amounts(ends + [tap_out("10:10:01", "Museum"), tap_in("10:10:00", "Museum")]) == swapped
+}
+
 // This starts from what the rider did, and knows nothing of how taps are paired. A ride may take no
 // time, and so may a change of trains. No three taps tie, since their order couldn't be told.
 test "a rider who misses no tap is billed for just the rides that they took" (seed: u64) {
