@@ -1,7 +1,7 @@
 # Notes
 
 ## Open questions about the spec
-- **Is an entry fee of 0.00 allowed at a stop that the tariff doesn't have?** It refuses the tariff like any other fee there, since the stop may be misspelled. At a stop that the tariff has, it's the same as none.
+- **Is an unseen character outside a card's quotes "around its name"?** Other than a byte-order mark at the start of the line, it's taken as damage to the log, so nobody is billed and the error names the line. Inside the quotes, or with no quotes, it's ignored.
 
 ## Questions that the owner has settled
 The prices here are the sample tariff's.
@@ -12,6 +12,8 @@ The prices here are the sample tariff's.
 - No rule chooses between equally cheap fares, other than whether to buy a week pass and which. So a tie doesn't go to the fare that would run on into the next day.
 - A week so far counts a day with no rides, so the one on such a day's bill differs only in its last day, and is refused if it's handed to that day again. A skipped or refused day isn't counted.
 - A tap that's neither an entry nor an exit refuses each day whose tap window has it.
+- An entry fee of 0.00 at a stop that the tariff doesn't have refuses the tariff, like any other fee there.
+- Taps are read in the order of their times, even if the readers' clocks disagree.
 - Tied taps are read by the rules below, and a caller who knows their order gives them different times. Otherwise each of these is charged for a missing tap, such as 4.50 for 2.00:
   - In and out at 10:00, and the exit repeated at 10:01.
   - In at 10:00, and the entry repeated and out at 10:01.
@@ -64,5 +66,5 @@ The prices here are the sample tariff's.
 - A tariff is refused if it has an unknown field, two fares with one name (week passes included), an upgrade that leaves out some of its fare's zones, a price or an entry fee over 1,000,000,000, or a count of minutes or seconds over 65,535.
 - The command prints a bill just for the cards with a tap in the day's tap window. It prices the log's earlier days on the one tariff that it's given.
 - If a day has several taps that are neither an entry nor an exit, the command quotes the earliest, and of tied ones the kind that sorts first.
-- Several byte-order marks in a row are ignored at the start of a line, even of one that a quoted field runs on to. Any other character outside a field's quotes bills nobody, even an unseen one.
+- Several byte-order marks in a row are ignored at the start of a line, even of one that a quoted field runs on to.
 - A line of the log with a blank card, a bad time or the wrong number of fields bills nobody.
