@@ -66,9 +66,9 @@ Each line has a card, an RFC 3339 time, `entry` or `exit`, and a stop. A byte-or
       week so far 7.20
       leaves out 2027-01-04: unknown stop: "University"
 
-Such a day adds nothing to the week's credits and buys no running ticket, so the bill may be too high. **Hold that bill, and mend what the line names.** Correct the tap in the log, or put the stop back in the tariff, with the zone and fee that it had. Then run the command again for that day and each one since, and replace their bills. To avoid this when a stop closes, keep it in the tariff until the week of its last ride is over, and the next Monday is billed. Older days aren't named, even if a ticket from one would still be running.
+Such a day adds nothing to the week's credits and buys no running ticket, so the bill can be wrong, and is then usually too high. **Hold that bill, and mend what the line names.** Correct the tap in the log, or put the stop back in the tariff, with the zone and fee that it had. Then run the command again for that day and each one since, and replace their bills. To avoid this when a stop closes, keep it in the tariff until the week of its last ride is over, and the next Monday is billed. Older days aren't named, even if a ticket from one would still be running.
 
-**A changed price or fee gets no such line.** The earlier days are counted at the new prices, so credits and running tickets can differ from what the rider paid for, with no warning. A change on a Monday keeps the credits right. To keep both right whenever it comes, store each bill's running tickets and week so far, as below.
+**A changed price or fee gets no such line.** The earlier days are counted at the new prices, so credits and running tickets can differ from what the rider paid for, with no warning. To keep them right across a change, store each bill's running tickets and week so far, as below.
 
 ## Call it from Go
 Import `backoffice/fares`, which is in hosts/go/fares. Compile a tariff once, and share it among goroutines. Go's collector doesn't see its size, so compiling one for each card can take a gigabyte.
