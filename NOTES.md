@@ -1,8 +1,5 @@
 # Notes
 
-## Open questions about the spec
-- **Is an unseen character outside a card's quotes "around its name"?** Other than a byte-order mark at the start of the line, it's taken as damage to the log, so nobody is billed and the error names the line. Inside the quotes, or with no quotes, it's ignored.
-
 ## Questions that the owner has settled
 The prices here are the sample tariff's.
 - A ride uses one fare, with one upgrade at most, and its zones come from its two stops.

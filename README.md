@@ -59,7 +59,7 @@ To ship the library, build it with `release` in place of `build`.
 ## The command's log
 Each line has a card, an RFC 3339 time, `entry` or `exit`, and a stop. A byte-order mark at the start of any line is ignored, so exports can be joined end to end. The command stores no bills, so it prices the log's earlier days again, on the one tariff that it's given.
 
-**Unseen characters around a card's name are ignored.** Those are spaces, characters that can't be printed, and all that Unicode calls default ignorable, such as U+FE0F. A name with nothing else is blank, and then nobody is billed. Accents still count, and so does any character inside a name, seen or not. So two names that look alike can still be two cards, each charged for a missing tap. That includes an `é` that's written as one character in one name, and as `e` and an accent in the other.
+**Unseen characters around a card's name are ignored.** Those are spaces, characters that can't be printed, and all that Unicode calls default ignorable, such as U+FE0F. A name with nothing else is blank, and then nobody is billed. Accents still count, and so does any character inside a name, seen or not. So two names that look alike can still be two cards, each charged for a missing tap. That includes an `é` that's written as one character in one name, and as `e` and an accent in the other. An unseen character outside a card's quotes, other than a leading byte-order mark, is damage to the log, so nobody is billed and the error names the line.
 
 **A bill names the refused days that it leaves out.** It ends with a line for each of the card's refused days since that week's Monday, earliest first, or on a Monday for the day before. That's so even without week passes, and doesn't change the exit status.
 
