@@ -1,23 +1,17 @@
 import random
-import ./src/samples { date, days_later, moment, monday, ride, sample_json, tap_in, tap_out }
+import ./src/samples {
+  amounts, bill_on, date, day_of, days_later, explanations, moment, mon, monday, ride, sample_json,
+  tap_in, tap_out, trip, tue,
+}
 import ./src/taps { TapKind }
 
-fn bill_on(day: Str, taps: [Tap]) -> Bill {
-  price_day(Tariff.compile(sample_json), date(day), taps, [])
-}
-
-fn bill_for(taps: [Tap]) -> Bill { bill_on("2027-01-04", taps) }
-
-fn amounts(taps: [Tap]) -> List<Int> { bill_for(taps).charges.map(charge => charge.amount) }
-
-expect bill_for([]) == Bill { total: 0, purchases: [], charges: [], running: [] }
+expect bill_on(mon, []) == Bill { total: 0, purchases: [], charges: [], running: [] }
 
 test "rides within a transfer window are one journey" {
-  day = bill_for(
-    ride("10:00", "Central", "Museum")
-      + ride("11:00", "Museum", "Central")
-      + ride("13:00", "Central", "Harbor")
-  )
+  taps = ride("10:00", "Central", "Museum")
+    + ride("11:00", "Museum", "Central")
+    + ride("13:00", "Central", "Harbor")
+  day = bill_on(mon, taps)
   expect day.purchases.map(bought => (bought.fare.name, bought.rides))
     == [("Center ticket", [0, 1]), ("City ticket", [2])]
   expect day.charges.map(charge => (charge.purchase, charge.amount)) == [(0, 200), (0, 0), (1, 300)]
@@ -25,14 +19,14 @@ test "rides within a transfer window are one journey" {
 }
 
 test "a transfer one second late needs a ticket with a longer window" {
-  expect amounts(ride("10:00", "Central", "Museum") + ride("11:00:01", "Museum", "Central"))
-    == [300, 0]
+  taps = ride("10:00", "Central", "Museum") + ride("11:00:01", "Museum", "Central")
+  expect amounts(bill_on(mon, taps)) == [300, 0]
 }
 
 test "a change of trains in a window's last second is a transfer, whatever the fractions" {
   (delay, name, total) =
     each((1us, "City ticket", 300), (999_999us, "City ticket", 300), (1s, "Region ticket", 450))
-  day = bill_for([
+  day = bill_on(mon, [
     tap_in(each("10:00:00", "10:00:00.9"), "Harbor"),
     tap_out("11:30", "Central"),
     Tap { at: monday("11:30") + delay, kind: :entry, stop: "Central" },
@@ -42,27 +36,27 @@ test "a change of trains in a window's last second is a transfer, whatever the f
 }
 
 test "a journey pays the peak surcharge once, whichever of its rides are at peak" {
-  first = each("06:10", "06:30")
-  expect amounts(ride(first, "Central", "Museum") + ride("06:50", "Museum", "Harbor")) == [360, 0]
+  taps = ride(each("06:10", "06:30"), "Central", "Museum") + ride("06:50", "Museum", "Harbor")
+  expect amounts(bill_on(mon, taps)) == [360, 0]
 }
 
 test "a missing exit costs the fare for all zones, and a pass still caps the day" {
-  expect amounts([tap_in("10:00", "Central")]) == [450]
-  expect amounts(["07:00", "10:00", "13:00", "17:00"].map(clock => tap_in(clock, "Central")))
-    == [1200, 0, 0, 0]
+  expect amounts(bill_on(mon, [tap_in("10:00", "Central")])) == [450]
+  entries = ["07:00", "10:00", "13:00", "17:00"].map(clock => tap_in(clock, "Central"))
+  expect amounts(bill_on(mon, entries)) == [1200, 0, 0, 0]
 }
 
 test "a ride across the start of a day is charged on the day that it began" {
   taps = ride("03:55", "Central", "Museum")
-  expect bill_on("2027-01-03", taps).total == 200
-  expect bill_on("2027-01-04", taps).total == 0
+  expect bill_on(mon - 1, taps).total == 200
+  expect bill_on(mon, taps).total == 0
 }
 
 test "taps that can't be priced are refused" {
-  expect bill_for([tap_in("10:00", "Moon")]) fails :unknown_stop("Moon")
-  expect bill_on("2027-01-05", [tap_in("10:00", "Central")]) fails :tap_outside_day(_)
-  expect bill_on("9999-12-31", []) fails :date_out_of_range
-  expect bill_on(each("0000-01-01", "9999-12-30"), []).total == 0
+  expect bill_on(mon, [tap_in("10:00", "Moon")]) fails :unknown_stop("Moon")
+  expect bill_on(tue, [tap_in("10:00", "Central")]) fails :tap_outside_day(_)
+  expect bill_on(day_of("9999-12-31"), []) fails :date_out_of_range
+  expect bill_on(day_of(each("0000-01-01", "9999-12-30")), []).total == 0
 }
 
 // Prices each day from the taps in its window, and compares the bills with the whole history.
@@ -161,32 +155,28 @@ fn ride_at(timestamp: Str) -> List<Tap> {
 test "a transfer window goes by the time that has passed, whatever the clocks do" {
   spring = ride_at("2027-03-28T01:30:00+01:00") + ride_at("2027-03-28T03:30:00+02:00")
   autumn = ride_at("2027-10-31T02:15:00+02:00") + ride_at("2027-10-31T02:50:00+01:00")
-  expect bill_on("2027-03-27", spring).total == 200
-  expect bill_on("2027-10-30", autumn).total == 400
+  expect bill_on(day_of("2027-03-27"), spring).total == 200
+  expect bill_on(day_of("2027-10-30"), autumn).total == 400
 }
 
 test "the day turns over by the new time on the night that the clocks change" {
   (eve, day, offset) =
     each(("2027-03-27", "2027-03-28", "+02:00"), ("2027-10-30", "2027-10-31", "+01:00"))
-  (clock, totals) = each(("03:59:59", (200, 0)), ("04:00:00", (0, 200)))
+  (clock, owed) = each(("03:59:59", (200, 0)), ("04:00:00", (0, 200)))
   taps = ride_at("{day}T{clock}{offset}")
-  expect (bill_on(eve, taps).total, bill_on(day, taps).total) == totals
+  expect (bill_on(day_of(eve), taps).total, bill_on(day_of(day), taps).total) == owed
 }
 
 test "a repeated entry just inside the window doesn't hide an exit from both days" {
   taps = [tap_in("01:29", "Central"), tap_in("01:30", "Central"), tap_out("04:00", "Harbor")]
-  expect amounts(taps) == [450]
-}
-
-fn explanations(taps: [Tap]) -> Text {
-  bill_for(taps).charges.map(charge => charge.explanation).join("\n")
+  expect amounts(bill_on(mon, taps)) == [450]
 }
 
 test "a ticket, its surcharge and a transfer are explained" {
   taps = ride("06:10", "Central", "Museum")
     + ride("06:50", "Museum", "Harbor")
     + ride("17:00", "Museum", "Central")
-  expect explanations(taps) == """
+  expect explanations(bill_on(mon, taps)) == """
     06:10 Central to Museum (zone 1, off-peak): bought the City ticket for 3.00 plus a peak surcharge of 0.60 for a later ride, to cover 2 rides.
     06:50 Museum to Harbor (zones 1-2, peak): transfer on the City ticket from 06:10.
     17:00 Museum to Central (zone 1, peak): bought the Center ticket for 2.00 plus a peak surcharge of 0.50.
@@ -197,8 +187,8 @@ test "a pass and its upgrade are explained" {
   taps = ride("10:00", "Harbor", "Central")
     + ride("13:00", "Central", "University")
     + ride("17:00", "University", "Museum")
-  expect amounts(taps) == [600, 0, 150]
-  expect explanations(taps) == """
+  expect amounts(bill_on(mon, taps)) == [600, 0, 150]
+  expect explanations(bill_on(mon, taps)) == """
     10:00 Harbor to Central (zones 1-2, off-peak): bought the Off-peak pass for 6.00, to cover 3 rides.
     13:00 Central to University (zones 1-2, off-peak): covered by the Off-peak pass from 10:00.
     17:00 University to Museum (zones 1-2, peak): covered by the Off-peak pass from 10:00. Added the Peak step-up for 1.50.
@@ -206,7 +196,7 @@ test "a pass and its upgrade are explained" {
 }
 
 test "missing taps are explained" {
-  expect explanations([tap_in("10:00", "Central"), tap_out("20:00", "Harbor")]) == """
+  expect explanations(bill_on(mon, [tap_in("10:00", "Central"), tap_out("20:00", "Harbor")])) == """
     10:00 from Central with no exit tap (counted as zones 1-3, off-peak): bought the Region ticket for 4.50.
     20:00 to Harbor with no entry tap (counted as zones 1-3, off-peak): bought the Region ticket for 4.50.
     """
@@ -216,8 +206,8 @@ test "taps that arrive backwards, or twice, give the same bill" {
   taps = ride("08:00", "Central", "Harbor")
     + ride("08:10", "Harbor", "Airport")
     + [tap_in("17:00", "Airport"), tap_in("17:00", "Harbor")]
-  expect bill_for(taps.reversed()) == bill_for(taps)
-  expect bill_for(taps.reversed() + taps) == bill_for(taps)
+  expect bill_on(mon, taps.reversed()) == bill_on(mon, taps)
+  expect bill_on(mon, taps.reversed() + taps) == bill_on(mon, taps)
 }
 
 test "two rides that each end within one tick of the readers' clock are billed as they were taken" {
@@ -227,7 +217,7 @@ test "two rides that each end within one tick of the readers' clock are billed a
     tap_in("12:20", "Museum"),
     tap_out("12:20", "Central"),
   ]
-  expect explanations(taps) == """
+  expect explanations(bill_on(mon, taps)) == """
     10:00 Central to Museum (zone 1, off-peak): bought the Center ticket for 2.00.
     12:20 Museum to Central (zone 1, off-peak): bought the Center ticket for 2.00.
     """
@@ -237,8 +227,10 @@ test "taps are read in the order of their times, even if the readers' clocks dis
   (first, last, in_step, swapped) =
     each(("10:00", "10:20", [200, 0], [450, 0, 0]), ("09:35", "11:40", [200, 0], [450, 0, 450]))
   ends = [tap_in(first, "Central"), tap_out(last, "Central")]
-  expect amounts(ends + [tap_out("10:10:00", "Museum"), tap_in("10:10:01", "Museum")]) == in_step
-  expect amounts(ends + [tap_out("10:10:01", "Museum"), tap_in("10:10:00", "Museum")]) == swapped
+  expect amounts(bill_on(mon, ends + [tap_out("10:10:00", "Museum"), tap_in("10:10:01", "Museum")]))
+    == in_step
+  expect amounts(bill_on(mon, ends + [tap_out("10:10:01", "Museum"), tap_in("10:10:00", "Museum")]))
+    == swapped
 }
 
 // This starts from what the rider did, and knows nothing of how taps are paired. A ride may take no
@@ -258,21 +250,20 @@ test "a rider who misses no tap is billed for just the rides that they took" (se
     can_tie = gap > 0s
   }
 
-  expect bill_for(taps).charges.map(charge => (charge.ride.entry, charge.ride.exit))
+  expect bill_on(mon, taps).charges.map(charge => (charge.ride.entry, charge.ride.exit))
     == taps.chunks(2).map(pair => (some(pair[0]), some(pair[1])))
 }
 
 test "a ride from a stop that opens on Tuesday doesn't refuse Monday" {
-  tuesdays = days_later(1, ride("06:00", "Stadium", "Central"))
-  expect bill_for(ride("10:00", "Central", "Museum") + tuesdays).total == 200
-  expect bill_on("2027-01-05", tuesdays) fails :unknown_stop("Stadium")
+  tuesdays = trip(tue, "06:00", "Stadium", "Central")
+  expect bill_on(mon, ride("10:00", "Central", "Museum") + tuesdays).total == 200
+  expect bill_on(tue, tuesdays) fails :unknown_stop("Stadium")
 }
 
 test "an exit at an unknown stop refuses the day of its entry" {
   overnight = days_later(1, [tap_in("03:50", "Central"), tap_out("04:10", "Stadium")])
-  expect bill_for(overnight) fails :unknown_stop("Stadium")
-  expect bill_on("2027-01-05", overnight + days_later(1, ride("10:00", "Central", "Museum"))).total
-    == 200
+  expect bill_on(mon, overnight) fails :unknown_stop("Stadium")
+  expect bill_on(tue, overnight + trip(tue, "10:00", "Central", "Museum")).total == 200
 }
 
 // A tariff that has the stop says whose ride each tap is in.

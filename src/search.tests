@@ -2,20 +2,21 @@ import random
 import ./fare { Scope }
 import ./samples { day_pass, minute, scope, ticket, travel, with_upgrade }
 
-fn amounts(fares: [Fare], rides: [Travel], running: [RunningTicket] = []) -> List<Int> {
+fn plan_amounts(fares: [Fare], rides: [Travel], running: [RunningTicket] = []) -> List<Int> {
   cheapest_plan(fares, running, rides, minute(1440)).map(cover => cover.amount)
 }
 
-expect amounts([ticket(200, scope(1, 1))], []) == []
+expect plan_amounts([ticket(200, scope(1, 1))], []) == []
 
 test "a wider ticket is bought from the start if a transfer needs it" {
   fares = [ticket(200, scope(1, 1)), ticket(300, scope(1, 2))]
-  expect amounts(fares, [travel(0, 1, 1), travel(30, 1, 2)]) == [300, 0]
+  expect plan_amounts(fares, [travel(0, 1, 1), travel(30, 1, 2)]) == [300, 0]
 }
 
 test "a new ticket may start while the last one is still valid" {
   fares = [ticket(200, scope(1, 1)), ticket(500, scope(1, 3))]
-  expect amounts(fares, [travel(0, 1, 1), travel(50, 1, 3), travel(100, 1, 3)]) == [200, 500, 0]
+  expect plan_amounts(fares, [travel(0, 1, 1), travel(50, 1, 3), travel(100, 1, 3)])
+    == [200, 500, 0]
 }
 
 test "a rider can go back to an earlier ticket" {
@@ -28,14 +29,14 @@ test "a rider can go back to an earlier ticket" {
 test "two small passes can beat one large one" {
   fares = [day_pass(300, scope(1, 1)), day_pass(300, scope(3, 3)), day_pass(700, scope(1, 3))]
   rides = [travel(0, 1, 1), travel(200, 3, 3), travel(400, 1, 1), travel(600, 3, 3)]
-  expect amounts(fares, rides) == [300, 300, 0, 0]
+  expect plan_amounts(fares, rides) == [300, 300, 0, 0]
 }
 
 test "upgrades are used until a wider pass is cheaper" {
   fares = [with_upgrade(day_pass(400, scope(1, 1)), 120, scope(1, 3)), day_pass(700, scope(1, 3))]
   rides = [travel(0, 1, 3), travel(200, 1, 1), travel(400, 1, 3), travel(600, 1, 3)]
-  expect amounts(fares, rides[..3]) == [520, 0, 120]
-  expect amounts(fares, rides) == [700, 0, 0, 0]
+  expect plan_amounts(fares, rides[..3]) == [520, 0, 120]
+  expect plan_amounts(fares, rides) == [700, 0, 0, 0]
 }
 
 test "a ride on a fare that's held doesn't buy a free one" {
@@ -53,8 +54,8 @@ test "a running ticket's upgrade is taken unless a new fare is cheaper" {
   running = [RunningTicket { first_used: minute(-10), fare: held }]
   fares = [ticket(300, scope(1, 2))]
   rides = [travel(0, 1, 1), travel(10, 1, 2), travel(20, 1, 2), travel(70, 1, 2)]
-  expect amounts(fares, rides[..3], running) == [0, 120, 120]
-  expect amounts(fares, rides, running) == [0, 300, 0, 0]
+  expect plan_amounts(fares, rides[..3], running) == [0, 120, 120]
+  expect plan_amounts(fares, rides, running) == [0, 300, 0, 0]
 }
 
 // The model. A wallet holds fares, each with the time that it was stamped.
@@ -136,7 +137,7 @@ test "the search agrees with trying every wallet" (seed: u64) {
   })
 
   var wallet = List<(Fare, Moment)>()
-  expect amounts(fares, rides).sum() == least_cost(fares, rides, edit wallet, 0)
+  expect plan_amounts(fares, rides).sum() == least_cost(fares, rides, edit wallet, 0)
 
   // A running ticket is in the wallet from the start, and costs nothing.
   running = List.filled_by(1 + rng.below(3), _ => RunningTicket {
@@ -146,7 +147,7 @@ test "the search agrees with trying every wallet" (seed: u64) {
 
   wallet =
     running.map(held => (Fare { ..held.fare, base_price: 0, peak_surcharge: 0 }, held.first_used))
-  expect amounts(fares, rides, running).sum() == least_cost(fares, rides, edit wallet, 0)
+  expect plan_amounts(fares, rides, running).sum() == least_cost(fares, rides, edit wallet, 0)
 }
 
 test "with one kind of ticket, the one that runs on starts when a paper ticket would" (seed: u64) {

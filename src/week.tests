@@ -2,68 +2,25 @@ import ../fares { price_day }
 import ./bill { Bill, Purchase }
 import ./fare { RunningTicket, Upgrade }
 import ./samples {
-  date, days_later, ride, monday, sample_json, scope, tap_in, week_json, with_upgrade,
+  amounts, bill_on, bills, commute, commutes, date, date_of, days_later, explanations, fri, mon,
+  monday, next_mon, sample_json, sat, scope, sun, tap_in, thu, totals, trip, tue, wed, week_json,
+  with_upgrade,
 }
-import ./taps { Tap }
 import ./tariff { Tariff }
-
-// Days are counted from Monday 4 January 2027.
-const mon = 0
-const tue = 1
-const wed = 2
-const thu = 3
-const fri = 4
-const sat = 5
-const sun = 6
-const next_mon = 7
-
-fn date_of(day: Int) -> Date {
-  date("2027-01-04").plus_days(day) else panic("that's a date")
-}
-
-fn trip(day: Int, clock: Str, from: Str, to: Str) -> List<Tap> {
-  days_later(day, ride(clock, from, to))
-}
-
-fn commute(day: Int, from: Str = "Harbor", to: Str = "Central") -> List<Tap> {
-  trip(day, "08:00", from, to) + trip(day, "17:30", to, from)
-}
-
-fn commutes(last: Int, from: Str = "Harbor", to: Str = "Central") -> List<List<Tap>> {
-  List.filled_by(last + 1, day => commute(day, from, to))
-}
-
-fn bill_on(day: Int, taps: [Tap], week: WeekSoFar?, json: Str = week_json) -> Bill {
-  price_day(Tariff.compile(json), date_of(day), taps, [], week)
-}
-
-// Prices each day from Monday on, with the running tickets and the week so far of the day before.
-// The last of the tariffs is used for any days that are left.
-fn bills(days: [List<Tap>], tariffs: [Str] = [week_json]) -> List<Bill> {
-  var priced = List<Bill>()
-  for day, taps in days {
-    tariff = Tariff.compile(tariffs[min(day, tariffs.size - 1)])
-    eve = priced.last()
-    priced.push(price_day(tariff, date_of(day), taps, eve?.running else [], eve?.week))
-  }
-
-  priced
-}
-
-fn totals(priced: [Bill]) -> List<Int> { priced.map(owed => owed.total) }
 
 fn week_of(owed: Bill) -> WeekSoFar { owed.week else panic("the bill has a week so far") }
 
 fn credits(owed: Bill) -> List<Int> { week_of(owed).passes.map(pass => pass.credit) }
 
 test "each pass is credited with what it would have saved" {
-  priced = bills(commutes(wed))
+  priced = bills(commutes(wed), [week_json])
   expect totals(priced) == [720, 720, 720]
   expect credits(priced[wed]) == [0, 2160, 2160] and week_of(priced[wed]).total == 2160
 }
 
 test "a ride on a running ticket earns no more credit" {
-  priced = bills([trip(tue, "03:45", "Central", "Museum"), trip(tue, "04:05", "Museum", "Central")])
+  days = [trip(tue, "03:45", "Central", "Museum"), trip(tue, "04:05", "Museum", "Central")]
+  priced = bills(days, [week_json])
   expect totals(priced) == [200, 0]
   expect credits(priced[each(mon, tue)]) == [200, 200, 200]
 }
@@ -74,12 +31,12 @@ test "the week so far starts on the first day with a ride and a week pass on sal
 }
 
 test "the week so far is handed on through a day with no rides, which it then counts" {
-  priced = bills([commute(mon), []])
+  priced = bills([commute(mon), []], [week_json])
   expect week_of(priced[tue]) == WeekSoFar { ..week_of(priced[mon]), last_day: date_of(tue) }
 }
 
 test "a week is seven service days from Monday, all through the calendar" {
-  passes = week_of(bill_on(mon, commute(mon), none)).passes
+  passes = week_of(bill_on(mon, commute(mon), week_json)).passes
   tariff = Tariff.compile(week_json)
   start = date(each("0000-01-01", "1969-12-20", "2026-12-21", "9999-12-10"))
   days = start.through(start.plus_days(20) else panic("that's a date"))
@@ -91,17 +48,15 @@ test "a week is seven service days from Monday, all through the calendar" {
   }
 }
 
-fn explanations(owed: Bill) -> Text { owed.charges.map(charge => charge.explanation).join("\n") }
-
 fn held_name(owed: Bill) -> Text? {
   week = try owed.week
   week.passes[(try week.held).pass].fare.name
 }
 
 test "a commuter earns the City week on Thursday" {
-  priced = bills(commutes(fri))
+  priced = bills(commutes(fri), [week_json])
   expect totals(priced) == [720, 720, 720, 640, 0] and week_of(priced[thu]).total == 2800
-  expect priced[thu].charges.map(charge => charge.amount) == [640, 0]
+  expect amounts(priced[thu]) == [640, 0]
   expect explanations(priced[thu]) == """
     08:00 Harbor to Central (zones 1-2, peak): bought the City week for 6.40, which is 28.00 less a credit of 21.60, to cover 2 rides.
     17:30 Central to Harbor (zones 1-2, peak): covered by the City week from 08:00.
@@ -117,17 +72,16 @@ test "a commuter earns the City week on Thursday" {
 
   expect priced[thu].purchases == [pass]
   expect priced[fri].purchases == [Purchase { ..pass, is_paid_earlier: true, credit: 0 }]
-  expect bill_on(thu, commute(thu), none).total == 720
+  expect bill_on(thu, commute(thu), week_json).total == 720
 }
 
 test "a week pass and the credits end with Sunday's service day" {
-  priced = bills(
-    commutes(fri) + [
-      [],
-      trip(next_mon, "03:45", "Harbor", "Central"),
-      trip(next_mon, "04:05", "Central", "Harbor"),
-    ]
-  )
+  days = commutes(fri) + [
+    [],
+    trip(next_mon, "03:45", "Harbor", "Central"),
+    trip(next_mon, "04:05", "Central", "Harbor"),
+  ]
+  priced = bills(days, [week_json])
   expect priced[sun].total == 0 and priced[sun].running == []
   expect priced[next_mon].total == 300 and credits(priced[next_mon]) == [0, 300, 300]
   expect held_name(priced[next_mon]) is none
@@ -135,7 +89,7 @@ test "a week pass and the credits end with Sunday's service day" {
 
 test "a week pass's upgrades are paid by the ride" {
   no_exit = days_later(sat, [tap_in("12:00", "Central")])
-  priced = bills([commute(mon, "Airport")] + commutes(fri)[tue..] + [no_exit])
+  priced = bills([commute(mon, "Airport")] + commutes(fri)[tue..] + [no_exit], [week_json])
   expect totals(priced) == [1100, 720, 720, 620, 0, 180]
   expect credits(priced[mon]) == [0, 740, 1100] and week_of(priced[sat]).total == 3340
   expect explanations(priced[sat]) == """
@@ -145,7 +99,7 @@ test "a week pass's upgrades are paid by the ride" {
 
 test "a wider week pass takes the place of the one that's held" {
   saturday = trip(sat, "10:00", "Harbor", "Central") + trip(sat, "15:00", "Central", "Harbor")
-  priced = bills(commutes(thu, "Museum") + [commute(fri), saturday])
+  priced = bills(commutes(thu, "Museum") + [commute(fri), saturday], [week_json])
   expect totals(priced) == [500, 500, 500, 300, 720, 280]
   expect priced[wed..].map(held_name) == [none, "Center week", "Center week", "City week"]
   expect week_of(priced[sat]).total == 2800 and credits(priced[sat]) == [1480, 2800, 2800]
@@ -188,7 +142,7 @@ test "of equally cheap week passes, the first listed is bought" {
 }
 
 test "with no credit, a week pass is bought in the same words as a day pass" {
-  owed = bill_on(mon, commute(mon), none, week_json.replace("28.00", "7.00"))
+  owed = bill_on(mon, commute(mon), week_json.replace("28.00", "7.00"))
   expect owed.charges[0].explanation
     == "08:00 Harbor to Central (zones 1-2, peak): bought the City week for 7.00, to cover 2 rides."
 }
@@ -196,28 +150,31 @@ test "with no credit, a week pass is bought in the same words as a day pass" {
 test "a change to the week passes waits for the next week" {
   changed = each(week_json.replace("28.00", "35.00"), copy sample_json)
   priced = bills(commutes(next_mon), [week_json, week_json, changed])
-  expect priced[..next_mon] == bills(commutes(sun))
-  expect priced[next_mon] == bill_on(next_mon, commute(next_mon), none, changed)
+  expect priced[..next_mon] == bills(commutes(sun), [week_json])
+  expect priced[next_mon] == bill_on(next_mon, commute(next_mon), changed)
 }
 
 test "after a refused day, the same week so far is handed to the next" {
-  tuesdays = week_of(bills(commutes(tue))[tue])
-  expect bill_on(wed, commute(wed, "Stadium"), tuesdays) fails :unknown_stop("Stadium")
-  thursday = bill_on(thu, commute(thu), tuesdays)
-  expect thursday.total == 720 and bill_on(fri, commute(fri), thursday.week).total == 640
+  tuesdays = week_of(bills(commutes(tue), [week_json])[tue])
+  refused = commute(wed, "Stadium")
+  expect bill_on(wed, refused, week_json, week: tuesdays) fails :unknown_stop("Stadium")
+  thursday = bill_on(thu, commute(thu), week_json, week: tuesdays)
+  expect thursday.total == 720
+    and bill_on(fri, commute(fri), week_json, week: thursday.week).total == 640
 }
 
 test "a week so far that already counts the day is refused, and an earlier week's is ignored" {
-  thursdays = week_of(bills(commutes(thu))[thu])
+  thursdays = week_of(bills(commutes(thu), [week_json])[thu])
   day = each(thu, tue, mon - 1)
-  expect bill_on(day, commute(day), thursdays, each(week_json, sample_json)) fails :invalid_week
+  json = each(week_json, sample_json)
+  expect bill_on(day, commute(day), json, week: thursdays) fails :invalid_week
 
   taps = each(commute(next_mon), [])
-  expect bill_on(next_mon, taps, thursdays) == bill_on(next_mon, taps, none)
+  expect bill_on(next_mon, taps, week_json, week: thursdays) == bill_on(next_mon, taps, week_json)
 }
 
 test "a week so far that no bill could have given is refused, even in a later week" {
-  sound = week_of(bills(commutes(thu))[thu])
+  sound = week_of(bills(commutes(thu), [week_json])[thu])
   day = each(fri, next_mon)
   city = sound.passes[1]
   week = each(
@@ -233,7 +190,7 @@ test "a week so far that no bill could have given is refused, even in a later we
     WeekSoFar { ..sound, passes: [], held: none },
     WeekSoFar { ..sound, held: HeldPass { pass: 1, first_used: monday("04:00") + 24h * day } },
   )
-  expect bill_on(day, [], week) fails :invalid_week
+  expect bill_on(day, [], week_json, week: week) fails :invalid_week
 }
 
 test "a week pass with terms that no tariff could have is refused" {
@@ -248,14 +205,14 @@ test "a week pass with terms that no tariff could have is refused" {
     with_upgrade(sound, 100, scope(1, 3, allows_peak: false)),
   )
   week = WeekSoFar { last_day: date_of(mon), total: 0, passes: [WeekPass { fare, credit: 0 }] }
-  expect bill_on(tue, [], week) fails :invalid_week
+  expect bill_on(tue, [], week_json, week: week) fails :invalid_week
 }
 
 test "a bad week so far is looked for last, and a week pass is no running ticket" {
   tariff = Tariff.compile(week_json)
   bad = WeekSoFar { last_day: date_of(mon), total: 0, passes: [] }
   running = [RunningTicket { first_used: monday("08:00"), fare: tariff.week_passes[1] }]
-  expect bill_on(tue, commute(tue, "Stadium"), bad) fails :unknown_stop(_)
-  expect bill_on(tue, commute(thu), bad) fails :tap_outside_day(_)
+  expect bill_on(tue, commute(tue, "Stadium"), week_json, week: bad) fails :unknown_stop(_)
+  expect bill_on(tue, commute(thu), week_json, week: bad) fails :tap_outside_day(_)
   expect price_day(tariff, date_of(tue), [], running, bad) fails :invalid_ticket(0)
 }

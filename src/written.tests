@@ -160,7 +160,7 @@ fn any_product(edit rng: random.Rng) -> Product {
   }
 }
 
-fn bill_for(
+fn price_trips(
   tariff: Tariff,
   trips: [Trip],
   day: Str = "2027-01-04",
@@ -212,7 +212,7 @@ test "a day costs the least that the written tariff allows, and its words add up
     return
   }
 
-  bill = bill_for(Tariff.compile(tariff_json(products, fees)), trips)
+  bill = price_trips(Tariff.compile(tariff_json(products, fees)), trips)
   expect bill.total == least_cost(products, trips)
   expect_fees(bill, trips)
   for charge in bill.charges { expect quoted_cents(charge.explanation) == charge.amount }
@@ -254,10 +254,10 @@ test "the next day costs the least that its own tariff and the running tickets a
   tariffs = List.filled_by(2, day => Tariff.compile(tariff_json(products[day], fees[day], "07:40")))
   trips =
     List.filled_by(8, at => Trip { minute: 10 * at, from: 1 + rng.below(3), to: 1 + rng.below(3) })
-  eve = bill_for(tariffs[0], trips[rng.below(3)..3 + rng.below(2)], "2027-01-03")
+  eve = price_trips(tariffs[0], trips[rng.below(3)..3 + rng.below(2)], "2027-01-03")
   held = eve.purchases.map(bought => held_from(products[0], bought.fare, bought.first_used))
   later = under_fees(trips[4 + rng.below(4)..], fees[1])
-  bill = bill_for(tariffs[1], later, running: eve.running)
+  bill = price_trips(tariffs[1], later, running: eve.running)
   expect bill.total == least_cost(products[1], later, held)
   expect_fees(bill, later)
   for charge in bill.charges { expect quoted_cents(charge.explanation) == charge.amount }
@@ -332,7 +332,7 @@ test "nine days' bills follow the rules for weeks, and no week costs more than a
 
     tariff = Tariff.compile(tariff_json(sold, fees, "07:40", weekly))
     today = "2027-01-{(4 + day).zero_pad(2)}"
-    bill = bill_for(tariff, trips, today, eve.running, eve.week)
+    bill = price_trips(tariff, trips, today, eve.running, eve.week)
     expect bill.total == model.add_day(sold, trips, held)
     expect_fees(bill, trips)
     expect bill.purchases.count(bought => bought.fare.kind is :week_pass) <= 1
