@@ -3,29 +3,10 @@ package fares
 import (
 	"errors"
 	"fmt"
-	"os"
 	"reflect"
 	"testing"
 	"time"
 )
-
-var monday, tuesday = Date{2027, time.January, 4}, Date{2027, time.January, 5}
-
-// at is a local time on that Monday, in the sample tariff's time zone.
-func at(hour, minute int) time.Time {
-	return time.Date(2027, time.January, 4, hour-1, minute, 0, 0, time.UTC)
-}
-
-func must[T any](value T, err error) T {
-	if err != nil {
-		panic(err)
-	}
-	return value
-}
-
-func sampleTariff() *Tariff {
-	return must(Compile(must(os.ReadFile("../../../examples/tariff.json"))))
-}
 
 func TestEveryFieldOfABillArrives(t *testing.T) {
 	taps := []Tap{

@@ -3,7 +3,6 @@ package fares
 import (
 	"encoding/json"
 	"errors"
-	"os"
 	"reflect"
 	"strings"
 	"sync"
@@ -12,28 +11,11 @@ import (
 )
 
 func visitorTariff() *Tariff {
-	sample := string(must(os.ReadFile("../../../examples/tariff.json")))
+	sample := example("tariff.json")
 	return must(Compile([]byte(strings.Replace(sample, `"tickets": [`, `"tickets": [{
 		"name": "Visitor ticket", "zones": [1, 2], "price": 5.00, "peak_surcharge": 1.00, "transfer_minutes": 4320,
 		"upgrades": [{"name": "Extension", "zones": [1, 3], "price": 1.20}]
 	},`, 1))))
-}
-
-// visitorTicket was first used at this hour on Monday.
-func visitorTicket(hour int, surcharge Cents) RunningTicket {
-	return RunningTicket{
-		Name: "Visitor ticket", FirstUsed: at(hour, 0), TransferMinutes: 4320, Zones: Zones{1, 2},
-		AllowsPeak: surcharge > 0, BasePrice: 500, PeakSurcharge: surcharge,
-		Upgrades: []UpgradeTerms{{Name: "Extension", Price: 120, Zones: Zones{1, 3}, AllowsPeak: surcharge > 0}},
-	}
-}
-
-// rides go from Central, at hours that are counted from the start of Monday.
-func rides(to string, hours ...int) (taps []Tap) {
-	for _, hour := range hours {
-		taps = append(taps, Tap{at(hour, 0), Entry, "Central"}, Tap{at(hour, 10), Exit, to})
-	}
-	return taps
 }
 
 func TestAStoredTicketKeepsItsTerms(t *testing.T) {

@@ -4,7 +4,6 @@ import (
 	"encoding/json"
 	"errors"
 	"math"
-	"os"
 	"reflect"
 	"strings"
 	"sync"
@@ -14,29 +13,11 @@ import (
 
 // weekTariff is the sample with week passes. Its Center week is only valid off-peak.
 func weekTariff() *Tariff {
-	source := string(must(os.ReadFile("../../../examples/week-tariff.json")))
+	source := example("week-tariff.json")
 	return must(Compile([]byte(strings.Replace(source, "18.00", `18.00, "off_peak_only": true`, 1))))
 }
 
-// january counts days from Monday the 4th.
-func january(day int) Date { return Date{2027, time.January, 4 + day} }
-
 func commute(day int) []Tap { return rides("Harbor", 24*day+8, 24*day+17) }
-
-// thursdaysWeek is what four days of commutes leave.
-func thursdaysWeek() *WeekSoFar {
-	extension := UpgradeTerms{Name: "Airport extension", Price: 180, Zones: Zones{1, 3}, AllowsPeak: true}
-	return &WeekSoFar{
-		LastDay: january(3),
-		Total:   2800,
-		Passes: []WeekPass{
-			{Name: "Center week", Zones: Zones{1, 1}, Price: 1800, Upgrades: []UpgradeTerms{}},
-			{Name: "City week", Zones: Zones{1, 2}, AllowsPeak: true, Price: 2800, Upgrades: []UpgradeTerms{extension}, Credit: 2800},
-			{Name: "Region week", Zones: Zones{1, 3}, AllowsPeak: true, Price: 4000, Upgrades: []UpgradeTerms{}, Credit: 2800},
-		},
-		Held: &HeldPass{Pass: 1, FirstUsed: at(3*24+8, 0)},
-	}
-}
 
 func TestAStoredWeekEarnsItsPass(t *testing.T) {
 	tariff, stored := weekTariff(), []byte("null")
@@ -84,7 +65,7 @@ func TestAHeldPassKeepsItsTermsAndCostsNothingOnALaterBill(t *testing.T) {
 	workers.Wait()
 }
 
-func TestTheOlderCallsStartTheWeekAfresh(t *testing.T) {
+func TestPriceDayStartsTheWeekAfresh(t *testing.T) {
 	tariff := weekTariff()
 	want := must(tariff.PriceDayInWeek(january(7), commute(7), nil, thursdaysWeek()))
 	if got := must(tariff.PriceDay(january(7), commute(7))); !reflect.DeepEqual(got, want) || got.Week.Total != 720 {
@@ -92,7 +73,7 @@ func TestTheOlderCallsStartTheWeekAfresh(t *testing.T) {
 	}
 }
 
-func TestABillWithoutWeekPassesIsStoredAsBefore(t *testing.T) {
+func TestAStoredBillWithoutWeekPassesHasNoFieldsForThem(t *testing.T) {
 	stored := string(must(json.Marshal(must(sampleTariff().PriceDay(monday, commute(0))))))
 	if strings.Contains(stored, "Week") || strings.Contains(stored, "Credit") {
 		t.Errorf("got %s", stored)

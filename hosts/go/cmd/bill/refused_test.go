@@ -3,35 +3,11 @@ package main
 import (
 	"fmt"
 	"math/rand/v2"
-	"os"
-	"path/filepath"
 	"slices"
 	"strings"
 	"testing"
 	"time"
 )
-
-// editedTariff writes a copy of a tariff with each old text replaced by its new one, and returns its path.
-func editedTariff(t *testing.T, original string, oldAndNew ...string) string {
-	source, err := os.ReadFile(original)
-	if err != nil {
-		t.Fatal(err)
-	}
-	path := filepath.Join(t.TempDir(), "tariff.json")
-	if err := os.WriteFile(path, []byte(strings.NewReplacer(oldAndNew...).Replace(string(source))), 0o600); err != nil {
-		t.Fatal(err)
-	}
-	return path
-}
-
-func expectBills(t *testing.T, tariff, log string, days map[string]string) {
-	t.Helper()
-	for date, want := range days {
-		if output, problem := billOn(tariff, date, log); output != want || problem != "" {
-			t.Errorf("%s: got %q and\n%s", date, problem, output)
-		}
-	}
-}
 
 const commuteOnTickets = ` owes 7.20
   3.60  08:00 Harbor to Central (zones 1-2, peak): bought the City ticket for 3.00 plus a peak surcharge of 0.60.

@@ -3,8 +3,6 @@ package main
 import (
 	"fmt"
 	"math/rand/v2"
-	"os"
-	"path/filepath"
 	"strings"
 	"testing"
 	"time"
@@ -12,52 +10,28 @@ import (
 	"backoffice/fares"
 )
 
-// at is a local time in January 2027, in the sample tariff's time zone. Monday is the 4th.
-func at(day, hour, minute int) time.Time {
-	return time.Date(2027, time.January, day, hour, minute, 0, 0, time.FixedZone("", 3600))
-}
-
-// ride is the log of one of Bob's rides, which takes ten minutes.
-func ride(start time.Time, from, to string) string {
-	return fmt.Sprintf("bob,%s,entry,%s\nbob,%s,exit,%s\n",
-		start.Format(time.RFC3339Nano), from, start.Add(10*time.Minute).Format(time.RFC3339Nano), to)
-}
-
 const bobsTransfer = `bob owes 0.00
   0.00  04:05 Museum to Central (zone 1, off-peak): transfer on the Center ticket from 03:45 on 2027-01-05, paid on an earlier bill.
 `
 
 func TestATicketRunsOnIntoTheNextDay(t *testing.T) {
 	log := ride(at(5, 3, 45), "Central", "Museum") + ride(at(5, 4, 5), "Museum", "Central")
-	for date, want := range map[string]string{
+	expectBills(t, sampleTariff, log, map[string]string{
 		"2027-01-04": `bob owes 2.00
   2.00  03:45 Central to Museum (zone 1, off-peak): bought the Center ticket for 2.00.
 `,
 		"2027-01-05": bobsTransfer,
 		"2027-01-06": "",
-	} {
-		if output, problem := billOn(sampleTariff, date, log); output != want || problem != "" {
-			t.Errorf("%s: got %q and %q", date, output, problem)
-		}
-	}
+	})
 }
 
 // oneTicketTariff writes a tariff whose only fare is a ticket for 1.00, and returns its path.
 func oneTicketTariff(t *testing.T, timeZone, dayStarts string, window time.Duration) string {
-	path := filepath.Join(t.TempDir(), "tariff.json")
-	source := fmt.Appendf(nil, `{
+	return writeTariff(t, fmt.Sprintf(`{
 		"time_zone": %q, "day_starts": %q, "longest_ride_minutes": 150, "repeat_tap_seconds": 60,
 		"stops": {"Central": 1},
 		"tickets": [{"name": "ticket", "zones": [1, 1], "price": 1, "transfer_minutes": %d}]
-	}`, timeZone, dayStarts, window/time.Minute)
-	if err := os.WriteFile(path, source, 0o600); err != nil {
-		t.Fatal(err)
-	}
-	return path
-}
-
-func pick[T any](rng *rand.Rand, choices ...T) T {
-	return choices[rng.IntN(len(choices))]
+	}`, timeZone, dayStarts, window/time.Minute))
 }
 
 // A rider with paper tickets knows nothing of service days, and buys one when the last has run out.

@@ -6,16 +6,6 @@ import (
 	"testing"
 )
 
-const weekTariff = "../../../../examples/week-tariff.json"
-
-// commutes is the log of Bob's rides to Central and back, on these days of January.
-func commutes(home string, days ...int) (log string) {
-	for _, day := range days {
-		log += ride(at(day, 8, 0), home, "Central") + ride(at(day, 17, 30), "Central", home)
-	}
-	return log
-}
-
 // expectTotals is given what Bob owes on some days of January, and how each bill ends after "week so far".
 func expectTotals(t *testing.T, log string, days map[int][2]string) {
 	t.Helper()
@@ -36,9 +26,7 @@ func TestACommuterEarnsTheWeekPass(t *testing.T) {
   0.00  17:30 Central to Harbor (zones 1-2, peak): covered by the City week from 08:00.
   week so far 28.00
 `
-	if output, problem := billOn(weekTariff, "2027-01-07", log); output != want || problem != "" {
-		t.Errorf("got %q and %q", output, problem)
-	}
+	expectBills(t, weekTariff, log, map[string]string{"2027-01-07": want})
 }
 
 func TestAWeekSkipsDaysWithNoTapsAndEndsWithSunday(t *testing.T) {
@@ -63,11 +51,7 @@ func TestARefusedDayAddsNothingToTheWeek(t *testing.T) {
 func TestABillWithNoRidesShowsTheWeekOnlyIfItHasStarted(t *testing.T) {
 	// Each of these rides is in the next day's tap window too.
 	log := ride(at(5, 3, 0), "Harbor", "Central") + ride(at(11, 3, 0), "Harbor", "Central")
-	for date, want := range map[string]string{"2027-01-05": "bob owes 0.00\n  week so far 3.00\n", "2027-01-11": "bob owes 0.00\n"} {
-		if output, problem := billOn(weekTariff, date, log); output != want || problem != "" {
-			t.Errorf("%s: got %q and %q", date, output, problem)
-		}
-	}
+	expectBills(t, weekTariff, log, map[string]string{"2027-01-05": "bob owes 0.00\n  week so far 3.00\n", "2027-01-11": "bob owes 0.00\n"})
 }
 
 func TestEachCardHasItsOwnWeek(t *testing.T) {
