@@ -172,6 +172,20 @@ test "a repeated entry just inside the window doesn't hide an exit from both day
   expect amounts(bill_on(mon, taps)) == [450]
 }
 
+test "each repeated tap is timed from the one before, and the first decides the peak" {
+  taps = [tap_in("06:29:30", "Central"), tap_in("06:31:00", "Central"), tap_out("06:40", "Museum")]
+  one_ride = bill_on(mon, taps + [tap_in("06:30:15", "Central")])
+  expect amounts(one_ride) == [200]
+  expect explanations(one_ride)
+    == "06:29 Central to Museum (zone 1, off-peak): bought the Center ticket for 2.00."
+
+  expect amounts(bill_on(mon, taps)) == [550, 0]
+  expect explanations(bill_on(mon, taps)) == """
+    06:29 from Central with no exit tap (counted as zones 1-3, off-peak): bought the Region ticket for 4.50 plus a peak surcharge of 1.00 for a later ride, to cover 2 rides.
+    06:31 Central to Museum (zone 1, peak): transfer on the Region ticket from 06:29.
+    """
+}
+
 test "a ticket, its surcharge and a transfer are explained" {
   taps = ride("06:10", "Central", "Museum")
     + ride("06:50", "Museum", "Harbor")

@@ -126,6 +126,28 @@ test "a pass that was replaced no longer covers rides, and can be bought again" 
   expect priced[fri].purchases.map(bought => bought.fare.name) == ["Outer week", "Center ticket"]
 }
 
+test "a pass that's bought again dates from its first ride after that" {
+  json = sample_json.replace(
+    `"peaks":`,
+    """
+      "week_passes": [
+        \{"name": "Center week", "zones": [1, 1], "price": 4.00},
+        \{"name": "Outer week", "zones": [2, 3], "price": 10.00}
+      ],
+      "peaks":
+      """,
+  )
+  var days = commutes(sat, "Harbor", "Airport")
+  days[thu] = commute(thu, "Museum")
+  priced = bills(days, [json])
+  expect totals(priced) == [480, 480, 40, 400, 100, 0]
+  expect priced[wed..].map(held_name) == ["Outer week", "Center week", "Outer week", "Outer week"]
+  expect explanations(priced[sat]) == """
+    08:00 Harbor to Airport (zones 2-3, off-peak): covered by the Outer week from 08:00 on 2027-01-08, paid on an earlier bill.
+    17:30 Airport to Harbor (zones 2-3, off-peak): covered by the Outer week from 08:00 on 2027-01-08, paid on an earlier bill.
+    """
+}
+
 test "a week pass isn't bought in a tie, and may be bought for nothing" {
   priced = bills(commutes(fri), [week_json.replace("28.00", "28.80")])
   expect totals(priced) == [720, 720, 720, 720, 0]

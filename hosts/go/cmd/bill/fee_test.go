@@ -15,3 +15,13 @@ func TestAnEntryFeeIsChargedAndExplained(t *testing.T) {
 `,
 	})
 }
+
+func TestTheRideThatBuysAWeekPassPaysItsUpgradeAndNoFee(t *testing.T) {
+	tariff := editedTariff(t, weekTariff, `"peaks":`, `"entry_fees": {"Airport": 2.50}, "peaks":`)
+	log := commutes("Harbor", 4, 5, 6) + ride(at(7, 8, 0), "Airport", "Central") + ride(at(7, 17, 30), "Central", "Harbor")
+	expectBills(t, tariff, forCard("ann", log), map[string]string{"2027-01-07": `ann owes 8.20
+  8.20  08:00 Airport to Central (zones 1-3, peak): bought the City week for 6.40, which is 28.00 less a credit of 21.60, to cover 2 rides. Added the Airport extension for 1.80.
+  0.00  17:30 Central to Harbor (zones 1-2, peak): covered by the City week from 08:00.
+  week so far 29.80
+`})
+}

@@ -5,6 +5,7 @@ import (
 	"io"
 	"math/rand/v2"
 	"os"
+	"os/exec"
 	"path/filepath"
 	"strings"
 	"testing"
@@ -54,6 +55,9 @@ func commutes(home string, days ...int) (log string) {
 	return log
 }
 
+// forCard gives Bob's log, or his bill, to another card.
+func forCard(card, bobs string) string { return strings.ReplaceAll(bobs, "bob", card) }
+
 const bobsRide = `bob,2027-01-04T10:10:00+01:00,exit,Museum
 bob,2027-01-04T09:00:00Z,entry,Central
 `
@@ -87,6 +91,33 @@ func expectBills(t *testing.T, tariff, log string, days map[string]string) {
 		if output, problem := billOn(tariff, date, log); output != want || problem != "" {
 			t.Errorf("%s: got %q and\n%s", date, problem, output)
 		}
+	}
+}
+
+// TestMain lets expectProcess start this program again as the command itself.
+func TestMain(m *testing.M) {
+	if os.Getenv("BILL_AS_COMMAND") != "" {
+		main()
+		return
+	}
+	m.Run()
+}
+
+// outcome is all that the command's caller sees.
+type outcome struct {
+	stdout, stderr string
+	status         int
+}
+
+func expectProcess(t *testing.T, args []string, log string, want outcome) {
+	t.Helper()
+	var stdout, stderr strings.Builder
+	command := exec.Command(os.Args[0], args...)
+	command.Env = append(os.Environ(), "BILL_AS_COMMAND=1")
+	command.Stdin, command.Stdout, command.Stderr = strings.NewReader(log), &stdout, &stderr
+	err := command.Run()
+	if got := (outcome{stdout.String(), stderr.String(), command.ProcessState.ExitCode()}); got != want {
+		t.Errorf("%+q: got %+v and %v\nwant %+v", log, got, err, want)
 	}
 }
 

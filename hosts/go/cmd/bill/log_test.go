@@ -80,6 +80,17 @@ func TestNoUnseenCharacterMakesANewCard(t *testing.T) {
 	}
 }
 
+func TestAnUnseenCharacterOutsideACardsQuotesDamagesTheLog(t *testing.T) {
+	for card, want := range map[string]outcome{
+		"\"ann\u200B\"": {stdout: forCard("ann", bobsBill)},
+		"\"ann\"\u200B": {stderr: "parse error on line 2, column 5: extraneous or missing \" in quoted-field\n", status: 1},
+		" \"ann\"":      {stderr: "parse error on line 2, column 2: bare \" in non-quoted-field\n", status: 1},
+	} {
+		log := "ann,2027-01-04T10:00:00+01:00,entry,Central\n" + card + ",2027-01-04T10:10:00+01:00,exit,Museum\n"
+		expectProcess(t, []string{sampleTariff, "2027-01-04"}, log, want)
+	}
+}
+
 const mark = "\uFEFF"
 
 func TestALogMayStartWithAByteOrderMark(t *testing.T) {

@@ -56,3 +56,17 @@ bob,2027-01-05T10:10:00+01:00,exit,Museum
 	want := bobsBill + "  leaves out 2027-01-04: unknown stop: \"Stadium\"\n"
 	expectBills(t, sampleTariff, log, map[string]string{"2027-01-05": want})
 }
+
+func TestRefusedCardsAreReportedInOrderOfName(t *testing.T) {
+	log := forCard("cy", ride(at(4, 10, 0), "Mars", "Central")) + ride(at(4, 10, 0), "Central", "Museum") +
+		forCard("ann", ride(at(4, 10, 0), "Moon", "Central"))
+	expectProcess(t, []string{sampleTariff, "2027-01-04"}, log, outcome{
+		stdout: bobsBill,
+		stderr: "card ann: unknown stop: \"Moon\"\ncard cy: unknown stop: \"Mars\"\n",
+		status: 1,
+	})
+}
+
+func TestWithNoDateTheCommandGivesItsUsage(t *testing.T) {
+	expectProcess(t, []string{sampleTariff}, bobsRide, outcome{stderr: "usage: bill TARIFF.json YYYY-MM-DD < TAPS.csv\n", status: 1})
+}

@@ -17,7 +17,7 @@ const commuteOnTickets = ` owes 7.20
 func TestABillNamesTheDaysFromAStopThatHasClosed(t *testing.T) {
 	tariff := editedTariff(t, weekTariff, `"University": 2, `, "")
 	log := commutes("Harbor", 7, 8, 11)
-	log += strings.ReplaceAll(log, "bob", "cy")
+	log += forCard("cy", log)
 	for _, day := range []int{4, 5, 6} {
 		log += ride(at(day, 8, 0), "University", "Central") + ride(at(day, 17, 30), "Central", "Harbor")
 	}
@@ -115,5 +115,16 @@ func TestEachBillEndsWithJustTheRefusalsOfItsWeek(t *testing.T) {
 	}
 	if named < 100 {
 		t.Errorf("the bills named only %d days", named)
+	}
+}
+
+func TestTheEarliestMistypedKindIsQuotedAndOfTiedOnesTheFirstByName(t *testing.T) {
+	const out, entry = "ann,2027-01-04T12:00:00+01:00,out,Central\n", "ann,2027-01-04T12:00:00+01:00,Entry,Harbor\n"
+	const sideways = "ann,2027-01-04T11:00:00+01:00,sideways,Central\n"
+	for log, kind := range map[string]string{out + entry: "Entry", entry + out: "Entry", out + entry + sideways: "sideways"} {
+		want := fmt.Sprintf("card ann: tap is neither an entry nor an exit: %q", kind)
+		if output, problem := bill(log); output != "" || problem != want {
+			t.Errorf("%q: got %q and %q", log, output, problem)
+		}
 	}
 }

@@ -89,7 +89,7 @@ func TestARefusedDayHandsOnItsTicketsAndBuysNone(t *testing.T) {
 
 func TestACardRidesOnlyOnItsOwnTickets(t *testing.T) {
 	back := ride(at(5, 4, 5), "Museum", "Central")
-	log := strings.ReplaceAll(back, "bob", "cy") + back + ride(at(5, 3, 45), "Central", "Museum")
+	log := forCard("cy", back) + back + ride(at(5, 3, 45), "Central", "Museum")
 	if output, problem := billOn(sampleTariff, "2027-01-05", log); !strings.HasPrefix(output, bobsTransfer+"cy owes 2.00\n") || problem != "" {
 		t.Errorf("got %q and %q", output, problem)
 	}

@@ -55,8 +55,19 @@ func TestABillWithNoRidesShowsTheWeekOnlyIfItHasStarted(t *testing.T) {
 }
 
 func TestEachCardHasItsOwnWeek(t *testing.T) {
-	log := strings.ReplaceAll(commutes("Harbor", 4, 5, 6, 7), "bob", "ann") + commutes("Harbor", 7)
+	log := forCard("ann", commutes("Harbor", 4, 5, 6, 7)) + commutes("Harbor", 7)
 	if output, problem := billOn(weekTariff, "2027-01-07", log); !strings.Contains(output, "week so far 28.00\nbob owes 7.20\n") || problem != "" {
 		t.Errorf("got %q and %q", output, problem)
 	}
+}
+
+func TestABillMayHaveARunningTicketAndANewWeekPass(t *testing.T) {
+	log := commutes("Harbor", 4, 5, 6, 7) + ride(at(7, 3, 45), "Harbor", "Airport") + ride(at(7, 4, 15), "Airport", "Harbor")
+	expectTotals(t, log, map[int][2]string{6: {"9.60", "24.00"}})
+	expectBills(t, weekTariff, forCard("ann", log), map[string]string{"2027-01-07": `ann owes 5.80
+  0.00  04:15 Airport to Harbor (zones 2-3, off-peak): transfer on the Outer ticket from 03:45 on 2027-01-07, paid on an earlier bill.
+  5.80  08:00 Harbor to Central (zones 1-2, peak): bought the City week for 5.80, which is 28.00 less a credit of 22.20, to cover 2 rides.
+  0.00  17:30 Central to Harbor (zones 1-2, peak): covered by the City week from 08:00.
+  week so far 29.80
+`})
 }
