@@ -8,7 +8,7 @@ import ./src/calendar { Period }
 import ./src/fare { Fare, RunningTicket, Travel }
 import ./src/pairing {
   are_rides_in, counted, tap_has_a_ride, has_tap, is_just_before, is_repeat, is_ride,
-  one_ride_for_a_tap, ride_with, run_ends_at, same_overnight_ride, same_ride, is_tied,
+  one_ride_for_a_tap, ride_with, same_overnight_ride, same_ride, is_tied,
 }
 import ./src/plan {
   can_be_used, come_after, differ_by_fractions, fewer_tickets_are_a_rival, is_in_time, same_plans,

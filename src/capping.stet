@@ -12,8 +12,7 @@ import ./plan {
 import ./search { cheapest_plan, plus }
 import ./week { HeldPass, WeekPass, WeekSoFar, is_possible_week }
 import ./week_rules {
-  LeastCosts, are_least, cost_if_bought, follows_buying_rule, follows_credit_rule,
-  follows_week_rules, is_held_pass,
+  LeastCosts, are_least, cost_if_bought, follows_credit_rule, follows_week_rules, is_held_pass,
 }
 
 // How a day is paid for, and the week so far that it leaves. `pass` is the week pass that the

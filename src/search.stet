@@ -6,8 +6,8 @@
 // fare that it holds or buys one more. The running tickets are held from the start.
 import ./fare { Cents, Fare, RunningTicket, Travel }
 import ./plan {
-  Cover, cost_of, can_be_used, earlier_day, fits, has_fare_for, is_cheapest, is_in_scope,
-  is_on_running_ticket, is_same_purchase, is_valid_cover, is_valid_plan, extras,
+  Cover, cost_of, can_be_used, earlier_day, fits, has_fare_for, is_cheapest, is_on_running_ticket,
+  is_same_purchase, is_valid_cover, is_valid_plan, extras,
 }
 
 part proofs/valid, proofs/cheapest

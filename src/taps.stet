@@ -4,8 +4,7 @@ import ./fare { Price, Travel, Zones }
 import ./pairing {
   across_pair, is_accounted_for, same_repeated_exit, across_tie, run_ends_at, counted,
   follows_instant, has_loose_end, has_loose_start, is_counted, is_instant, is_tied, has_tap,
-  is_just_before, is_paired_right, is_repeat, is_ride, is_sorted_set, is_taken, precedes,
-  share_no_tap,
+  is_just_before, is_paired_right, is_repeat, is_ride, is_sorted_set, is_taken, share_no_tap,
 }
 import ./tariff { Tariff }
 
