@@ -4,7 +4,7 @@ import ./capping { Payment, first_on_pass, is_on_week_pass, is_valid_payment, to
 import ./explain
 import ./fare { Fare, Price, RunningTicket, Upgrade }
 import ./plan {
-  Cover, cost_of, earlier_day, fee_due, is_in_scope, is_same_purchase, last_second, upgrade_price,
+  Cover, cost_of, no_ride, fee_due, is_in_scope, is_same_purchase, last_second, upgrade_price,
 }
 import ./running { are_handed_on, still_running }
 import ./taps { Ride }
@@ -269,7 +269,7 @@ fn purchase_for(
   first: Ride,
 ) -> Purchase {
   if pass is some(bought) and is_on_week_pass(cover, running) { return bought }
-  is_paid_earlier = cover.bought_on == earlier_day
+  is_paid_earlier = cover.bought_on == no_ride
   Purchase {
     fare: if is_paid_earlier { running[cover.fare].fare } else { fares[cover.fare] },
     first_used: if is_paid_earlier { running[cover.fare].first_used } else { first.travel.start },
@@ -294,10 +294,10 @@ spec fn is_named_by(
   pass: Purchase?,
   rides: [Ride],
 ) -> Bool {
-  if cover.bought_on == earlier_day and cover.fare == running.size { return is_pass(bought, pass) }
+  if cover.bought_on == no_ride and cover.fare == running.size { return is_pass(bought, pass) }
   bought.credit == 0
     and if bought.is_paid_earlier {
-      cover.bought_on == earlier_day
+      cover.bought_on == no_ride
         and running.get(cover.fare)
           == RunningTicket { first_used: bought.first_used, fare: bought.fare }
     } else {

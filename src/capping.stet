@@ -1,13 +1,13 @@
 // Prices a day within its week, buys a week pass if that's cheaper, and works out the credits.
 //
-// To the search, a week pass that's free is one more running ticket, which lasts all day. So the
+// To the search, a week pass that's free is one more fare in hand, which lasts all day. So the
 // day is searched once with each pass, and those costs decide everything else.
 import time { Date }
 import ./bill { Purchase, price_due }
 import ./fare { Cents, Fare, RunningTicket, Travel }
 import ./plan {
-  Cover, can_cost, cost_of, earlier_day, has_fare_for, is_cheapest, is_least_cost, is_valid_plan,
-  pass_may_go_unused, with_free_pass,
+  Cover, FareInHand, can_cost, cost_of, no_ride, has_fare_for, is_cheapest, is_least_cost,
+  is_valid_plan, pass_may_go_unused, with_free_pass,
 }
 import ./search { cheapest_plan, plus }
 import ./week { HeldPass, WeekPass, WeekSoFar, is_possible_week }
@@ -35,7 +35,7 @@ pub spec fn is_valid_payment(
 }
 
 pub spec fn first_on_pass(covers: [Cover], running: [RunningTicket]) -> Int {
-  covers.find_where(cover => cover.bought_on == earlier_day and cover.fare == running.size)
+  covers.find_where(cover => cover.bought_on == no_ride and cover.fare == running.size)
     else covers.size
 }
 
@@ -127,13 +127,12 @@ fn plan_with(
   claim is_least_cost(fares, with_free_pass(running, pass), rides, cost_of(result))
   claim is_cheapest(fares, running, rides, cost_of(result))
 
-  // The pass has no window, so its time is never looked at.
-  held = running + [RunningTicket { first_used: Moment.epoch(), fare: pass }]
-  cheapest_plan(fares, held, rides, turn)
+  in_hand = running + [FareInHand { first_used: Moment.epoch(), fare: pass }]
+  cheapest_plan(fares, in_hand, rides, turn)
 }
 
 pub fn is_on_week_pass(cover: Cover, running: [RunningTicket]) -> Bool {
-  cover.bought_on == earlier_day and cover.fare == running.size
+  cover.bought_on == no_ride and cover.fare == running.size
 }
 
 fn cost(plan: [Cover]) -> Cents { plan.sum(cover => cover.amount) }

@@ -2,12 +2,17 @@
 // which plans are valid, in its own words, so that the claims don't share a slip with the code.
 import ./fare { Cents, Fare, RunningTicket, Scope, Travel }
 
-// Where a running ticket was bought, which is before the day's first ride.
-pub const earlier_day = -1
+// A fare that a plan may use without buying it. That's a running ticket, or a week pass that the
+// day is being tried with. A pass has no window, so its `first_used` is never looked at.
+pub type FareInHand = RunningTicket
 
-// How one ride is paid for. `fare`, `bought_on` and `upgrade` are positions in the tariff's fares,
-// the day's rides and that fare's upgrades. A fare is bought on the first ride that uses it.
-// If `bought_on` is `earlier_day`, `fare` is a position in the running tickets instead.
+// What `bought_on` is for a fare in hand.
+pub const no_ride = -1
+
+// How a plan covers one ride. `fare`, `bought_on` and `upgrade` are positions in the tariff's
+// fares, the day's rides and that fare's upgrades. If `bought_on` is `no_ride`, `fare` is a
+// position in the fares in hand instead. `amount` is the ride's upgrade and entry fee, plus its
+// fare if it buys that. The search copies these in its inner loops, so they're flat.
 pub data Cover { fare: Size, bought_on: Int, upgrade: Size?, amount: Cents }
 
 pub spec fn is_same_purchase(a: Cover, b: Cover) -> Bool {
@@ -83,25 +88,25 @@ pub spec fn is_paid_for(plan: [Cover], cover: Cover) -> Bool {
     and plan[cover.bought_on].fare == cover.fare
 }
 
-// The cover is one of the running tickets, which is valid for the ride and hasn't run out. The ride
+// The cover is one of the fares in hand, which is valid for the ride and hasn't run out. The ride
 // pays only for its extras.
-pub spec fn is_on_running_ticket(running: [RunningTicket], cover: Cover, ride: Travel) -> Bool {
-  ticket = running.get(cover.fare) else return false
-  cover.bought_on == earlier_day
-    and fits(ticket.fare, cover.upgrade, ride)
-    and is_in_time(ticket.fare, ticket.first_used, ride)
-    and cover.amount == extras(ticket.fare, cover.upgrade, ride)
+pub spec fn is_on_fare_in_hand(in_hand: [FareInHand], cover: Cover, ride: Travel) -> Bool {
+  held = in_hand.get(cover.fare) else return false
+  cover.bought_on == no_ride
+    and fits(held.fare, cover.upgrade, ride)
+    and is_in_time(held.fare, held.first_used, ride)
+    and cover.amount == extras(held.fare, cover.upgrade, ride)
 }
 
 pub spec fn is_valid_plan(
   fares: [Fare],
-  running: [RunningTicket],
+  in_hand: [FareInHand],
   rides: [Travel],
   plan: [Cover],
 ) -> Bool {
   plan.size == rides.size and every at, cover in plan {
-    if cover.bought_on == earlier_day {
-      is_on_running_ticket(running, cover, rides[at])
+    if cover.bought_on == no_ride {
+      is_on_fare_in_hand(in_hand, cover, rides[at])
     } else {
       is_valid_cover(fares, rides, cover, at) and is_paid_for(plan, cover)
     }
@@ -111,44 +116,39 @@ pub spec fn is_valid_plan(
 pub spec fn cost_of(plan: [Cover]) -> Int { plan.sum(cover => cover.amount) }
 
 // No valid plan costs less than `total`.
-pub spec fn is_cheapest(
-  fares: [Fare],
-  running: [RunningTicket],
-  rides: [Travel],
-  total: Int,
-) -> Bool {
+pub spec fn is_cheapest(fares: [Fare], in_hand: [FareInHand], rides: [Travel], total: Int) -> Bool {
   every rival: List<Cover> {
-    if is_valid_plan(fares, running, rides, rival) { total <= cost_of(rival) }
+    if is_valid_plan(fares, in_hand, rides, rival) { total <= cost_of(rival) }
   }
 }
 
 pub spec fn is_least_cost(
   fares: [Fare],
-  running: [RunningTicket],
+  in_hand: [FareInHand],
   rides: [Travel],
   total: Int,
 ) -> Bool {
   opaque
 
-  can_cost(fares, running, rides, total) and is_cheapest(fares, running, rides, total)
+  can_cost(fares, in_hand, rides, total) and is_cheapest(fares, in_hand, rides, total)
 }
 
-// A plan may use a week pass that's free just as it does a running ticket. The pass has no window.
-pub spec fn with_free_pass(running: [RunningTicket], pass: Fare) -> [RunningTicket] {
-  running + [RunningTicket { first_used: Moment.epoch(), fare: pass }]
+// The fares in hand when a day is tried with a week pass for free.
+pub spec fn with_free_pass(running: [RunningTicket], pass: Fare) -> [FareInHand] {
+  running + [FareInHand { first_used: Moment.epoch(), fare: pass }]
 }
 
 // The plans that don't use a free pass are just the plans without it.
 pub proof fn pass_may_go_unused(
   fares: [Fare],
-  running: [RunningTicket],
+  in_hand: [FareInHand],
   pass: Fare,
   rides: [Travel],
   plan: [Cover],
 ) {
-  claim is_valid_plan(fares, running, rides, plan)
-    == (is_valid_plan(fares, with_free_pass(running, pass), rides, plan)
-      and every cover in plan { cover.bought_on != earlier_day or cover.fare != running.size })
+  claim is_valid_plan(fares, in_hand, rides, plan)
+    == (is_valid_plan(fares, with_free_pass(in_hand, pass), rides, plan)
+      and every cover in plan { cover.bought_on != no_ride or cover.fare != in_hand.size })
 }
 
 // The price of the cheapest upgrade that makes the fare valid for the ride, if it needs one.
@@ -164,19 +164,19 @@ pub spec fn upgrade_needed(fare: Fare, ride: Travel) -> Int {
 // Taking every ride on a free pass is among the plans that the cheapest has to beat.
 pub proof fn free_pass_is_a_rival(
   fares: [Fare],
-  running: [RunningTicket],
+  in_hand: [FareInHand],
   pass: Fare,
   rides: [Travel],
   total: Int,
 ) {
-  require is_least_cost(fares, with_free_pass(running, pass), rides, total),
-    running.size <= 1 << 48,
+  require is_least_cost(fares, with_free_pass(in_hand, pass), rides, total),
+    in_hand.size <= 1 << 48,
     rides.size <= 1 << 48
   require pass.kind is :week_pass, every ride in rides { can_be_used(pass, ride) }
   claim total <= rides.sum(ride => upgrade_needed(pass, ride))
 
-  spec rival = rides.map(ride => cover_on(pass, running.size, ride))
-  prove is_valid_plan(fares, with_free_pass(running, pass), rides, rival)
+  spec rival = rides.map(ride => cover_on(pass, in_hand.size, ride))
+  prove is_valid_plan(fares, with_free_pass(in_hand, pass), rides, rival)
 }
 
 spec fn cover_on(pass: Fare, position: Size, ride: Travel) -> Cover {
@@ -192,18 +192,18 @@ spec fn cover_on(pass: Fare, position: Size, ride: Travel) -> Cover {
     pass.upgrades.find_where(each => is_in_scope(each.scope, ride) and each.price == amount)
   }
 
-  Cover { fare: position, bought_on: earlier_day, upgrade, amount }
+  Cover { fare: position, bought_on: no_ride, upgrade, amount }
 }
 
 // Buying one pass on the first ride is among the plans that the cheapest has to beat.
 pub proof fn pass_is_a_rival(
   fares: [Fare],
-  running: [RunningTicket],
+  in_hand: [FareInHand],
   rides: [Travel],
   total: Int,
   index: Size,
 ) {
-  require is_cheapest(fares, running, rides, total), index < fares.size, rides.size <= 1 << 48
+  require is_cheapest(fares, in_hand, rides, total), index < fares.size, rides.size <= 1 << 48
   require fares[index].kind is :day_pass,
     every ride in rides { is_in_scope(fares[index].scope, ride) }
   claim total <= fares[index].base_price + fares[index].peak_surcharge
@@ -219,22 +219,22 @@ pub proof fn pass_is_a_rival(
   prove cost_of(rival) <= price
 }
 
-pub spec fn can_cost(fares: [Fare], running: [RunningTicket], rides: [Travel], total: Int) -> Bool {
+pub spec fn can_cost(fares: [Fare], in_hand: [FareInHand], rides: [Travel], total: Int) -> Bool {
   any plan: List<Cover> {
-    is_valid_plan(fares, running, rides, plan) and cost_of(plan) == total
+    is_valid_plan(fares, in_hand, rides, plan) and cost_of(plan) == total
   }
 }
 
-// A plan that uses only some of the running tickets is among those that the cheapest has to beat.
+// A plan that uses only some of the fares in hand is among those that the cheapest has to beat.
 pub proof fn fewer_tickets_are_a_rival(
   fares: [Fare],
-  fewer: [RunningTicket],
-  more: [RunningTicket],
+  fewer: [FareInHand],
+  more: [FareInHand],
   rides: [Travel],
   cost: Int,
   total: Int,
 ) {
-  require more.size <= 1 << 56, every ticket in fewer { more.has(ticket) }
+  require more.size <= 1 << 56, every held in fewer { more.has(held) }
   require can_cost(fares, fewer, rides, cost), is_cheapest(fares, more, rides, total)
   claim total <= cost
 
@@ -245,8 +245,8 @@ pub proof fn fewer_tickets_are_a_rival(
     prove every at, cover in plan {
       rival[at].amount == cover.amount
         and rival[at].bought_on == cover.bought_on
-        and if cover.bought_on == earlier_day {
-          is_on_running_ticket(more, rival[at], rides[at])
+        and if cover.bought_on == no_ride {
+          is_on_fare_in_hand(more, rival[at], rides[at])
         } else {
           rival[at] == cover
         }
@@ -257,11 +257,11 @@ pub proof fn fewer_tickets_are_a_rival(
   }
 }
 
-spec fn renumbered(cover: Cover, from: [RunningTicket], to: [RunningTicket]) -> Cover {
-  if cover.bought_on == earlier_day
-      and from.get(cover.fare) is some(ticket)
+spec fn renumbered(cover: Cover, from: [FareInHand], to: [FareInHand]) -> Cover {
+  if cover.bought_on == no_ride
+      and from.get(cover.fare) is some(held)
       and to.size <= 1 << 56
-      and to.find(ticket) is some(index) {
+      and to.find(held) is some(index) {
     Cover { ..cover, fare: index }
   } else {
     cover
@@ -275,18 +275,18 @@ pub spec fn differ_by_fractions(a: [Travel], b: [Travel]) -> Bool {
   }
 }
 
-// The rides are in order of time, and none is before the first ride on a running ticket.
-pub spec fn come_after(running: [RunningTicket], rides: [Travel]) -> Bool {
+// The rides are in order of time, and none is before the first ride on a ticket in hand.
+pub spec fn come_after(in_hand: [FareInHand], rides: [Travel]) -> Bool {
   every at, ride in rides {
-    every earlier in 0..at { rides[earlier].start <= ride.start } and every ticket in running {
-      if ticket.fare.kind is :ticket(_) { ticket.first_used <= ride.start }
+    every earlier in 0..at { rides[earlier].start <= ride.start } and every held in in_hand {
+      if held.fare.kind is :ticket(_) { held.first_used <= ride.start }
     }
   }
 }
 
-pub proof fn same_plans(fares: [Fare], running: [RunningTicket], a: [Travel], b: [Travel]) {
-  require differ_by_fractions(a, b), come_after(running, a), come_after(running, b)
+pub proof fn same_plans(fares: [Fare], in_hand: [FareInHand], a: [Travel], b: [Travel]) {
+  require differ_by_fractions(a, b), come_after(in_hand, a), come_after(in_hand, b)
   claim every plan: List<Cover> {
-    is_valid_plan(fares, running, a, plan) == is_valid_plan(fares, running, b, plan)
+    is_valid_plan(fares, in_hand, a, plan) == is_valid_plan(fares, in_hand, b, plan)
   }
 }

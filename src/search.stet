@@ -3,11 +3,11 @@
 // A rider may hold several fares at once, and go back to an earlier ticket while it lasts, so it
 // isn't enough to split the day into runs of rides. The search goes through the rides in order,
 // and keeps every draft that could still turn out cheapest. At each ride, a draft either uses a
-// fare that it holds or buys one more. The running tickets are held from the start.
-import ./fare { Cents, Fare, RunningTicket, Travel }
+// fare that it holds or buys one more. The fares in hand are held from the start.
+import ./fare { Cents, Fare, Travel }
 import ./plan {
-  Cover, cost_of, can_be_used, earlier_day, fits, has_fare_for, is_cheapest, is_on_running_ticket,
-  is_same_purchase, is_valid_cover, is_valid_plan, extras,
+  Cover, FareInHand, cost_of, can_be_used, no_ride, fits, has_fare_for, is_cheapest,
+  is_on_fare_in_hand, is_same_purchase, is_valid_cover, is_valid_plan, extras,
 }
 
 part proofs/valid, proofs/cheapest
@@ -23,30 +23,30 @@ type Fit { upgrade: Size?, price: Int }
 // The rides have to be in order of time. `turn` is when the next day starts, and only settles ties.
 pub fn cheapest_plan(
   fares: [Fare],
-  running: [RunningTicket],
+  in_hand: [FareInHand],
   rides: [Travel],
   turn: Moment,
 ) -> List<Cover> {
   proved require every ride in rides { has_fare_for(fares, ride) }
-  claim is_valid_plan(fares, running, rides, result)
-  claim is_cheapest(fares, running, rides, cost_of(result))
+  claim is_valid_plan(fares, in_hand, rides, result)
+  claim is_cheapest(fares, in_hand, rides, cost_of(result))
 
   separate = separate_fares(fares, rides)
-  covers = List.filled_by(rides.size, at => cheapest_at_start(running, separate[at], rides[at]))
+  covers = List.filled_by(rides.size, at => cheapest_at_start(in_hand, separate[at], rides[at]))
   var drafts: List<Draft> = [Draft { covers, spent: 0 }]
-  proof start_matches(fares, running, rides, separate, drafts)
+  proof start_matches(fares, in_hand, rides, separate, drafts)
   for at in 0..rides.size {
     // Every draft is a valid plan.
-    invariant every draft in drafts { is_draft(fares, running, rides, separate, draft, at) }
+    invariant every draft in drafts { is_draft(fares, in_hand, rides, separate, draft, at) }
 
     // Whatever a rider might have bought by now, some draft has done as well.
-    invariant rivals_are_matched(fares, running, rides, separate, drafts, at)
+    invariant rivals_are_matched(fares, in_hand, rides, separate, drafts, at)
 
-    drafts = advance(fares, running, rides, separate, drafts, at, turn)
+    drafts = advance(fares, in_hand, rides, separate, drafts, at, turn)
   }
 
   best = drafts.min_by(draft => draft.spent) else panic("a draft is only dropped for a better one")
-  proof least_is_cheapest(fares, running, rides, separate, drafts, best.spent)
+  proof least_is_cheapest(fares, in_hand, rides, separate, drafts, best.spent)
   best.covers
 }
 
@@ -146,20 +146,20 @@ fn separate_fares(fares: [Fare], rides: [Travel]) -> List<Cover> {
   List.filled_by(rides.size, at => cheapest_alone(fares, rides, at))
 }
 
-// The ride's cheapest cover on a running ticket, or `alone` if none does as well.
-fn cheapest_at_start(running: [RunningTicket], alone: Cover, ride: Travel) -> Cover {
-  claim result == alone or is_on_running_ticket(running, result, ride)
-  claim result.amount <= alone.amount and beats_running_tickets(running, result, ride, running.size)
+// The ride's cheapest cover on a fare in hand, or `alone` if none does as well.
+fn cheapest_at_start(in_hand: [FareInHand], alone: Cover, ride: Travel) -> Cover {
+  claim result == alone or is_on_fare_in_hand(in_hand, result, ride)
+  claim result.amount <= alone.amount and beats_fares_in_hand(in_hand, result, ride, in_hand.size)
 
   var best = alone
-  for index, ticket in running {
-    invariant best == alone or is_on_running_ticket(running, best, ride)
-    invariant best.amount <= alone.amount and beats_running_tickets(running, best, ride, index)
+  for index, held in in_hand {
+    invariant best == alone or is_on_fare_in_hand(in_hand, best, ride)
+    invariant best.amount <= alone.amount and beats_fares_in_hand(in_hand, best, ride, index)
 
-    if not ticket.fare.lasts(ticket.first_used, ride.start) { continue }
-    fit = cheapest_fit(ticket.fare, ride) else continue
+    if not held.fare.lasts(held.first_used, ride.start) { continue }
+    fit = cheapest_fit(held.fare, ride) else continue
     if fit.price <= best.amount {
-      best = Cover { fare: index, bought_on: earlier_day, upgrade: fit.upgrade, amount: fit.price }
+      best = Cover { fare: index, bought_on: no_ride, upgrade: fit.upgrade, amount: fit.price }
     }
   }
 
@@ -169,7 +169,7 @@ fn cheapest_at_start(running: [RunningTicket], alone: Cover, ride: Travel) -> Co
 // A draft for each fare that's worth buying on the ride at `at`, as if the day began there.
 fn purchases(
   fares: [Fare],
-  running: [RunningTicket],
+  in_hand: [FareInHand],
   rides: [Travel],
   separate: [Cover],
   at: Size,
@@ -179,7 +179,7 @@ fn purchases(
     is_offer(fares, rides, separate, offer.covers, at) and is_tallied(offer, at + 1)
   }
 
-  claim purchases_are_matched(fares, running, rides, separate, result, at, fares.size)
+  claim purchases_are_matched(fares, in_hand, rides, separate, result, at, fares.size)
 
   var drafts = List<Draft>()
   spent = separate[..at].sum(cover => cover.amount)
@@ -188,13 +188,13 @@ fn purchases(
       is_offer(fares, rides, separate, offer.covers, at) and is_tallied(offer, at + 1)
     }
 
-    invariant purchases_are_matched(fares, running, rides, separate, drafts, at, index)
+    invariant purchases_are_matched(fares, in_hand, rides, separate, drafts, at, index)
 
     bought = buy(fares, rides, index, at) else continue
     covers = with_purchase(fares, rides, separate, bought)
     spec offered = covers
     keep(edit drafts, Draft { covers, spent: plus(spent, bought.amount) }, at + 1)
-    proof purchase_is_matched(fares, running, rides, separate, drafts, offered, at)
+    proof purchase_is_matched(fares, in_hand, rides, separate, drafts, offered, at)
   }
 
   drafts
@@ -221,7 +221,7 @@ fn with_purchase(fares: [Fare], rides: [Travel], separate: [Cover], bought: Cove
 // Settles the ride at `at` in every way that's worth keeping.
 fn advance(
   fares: [Fare],
-  running: [RunningTicket],
+  in_hand: [FareInHand],
   rides: [Travel],
   separate: [Cover],
   drafts: [Draft],
@@ -229,12 +229,12 @@ fn advance(
   turn: Moment,
 ) -> List<Draft> {
   proved require at < rides.size, is_separate(fares, rides, separate)
-  proved require every draft in drafts { is_draft(fares, running, rides, separate, draft, at) }
-  proved require rivals_are_matched(fares, running, rides, separate, drafts, at)
-  claim every draft in result { is_draft(fares, running, rides, separate, draft, at + 1) }
-  claim rivals_are_matched(fares, running, rides, separate, result, at + 1)
+  proved require every draft in drafts { is_draft(fares, in_hand, rides, separate, draft, at) }
+  proved require rivals_are_matched(fares, in_hand, rides, separate, drafts, at)
+  claim every draft in result { is_draft(fares, in_hand, rides, separate, draft, at + 1) }
+  claim rivals_are_matched(fares, in_hand, rides, separate, result, at + 1)
 
-  offers = purchases(fares, running, rides, separate, at)
+  offers = purchases(fares, in_hand, rides, separate, at)
   var next = List<Draft>()
   for index, draft in drafts {
     // This comes first, so that a fare that's already held wins a tie with a new one.
@@ -244,7 +244,7 @@ fn advance(
     }
 
     for tried, offer in offers {
-      invariant every kept in next { is_draft(fares, running, rides, separate, kept, at + 1) }
+      invariant every kept in next { is_draft(fares, in_hand, rides, separate, kept, at + 1) }
       invariant every done in 0..index {
         is_continued(next, drafts[done].covers, offers, offers.size, at)
       }
@@ -252,13 +252,13 @@ fn advance(
       invariant is_continued(next, draft.covers, offers, tried, at)
 
       merged = draft.merged(offer, at)
-      proof merge_is_draft(fares, running, rides, separate, draft, offer.covers, merged, at)
+      proof merge_is_draft(fares, in_hand, rides, separate, draft, offer.covers, merged, at)
       runs_on = fares[offer.covers[at].fare].runs_on(rides[at].start, turn)
       keep(edit next, merged, at + 1, runs_on)
     }
   }
 
-  proof rivals_stay_matched(fares, running, rides, separate, drafts, offers, next, at)
+  proof rivals_stay_matched(fares, in_hand, rides, separate, drafts, offers, next, at)
   next
 }
 

@@ -1,5 +1,5 @@
 import random
-import ./fare { Scope }
+import ./fare { RunningTicket, Scope }
 import ./samples { day_pass, minute, scope, ticket, travel, with_upgrade }
 
 fn plan_amounts(fares: [Fare], rides: [Travel], running: [RunningTicket] = []) -> List<Int> {

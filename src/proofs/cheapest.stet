@@ -44,15 +44,15 @@ spec fn part_of(rival: [Cover], separate: [Cover], from: Int, to: Int) -> [Cover
 
 spec fn rivals_are_matched(
   fares: [Fare],
-  running: [RunningTicket],
+  in_hand: [FareInHand],
   rides: [Travel],
   separate: [Cover],
   drafts: [Draft],
   settled: Int,
 ) -> Bool {
   every rival: List<Cover> {
-    if is_valid_plan(fares, running, rides, rival) {
-      has_match(drafts, part_of(rival, separate, earlier_day, settled), settled)
+    if is_valid_plan(fares, in_hand, rides, rival) {
+      has_match(drafts, part_of(rival, separate, no_ride, settled), settled)
     }
   }
 }
@@ -60,7 +60,7 @@ spec fn rivals_are_matched(
 // An offer matches any use of the first `tried` fares, when one is bought on the ride at `at`.
 spec fn purchases_are_matched(
   fares: [Fare],
-  running: [RunningTicket],
+  in_hand: [FareInHand],
   rides: [Travel],
   separate: [Cover],
   offers: [Draft],
@@ -68,7 +68,7 @@ spec fn purchases_are_matched(
   tried: Int,
 ) -> Bool {
   every rival: List<Cover> {
-    if is_valid_plan(fares, running, rides, rival)
+    if is_valid_plan(fares, in_hand, rides, rival)
         and 0 <= at < rival.size
         and rival[at].bought_on == at
         and rival[at].fare < tried {
@@ -94,15 +94,10 @@ spec fn is_best_use(
   }
 }
 
-// None of the first `tried` running tickets covers the ride for less.
-spec fn beats_running_tickets(
-  running: [RunningTicket],
-  cover: Cover,
-  ride: Travel,
-  tried: Int,
-) -> Bool {
+// None of the first `tried` fares in hand covers the ride for less.
+spec fn beats_fares_in_hand(in_hand: [FareInHand], cover: Cover, ride: Travel, tried: Int) -> Bool {
   every other: Cover {
-    if is_on_running_ticket(running, other, ride) and other.fare < tried {
+    if is_on_fare_in_hand(in_hand, other, ride) and other.fare < tried {
       cover.amount <= other.amount
     }
   }
@@ -132,22 +127,22 @@ proof fn matches_itself(covers: [Cover], settled: Int) { claim matches(covers, c
 
 proof fn start_matches(
   fares: [Fare],
-  running: [RunningTicket],
+  in_hand: [FareInHand],
   rides: [Travel],
   separate: [Cover],
   drafts: [Draft],
 ) {
   require drafts.size == 1, separate.size == rides.size, is_no_dearer(drafts[0].covers, separate, 0)
   require every at, cover in drafts[0].covers {
-    beats_running_tickets(running, cover, rides[at], running.size)
+    beats_fares_in_hand(in_hand, cover, rides[at], in_hand.size)
   }
 
-  claim rivals_are_matched(fares, running, rides, separate, drafts, 0)
+  claim rivals_are_matched(fares, in_hand, rides, separate, drafts, 0)
 }
 
 proof fn purchase_is_matched(
   fares: [Fare],
-  running: [RunningTicket],
+  in_hand: [FareInHand],
   rides: [Travel],
   separate: [Cover],
   offers: [Draft],
@@ -155,7 +150,7 @@ proof fn purchase_is_matched(
   at: Int,
 ) {
   require is_separate(fares, rides, separate), is_offer(fares, rides, separate, offer, at)
-  require purchases_are_matched(fares, running, rides, separate, offers, at, offer[at].fare)
+  require purchases_are_matched(fares, in_hand, rides, separate, offers, at, offer[at].fare)
   require has_match(offers, offer, at + 1)
   require is_best_use(fares, rides, offer, offer[at], rides.size)
   require every other: Cover {
@@ -164,10 +159,10 @@ proof fn purchase_is_matched(
     }
   }
 
-  claim purchases_are_matched(fares, running, rides, separate, offers, at, offer[at].fare + 1)
+  claim purchases_are_matched(fares, in_hand, rides, separate, offers, at, offer[at].fare + 1)
 
   prove every rival: List<Cover> {
-    if is_valid_plan(fares, running, rides, rival) and is_same_purchase(rival[at], offer[at]) {
+    if is_valid_plan(fares, in_hand, rides, rival) and is_same_purchase(rival[at], offer[at]) {
       matches(offer, part_of(rival, separate, at, at + 1), at + 1)
     }
   } by {
@@ -180,7 +175,7 @@ proof fn purchase_is_matched(
 // The rival buys a fare on this ride, and so does the draft.
 proof fn buying_keeps_up(
   fares: [Fare],
-  running: [RunningTicket],
+  in_hand: [FareInHand],
   rides: [Travel],
   separate: [Cover],
   covers: [Cover],
@@ -188,19 +183,19 @@ proof fn buying_keeps_up(
   rival: [Cover],
   at: Int,
 ) {
-  require is_valid_plan(fares, running, rides, rival),
+  require is_valid_plan(fares, in_hand, rides, rival),
     is_separate(fares, rides, separate),
     is_offer(fares, rides, separate, offer, at)
   require rival[at].bought_on == at
-  require matches(covers, part_of(rival, separate, earlier_day, at), at)
+  require matches(covers, part_of(rival, separate, no_ride, at), at)
   require matches(offer, part_of(rival, separate, at, at + 1), at + 1)
   require is_no_dearer(covers, separate, at)
-  claim matches(merge(covers, offer, at), part_of(rival, separate, earlier_day, at + 1), at + 1)
+  claim matches(merge(covers, offer, at), part_of(rival, separate, no_ride, at + 1), at + 1)
 
   spec merged = merge(covers, offer, at)
-  spec before = part_of(rival, separate, earlier_day, at)
+  spec before = part_of(rival, separate, no_ride, at)
   spec added = part_of(rival, separate, at, at + 1)
-  spec after = part_of(rival, separate, earlier_day, at + 1)
+  spec after = part_of(rival, separate, no_ride, at + 1)
   prove every ride in 0..rides.size {
     excess_at(merged, after, at + 1, ride)
       <= excess_at(covers, before, at, ride) + excess_at(offer, added, at + 1, ride)
@@ -215,24 +210,24 @@ proof fn buying_keeps_up(
 // The rival buys nothing on this ride.
 proof fn holding_keeps_up(
   fares: [Fare],
-  running: [RunningTicket],
+  in_hand: [FareInHand],
   rides: [Travel],
   separate: [Cover],
   covers: [Cover],
   rival: [Cover],
   at: Int,
 ) {
-  require is_valid_plan(fares, running, rides, rival),
+  require is_valid_plan(fares, in_hand, rides, rival),
     0 <= at < rides.size,
     rival[at].bought_on != at
-  require matches(covers, part_of(rival, separate, earlier_day, at), at)
-  claim matches(covers, part_of(rival, separate, earlier_day, at + 1), at + 1)
+  require matches(covers, part_of(rival, separate, no_ride, at), at)
+  claim matches(covers, part_of(rival, separate, no_ride, at + 1), at + 1)
 }
 
 // A draft that pays separately for this ride does as well by taking an offer.
 proof fn offer_replaces_separate_fare(
   fares: [Fare],
-  running: [RunningTicket],
+  in_hand: [FareInHand],
   rides: [Travel],
   separate: [Cover],
   draft: Draft,
@@ -240,7 +235,7 @@ proof fn offer_replaces_separate_fare(
   at: Int,
 ) {
   require is_separate(fares, rides, separate), is_offer(fares, rides, separate, offer, at)
-  require is_draft(fares, running, rides, separate, draft, at), draft.covers[at].bought_on == at
+  require is_draft(fares, in_hand, rides, separate, draft, at), draft.covers[at].bought_on == at
   require matches(offer, part_of(draft.covers, separate, at, at + 1), at + 1)
   claim matches(merge(draft.covers, offer, at), draft.covers, at + 1)
 
@@ -253,7 +248,7 @@ proof fn offer_replaces_separate_fare(
 
 proof fn rivals_stay_matched(
   fares: [Fare],
-  running: [RunningTicket],
+  in_hand: [FareInHand],
   rides: [Travel],
   separate: [Cover],
   drafts: [Draft],
@@ -263,35 +258,35 @@ proof fn rivals_stay_matched(
 ) {
   require 0 <= at < rides.size, is_separate(fares, rides, separate)
   require every draft in drafts {
-    is_draft(fares, running, rides, separate, draft, at)
+    is_draft(fares, in_hand, rides, separate, draft, at)
       and is_continued(next, draft.covers, offers, offers.size, at)
   }
 
   require every offer in offers { is_offer(fares, rides, separate, offer.covers, at) }
-  require rivals_are_matched(fares, running, rides, separate, drafts, at)
-  require purchases_are_matched(fares, running, rides, separate, offers, at, fares.size)
-  claim rivals_are_matched(fares, running, rides, separate, next, at + 1)
+  require rivals_are_matched(fares, in_hand, rides, separate, drafts, at)
+  require purchases_are_matched(fares, in_hand, rides, separate, offers, at, fares.size)
+  claim rivals_are_matched(fares, in_hand, rides, separate, next, at + 1)
 
   prove every draft in drafts { has_match(next, draft.covers, at + 1) } by {
     spec added = part_of(draft.covers, separate, at, at + 1)
     if draft.covers[at].bought_on == at
         and offers.first_where(offer => matches(offer.covers, added, at + 1)) is some(found) {
-      offer_replaces_separate_fare(fares, running, rides, separate, draft, found.covers, at)
+      offer_replaces_separate_fare(fares, in_hand, rides, separate, draft, found.covers, at)
     }
   }
 
   prove every rival: List<Cover> {
-    if is_valid_plan(fares, running, rides, rival) {
-      has_match(next, part_of(rival, separate, earlier_day, at + 1), at + 1)
+    if is_valid_plan(fares, in_hand, rides, rival) {
+      has_match(next, part_of(rival, separate, no_ride, at + 1), at + 1)
     }
   } by {
-    spec before = part_of(rival, separate, earlier_day, at)
+    spec before = part_of(rival, separate, no_ride, at)
     spec added = part_of(rival, separate, at, at + 1)
     if drafts.first_where(draft => matches(draft.covers, before, at)) is some(leader) {
       if rival[at].bought_on != at {
-        holding_keeps_up(fares, running, rides, separate, leader.covers, rival, at)
+        holding_keeps_up(fares, in_hand, rides, separate, leader.covers, rival, at)
       } else if offers.first_where(offer => matches(offer.covers, added, at + 1)) is some(found) {
-        buying_keeps_up(fares, running, rides, separate, leader.covers, found.covers, rival, at)
+        buying_keeps_up(fares, in_hand, rides, separate, leader.covers, found.covers, rival, at)
       }
     }
   }
@@ -299,24 +294,24 @@ proof fn rivals_stay_matched(
 
 proof fn least_is_cheapest(
   fares: [Fare],
-  running: [RunningTicket],
+  in_hand: [FareInHand],
   rides: [Travel],
   separate: [Cover],
   drafts: [Draft],
   least: Int,
 ) {
   require separate.size == rides.size,
-    rivals_are_matched(fares, running, rides, separate, drafts, rides.size)
+    rivals_are_matched(fares, in_hand, rides, separate, drafts, rides.size)
   require every draft in drafts {
-    is_draft(fares, running, rides, separate, draft, rides.size) and least <= draft.spent
+    is_draft(fares, in_hand, rides, separate, draft, rides.size) and least <= draft.spent
   }
 
-  claim is_cheapest(fares, running, rides, least)
+  claim is_cheapest(fares, in_hand, rides, least)
 
   prove every rival: List<Cover> {
-    if is_valid_plan(fares, running, rides, rival) { least <= cost_of(rival) }
+    if is_valid_plan(fares, in_hand, rides, rival) { least <= cost_of(rival) }
   } by {
-    prove part_of(rival, separate, earlier_day, rides.size) == rival
+    prove part_of(rival, separate, no_ride, rides.size) == rival
     if drafts.first_where(draft => matches(draft.covers, rival, rides.size)) is some(leader) {
       excess_when_settled(leader.covers, rival, rides.size, rides.size)
     }

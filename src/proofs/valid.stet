@@ -39,13 +39,13 @@ spec fn is_tallied(draft: Draft, settled: Int) -> Bool {
 // The draft is a valid plan, and no ride depends on a purchase that may yet be replaced.
 spec fn is_draft(
   fares: [Fare],
-  running: [RunningTicket],
+  in_hand: [FareInHand],
   rides: [Travel],
   separate: [Cover],
   draft: Draft,
   settled: Int,
 ) -> Bool {
-  is_valid_plan(fares, running, rides, draft.covers)
+  is_valid_plan(fares, in_hand, rides, draft.covers)
     and is_tallied(draft, settled)
     and every ride, cover in draft.covers { cover.bought_on < settled or cover.bought_on == ride }
     and is_no_dearer(draft.covers, separate, settled)
@@ -62,7 +62,7 @@ spec fn merge(covers: [Cover], offer: [Cover], at: Int) -> [Cover] {
 
 proof fn merge_is_draft(
   fares: [Fare],
-  running: [RunningTicket],
+  in_hand: [FareInHand],
   rides: [Travel],
   separate: [Cover],
   draft: Draft,
@@ -71,12 +71,12 @@ proof fn merge_is_draft(
   at: Int,
 ) {
   require is_separate(fares, rides, separate), is_offer(fares, rides, separate, offer, at)
-  require is_draft(fares, running, rides, separate, draft, at),
+  require is_draft(fares, in_hand, rides, separate, draft, at),
     merged.covers == merge(draft.covers, offer, at)
   require merged.spent == draft.spent + offer[at].amount
-  claim is_draft(fares, running, rides, separate, merged, at + 1)
+  claim is_draft(fares, in_hand, rides, separate, merged, at + 1)
 
   prove merged.covers[..at] == draft.covers[..at]
   prove is_tallied(merged, at + 1)
-  prove is_valid_plan(fares, running, rides, merged.covers)
+  prove is_valid_plan(fares, in_hand, rides, merged.covers)
 }
