@@ -8,14 +8,14 @@ import ./src/calendar { Period }
 import ./src/capping { cheapest_payment }
 import ./src/fare { RunningTicket }
 import ./src/pairing { are_rides_in, is_ride, is_sorted_set, no_ride_is_missing, same_ride }
-import ./src/running { are_handed_on, can_be_handed_in, could_be_earlier }
+import ./src/running { accepts_ticket, are_handed_on, is_acceptable_ticket }
 import ./src/search
 import ./src/taps {
   Ride, Tap, fee_to_enter, has_known_stops, in_order, is_in_time_order, is_tapped, only_one_order,
   rides_of, start_in_order,
 }
 import ./src/tariff { Tariff }
-import ./src/week { WeekSoFar, is_possible_before, is_possible_week, opening_week }
+import ./src/week { WeekSoFar, accepts_week, is_acceptable_week, is_possible_week, opening_week }
 import ./src/week_rules { follows_week_rules, is_held_pass, week_before }
 
 // Why a day can't be priced. `invalid_ticket` has a position in the running tickets.
@@ -205,7 +205,7 @@ export fn price_day(
 
   rides = rides_on(tariff, date, ordered)
   check_tickets(day, running)
-  if week is some(so_far) and not so_far.could_be_earlier(date, day) { fail :invalid_week }
+  if week is some(so_far) and not accepts_week(so_far, date, day) { fail :invalid_week }
   travels = rides.map(ride => ride.travel)
   opening = opening_week(tariff, week, date, has_rides: not rides.is_empty())
   payment = cheapest_payment(tariff.fares, running, opening, date, travels, day.until)
@@ -258,12 +258,12 @@ spec fn knows_every_stop(tariff: Tariff, date: Date, taps: [Tap]) -> Bool {
 }
 
 spec fn takes_ticket(tariff: Tariff, date: Date, ticket: RunningTicket) -> Bool {
-  tariff.calendar.service_day(date) is some(day) and can_be_handed_in(ticket, day)
+  tariff.calendar.service_day(date) is some(day) and is_acceptable_ticket(ticket, day)
 }
 
 spec fn takes_week(tariff: Tariff, date: Date, week: WeekSoFar?) -> Bool {
   so_far = week else return true
-  tariff.calendar.service_day(date) is some(day) and is_possible_before(so_far, date, day)
+  tariff.calendar.service_day(date) is some(day) and is_acceptable_week(so_far, date, day)
 }
 
 spec fn is_fault(
@@ -329,15 +329,15 @@ fn check_stop(tariff: Tariff, end: Tap?) fails Refusal {
 }
 
 fn check_tickets(day: Period, running: [RunningTicket]) fails Refusal {
-  claim succeeds == every ticket in running { can_be_handed_in(ticket, day) }
+  claim succeeds == every ticket in running { is_acceptable_ticket(ticket, day) }
   claim if fails Refusal(refusal) {
     refusal is :invalid_ticket(index)
       and index < running.size
-      and not can_be_handed_in(running[index], day)
+      and not is_acceptable_ticket(running[index], day)
   }
 
   for index, ticket in running {
-    if not could_be_earlier(ticket, day) { fail :invalid_ticket(index) }
+    if not accepts_ticket(ticket, day) { fail :invalid_ticket(index) }
   }
 }
 

@@ -14,10 +14,10 @@ import ./src/plan {
   can_be_used, come_after, differ_by_fractions, fewer_tickets_are_a_rival, is_in_time, same_plans,
   upgrade_needed,
 }
-import ./src/running { can_be_handed_in, is_listed }
+import ./src/running { is_acceptable_ticket, is_listed }
 import ./src/taps { Ride, Tap }
 import ./src/tariff { PassSource, Source, Tariff }
-import ./src/week { WeekSoFar, is_possible_before, is_possible_week }
+import ./src/week { WeekSoFar, is_acceptable_week, is_possible_week }
 import ./src/week_rules {
   credit_has_the_excess, fewer_tickets_in_a_week, follows_week_rules, is_same_week,
   same_total_in_a_week, week_before,
@@ -266,7 +266,7 @@ pub proof fn running_tickets_are_accepted(
 ) {
   require tariff.calendar.service_day(date) is some(day) and day.from <= day.until <= later.from
   claim if price_day(tariff, date, taps, running, week) returns bill {
-    every ticket in bill.running { can_be_handed_in(ticket, later) }
+    every ticket in bill.running { is_acceptable_ticket(ticket, later) }
   }
 
   fare_is_paid_on_its_first_day(tariff, date, taps, running, week)
@@ -455,6 +455,6 @@ pub proof fn week_so_far_is_accepted(
   require tariff.calendar.service_day(date) is some(day) and day.from <= day.until <= later.from
   require date.day_number() < later_date.day_number()
   claim if price_day(tariff, date, taps, running, week) returns bill and bill.week is some(next) {
-    is_possible_before(next, later_date, later)
+    is_acceptable_week(next, later_date, later)
   }
 }

@@ -14,14 +14,14 @@ pub spec fn explains(
   local: Calendar,
   ride: Ride,
   purchase: Purchase,
-  is_first: Bool,
+  pays_for_fare: Bool,
   upgrade: Upgrade?,
   entry_fee: Price,
 ) -> Bool {
   opaque
 
   heading = "{local.clock_time(ride.travel.start)} " + ride_words(ride) + ": "
-  reason = if is_first { bought_words(purchase, ride) } else { held_words(local, purchase) }
+  reason = if pays_for_fare { bought_words(purchase, ride) } else { held_words(local, purchase) }
   text == heading + reason + "." + upgrade_words(upgrade) + fee_words(ride, entry_fee)
 }
 
@@ -68,19 +68,19 @@ spec fn fee_words(ride: Ride, fee: Price) -> [u8] {
   }
 }
 
-// `is_first` says that this ride pays for the purchase.
+// A ride pays for its fare if it's the first to use that, and it wasn't paid for earlier.
 pub fn explanation(
   local: Calendar,
   ride: Ride,
   purchase: Purchase,
-  is_first: Bool,
+  pays_for_fare: Bool,
   upgrade: Upgrade?,
   entry_fee: Price,
 ) -> Text {
   proved require ride.entry is not none or ride.exit is not none
-  claim explains(result, local, ride, purchase, is_first, upgrade, entry_fee)
+  claim explains(result, local, ride, purchase, pays_for_fare, upgrade, entry_fee)
 
-  reason = if is_first { buying(purchase, ride) } else { reusing(local, purchase) }
+  reason = if pays_for_fare { buying(purchase, ride) } else { reusing(local, purchase) }
   var text = "{local.clock_time(ride.travel.start)} {route(ride)}: {reason}."
   if upgrade is some(added) {
     text.add(" Added the {added.name} for {money(added.price)}.")

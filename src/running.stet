@@ -25,13 +25,13 @@ pub spec fn has_possible_upgrades(fare: Fare) -> Bool {
   }
 }
 
-pub spec fn can_be_handed_in(ticket: RunningTicket, day: Period) -> Bool {
+pub spec fn is_acceptable_ticket(ticket: RunningTicket, day: Period) -> Bool {
   ticket.first_used < day.from and has_possible_terms(ticket.fare)
 }
 
-// Whether a bill from before this day could have given the ticket, on any tariff.
-pub fn could_be_earlier(ticket: RunningTicket, day: Period) -> Bool {
-  claim result == can_be_handed_in(ticket, day)
+// Whether the day takes this ticket, which has to date from before it and have possible terms.
+pub fn accepts_ticket(ticket: RunningTicket, day: Period) -> Bool {
+  claim result == is_acceptable_ticket(ticket, day)
 
   fare = ticket.fare
   :ticket(window) = fare.kind else return false

@@ -166,8 +166,9 @@ fn cheapest_at_start(in_hand: [FareInHand], alone: Cover, ride: Travel) -> Cover
   best
 }
 
-// A draft for each fare that's worth buying on the ride at `at`, as if the day began there.
-fn purchases(
+// An offer for each fare that's worth buying on the ride at `at`. That's a draft which buys the
+// fare as if the day began there.
+fn offers_at(
   fares: [Fare],
   in_hand: [FareInHand],
   rides: [Travel],
@@ -181,23 +182,23 @@ fn purchases(
 
   claim purchases_are_matched(fares, in_hand, rides, separate, result, at, fares.size)
 
-  var drafts = List<Draft>()
+  var offers = List<Draft>()
   spent = separate[..at].sum(cover => cover.amount)
   for index in 0..fares.size {
-    invariant every offer in drafts {
+    invariant every offer in offers {
       is_offer(fares, rides, separate, offer.covers, at) and is_tallied(offer, at + 1)
     }
 
-    invariant purchases_are_matched(fares, in_hand, rides, separate, drafts, at, index)
+    invariant purchases_are_matched(fares, in_hand, rides, separate, offers, at, index)
 
     bought = buy(fares, rides, index, at) else continue
     covers = with_purchase(fares, rides, separate, bought)
     spec offered = covers
-    keep(edit drafts, Draft { covers, spent: plus(spent, bought.amount) }, at + 1)
-    proof purchase_is_matched(fares, in_hand, rides, separate, drafts, offered, at)
+    keep(edit offers, Draft { covers, spent: plus(spent, bought.amount) }, at + 1)
+    proof purchase_is_matched(fares, in_hand, rides, separate, offers, offered, at)
   }
 
-  drafts
+  offers
 }
 
 // Changes `separate` so that one ride buys another fare, which later rides use unless it's dearer.
@@ -234,7 +235,7 @@ fn advance(
   claim every draft in result { is_draft(fares, in_hand, rides, separate, draft, at + 1) }
   claim rivals_are_matched(fares, in_hand, rides, separate, result, at + 1)
 
-  offers = purchases(fares, in_hand, rides, separate, at)
+  offers = offers_at(fares, in_hand, rides, separate, at)
   var next = List<Draft>()
   for index, draft in drafts {
     // This comes first, so that a fare that's already held wins a tie with a new one.

@@ -10,8 +10,8 @@ import ./week { is_possible_week_pass }
 import ./written {
   are_written_fares, are_written_week_passes, is_as_written, is_pass, is_ticket, offers_ticket,
   all_include, covers_every_ride, has_distinct_names, has_every_stop, is_sound, pass_goes_anywhere,
-  ticket_goes_anywhere, upgrades_only_widen, week_upgrades_only_widen, written_terms_are_possible,
-  written_week_passes_are_possible, has_fees_only_at_stops,
+  ticket_goes_anywhere, written_terms_are_possible, written_week_passes_are_possible,
+  has_fees_only_at_stops,
 }
 
 part proofs/coverage
@@ -122,7 +122,7 @@ fn Tariff.of(take source: Source) -> Tariff fails InvalidTariff {
   check_entry_fees(source)
   check_names(source)
 
-  fares = source.fares()
+  fares = source.day_fares()
   week_passes = source.week_fares()
   proof written_terms_are_possible(source, fares)
   proof written_week_passes_are_possible(source, week_passes)
@@ -177,8 +177,10 @@ fn check_names(source: Source) {
   }
 }
 
-fn Source.fares(self) -> List<Fare> {
-  claim succeeds == upgrades_only_widen(self)
+fn Source.day_fares(self) -> List<Fare> {
+  claim succeeds
+    == (every ticket in @tickets { all_include(ticket.upgrades, ticket.zones) }
+      and every pass in @passes { all_include(pass.upgrades, pass.zones) })
   claim if succeeds { are_written_fares(result, self) }
 
   tickets = @tickets.flat_map(ticket => ticket.fares())
@@ -191,7 +193,7 @@ fn Source.fares(self) -> List<Fare> {
 }
 
 fn Source.week_fares(self) -> List<Fare> {
-  claim succeeds == week_upgrades_only_widen(self)
+  claim succeeds == every pass in @week_passes { all_include(pass.upgrades, pass.zones) }
   claim if succeeds { are_written_week_passes(result, self) }
 
   @week_passes.map(pass => pass.fare(:week_pass))

@@ -40,25 +40,25 @@ pub spec fn is_possible_week(week: WeekSoFar) -> Bool {
     and (if week.held is some(held) { held.pass < week.passes.size })
 }
 
-// The week doesn't yet count `date`, whose service day is `day`.
-pub spec fn is_possible_before(week: WeekSoFar, date: Date, day: Period) -> Bool {
+// The week is possible, and doesn't yet count `date`, whose service day is `day`.
+pub spec fn is_acceptable_week(week: WeekSoFar, date: Date, day: Period) -> Bool {
   is_possible_week(week)
     and week.last_day.day_number() < date.day_number()
     and (if week.held is some(held) { held.first_used < day.from })
 }
 
-// Whether a bill from before this day could have given the week, on any tariff.
-pub fn WeekSoFar.could_be_earlier(self, date: Date, day: Period) -> Bool {
-  claim result == is_possible_before(self, date, day)
+// Whether the day takes this week, which has to end before it and have possible terms and amounts.
+pub fn accepts_week(week: WeekSoFar, date: Date, day: Period) -> Bool {
+  claim result == is_acceptable_week(week, date, day)
 
-  if @held is some(held) and (held.pass >= @passes.size or held.first_used >= day.from) {
+  if week.held is some(held) and (held.pass >= week.passes.size or held.first_used >= day.from) {
     return false
   }
 
-  @last_day < date
-    and not @passes.is_empty()
-    and @passes.all(pass => pass.is_sound(@total))
-    and repeated_name(@passes.map(pass => pass.fare.name)) is none
+  week.last_day < date
+    and not week.passes.is_empty()
+    and week.passes.all(pass => pass.is_sound(week.total))
+    and repeated_name(week.passes.map(pass => pass.fare.name)) is none
 }
 
 fn WeekPass.is_sound(self, paid: Cents) -> Bool {

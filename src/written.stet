@@ -94,7 +94,6 @@ pub spec fn is_sound(source: Source) -> Bool {
     and has_fees_only_at_stops(source)
     and has_distinct_names(source)
     and upgrades_only_widen(source)
-    and week_upgrades_only_widen(source)
     and covers_every_ride(source)
 }
 
@@ -112,10 +111,7 @@ pub spec fn has_distinct_names(source: Source) -> Bool {
 pub spec fn upgrades_only_widen(source: Source) -> Bool {
   every ticket in source.tickets { all_include(ticket.upgrades, ticket.zones) }
     and every pass in source.passes { all_include(pass.upgrades, pass.zones) }
-}
-
-pub spec fn week_upgrades_only_widen(source: Source) -> Bool {
-  every pass in source.week_passes { all_include(pass.upgrades, pass.zones) }
+    and every pass in source.week_passes { all_include(pass.upgrades, pass.zones) }
 }
 
 pub spec fn all_include(upgrades: [UpgradeSource], zones: ZonePair) -> Bool {
@@ -153,7 +149,7 @@ pub proof fn written_terms_are_possible(source: Source, fares: [Fare]) {
 
 pub proof fn written_week_passes_are_possible(source: Source, passes: [Fare]) {
   require are_written_week_passes(passes, source),
-    week_upgrades_only_widen(source),
+    upgrades_only_widen(source),
     has_distinct_names(source)
   claim every pass in passes { is_possible_week_pass(pass) }
   claim are_distinct(passes.map(pass => pass.name))
