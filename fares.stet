@@ -83,6 +83,12 @@ export fn price_day(
 
   claim if succeeds { start_in_order(result.charges.map(charge => charge.ride)) }
 
+  // The rides and their order don't depend on the running tickets or the week so far.
+  claim if succeeds {
+    rides_on(tariff, date, in_order(taps)) returns taken
+      and result.charges.map(charge => charge.ride) == taken
+  }
+
   // Every ride is covered by one of the tariff's fares, a running ticket or the week pass that's
   // held, which is valid for its zones and time.
   claim if succeeds {
@@ -209,7 +215,7 @@ export fn price_day(
   travels = rides.map(ride => ride.travel)
   opening = opening_week(tariff, week, date, has_rides: not rides.is_empty())
   payment = cheapest_payment(tariff.fares, running, opening, date, travels, day.until)
-  owed = itemize(tariff, day, running, rides, payment)
+  owed = itemize(tariff, day, running, opening, rides, payment)
 
   prove every index, pass in tariff.fares {
     if pass.kind is :day_pass and every travel in travels { is_in_scope(pass.scope, travel) } {
@@ -309,7 +315,7 @@ fn rides_on(tariff: Tariff, date: Date, taps: [Tap]) -> List<Ride> fails Refusal
   day = service_day(tariff, date)
   paired = rides_of(tariff, day, taps)
   proof no_ride_is_missing(tariff, day, taps, paired)
-  rides = paired.filter(ride => day.has(ride.travel.start))
+  rides = paired.into_filtered(ride => day.has(ride.travel.start))
   for ride in rides {
     check_stop(tariff, ride.entry)
     check_stop(tariff, ride.exit)

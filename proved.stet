@@ -3,7 +3,7 @@
 import json
 import time { Date }
 import ./fares { price_day, tap_window }
-import ./src/bill { Bill, Charge }
+import ./src/bill { Bill, Charge, is_available }
 import ./src/calendar { Period }
 import ./src/fare { Fare, RunningTicket, Travel }
 import ./src/pairing {
@@ -14,16 +14,17 @@ import ./src/plan {
   can_be_used, come_after, differ_by_fractions, fewer_tickets_are_a_rival, is_in_time, same_plans,
   upgrade_needed,
 }
-import ./src/running { is_acceptable_ticket, is_listed }
+import ./src/running { has_possible_terms, is_acceptable_ticket, is_listed }
 import ./src/taps { Ride, Tap }
-import ./src/tariff { PassSource, Source, Tariff }
+import ./src/tariff { Amount, PassSource, Source, Tariff }
 import ./src/week { WeekSoFar, is_acceptable_week, is_possible_week }
 import ./src/week_rules {
   credit_has_the_excess, fewer_tickets_in_a_week, follows_week_rules, is_same_week,
   same_total_in_a_week, week_before,
 }
+import ./src/written { is_pass }
 
-part src/proofs/whole_week
+part src/proofs/whole_week, src/proofs/written_prices
 
 // The taps are those that the README asks for: all of the card's in the date's tap window.
 pub spec fn is_upload(tariff: Tariff, date: Date, history: [Tap], taps: [Tap]) -> Bool {
@@ -196,6 +197,10 @@ pub proof fn written_pass_caps_the_day(
       and every charge in bill.charges { is_on_pass(pass, charge.ride.travel) } {
     bill.total <= pass.price.units
   }
+
+  if Tariff.compile(text) returns tariff {
+    pass_caps_the_day(tariff, date, taps, running, week, pass)
+  }
 }
 
 spec fn is_on_pass(pass: PassSource, ride: Travel) -> Bool {
@@ -217,15 +222,19 @@ pub proof fn written_fee_is_paid_and_quoted(
       and Tariff.compile(text) returns tariff
       and price_day(tariff, date, taps, running, week) returns bill {
     every charge in bill.charges {
-      has_written_fee(source, bill.purchases[charge.purchase].fare, charge)
+      has_written_fee(source.entry_fees, bill.purchases[charge.purchase].fare, charge)
     }
+  }
+
+  if Tariff.compile(text) returns tariff {
+    fee_is_paid_and_quoted(tariff, date, taps, running, week)
   }
 }
 
-spec fn has_written_fee(source: Source, fare: Fare, charge: Charge) -> Bool {
+spec fn has_written_fee(fees: Map<Text, Amount>, fare: Fare, charge: Charge) -> Bool {
   if fare.kind is :ticket(_)
       and charge.ride.entry is some(entry)
-      and source.entry_fees.get(entry.stop) is some(fee)
+      and fees.get(entry.stop) is some(fee)
       and fee.units > 0 {
     charge.entry_fee == fee.units
       and charge.explanation.ends_with(" Added the entry fee at {entry.stop} for {fee}.")
@@ -270,6 +279,16 @@ pub proof fn running_tickets_are_accepted(
   }
 
   fare_is_paid_on_its_first_day(tariff, date, taps, running, week)
+  if price_day(tariff, date, taps, running, week) returns bill {
+    prove every ticket in running { is_acceptable_ticket(ticket, later) }
+    prove every bought in bill.purchases {
+      is_available(tariff.fares, running, bought) or bought.fare.kind is :week_pass
+    }
+
+    prove every bought in bill.purchases {
+      if bought.fare.kind is :ticket(_) { has_possible_terms(bought.fare) }
+    }
+  }
 }
 
 // Handing in more tickets never makes a day dearer.

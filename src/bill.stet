@@ -1,15 +1,19 @@
-// Sets a plan out as the fares that were bought, and a charge for each ride.
+// Sets a payment out as the fares that were used, and a charge for each ride.
 import ./calendar { Calendar, Period }
-import ./capping { Payment, first_on_pass, is_on_week_pass, is_valid_payment, total_of }
 import ./explain
 import ./fare { Fare, Price, RunningTicket, Upgrade }
-import ./plan {
-  Cover, cost_of, no_ride, fee_due, is_in_scope, is_same_purchase, last_second, upgrade_price,
+import ./payment {
+  Origin, Payment, Share, agrees_with_week, credit_for, fare_from, first_use, is_first_on, is_new,
+  is_valid_payment, is_valid_share, total_of,
 }
+import ./plan { fee_due, fits, is_in_scope, last_second }
 import ./running { are_handed_on, still_running }
 import ./taps { Ride }
 import ./tariff { Tariff }
-import ./week { WeekSoFar }
+import ./week { WeekPass, WeekSoFar }
+import ./week_rules { is_held_pass }
+
+part proofs/itemized
 
 // What a card owes for one service day, in cents. The charges are in order of time. `running` has
 // the tickets whose windows reach into the next service day, to be handed in when that's priced.
@@ -129,14 +133,23 @@ pub spec fn is_explained(local: Calendar, purchases: [Purchase], charges: [Charg
   }
 }
 
+// Groups the rides by their fares, and words each one's share. `opening` is the week so far that
+// the day was priced in.
 pub fn itemize(
   tariff: Tariff,
   day: Period,
   running: [RunningTicket],
+  opening: WeekSoFar?,
   rides: [Ride],
-  payment: Payment,
+  take payment: Payment,
 ) -> Bill {
-  proved require is_valid_payment(tariff.fares, running, rides.map(ride => ride.travel), payment)
+  proved require is_valid_payment(
+    tariff.fares,
+    running,
+    opening,
+    rides.map(ride => ride.travel),
+    payment,
+  )
   proved require every ride in rides { ride.entry is not none or ride.exit is not none }
   claim result.charges.map(charge => charge.ride) == rides
   claim every charge in result.charges {
@@ -149,10 +162,13 @@ pub fn itemize(
   }
 
   claim every bought in result.purchases {
-    is_available(tariff.fares, running, bought) or is_pass(bought, payment.pass)
+    is_available(tariff.fares, running, bought)
+      or (opening is some(before)
+        and payment.week is some(after)
+        and is_held_pass(bought, before, after))
   }
 
-  claim result.total == total_of(payment) and result.week == payment.week
+  claim result.total == total_of(payment.shares) and result.week == payment.week
   claim result.total == result.charges.sum(charge => charge.amount)
   claim result.total == list_price(result.purchases, result.charges)
   claim is_shared_out(result.purchases, result.charges)
@@ -160,96 +176,18 @@ pub fn itemize(
   claim is_explained(tariff.calendar, result.purchases, result.charges)
   claim are_handed_on(result.running, running, result.purchases, day.until)
 
-  covers = payment.covers
-  firsts = List.filled_by(covers.size, at => first_user(covers, at))
-  spec pass_price = if payment.pass is some(pass) { price_due(pass) } else { 0 }
-  spec pass_opener = first_on_pass(covers, running)
-  prove every at, cover in covers {
-    (is_on_week_pass(cover, running) and firsts[at] == at) == (at == pass_opener)
+  (groups, group_of) = group_by_origin(payment.shares)
+  proof groups_are_valid(tariff.fares, running, opening, rides, payment, groups, group_of)
+  purchases = groups.map(group => purchase_for(tariff.fares, running, opening, rides, group))
+  charges = List.filled_by(rides.size, at => {
+    charge_for(tariff.calendar, purchases, group_of[at], rides[at], payment.shares[at], at)
+  })
+
+  prove every at, index in group_of {
+    is_first_use(charges, at) == (purchases[index].rides[0] == at)
   }
 
-  var purchases = List<Purchase>(), charges = List<Charge>()
-  spec var openers: [Int] = []  // The first ride on each purchase.
-  for at, cover in covers {
-    invariant charges.size == at
-    invariant every done, charge in charges {
-      charge.ride == rides[done]
-        and charge.amount >= 0
-        and is_covered(purchases, charge)
-        and is_named_by(
-          purchases[charge.purchase],
-          covers[done],
-          tariff.fares,
-          running,
-          payment.pass,
-          rides,
-        )
-    }
-
-    invariant every done, charge in charges {
-      explain.explains(
-        charge.explanation,
-        tariff.calendar,
-        charge.ride,
-        purchases[charge.purchase],
-        firsts[done] == done and not purchases[charge.purchase].is_paid_earlier,
-        charge.upgrade,
-        charge.entry_fee,
-      )
-    }
-
-    invariant every charge in charges {
-      charge.entry_fee == fee_due(purchases[charge.purchase].fare, charge.ride.travel)
-        and charge.entry_fee <= charge.amount
-    }
-
-    invariant openers.size == purchases.size
-    invariant every index, first in openers {
-      0 <= first < at
-        and firsts[first] == first
-        and charges[first].purchase == index
-        and are_users(purchases[index].rides, firsts, first)
-    }
-
-    invariant every done, charge in charges { openers[charge.purchase] == firsts[done] }
-    invariant every done, charge in charges {
-      charge.amount == covers[done].amount + (if done == pass_opener { pass_price } else { 0 })
-        and (charge.upgrade?.price else 0)
-          == upgrade_price(purchases[charge.purchase].fare, covers[done].upgrade)
-    }
-
-    invariant every bought in purchases {
-      is_available(tariff.fares, running, bought) or is_pass(bought, payment.pass)
-    }
-
-    invariant charges.sum(charge => charge.amount)
-      == cost_of(covers[..at]) + (if pass_opener < at { pass_price } else { 0 })
-    invariant list_price(purchases, charges) == charges.sum(charge => charge.amount)
-
-    ride = rides[at]
-    is_first = firsts[at] == at
-    purchase = if is_first { purchases.size } else { charges[firsts[at]].purchase }
-    if is_first {
-      spec openers = openers + [at]
-      bought = purchase_for(tariff.fares, running, payment.pass, cover, ride)
-      purchases.push(Purchase { ..bought, rides: users_of(firsts, at) })
-    }
-
-    held = purchases[purchase]
-    pays = is_first and not held.is_paid_earlier
-    upgrade: Upgrade? = cover.upgrade.map(index => held.fare.upgrades[index])
-    amount = if pays and is_on_week_pass(cover, running) {
-      held.fare.price() - held.credit + cover.amount
-    } else {
-      cover.amount
-    }
-
-    entry_fee = held.fare.fee_for(ride.travel)
-    explanation = explain.explanation(tariff.calendar, ride, held, pays, upgrade, entry_fee)
-    charges.push(Charge { ride, purchase, upgrade, amount, explanation, entry_fee })
-  }
-
-  prove every at, first in firsts { is_first_use(charges, at) == (first == at) }
+  proof each_fare_is_charged_once(purchases, charges, charges.size, purchases.size)
   next = still_running(running, purchases, day.until)
   Bill {
     total: charges.sum(charge => charge.amount),
@@ -260,84 +198,76 @@ pub fn itemize(
   }
 }
 
-// The ticket or pass that a cover names, given its first ride of the day. No rides are listed yet.
+// The positions of the rides that are on one ticket or pass.
+type Group { origin: Origin, rides: List<Size> }
+
+// Returns the groups in the order of their first rides, and the position of each ride's group.
+fn group_by_origin(shares: [Share]) -> (List<Group>, List<Size>) {
+  claim is_grouping(shares, result.0, result.1)
+
+  var groups = List<Group>(), group_of = List<Size>(), positions = Map<Origin, Size>()
+  for at, share in shares {
+    invariant is_grouping(shares[..at], groups, group_of)
+    invariant every index, group in groups { positions.get(group.origin) == index }
+    invariant every origin, index in positions { groups.get(index)?.origin == origin }
+
+    index = positions.get_or_insert(share.origin, groups.size)
+    if index == groups.size { groups.push(Group { origin: share.origin, rides: [] }) }
+    groups[index].rides.push(at)
+    group_of.push(index)
+  }
+
+  (groups, group_of)
+}
+
 fn purchase_for(
   fares: [Fare],
   running: [RunningTicket],
-  pass: Purchase?,
-  cover: Cover,
-  first: Ride,
-) -> Purchase {
-  if pass is some(bought) and is_on_week_pass(cover, running) { return bought }
-  is_paid_earlier = cover.bought_on == no_ride
-  Purchase {
-    fare: if is_paid_earlier { running[cover.fare].fare } else { fares[cover.fare] },
-    first_used: if is_paid_earlier { running[cover.fare].first_used } else { first.travel.start },
-    is_paid_earlier,
-    rides: [],
-  }
-}
-
-pub spec fn is_pass(bought: Purchase, pass: Purchase?) -> Bool {
-  pass is some(known)
-    and bought.fare == known.fare
-    and bought.first_used == known.first_used
-    and bought.is_paid_earlier == known.is_paid_earlier
-    and bought.credit == known.credit
-}
-
-spec fn is_named_by(
-  bought: Purchase,
-  cover: Cover,
-  fares: [Fare],
-  running: [RunningTicket],
-  pass: Purchase?,
+  opening: WeekSoFar?,
   rides: [Ride],
-) -> Bool {
-  if cover.bought_on == no_ride and cover.fare == running.size { return is_pass(bought, pass) }
-  bought.credit == 0
-    and if bought.is_paid_earlier {
-      cover.bought_on == no_ride
-        and running.get(cover.fare)
-          == RunningTicket { first_used: bought.first_used, fare: bought.fare }
-    } else {
-      fares.get(cover.fare) == bought.fare
-        and rides.get(cover.bought_on)?.travel.start == bought.first_used
+  group: Group,
+) -> Purchase {
+  proved require group.rides.size > 0 and group.rides[0] < rides.size
+  proved require fare_from(group.origin, fares, running, opening) is not none
+  claim is_purchase_for(result, fares, running, opening, rides, group)
+
+  start = rides[group.rides[0]].travel.start
+  (fare, first_used, is_paid_earlier, credit) = match group.origin {
+    :new_fare(index, _) => (fares[index], start, false, 0)
+    :running_ticket(index) => (running[index].fare, running[index].first_used, true, 0)
+    :new_week_pass(index) => {
+      pass = pass_at(opening, index)
+      (pass.fare, start, false, pass.credit)
     }
-}
-
-// The day's first ride on the same ticket or pass as the ride at `at`.
-fn first_user(covers: [Cover], at: Size) -> Size {
-  proved require at < covers.size
-  claim result <= at and is_same_purchase(covers[result], covers[at])
-  claim every earlier in max(covers[at].bought_on, 0)..result {
-    not is_same_purchase(covers[earlier], covers[at])
+    :held_week_pass(held) => (pass_at(opening, held.pass).fare, held.first_used, true, 0)
   }
 
-  cover = covers[at]
-  for earlier in max(cover.bought_on, 0)..at {
-    if covers[earlier].bought_on == cover.bought_on and covers[earlier].fare == cover.fare {
-      return earlier
-    }
-  }
-
-  at
+  Purchase { fare, first_used, is_paid_earlier, credit, rides: group.rides }
 }
 
-// The rides on one ticket or pass, given the first ride on each ride's.
-fn users_of(firsts: [Size], first: Size) -> List<Size> {
-  claim are_users(result, firsts, first)
-
-  var rides = List<Size>()
-  for at in 0..firsts.size {
-    if firsts[at] == first { rides.push(at) }
-  }
-
-  rides
+fn pass_at(opening: WeekSoFar?, index: Size) -> read WeekPass {
+  week = opening else panic("only a day in a week so far has a week pass")
+  week.passes[index]
 }
 
-spec fn are_users(rides: [Size], firsts: [Size], first: Int) -> Bool {
-  rides.strictly_sorted((a, b) => a < b)
-    and every at in rides { at < firsts.size }
-    and every at in 0..firsts.size { rides.has(at) == (firsts[at] == first) }
+// Words the share of the ride at `at`, which is on the purchase at `purchase`.
+fn charge_for(
+  local: Calendar,
+  purchases: [Purchase],
+  purchase: Size,
+  ride: Ride,
+  share: Share,
+  at: Size,
+) -> Charge {
+  proved require ride.entry is not none or ride.exit is not none
+  proved require purchase < purchases.size and purchases[purchase].rides.size > 0
+  proved require fits(purchases[purchase].fare, share.upgrade, ride.travel)
+  claim is_charge_for(result, local, purchases, purchase, ride, share, at)
+
+  bought = purchases[purchase]
+  pays_for_fare = bought.rides[0] == at and not bought.is_paid_earlier
+  upgrade: Upgrade? = share.upgrade.map(index => bought.fare.upgrades[index])
+  entry_fee = bought.fare.fee_for(ride.travel)
+  explanation = explain.explanation(local, ride, bought, pays_for_fare, upgrade, entry_fee)
+  Charge { ride, purchase, upgrade, amount: share.amount, explanation, entry_fee }
 }

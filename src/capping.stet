@@ -3,44 +3,16 @@
 // To the search, a week pass that's free is one more fare in hand, which lasts all day. So the
 // day is searched once with each pass, and those costs decide everything else.
 import time { Date }
-import ./bill { Purchase, price_due }
 import ./fare { Cents, Fare, RunningTicket, Travel }
+import ./payment { Origin, Payment, is_valid_payment, shares_of, total_of }
 import ./plan {
-  Cover, FareInHand, can_cost, cost_of, no_ride, has_fare_for, is_cheapest, is_least_cost,
-  is_valid_plan, pass_may_go_unused, with_free_pass,
+  Cover, FareInHand, can_cost, cost_of, has_fare_for, is_cheapest, is_least_cost, is_valid_plan,
+  pass_may_go_unused, with_free_pass,
 }
 import ./search { cheapest_plan, plus }
 import ./week { HeldPass, WeekPass, WeekSoFar, is_possible_week }
 import ./week_rules {
-  LeastCosts, are_least, cost_if_bought, follows_credit_rule, follows_week_rules, is_held_pass,
-}
-
-// How a day is paid for, and the week so far that it leaves. `pass` is the week pass that the
-// covers may use, with its rides not yet listed. Its price isn't in the covers' amounts.
-pub data Payment { covers: List<Cover>, pass: Purchase? = none, week: WeekSoFar? = none }
-
-// The covers are a valid plan, and a pass that's bought dates from the first ride on it.
-pub spec fn is_valid_payment(
-  fares: [Fare],
-  running: [RunningTicket],
-  rides: [Travel],
-  payment: Payment,
-) -> Bool {
-  pass = payment.pass else return is_valid_plan(fares, running, rides, payment.covers)
-  is_valid_plan(fares, with_free_pass(running, pass.fare), rides, payment.covers)
-    and pass.fare.kind is :week_pass
-    and pass.credit <= pass.fare.base_price
-    and (pass.is_paid_earlier
-      or rides.get(first_on_pass(payment.covers, running))?.start == pass.first_used)
-}
-
-pub spec fn first_on_pass(covers: [Cover], running: [RunningTicket]) -> Int {
-  covers.find_where(cover => cover.bought_on == no_ride and cover.fare == running.size)
-    else covers.size
-}
-
-pub spec fn total_of(payment: Payment) -> Int {
-  cost_of(payment.covers) + if payment.pass is some(pass) { price_due(pass) } else { 0 }
+  LeastCosts, are_least, cost_if_bought, follows_credit_rule, follows_week_rules,
 }
 
 // The rides have to be in order of time. `turn` is when the next day starts.
@@ -54,24 +26,22 @@ pub fn cheapest_payment(
 ) -> Payment {
   proved require every ride in rides { has_fare_for(fares, ride) }
   proved require if opening is some(week) { is_possible_week(week) }
-  claim is_valid_payment(fares, running, rides, result)
-  claim is_cheapest(fares, running, rides, total_of(result))
+  claim is_valid_payment(fares, running, opening, rides, result)
+  claim is_cheapest(fares, running, rides, total_of(result.shares))
   claim if opening is none {
-    result.week is none
-      and result.pass is none
-      and can_cost(fares, running, rides, total_of(result))
+    result.week is none and can_cost(fares, running, rides, total_of(result.shares))
   }
 
   claim if opening is some(before) {
     result.week is some(after)
       and after.last_day == date
       and is_possible_week(after)
-      and follows_week_rules(fares, running, rides, total_of(result), before, after)
-      and (if result.pass is some(pass) { is_held_pass(pass, before, after) })
+      and follows_week_rules(fares, running, rides, total_of(result.shares), before, after)
       and (after.held == before.held or any ride in rides { after.held?.first_used == ride.start })
   }
 
-  week = opening else return Payment { covers: cheapest_plan(fares, running, rides, turn) }
+  week = opening
+    else return Payment { shares: shares_of(cheapest_plan(fares, running, rides, turn), running) }
   plans = week.passes.map(pass => plan_with(fares, running, pass.fare, rides, turn))
   unchanged = match week.held {
     some(held) => plans[held.pass]
@@ -85,31 +55,20 @@ pub fn cheapest_payment(
   if best_buy(week.passes, costs) is some(index) {
     pass = week.passes[index]
     proof pass_may_go_unused(fares, running, pass.fare, rides, plans[index])
-    first = plans[index].find_where(cover => is_on_week_pass(cover, running))
+
+    // The plan had the pass for free, so its first ride is still to pay for it.
+    var shares = shares_of(plans[index], running, :new_week_pass(index))
+    first = shares.find_where(share => share.origin is :new_week_pass(_))
       else panic("a pass can't make the day cheaper unless a ride uses it")
-    first_used = rides[first].start
+    shares[first].amount += pass.price_left()
+
     total = pass.price_left() + costs.if_free[index]
-    return Payment {
-      covers: plans[index],
-      pass: Purchase {
-        fare: pass.fare,
-        first_used,
-        is_paid_earlier: false,
-        credit: pass.credit,
-        rides: [],
-      },
-      week: after_day(week, date, total, costs, HeldPass { pass: index, first_used }),
-    }
+    held = HeldPass { pass: index, first_used: rides[first].start }
+    return Payment { shares, week: after_day(week, date, total, costs, held) }
   }
 
   Payment {
-    covers: unchanged,
-    pass: week.held.map(held => Purchase {
-      fare: week.passes[held.pass].fare,
-      first_used: held.first_used,
-      is_paid_earlier: true,
-      rides: [],
-    }),
+    shares: shares_of(unchanged, running, week.held.map(held => Origin.held_week_pass(held))),
     week: after_day(week, date, costs.unchanged, costs, week.held),
   }
 }
@@ -129,10 +88,6 @@ fn plan_with(
 
   in_hand = running + [FareInHand { first_used: Moment.epoch(), fare: pass }]
   cheapest_plan(fares, in_hand, rides, turn)
-}
-
-pub fn is_on_week_pass(cover: Cover, running: [RunningTicket]) -> Bool {
-  cover.bought_on == no_ride and cover.fare == running.size
 }
 
 fn cost(plan: [Cover]) -> Cents { plan.sum(cover => cover.amount) }
