@@ -74,20 +74,72 @@ Such a day adds nothing to the week's credits and buys no running ticket, so the
 Import `backoffice/fares`, which is in hosts/go/fares. Compile a tariff once, and share it among goroutines. Go's collector doesn't see its size, so compiling one for each card can take a gigabyte.
 
 ```go
-tariff, err := fares.Compile(tariffJSON)
-if err != nil {
-	return err
+// Days prices one card's Monday and Tuesday.
+package main
+
+import (
+	"fmt"
+	"log"
+	"os"
+	"time"
+
+	"backoffice/fares"
+)
+
+func main() {
+	source, err := os.ReadFile("../../examples/week-tariff.json")
+	check(err)
+	tariff, err := fares.Compile(source)
+	check(err)
+
+	// The first ride is just before Monday's service day ends, and the second is just after.
+	start := time.Date(2027, time.January, 5, 3, 45, 0, 0, time.FixedZone("CET", 3600))
+	history := []fares.Tap{
+		{At: start, Kind: fares.Entry, Stop: "Central"},
+		{At: start.Add(10 * time.Minute), Kind: fares.Exit, Stop: "Museum"},
+		{At: start.Add(20 * time.Minute), Kind: fares.Entry, Stop: "Museum"},
+		{At: start.Add(30 * time.Minute), Kind: fares.Exit, Stop: "Central"},
+	}
+
+	var last fares.Bill // A back office stores this bill's Running and Week for each card.
+	for day := 4; day <= 5; day++ {
+		date := fares.Date{Year: 2027, Month: time.January, Day: day}
+		from, until, err := tariff.TapWindow(date)
+		check(err)
+		var taps []fares.Tap
+		for _, tap := range history {
+			if !tap.At.Before(from) && tap.At.Before(until) {
+				taps = append(taps, tap)
+			}
+		}
+
+		bill, err := tariff.PriceDayInWeek(date, taps, last.Running, last.Week)
+		check(err)
+		fmt.Printf("January %d costs %v\n", day, bill.Total)
+		for _, charge := range bill.Charges {
+			fmt.Printf("  %s\n", charge.Explanation)
+		}
+		last = bill
+	}
 }
-start := time.Date(2027, time.January, 4, 9, 0, 0, 0, time.UTC)
-bill, err := tariff.PriceDayInWeek(fares.Date{Year: 2027, Month: time.January, Day: 4}, []fares.Tap{
-	{At: start, Kind: fares.Entry, Stop: "Central"},
-	{At: start.Add(20 * time.Minute), Kind: fares.Exit, Stop: "Harbor"},
-}, yesterday.Running, yesterday.Week)
-if err != nil {
-	return err
+
+func check(err error) {
+	if err != nil {
+		log.Fatal(err)
+	}
 }
-fmt.Println(bill.Total) // 3.00
 ```
+
+That's hosts/go/cmd/days/main.go. Run it from hosts/go:
+
+    go run ./cmd/days
+
+It prints:
+
+    January 4 costs 2.00
+      03:45 Central to Museum (zone 1, off-peak): bought the Center ticket for 2.00.
+    January 5 costs 0.00
+      04:05 Museum to Central (zone 1, off-peak): transfer on the Center ticket from 03:45 on 2027-01-05, paid on an earlier bill.
 
 A bill has a charge for each ride, and the tickets and passes that they used. The rides on one ticket are a journey.
 
