@@ -122,13 +122,9 @@ proof fn each_fare_is_charged_once(
   claim list_price(purchases[..opened], charges[..count])
     == charges[..count].sum(charge => charge.amount)
 
-  if count == 0 {
-    prove opened == 0
-  } else if is_first_use(charges, count - 1) {
-    prove charges[count - 1].purchase == opened - 1
-    each_fare_is_charged_once(purchases, charges, count - 1, opened - 1)
-  } else {
-    each_fare_is_charged_once(purchases, charges, count - 1, opened)
+  if count > 0 {
+    spec opened_before = if is_first_use(charges, count - 1) { opened - 1 } else { opened }
+    each_fare_is_charged_once(purchases, charges, count - 1, opened_before)
   }
 }
 
