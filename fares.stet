@@ -85,7 +85,8 @@ export fn price_day(
 
   // The rides and their order don't depend on the running tickets or the week so far.
   claim if succeeds {
-    rides_on(tariff, date, in_order(taps)) returns taken
+    tariff.calendar.service_day(date) is some(day)
+      and rides_on(tariff, date, day, in_order(taps)) returns taken
       and result.charges.map(charge => charge.ride) == taken
   }
 
@@ -209,7 +210,7 @@ export fn price_day(
     same_ride(tariff, day, ordered, taps, ride)
   }
 
-  rides = rides_on(tariff, date, ordered)
+  rides = rides_on(tariff, date, day, ordered)
   check_tickets(day, running)
   if week is some(so_far) and not accepts_week(so_far, date, day) { fail :invalid_week }
   travels = rides.map(ride => ride.travel)
@@ -299,7 +300,8 @@ spec fn is_fault(
 }
 
 // The rides that start on this service day.
-fn rides_on(tariff: Tariff, date: Date, taps: [Tap]) -> List<Ride> fails Refusal {
+fn rides_on(tariff: Tariff, date: Date, day: Period, taps: [Tap]) -> List<Ride> fails Refusal {
+  proved require tariff.calendar.service_day(date) == day
   proved require is_in_time_order(taps), is_sorted_set(taps)
   claim succeeds == is_acceptable(tariff, date, taps)
   claim (fails :unknown_stop(_)) == not knows_every_stop(tariff, date, taps)
@@ -308,14 +310,11 @@ fn rides_on(tariff: Tariff, date: Date, taps: [Tap]) -> List<Ride> fails Refusal
     start_in_order(result) and every ride in result { is_tapped(tariff, taps, ride) }
   }
 
-  claim if succeeds {
-    tariff.calendar.service_day(date) is some(day) and are_rides_in(day, tariff, taps, result)
-  }
+  claim if succeeds { are_rides_in(day, tariff, taps, result) }
 
-  day = service_day(tariff, date)
   paired = rides_of(tariff, day, taps)
   proof no_ride_is_missing(tariff, day, taps, paired)
-  rides = paired.into_filtered(ride => day.has(ride.travel.start))
+  rides = paired.filter(ride => day.has(ride.travel.start))
   for ride in rides {
     check_stop(tariff, ride.entry)
     check_stop(tariff, ride.exit)

@@ -140,7 +140,7 @@ pub fn itemize(
   day: Period,
   running: [RunningTicket],
   opening: WeekSoFar?,
-  rides: [Ride],
+  take rides: List<Ride>,
   take payment: Payment,
 ) -> Bill {
   proved require is_valid_payment(
@@ -151,7 +151,7 @@ pub fn itemize(
     payment,
   )
   proved require every ride in rides { ride.entry is not none or ride.exit is not none }
-  claim result.charges.map(charge => charge.ride) == rides
+  claim result.charges.map(charge => charge.ride) == old rides
   claim every charge in result.charges {
     is_covered(result.purchases, charge) and charge.amount >= 0
   }
@@ -179,10 +179,7 @@ pub fn itemize(
   (groups, group_of) = group_by_origin(payment.shares)
   proof groups_are_valid(tariff.fares, running, opening, rides, payment, groups, group_of)
   purchases = groups.map(group => purchase_for(tariff.fares, running, opening, rides, group))
-  charges = List.filled_by(rides.size, at => {
-    charge_for(tariff.calendar, purchases, group_of[at], rides[at], payment.shares[at], at)
-  })
-
+  charges = charges_for(tariff.calendar, purchases, group_of, rides, payment.shares)
   prove every at, index in group_of {
     is_first_use(charges, at) == (purchases[index].rides[0] == at)
   }
@@ -250,24 +247,52 @@ fn pass_at(opening: WeekSoFar?, index: Size) -> read WeekPass {
   week.passes[index]
 }
 
-// Words the share of the ride at `at`, which is on the purchase at `purchase`.
-fn charge_for(
+// Words each ride's share. `purchase_of` has the position of each ride's purchase.
+fn charges_for(
   local: Calendar,
   purchases: [Purchase],
-  purchase: Size,
-  ride: Ride,
-  share: Share,
-  at: Size,
-) -> Charge {
-  proved require ride.entry is not none or ride.exit is not none
-  proved require purchase < purchases.size and purchases[purchase].rides.size > 0
-  proved require fits(purchases[purchase].fare, share.upgrade, ride.travel)
-  claim is_charge_for(result, local, purchases, purchase, ride, share, at)
+  purchase_of: [Size],
+  take rides: List<Ride>,
+  shares: [Share],
+) -> List<Charge> {
+  proved require purchase_of.size == rides.size and shares.size == rides.size
+  proved require every at, ride in rides {
+    (ride.entry is not none or ride.exit is not none)
+      and purchases.get(purchase_of[at]) is some(bought)
+      and bought.rides.size > 0
+      and fits(bought.fare, shares[at].upgrade, ride.travel)
+  }
 
-  bought = purchases[purchase]
-  pays_for_fare = bought.rides[0] == at and not bought.is_paid_earlier
-  upgrade: Upgrade? = share.upgrade.map(index => bought.fare.upgrades[index])
-  entry_fee = bought.fare.fee_for(ride.travel)
-  explanation = explain.explanation(local, ride, bought, pays_for_fare, upgrade, entry_fee)
-  Charge { ride, purchase, upgrade, amount: share.amount, explanation, entry_fee }
+  claim result.size == shares.size
+  claim every at, charge in result {
+    is_charge_for(charge, local, purchases, purchase_of[at], (old rides)[at], shares[at], at)
+  }
+
+  var charges = List<Charge>()
+  charges.reserve(rides.size)
+  for at, ride in take rides {
+    invariant charges.size == at
+    invariant every done, charge in charges {
+      is_charge_for(
+        charge,
+        local,
+        purchases,
+        purchase_of[done],
+        (old rides)[done],
+        shares[done],
+        done,
+      )
+    }
+
+    share = shares[at]
+    purchase = purchase_of[at]
+    bought = purchases[purchase]
+    pays_for_fare = bought.rides[0] == at and not bought.is_paid_earlier
+    upgrade: Upgrade? = share.upgrade.map(index => bought.fare.upgrades[index])
+    entry_fee = bought.fare.fee_for(ride.travel)
+    explanation = explain.explanation(local, ride, bought, pays_for_fare, upgrade, entry_fee)
+    charges.push(Charge { ride, purchase, upgrade, amount: share.amount, explanation, entry_fee })
+  }
+
+  charges
 }
