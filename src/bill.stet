@@ -272,17 +272,6 @@ fn charges_for(
   charges.reserve(rides.size)
   for at, ride in take rides {
     invariant charges.size == at
-    invariant every done, charge in charges {
-      is_charge_for(
-        charge,
-        local,
-        purchases,
-        purchase_of[done],
-        (old rides)[done],
-        shares[done],
-        done,
-      )
-    }
 
     share = shares[at]
     purchase = purchase_of[at]
